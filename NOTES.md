@@ -1,0 +1,15 @@
+# Notes
+
+## Open questions about the spec
+- **Does a trade fall if it once relied on the canceled one for rest, but no longer needs it?** Here it stands, since the spec asks which trades *must* be undone. Say Ann gave up Saturday night, took Sunday, and has since passed Sunday on. Canceling the first deal upsets nobody else. If Sunday later comes back to her, the trade that gave it to her is undone then, although it's older than the one being canceled.
+- **What about a shift that has already been worked?** Requests carry no dates, so every shift is taken to be still ahead.
+- **Which rest rules apply?** The spec gives none, so the older roster has three: 11 hours between shifts, at most 72 hours in any 168, and at most two weekends running.
+- **May a senior doctor cover a junior's shift?** No. "The required grade" is read as exactly that grade.
+
+## Rules that must always hold
+1. Every shift has exactly one doctor, of the grade that it requires.
+2. A cancellation takes effect with all of its consequences, or changes nothing.
+3. My trade is never undone unless it relied on a canceled one, for a shift or for required rest. One that fell with a canceled trade counts as canceled too.
+4. No trade or cancellation leaves me without the rest that the checker requires.
+5. If a cancellation undoes my trade, or changes my shifts or favors, I'm on the list of people to tell.
+6. Every shift on which the two rosters end up differing is shown.
