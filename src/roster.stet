@@ -1,0 +1,41 @@
+// The roster as it was published, before any trade.
+import time
+
+pub type DoctorId = index of Roster.doctors
+pub type ShiftId = index of Roster.shifts
+
+pub data Doctor { name: Text, grade: Text }
+
+// The offset from UTC, in minutes, is kept because a weekend begins at local midnight.
+pub data Time { moment: Moment, offset: time.Offset }
+
+pub data Shift { name: Text, grade: Text, starts: Time, ends: Time, rostered: DoctorId }
+
+pub type Roster {
+  pub readonly doctors: List<Doctor> = [],
+  pub readonly shifts: List<Shift> = [],
+}
+  claim every shift in @shifts { is_qualified(@doctors, shift.rostered, shift) }
+
+pub spec fn is_qualified(doctors: [Doctor], doctor: DoctorId, shift: Shift) -> Bool {
+  Int(doctor) < doctors.size and doctors[Int(doctor)].grade == shift.grade
+}
+
+pub data WrongGrade {}
+
+pub fn Roster.new() -> Roster { Roster {} }
+
+pub fn Roster.add_doctor(edit self, take doctor: Doctor) { @doctors.push(doctor) }
+
+pub fn Roster.add_shift(edit self, take shift: Shift) {
+  if @doctors[shift.rostered].grade != shift.grade { fail WrongGrade {} }
+  @shifts.push(shift)
+}
+
+pub fn Roster.doctor_named(self, name: Str) -> DoctorId? {
+  DoctorId(try @doctors.find_where(doctor => doctor.name == name))
+}
+
+pub fn Roster.shift_named(self, name: Str) -> ShiftId? {
+  ShiftId(try @shifts.find_where(shift => shift.name == name))
+}
