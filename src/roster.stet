@@ -11,10 +11,7 @@ pub data Time { moment: Moment, offset: time.Offset }
 
 pub data Shift { name: Text, grade: Text, starts: Time, ends: Time, rostered: DoctorId }
 
-pub type Roster {
-  pub readonly doctors: List<Doctor> = [],
-  pub readonly shifts: List<Shift> = [],
-}
+pub type Roster { pub readonly doctors: List<Doctor> = [], pub readonly shifts: List<Shift> = [] }
   claim every shift in @shifts { is_qualified(@doctors, shift.rostered, shift) }
 
 pub spec fn is_qualified(doctors: [Doctor], doctor: DoctorId, shift: Shift) -> Bool {
@@ -38,4 +35,16 @@ pub fn Roster.doctor_named(self, name: Str) -> DoctorId? {
 
 pub fn Roster.shift_named(self, name: Str) -> ShiftId? {
   ShiftId(try @shifts.find_where(shift => shift.name == name))
+}
+
+// The doctor who was first rostered for each shift.
+pub fn Roster.holders(self) -> List<DoctorId> { @shifts.map(shift => shift.rostered) }
+
+pub fn shifts_of(doctor: DoctorId, holders: [DoctorId]) -> List<ShiftId> {
+  var shifts = List<ShiftId>()
+  for shift, holder in holders {
+    if holder == doctor { shifts.push(ShiftId(shift)) }
+  }
+
+  shifts
 }

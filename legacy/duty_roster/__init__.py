@@ -1,0 +1,1 @@
+"""The older duty roster: a rest-rule checker, and a record of swaps and favors owed."""

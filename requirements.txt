@@ -1,0 +1,1 @@
+# files: legacy/duty_roster

@@ -1,0 +1,39 @@
+// The older roster's rest-rule checker, which is kept as it is. rest_rules.py answers the port.
+import glue
+import time
+import ./roster { DoctorId, Roster, Shift, ShiftId, Time }
+
+// A shift as Python takes it, with its times in RFC 3339.
+pub data Duty { name: Text, starts: Text, ends: Text }
+
+// A rule that's broken, and the names of the shifts that break it together.
+pub data Breach { rule: Text, shifts: List<Text> }
+
+pub port RestRules {
+  breaches(duties: [Duty]) readonly -> List<Breach> fails glue.LibraryError
+}
+
+pub fn Duty.of(shift: Shift) -> Duty {
+  Duty { name: shift.name, starts: timestamp(shift.starts), ends: timestamp(shift.ends) }
+}
+
+fn timestamp(at: Time) -> Text { time.Timestamp.of(at.moment).format_with_offset(at.offset) }
+
+// The rules that would be broken if one doctor worked all of these shifts.
+pub fn check(published: Roster, shifts: [ShiftId]) -> List<Breach> {
+  RestRules.breaches(shifts.map(shift => Duty.of(published.shifts[shift])))
+}
+
+pub data Unrested { doctor: DoctorId, breach: Breach }
+
+// Every breach in a roster, where `holders` has the doctor for each shift.
+pub fn audit(published: Roster, holders: [DoctorId]) -> List<Unrested> {
+  var found = List<Unrested>()
+  for doctor: DoctorId, _ in published.doctors {
+    for breach in check(published, roster.shifts_of(doctor, holders)) {
+      found.push(Unrested { doctor, breach })
+    }
+  }
+
+  found
+}
