@@ -5,3 +5,5 @@ limits src/main.stet
   may read args
 
 foreign src/rest_rules sandboxed
+
+foreign src/old_roster sandboxed

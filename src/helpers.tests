@@ -1,5 +1,5 @@
 import time
-import ./roster { Roster }
+import ./roster { DoctorId, Roster }
 import ./roster_file
 
 const days = ["mon", "tue", "wed", "thu", "fri", "sat", "sun"]
@@ -36,4 +36,9 @@ fn times_of(name: Str) -> Text {
 // Counts on past the end of the month.
 fn january(day: Int) -> time.Date {
   time.Date { year: 2027, month: 1, day: 1 }.plus_days(day - 1) else panic("that's a date")
+}
+
+// Lists who has each shift, in the roster's order, as in "ann bob ann".
+pub fn names_of(published: Roster, holders: [DoctorId]) -> Text {
+  holders.map(doctor => published.doctors[doctor].name).join(" ")
 }
