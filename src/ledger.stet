@@ -1,0 +1,78 @@
+// The new roster. It accepts or refuses each request, and keeps the record of what relied on what.
+import ./position { Favors, Position }
+import ./record { Fate, Holding, Move, Record, Trade, TradeId }
+import ./requests { Deal }
+import ./rest_rules
+import ./roster { DoctorId, Roster, ShiftId }
+
+pub type Ledger { pub readonly record: Record, pub readonly fates: List<Fate> }
+
+pub type Refusal =
+  | on_both_sides(DoctorId)
+  | not_holder(DoctorId, ShiftId)
+  | wrong_grade(DoctorId, ShiftId)
+  | lacks_rest(DoctorId, rule: Text)
+
+pub fn Refusal.reason(self, published: Roster) -> Text {
+  match self {
+    :on_both_sides(doctor) => "{doctor.name} is on both sides"
+    :not_holder(doctor, shift) => "{doctor.name} doesn't have {shift.name}"
+    :wrong_grade(doctor, shift) =>
+      "{shift.name} needs grade {shift.grade}, which {doctor.name} isn't"
+    :lacks_rest(doctor, rule) => "{doctor.name} would lack rest ({rule})"
+  }
+}
+
+pub fn Ledger.new(take published: Roster) -> Ledger {
+  Ledger { record: Record.new(published), fates: [] }
+}
+
+pub fn Ledger.trade(edit self, deal: Deal) -> TradeId {
+  if deal.giver == deal.taker { fail Refusal.on_both_sides(deal.giver) }
+
+  published = @record.roster
+  holdings = @record.holdings(@fates)
+  var moves: List<Move> = [checked_move(published, holdings, deal.shift, deal.giver, deal.taker)]
+  if deal.in_return is some(shift) {
+    moves.push(checked_move(published, holdings, shift, deal.taker, deal.giver))
+  }
+
+  var holders = record.holders(holdings)
+  for move in moves { holders[Int(move.shift)] = move.to }
+  for move in moves {
+    if rest_rules.check(published, roster.shifts_of(move.to, holders)).first() is some(breach) {
+      fail Refusal.lacks_rest(move.to, breach.rule)
+    }
+  }
+
+  @record.add(Trade { name: deal.name, moves })
+  @fates.push(:standing)
+  @fates.size - 1
+}
+
+fn checked_move(
+  published: Roster,
+  holdings: [Holding],
+  shift: ShiftId,
+  giver: DoctorId,
+  taker: DoctorId,
+) -> Move {
+  from = holdings[Int(shift)]
+  if from.doctor != giver { fail Refusal.not_holder(giver, shift) }
+  if published.doctors[taker].grade != published.shifts[shift].grade {
+    fail Refusal.wrong_grade(taker, shift)
+  }
+
+  Move { shift, from, to: taker }
+}
+
+pub fn Ledger.position(self) -> Position {
+  var favors = Favors.new()
+  for id, trade in @record.trades {
+    if @fates[id] is :standing and trade.moves is [move] {
+      favors.add(move.from.doctor, move.to, 1)
+    }
+  }
+
+  Position { holders: record.holders(@record.holdings(@fates)), favors }
+}

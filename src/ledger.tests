@@ -1,0 +1,67 @@
+// These tests use the real rest-rule checker.
+import glue
+import ./helpers { names_of, ward }
+import ./requests
+import ./rest_rules { RestRules }
+
+const ann = DoctorId(0)
+const bob = DoctorId(1)
+
+fn Ledger.deal(edit self, line: Str) {
+  :trade(deal) = requests.parse(@record.roster, line)[0].action else panic("that's a trade")
+  _ = @trade(deal)
+}
+
+fn Ledger.refusal(edit self, line: Str) -> Text {
+  @deal(line) catch Refusal(refusal) { return refusal.reason(@record.roster) }
+  "accepted"
+}
+
+fn traded(entries: [Str], script: [Str]) -> Ledger {
+  var ledger = Ledger.new(ward(entries))
+  for line in script { ledger.deal(line) }
+  ledger
+}
+
+fn Ledger.who_works(self) -> Text { names_of(@record.roster, @position().holders) }
+
+test "a shift that's traded onward records the trade that it came by" {
+  ledger = traded(
+    ["ann sat1-day", "bob sat2-day", "cat"],
+    ["swap T1 ann sat1-day bob sat2-day", "favor T2 bob sat1-day cat"],
+  )
+
+  expect ledger.who_works() == "cat ann"
+  expect ledger.record.trades[0].moves.all(move => move.from.by is none)
+  expect ledger.record.trades[1].moves[0].from == Holding { doctor: bob, by: 0 }
+}
+
+test "a favor is owed until it's returned, and a swap owes nothing" {
+  var ledger = traded(["ann sat1-day", "bob sat2-day"], ["favor T1 ann sat1-day bob"])
+  expect ledger.position().favors.owed(ann, bob) == 1
+  ledger.deal("favor T2 bob sat2-day ann")
+  expect ledger.position().favors == Favors.new()
+  ledger.deal("swap T3 ann sat2-day bob sat1-day")
+  expect ledger.position().favors == Favors.new()
+}
+
+test "two shifts that clash can be swapped for each other" {
+  ledger = traded(["ann sat1-day", "bob sat1-night"], ["swap T1 ann sat1-day bob sat1-night"])
+  expect ledger.who_works() == "bob ann"
+}
+
+test "a trade that's refused changes nothing" {
+  var ledger = traded(["ann sat1-night", "bob sun1-day sat2-day", "cat sat4-day", "fay"], [])
+  too_close = "bob would lack rest (11 hours between shifts)"
+  expect ledger.refusal("favor T ann sat1-night ann") == "ann is on both sides"
+  expect ledger.refusal("favor T ann sat2-day cat") == "ann doesn't have sat2-day"
+  expect ledger.refusal("swap T ann sat1-night bob sat4-day") == "bob doesn't have sat4-day"
+  expect ledger.refusal("favor T ann sat1-night fay")
+    == "sat1-night needs grade F2, which fay isn't"
+  expect ledger.refusal("favor T ann sat1-night bob") == too_close
+  expect ledger.refusal("swap T bob sat2-day ann sat1-night") == too_close
+
+  RestRules.breaches.answer_next(glue.LibraryError { message: "broken" })
+  expect ledger.deal("favor T ann sat1-night cat") fails glue.LibraryError { .. }
+  expect ledger.who_works() == "ann bob bob cat" and ledger.record.trades.is_empty()
+}

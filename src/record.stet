@@ -1,0 +1,38 @@
+// The record of trades, and of what each relied on. It only grows: whether a trade still stands is
+// kept beside it, in a list of fates, so that a cancellation can be worked out on a copy of those.
+import ./roster { DoctorId, Roster, ShiftId }
+
+// A trade's position in the record, so a later trade has a larger id.
+pub type TradeId = Size
+
+// Who has a shift, and the trade by which they got it, unless they were rostered for it.
+pub data Holding { doctor: DoctorId, by: TradeId? }
+
+// One shift changing hands. The trade relies for this shift on `from.by`.
+pub data Move { shift: ShiftId, from: Holding, to: DoctorId }
+
+// A favor has one move, and a swap has two.
+pub data Trade { name: Text, moves: List<Move> }
+
+pub type Fate = standing | canceled
+
+pub type Record { pub readonly roster: Roster, pub readonly trades: List<Trade> }
+
+pub fn Record.new(take published: Roster) -> Record { Record { roster: published, trades: [] } }
+
+pub fn Record.add(edit self, take trade: Trade) { @trades.push(trade) }
+
+// Each shift is with whoever got it in the latest trade that stands.
+pub fn Record.holdings(self, fates: [Fate]) -> List<Holding> {
+  var holdings = @roster.shifts.map(shift => Holding { doctor: shift.rostered, by: none })
+  for id, trade in @trades {
+    if fates[id] is not :standing { continue }
+    for move in trade.moves {
+      holdings[Int(move.shift)] = Holding { doctor: move.to, by: id }
+    }
+  }
+
+  holdings
+}
+
+pub fn holders(holdings: [Holding]) -> List<DoctorId> { holdings.map(holding => holding.doctor) }
