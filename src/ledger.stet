@@ -4,6 +4,7 @@ import ./record { Fate, Holding, Move, Record, Trade, TradeId }
 import ./requests { Deal }
 import ./rest_rules
 import ./roster { DoctorId, Roster, ShiftId }
+import ./unwind
 
 pub type Ledger { pub readonly record: Record, pub readonly fates: List<Fate> }
 
@@ -12,6 +13,7 @@ pub type Refusal =
   | not_holder(DoctorId, ShiftId)
   | wrong_grade(DoctorId, ShiftId)
   | lacks_rest(DoctorId, rule: Text)
+  | not_in_force(name: Text)
 
 pub fn Refusal.reason(self, published: Roster) -> Text {
   match self {
@@ -20,6 +22,7 @@ pub fn Refusal.reason(self, published: Roster) -> Text {
     :wrong_grade(doctor, shift) =>
       "{shift.name} needs grade {shift.grade}, which {doctor.name} isn't"
     :lacks_rest(doctor, rule) => "{doctor.name} would lack rest ({rule})"
+    :not_in_force(name) => "{name} isn't in force"
   }
 }
 
@@ -64,6 +67,21 @@ fn checked_move(
   }
 
   Move { shift, from, to: taker }
+}
+
+// Returns the trades that were undone, oldest first, including the canceled one.
+pub fn Ledger.cancel(edit self, name: Str) -> List<TradeId> {
+  id = @record.trades.find_where(trade => trade.name == name) else fail Refusal.not_in_force(name)
+  if @fates[id] is not :standing { fail Refusal.not_in_force(name) }
+
+  after = unwind.fates_without(@record, @fates, id)
+  var undone = List<TradeId>()
+  for each, fate in after {
+    if fate != @fates[each] { undone.push(each) }
+  }
+
+  @fates = after
+  undone
 }
 
 pub fn Ledger.position(self) -> Position {

@@ -65,3 +65,57 @@ test "a trade that's refused changes nothing" {
   expect ledger.deal("favor T ann sat1-night cat") fails glue.LibraryError { .. }
   expect ledger.who_works() == "ann bob bob cat" and ledger.record.trades.is_empty()
 }
+
+// Cancels a trade, and describes each that fell.
+fn Ledger.unwound(edit self, name: Str) -> List<Text> {
+  trades = copy @record.trades
+  undone = @cancel(name)
+  undone.map(id => match @fates[id] {
+    :standing => panic("it was undone")
+    :canceled => "{trades[id].name}"
+    :lost_shift(on, shift) =>
+      "{trades[id].name} on {trades[on].name} for {@record.roster.shifts[shift].name}"
+  })
+}
+
+fn chain() -> Ledger {
+  traded(
+    ["ann sat1-day", "bob sat3-day", "cat sat5-day", "dan sat7-day", "eve sat9-day"],
+    [
+      "swap T1 ann sat1-day bob sat3-day",
+      "swap T2 cat sat5-day bob sat1-day",
+      "swap T3 dan sat7-day eve sat9-day",
+      "favor T4 bob sat5-day eve",
+    ],
+  )
+}
+
+test "a cancellation follows a shift onward, and then the shift that it was swapped for" {
+  var ledger = chain()
+  expect ledger.unwound("T1") == ["T1", "T2 on T1 for sat1-day", "T4 on T2 for sat5-day"]
+  expect ledger.who_works() == "ann bob cat eve dan"
+  expect ledger.position().favors == Favors.new()
+}
+
+test "canceling the middle of a chain leaves its start" {
+  var ledger = chain()
+  expect ledger.unwound("T2") == ["T2", "T4 on T2 for sat5-day"]
+  expect ledger.who_works() == "bob ann cat eve dan"
+}
+
+test "only a trade that stands can be canceled" {
+  var ledger = chain()
+  _ = ledger.cancel("T2")
+  expect ledger.cancel(each("T2", "T4", "T9")) fails :not_in_force(_)
+  expect ledger.who_works() == "bob ann cat eve dan"
+}
+
+test "a favor that was returned with another shift stands, and is then owed the other way" {
+  var ledger = traded(
+    ["ann sat1-day", "bob sat2-day"],
+    ["favor T1 ann sat1-day bob", "favor T2 bob sat2-day ann"],
+  )
+
+  expect ledger.unwound("T1") == ["T1"]
+  expect ledger.position().favors.owed(bob, ann) == 1
+}

@@ -14,7 +14,10 @@ pub data Move { shift: ShiftId, from: Holding, to: DoctorId }
 // A favor has one move, and a swap has two.
 pub data Trade { name: Text, moves: List<Move> }
 
-pub type Fate = standing | canceled
+pub type Fate =
+  | standing
+  | canceled
+  | lost_shift(on: TradeId, shift: ShiftId)  // It relied on a fallen trade for this shift.
 
 pub type Record { pub readonly roster: Roster, pub readonly trades: List<Trade> }
 
