@@ -1,6 +1,6 @@
 // The new roster. It accepts or refuses each request, and keeps the record of what relied on what.
 import ./position { Favors, Position }
-import ./record { Fate, Holding, Move, Record, Trade, TradeId }
+import ./record { Fate, Holding, Move, Record, RestReliance, Trade, TradeId }
 import ./requests { Deal }
 import ./rest_rules
 import ./roster { DoctorId, Roster, ShiftId }
@@ -14,6 +14,7 @@ pub type Refusal =
   | wrong_grade(DoctorId, ShiftId)
   | lacks_rest(DoctorId, rule: Text)
   | not_in_force(name: Text)
+  | unexplained_breach(DoctorId, rule: Text)
 
 pub fn Refusal.reason(self, published: Roster) -> Text {
   match self {
@@ -23,6 +24,8 @@ pub fn Refusal.reason(self, published: Roster) -> Text {
       "{shift.name} needs grade {shift.grade}, which {doctor.name} isn't"
     :lacks_rest(doctor, rule) => "{doctor.name} would lack rest ({rule})"
     :not_in_force(name) => "{name} isn't in force"
+    :unexplained_breach(doctor, rule) =>
+      "{doctor.name} would lack rest ({rule}), and no trade that relied on this one is the cause"
   }
 }
 
@@ -42,13 +45,17 @@ pub fn Ledger.trade(edit self, deal: Deal) -> TradeId {
 
   var holders = record.holders(holdings)
   for move in moves { holders[Int(move.shift)] = move.to }
+  var for_rest = List<RestReliance>()
   for move in moves {
-    if rest_rules.check(published, roster.shifts_of(move.to, holders)).first() is some(breach) {
+    shifts = roster.shifts_of(move.to, holders)
+    if rest_rules.check(published, shifts).first() is some(breach) {
       fail Refusal.lacks_rest(move.to, breach.rule)
     }
+
+    for_rest.append(@rest_reliances(move, shifts))
   }
 
-  @record.add(Trade { name: deal.name, moves })
+  @record.add(Trade { name: deal.name, moves, for_rest })
   @fates.push(:standing)
   @fates.size - 1
 }
@@ -69,12 +76,35 @@ fn checked_move(
   Move { shift, from, to: taker }
 }
 
+// Finds the earlier trades that made room for a move, after which its taker works `shifts`. The
+// checker is asked about all that they've given up at once, because a rule such as a limit on hours
+// may only break when several shifts come back.
+fn Ledger.rest_reliances(self, move: Move, shifts: [ShiftId]) -> List<RestReliance> {
+  published = @record.roster
+  given_up = @record.given_up(@fates, move.to)
+  away = given_up.keys().filter(shift => shift != move.shift)
+  breaches = rest_rules.check(published, shifts + away)
+    .filter(breach => breach.involves(published.shifts[move.shift]))
+
+  var reliances = List<RestReliance>()
+  for freed, on in given_up {
+    if freed != move.shift and breaches.any(breach => breach.involves(published.shifts[freed])) {
+      reliances.push(RestReliance { on, doctor: move.to, freed })
+    }
+  }
+
+  reliances
+}
+
 // Returns the trades that were undone, oldest first, including the canceled one.
 pub fn Ledger.cancel(edit self, name: Str) -> List<TradeId> {
   id = @record.trades.find_where(trade => trade.name == name) else fail Refusal.not_in_force(name)
   if @fates[id] is not :standing { fail Refusal.not_in_force(name) }
 
-  after = unwind.fates_without(@record, @fates, id)
+  after = unwind.fates_without(@record, @fates, id) catch rest_rules.Unrested(found) {
+    fail Refusal.unexplained_breach(found.doctor, found.breach.rule)
+  }
+
   var undone = List<TradeId>()
   for each, fate in after {
     if fate != @fates[each] { undone.push(each) }

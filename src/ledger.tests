@@ -2,7 +2,7 @@
 import glue
 import ./helpers { names_of, ward }
 import ./requests
-import ./rest_rules { RestRules }
+import ./rest_rules { Breach, RestRules }
 
 const ann = DoctorId(0)
 const bob = DoctorId(1)
@@ -75,6 +75,7 @@ fn Ledger.unwound(edit self, name: Str) -> List<Text> {
     :canceled => "{trades[id].name}"
     :lost_shift(on, shift) =>
       "{trades[id].name} on {trades[on].name} for {@record.roster.shifts[shift].name}"
+    :lost_rest(reliance, _) => "{trades[id].name} on {trades[reliance.on].name} for rest"
   })
 }
 
@@ -118,4 +119,111 @@ test "a favor that was returned with another shift stands, and is then owed the 
 
   expect ledger.unwound("T1") == ["T1"]
   expect ledger.position().favors.owed(bob, ann) == 1
+}
+
+// Ann can only take Sunday because Bob has taken her Saturday night.
+fn rested_for_sunday() -> Ledger {
+  traded(
+    ["ann sat1-night", "bob", "cat sun1-day", "dan"],
+    ["favor T1 ann sat1-night bob", "favor T2 cat sun1-day ann"],
+  )
+}
+
+test "a trade that relied on the canceled one for rest is undone" {
+  var ledger = rested_for_sunday()
+  expect ledger.record.trades[1].for_rest
+    == [RestReliance { on: 0, doctor: ann, freed: ShiftId(0) }]
+  expect ledger.unwound("T1") == ["T1", "T2 on T1 for rest"]
+  expect ledger.who_works() == "ann cat"
+}
+
+test "it stands while its shift is with someone else, and falls if that comes back" {
+  var ledger = rested_for_sunday()
+  ledger.deal("favor T3 ann sun1-day dan")
+  expect ledger.unwound("T1") == ["T1"] and ledger.who_works() == "ann dan"
+  expect ledger.unwound("T3") == ["T2 on T1 for rest", "T3"] and ledger.who_works() == "ann cat"
+}
+
+test "it stands if the freed shift goes back past its doctor" {
+  var ledger = traded(
+    ["ann", "bob", "cat sun1-day", "dan sat1-night"],
+    ["favor T1 dan sat1-night ann", "favor T2 ann sat1-night bob", "favor T3 cat sun1-day ann"],
+  )
+
+  expect ledger.unwound("T1") == ["T1", "T2 on T1 for sat1-night"]
+}
+
+test "consequences pass from rest to rest, and on to a shift" {
+  var ledger = traded(
+    ["ann sat1-night sat5-day", "bob", "cat sun1-day", "dan sun1-night", "eve"],
+    [
+      "favor T1 ann sat1-night bob",
+      "swap T2 cat sun1-day ann sat5-day",
+      "favor T3 dan sun1-night cat",
+      "favor T4 cat sat5-day eve",
+    ],
+  )
+
+  expect ledger.unwound("T1")
+    == ["T1", "T2 on T1 for rest", "T3 on T2 for rest", "T4 on T2 for sat5-day"]
+  expect ledger.who_works() == "ann ann cat dan"
+}
+
+test "a trade that needs just one of two others falls with the second" {
+  var ledger = traded(
+    ["ann sat1-day sat2-day", "bob", "cat sat3-day"],
+    ["favor T1 ann sat1-day bob", "favor T2 ann sat2-day bob", "favor T3 cat sat3-day ann"],
+  )
+
+  (first, second) = each(("T1", "T2"), ("T2", "T1"))
+  expect ledger.unwound(first) == [first]
+  expect ledger.unwound(second) == [second, "T3 on {second} for rest"]
+  expect ledger.who_works() == "ann ann cat"
+}
+
+test "of the trades in a breach, the one that first made it too much is undone" {
+  var ledger = traded(
+    ["ann sat1-day", "bob", "cat sat2-day sun2-day", "dan sat3-day"],
+    [
+      "favor T1 ann sat1-day bob",
+      "favor T2 cat sat2-day ann",
+      "favor T3 dan sat3-day ann",
+      "favor T4 cat sun2-day ann",
+    ],
+  )
+
+  expect ledger.unwound("T1") == ["T1", "T3 on T1 for rest"]
+}
+
+test "a trade that relied on the canceled one to stay within 72 hours is undone" {
+  var ledger = traded(
+    ["ann mon1-day tue1-day wed1-day thu1-day fri1-day sat1-day", "bob", "cat sun1-day"],
+    ["favor T1 ann mon1-day bob", "favor T2 cat sun1-day ann"],
+  )
+
+  expect ledger.unwound("T1") == ["T1", "T2 on T1 for rest"]
+}
+
+test "if the checker fails partway through a cancellation, nothing changes" {
+  var ledger = rested_for_sunday()
+  clash = Breach { rule: "too close", shifts: ["sat1-night", "sun1-day"] }
+  for _ in 0..each(0..=2) { RestRules.breaches.answer_next([clash]) }
+  RestRules.breaches.answer_next(glue.LibraryError { message: "broken" })
+  expect ledger.cancel("T1") fails glue.LibraryError { .. }
+  expect ledger.fates == [:standing, :standing] and ledger.who_works() == "bob ann"
+}
+
+test "a breach that the record doesn't account for refuses the cancellation" {
+  var ledger = traded(
+    ["ann sat1-day", "bob", "cat sat5-day"],
+    ["favor T1 ann sat1-day bob", "favor T2 cat sat5-day ann"],
+  )
+
+  shifts: List<Text> = each(["sat1-day"], ["sat1-day", "sat5-day"])
+  for _ in 0..shifts.size {
+    RestRules.breaches.answer_next([Breach { rule: "new", shifts }])
+  }
+
+  expect ledger.cancel("T1") fails :unexplained_breach(_, _)
+  expect ledger.fates == [:standing, :standing]
 }

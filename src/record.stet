@@ -11,13 +11,18 @@ pub data Holding { doctor: DoctorId, by: TradeId? }
 // One shift changing hands. The trade relies for this shift on `from.by`.
 pub data Move { shift: ShiftId, from: Holding, to: DoctorId }
 
+// The trade gave `doctor` a shift that could break a rest rule if `freed` came back to them. It was
+// the earlier trade `on` that took `freed` off their hands.
+pub data RestReliance { on: TradeId, doctor: DoctorId, freed: ShiftId }
+
 // A favor has one move, and a swap has two.
-pub data Trade { name: Text, moves: List<Move> }
+pub data Trade { name: Text, moves: List<Move>, for_rest: List<RestReliance> }
 
 pub type Fate =
   | standing
   | canceled
   | lost_shift(on: TradeId, shift: ShiftId)  // It relied on a fallen trade for this shift.
+  | lost_rest(RestReliance, rule: Text)      // The shift came back, and broke this rule.
 
 pub type Record { pub readonly roster: Roster, pub readonly trades: List<Trade> }
 
@@ -39,3 +44,17 @@ pub fn Record.holdings(self, fates: [Fate]) -> List<Holding> {
 }
 
 pub fn holders(holdings: [Holding]) -> List<DoctorId> { holdings.map(holding => holding.doctor) }
+
+// The shifts that a doctor has traded away and not got back, each with the trade that took it.
+pub fn Record.given_up(self, fates: [Fate], doctor: DoctorId) -> Map<ShiftId, TradeId> {
+  var given = Map<ShiftId, TradeId>()
+  for id, trade in @trades {
+    if fates[id] is not :standing { continue }
+    for move in trade.moves {
+      if move.from.doctor == doctor { given[move.shift] = id }
+      if move.to == doctor { _ = given.swap_remove(move.shift) }
+    }
+  }
+
+  given
+}

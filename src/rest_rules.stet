@@ -24,6 +24,8 @@ pub fn check(published: Roster, shifts: [ShiftId]) -> List<Breach> {
   RestRules.breaches(shifts.map(shift => Duty.of(published.shifts[shift])))
 }
 
+pub fn Breach.involves(self, shift: Shift) -> Bool { @shifts.has(shift.name) }
+
 pub data Unrested { doctor: DoctorId, breach: Breach }
 
 // Every breach in a roster, where `holders` has the doctor for each shift.

@@ -1,10 +1,21 @@
 // Works out which trades fall when one is canceled.
-import ./record { Fate, Record, Trade, TradeId }
+import ./record { Fate, Holding, Record, Trade, TradeId }
+import ./rest_rules { Breach, Unrested }
+import ./roster { DoctorId, Roster }
 
 // Returns every trade's fate once `canceled` and all that has to go with it are undone.
+//
+// A trade that relied on a fallen one for rest only falls if a rule is now really broken. Undoing
+// it gives shifts back in turn, so this goes round until nobody lacks rest. It fails with Unrested
+// if the record doesn't account for a breach, since no trade may then be undone to mend it.
 pub fn fates_without(record: Record, fates: [Fate], canceled: TradeId) -> List<Fate> {
+  before = record.holdings(fates)
   var after = copy fates
   undo(record, edit after, canceled, :canceled)
+  while earliest_clash(record.roster, before, record.holdings(after)) is some(clash) {
+    undo(record, edit after, clash.trade, fate_by_rest(record, fates, after, clash))
+  }
+
   after
 }
 
@@ -25,4 +36,56 @@ fn fate_by_shifts(trade: Trade, fates: [Fate]) -> Fate {
   }
 
   :standing
+}
+
+// With the shift that this trade gave them, and those that they had before it, a doctor lacks rest.
+data Clash { trade: TradeId, doctor: DoctorId, breach: Breach }
+
+// The earliest goes first because undoing it may cure later clashes, and spare their trades.
+fn earliest_clash(published: Roster, before: [Holding], after: [Holding]) -> Clash? {
+  // Losing a shift never costs rest, so only the doctors who get one back are checked.
+  var doctors = Set<DoctorId>()
+  for shift, holding in after {
+    if holding.doctor != before[shift].doctor { doctors.add(holding.doctor) }
+  }
+
+  var clashes = List<Clash>()
+  for doctor in doctors {
+    if first_clash(published, after, doctor) is some(clash) { clashes.push(clash) }
+  }
+
+  clashes.min_by(clash => clash.trade)
+}
+
+// Takes a doctor's shifts in the order they got them, and finds the first that's one too many.
+fn first_clash(published: Roster, holdings: [Holding], doctor: DoctorId) -> Clash? {
+  shifts = roster.shifts_of(doctor, record.holders(holdings))
+  breaches = rest_rules.check(published, shifts)
+  if breaches.is_empty() { return none }
+
+  involved =
+    shifts.filter(shift => breaches.any(breach => breach.involves(published.shifts[shift])))
+  for trade in involved.filter_map(shift => holdings[Int(shift)].by).sorted() {
+    held_by_then = involved.filter(shift => holdings[Int(shift)].by is not some(by) or by <= trade)
+    if rest_rules.check(published, held_by_then).first() is some(breach) {
+      return Clash { trade, doctor, breach }
+    }
+  }
+
+  fail Unrested { doctor, breach: breaches[0] }
+}
+
+fn fate_by_rest(record: Record, before: [Fate], after: [Fate], clash: Clash) -> Fate {
+  causes = record.trades[clash.trade].for_rest.filter(reliance => {
+    reliance.doctor == clash.doctor
+      and after[reliance.on] is not :standing
+      and clash.breach.involves(record.roster.shifts[reliance.freed])
+  })
+
+  // One that fell just now explains more than one that fell in an earlier cancellation.
+  cause = causes.first_where(reliance => before[reliance.on] is :standing)
+    else causes.first()
+    else fail Unrested { doctor: clash.doctor, breach: clash.breach }
+
+  :lost_rest(cause, rule: clash.breach.rule)
 }
