@@ -2,6 +2,7 @@
 
 ## Open questions about the spec
 - **Does a trade fall if it once relied on the canceled one for rest, but no longer needs it?** Here it stands, since the spec asks which trades *must* be undone. Say Ann gave up Saturday night, took Sunday, and has since passed Sunday on. Canceling the first deal upsets nobody else. If Sunday later comes back to her, the trade that gave it to her is undone then, although it's older than the one being canceled.
+- **Must the fewest possible trades be undone?** The spec only forbids undoing one that didn't rely on a canceled one. A trade that relied on a fallen one for a shift always falls, even if its giver happens to get that shift back anyway. For rest, the aim is to undo none needlessly, but where three trades clash with each other in turn, one may fall that could have stood.
 - **What about a shift that has already been worked?** Requests carry no dates, so every shift is taken to be still ahead.
 - **Which rest rules apply?** The spec gives none, so the older roster has three: 11 hours between shifts, at most 72 hours in any 168, and at most two weekends running.
 - **May a senior doctor cover a junior's shift?** No. "The required grade" is read as exactly that grade.

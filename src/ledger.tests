@@ -195,6 +195,19 @@ test "of the trades in a breach, the one that first made it too much is undone" 
   expect ledger.unwound("T1") == ["T1", "T3 on T1 for rest"]
 }
 
+test "a trade stands if undoing it wouldn't mend the breach" {
+  var ledger = traded(
+    ["ann sat1-night sat2-day", "bob", "cat sat3-day", "dan sat1-day"],
+    [
+      "favor T1 ann sat2-day bob",
+      "favor T2 cat sat3-day ann",
+      "swap T3 ann sat1-night dan sat1-day",
+    ],
+  )
+
+  expect ledger.unwound("T1") == ["T1", "T2 on T1 for rest"]
+}
+
 test "a trade that relied on the canceled one to stay within 72 hours is undone" {
   var ledger = traded(
     ["ann mon1-day tue1-day wed1-day thu1-day fri1-day sat1-day", "bob", "cat sun1-day"],

@@ -1,5 +1,4 @@
 import ./helpers { ward }
-import ./lines { BadLine }
 
 fn two_doctors() -> Roster { ward(["ann sat1-day", "bob sun1-day"]) }
 

@@ -10,10 +10,12 @@ import ./roster { DoctorId, Roster }
 // if the record doesn't account for a breach, since no trade may then be undone to mend it.
 pub fn fates_without(record: Record, fates: [Fate], canceled: TradeId) -> List<Fate> {
   before = record.holdings(fates)
-  var after = copy fates
-  undo(record, edit after, canceled, :canceled)
+  var settled = copy fates
+  undo(record, fates, edit settled, canceled, :canceled)
+
+  var after = copy settled
   while earliest_clash(record.roster, before, record.holdings(after)) is some(clash) {
-    undo(record, edit after, clash.trade, fate_by_rest(record, fates, after, clash))
+    undo(record, settled, edit after, clash.trade, fate_by_rest(record, fates, after, clash))
   }
 
   after
@@ -21,10 +23,17 @@ pub fn fates_without(record: Record, fates: [Fate], canceled: TradeId) -> List<F
 
 // Undoes one trade, and each that passed on a shift which it moved. A trade only relies on earlier
 // ones, so one pass follows a chain to its end.
-fn undo(record: Record, edit fates: List<Fate>, first: TradeId, take fate: Fate) {
+//
+// Later trades start again from their `settled` fates. One that was undone to mend a breach may be
+// harmless now that an earlier one has fallen, and if it isn't, it will clash again.
+fn undo(record: Record, settled: [Fate], edit fates: List<Fate>, first: TradeId, take fate: Fate) {
   fates[first] = fate
   for later in first + 1..fates.size {
-    if fates[later] is :standing { fates[later] = fate_by_shifts(record.trades[later], fates) }
+    fates[later] = if settled[later] is :standing {
+      fate_by_shifts(record.trades[later], fates)
+    } else {
+      settled[later]
+    }
   }
 }
 

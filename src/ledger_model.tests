@@ -1,0 +1,194 @@
+// Checks the ledger against the spec's own words, on generated histories in a small, crowded ward.
+// The model has its own rest rules, and never looks at the ledger's record of reliance.
+import random
+import ./helpers { ward }
+import ./ledger { Ledger, Refusal }
+import ./requests { Deal }
+import ./roster { DoctorId, Roster, ShiftId }
+
+fn crowded_ward() -> Roster {
+  ward([
+    "ann sat1-day sun1-night sat2-night",
+    "bob sat1-night sun2-day sat4-day",
+    "cat sun1-day sat3-day sun3-day",
+    "dan sat2-day sat3-night",
+    "eve",
+    "fay sat4-night",
+    "gus sun4-day",
+  ])
+}
+
+// Each shift here is within one weekend, and no weekend has 72 hours, so two rules are enough.
+fn is_rested(published: Roster, shifts: [Int]) -> Bool {
+  starts = shifts.map(shift => published.shifts[shift].starts.moment).sorted()
+  for later in 1..starts.size {
+    if starts[later] - starts[later - 1] < 12h + 11h { return false }
+  }
+
+  weeks = shifts.map(shift => Int(published.shifts[shift].name[3]))
+  not weeks.any(week => weeks.has(week + 1) and weeks.has(week + 2))
+}
+
+fn worked_by(doctor: Int, holders: [Int]) -> List<Int> {
+  var shifts = List<Int>()
+  for shift, holder in holders {
+    if holder == doctor { shifts.push(shift) }
+  }
+
+  shifts
+}
+
+fn is_allowed(published: Roster, holders: [Int]) -> Bool {
+  for shift, holder in holders {
+    if published.doctors[holder].grade != published.shifts[shift].grade { return false }
+  }
+
+  holders.all(doctor => is_rested(published, worked_by(doctor, holders)))
+}
+
+data Handover { shift: Int, from: Int, to: Int }
+
+// `stood` lists the trades that stood when this one was made.
+data Made { handovers: List<Handover>, stood: List<Int> }
+
+type Model { published: Roster, made: List<Made> = [], standing: List<Int> = [] }
+
+// Makes these trades in order. It's none if someone would give a shift that they don't have.
+fn Model.holders_after(self, trades: [Int]) -> List<Int>? {
+  var holders = @published.shifts.map(shift => Int(shift.rostered))
+  for id in trades {
+    for handover in @made[id].handovers {
+      if holders[handover.shift] != handover.from { return none }
+      holders[handover.shift] = handover.to
+    }
+  }
+
+  holders
+}
+
+fn Model.works(self, trades: [Int]) -> Bool {
+  @holders_after(trades) is some(holders) and is_allowed(@published, holders)
+}
+
+fn Model.holders(self) -> List<Int> { @holders_after(@standing) else panic("these trades work") }
+
+// The handovers that stood when a trade was made, and have been undone since.
+fn Model.lost_since(self, id: Int) -> List<Handover> {
+  @made[id].stood
+    .filter(other => not @standing.has(other))
+    .flat_map(other => @made[other].handovers)
+}
+
+fn Model.relied_for_shift(self, id: Int) -> Bool {
+  lost = @lost_since(id)
+  @made[id].handovers.any(handover => {
+    lost.any(earlier => earlier.shift == handover.shift and earlier.to == handover.from)
+  })
+}
+
+// Whether the trade would have been refused if its takers still had the shifts that they'd lost.
+fn Model.relied_for_rest(self, id: Int) -> Bool {
+  holders = @holders_after(@made[id].stood + [id]) else panic("it worked then")
+  @made[id].handovers.any(handover => {
+    back = @lost_since(id).filter(earlier => earlier.from == handover.to).map(lost => lost.shift)
+    not is_rested(@published, Set.of(worked_by(handover.to, holders) + back).keys())
+  })
+}
+
+type Step = swap(u8, u8) | favor(shift: u8, taker: u8) | cancel(u8)
+
+fn try_trade(edit book: Ledger, edit model: Model, shift: Int, taker: Int, in_return: Int?) {
+  giver = model.holders()[shift]
+  var handovers: List<Handover> = [Handover { shift, from: giver, to: taker }]
+  if in_return is some(other) {
+    handovers.push(Handover { shift: other, from: taker, to: giver })
+  }
+
+  id = model.made.size
+  model.made.push(Made { handovers, stood: model.standing })
+  is_good = giver != taker and model.works(model.standing + [id])
+  if is_good { model.standing.push(id) } else { _ = model.made.pop() }
+
+  deal = Deal {
+    name: "T{id}",
+    giver: DoctorId(giver),
+    shift: ShiftId(shift),
+    taker: DoctorId(taker),
+    in_return: in_return.map(other => ShiftId(other)),
+  }
+
+  if is_good { expect book.trade(deal) == id } else { expect book.trade(deal) fails Refusal(_) }
+}
+
+// How many trades fell with another, and how many of those that fell for rest could be put back.
+data Tally { fallen: Int = 0, needless: Int = 0 }
+
+fn cancel(edit book: Ledger, edit model: Model, id: Int, edit tally: Tally) {
+  undone = book.cancel("T{id}").map(other => Int(other))
+  expect undone.has(id) and model.standing.has(id)
+  expect undone.all(other => model.standing.has(other))
+  model.standing.retain(other => not undone.has(other))
+
+  for other in undone.filter(other => other != id) {
+    tally.fallen += 1
+    if model.relied_for_shift(other) { continue }
+    expect model.relied_for_rest(other)
+    if model.works((model.standing + [other]).sorted()) { tally.needless += 1 }
+  }
+}
+
+fn play(steps: [Step]) -> Tally {
+  published = crowded_ward()
+  var book = Ledger.new(published), model = Model { published }, tally = Tally {}
+  count = published.shifts.size
+  for step in steps {
+    match step {
+      :swap(first, second) => {
+        other = Int(second) % count
+        try_trade(edit book, edit model, Int(first) % count, model.holders()[other], other)
+      }
+      :favor(shift, taker) => try_trade(
+        edit book,
+        edit model,
+        Int(shift) % count,
+        Int(taker) % published.doctors.size,
+        none,
+      )
+      :cancel(which) => if not model.standing.is_empty() {
+        id = model.standing[Int(which) % model.standing.size]
+        cancel(edit book, edit model, id, edit tally)
+      }
+    }
+
+    expect model.works(model.standing)
+    expect book.position().holders.map(doctor => Int(doctor)) == model.holders()
+  }
+
+  tally
+}
+
+test "any history keeps the spec's rules" (steps: List<Step>) { _ = play(steps) }
+
+// Generated lists are short, and it takes many trades to build up a tangle.
+test "long histories keep the spec's rules" {
+  set_time_limit(120s)
+  var rng = random.new(1), fallen = 0
+  for _ in 0..1000 {
+    steps = List.filled_by(80, _ => {
+      (a, b) = (u8(rng.below(256)), u8(rng.below(256)))
+      match rng.below(10) {
+        0 => Step.cancel(a)
+        1..=4 => Step.swap(a, b)
+        else => Step.favor(a, b)
+      }
+    })
+
+    tally = play(steps)
+    fallen += tally.fallen
+
+    // The spec doesn't ask for this, and a rare tangle breaks it (see NOTES.md), but none of these.
+    expect tally.needless == 0
+  }
+
+  expect fallen > 2000
+}
