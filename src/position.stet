@@ -1,5 +1,5 @@
 // Who works what and who owes whom at one moment, in a form that either roster can give.
-import ./roster { DoctorId }
+import ./roster { DoctorId, ShiftId }
 
 pub data Position { holders: List<DoctorId>, favors: Favors }
 
@@ -24,4 +24,26 @@ fn Favors.change(edit self, pair: (DoctorId, DoctorId), by: Int) {
 // This is negative if it's the other doctor who owes.
 pub fn Favors.owed(self, doctor: DoctorId, other: DoctorId) -> Int {
   @balances.get((doctor, other)) else 0
+}
+
+// Each pair of doctors whose balance differs, in both orders.
+pub fn Favors.differences(self, other: Favors) -> List<(DoctorId, DoctorId)> {
+  pairs = @balances.keys() + other.balances.keys().filter(pair => not @balances.has(pair))
+  pairs.filter(pair => @owed(pair.0, pair.1) != other.owed(pair.0, pair.1))
+}
+
+// A shift that two positions give to different doctors.
+pub data Difference { shift: ShiftId, first: DoctorId, second: DoctorId }
+
+pub fn differences(first: Position, second: Position) -> List<Difference> {
+  require first.holders.size == second.holders.size
+
+  var found = List<Difference>()
+  for shift, holder in first.holders {
+    if holder != second.holders[shift] {
+      found.push(Difference { shift: ShiftId(shift), first: holder, second: second.holders[shift] })
+    }
+  }
+
+  found
 }

@@ -58,3 +58,7 @@ pub fn Record.given_up(self, fates: [Fate], doctor: DoctorId) -> Map<ShiftId, Tr
 
   given
 }
+
+pub fn Trade.involves(self, doctor: DoctorId) -> Bool {
+  @moves.any(move => move.from.doctor == doctor or move.to == doctor)
+}

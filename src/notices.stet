@@ -1,0 +1,66 @@
+// Works out who needs to be told of a change, and what to tell them.
+import ./position { Position }
+import ./record { Trade }
+import ./roster { DoctorId, Roster, ShiftId }
+
+// What one doctor now owes another. It's negative if they're owed.
+pub data Balance { other: DoctorId, owed: Int }
+
+pub data Notice {
+  doctor: DoctorId,
+  undone: List<Text>,
+  gained: List<ShiftId>,
+  lost: List<ShiftId>,
+  balances: List<Balance>,
+}
+
+// Someone in the middle of a chain may end up with the shifts that they had, but is still told that
+// their trades are off.
+pub fn between(
+  published: Roster,
+  before: Position,
+  after: Position,
+  undone: [Trade],
+) -> List<Notice> {
+  require before.holders.size == after.holders.size
+
+  moved = position.differences(before, after)
+  pairs = before.favors.differences(after.favors).sorted()
+  var notices = List<Notice>()
+  for doctor: DoctorId, _ in published.doctors {
+    notice = Notice {
+      doctor,
+      undone: undone.filter(trade => trade.involves(doctor)).map(trade => trade.name),
+      gained: moved.filter(change => change.second == doctor).map(change => change.shift),
+      lost: moved.filter(change => change.first == doctor).map(change => change.shift),
+      balances: pairs
+        .filter(pair => pair.0 == doctor)
+        .map(pair => Balance { other: pair.1, owed: after.favors.owed(doctor, pair.1) }),
+    }
+
+    if not notice.is_empty() { notices.push(notice) }
+  }
+
+  notices
+}
+
+fn Notice.is_empty(self) -> Bool {
+  @undone.is_empty() and @gained.is_empty() and @lost.is_empty() and @balances.is_empty()
+}
+
+pub fn Notice.message(self, published: Roster) -> Text {
+  var parts = @undone.map(name => "{name} is off")
+  for shift in @gained { parts.push("now works {shift.name}") }
+  for shift in @lost { parts.push("no longer works {shift.name}") }
+  for balance in @balances {
+    other = balance.other.name
+    favors = balance.owed.abs().with_noun("favor", "favors")
+    parts.push(match balance.owed.sign() {
+      1 => "owes {other} {favors}"
+      -1 => "is owed {favors} by {other}"
+      else => "is even with {other}"
+    })
+  }
+
+  parts.join("; ")
+}
