@@ -1,0 +1,80 @@
+// Puts each request to the old roster and to the new, and keeps what came of it.
+import ./ledger { Ledger, Refusal }
+import ./notices { Notice }
+import ./old_roster
+import ./position { Difference, Position }
+import ./record { TradeId }
+import ./requests { Action, Request }
+import ./rest_rules { Unrested }
+import ./roster { Roster, ShiftId }
+
+// What the new roster did with a request.
+pub type Outcome =
+  | traded(TradeId)
+  | unwound(undone: List<TradeId>, tell: List<Notice>)
+  | refused(Refusal)
+
+// In each Difference here, `first` is the old roster's doctor and `second` is the new one's.
+pub data Step {
+  request: Request,
+  old_refusal: Text?,
+  outcome: Outcome,
+  new_differences: List<Difference>,
+  agreed_again: List<ShiftId>,
+}
+
+pub data Replay {
+  steps: List<Step>,
+  book: Ledger,
+  differences: List<Difference>,
+  tell: List<Notice>,  // Those who'd be affected if the new roster replaced the old now.
+  old_breaches: List<Unrested>,
+}
+
+pub fn run(published: Roster, requests: [Request]) -> Replay {
+  var older = old_roster.start(published), book = Ledger.new(published)
+  var steps = List<Step>(), before = List<Difference>()
+  for request in requests {
+    old_refusal = older.apply(published, request.action)
+    outcome = apply(edit book, request.action) catch Refusal(refusal) { Outcome.refused(refusal) }
+
+    after = position.differences(older.position(published), book.position())
+    known = Set.of(before)
+    differing = Set.of(after.map(difference => difference.shift))
+    steps.push(Step {
+      request,
+      old_refusal,
+      outcome,
+      new_differences: after.filter(difference => not known.has(difference)),
+      agreed_again: before
+        .map(difference => difference.shift)
+        .filter(shift => not differing.has(shift)),
+    })
+
+    before = after
+  }
+
+  (old_position, new_position) = (older.position(published), book.position())
+  Replay {
+    steps,
+    book,
+    differences: position.differences(old_position, new_position),
+    tell: notices.between(published, old_position, new_position, []),
+    old_breaches: rest_rules.audit(published, old_position.holders),
+  }
+}
+
+fn apply(edit book: Ledger, action: Action) -> Outcome {
+  match action {
+    :trade(deal) => :traded(book.trade(deal))
+    :cancel(name) => {
+      before = book.position()
+      undone = book.cancel(name)
+      trades = undone.map(id => book.record.trades[id])
+      :unwound(undone, tell: notices.between(book.record.roster, before, book.position(), trades))
+    }
+  }
+}
+
+// Whether both rosters end with the same doctor on each shift, and the same favors owed.
+pub fn Replay.ends_alike(self) -> Bool { @tell.is_empty() }
