@@ -1,0 +1,79 @@
+// Words a replay for the person who keeps the roster.
+import ./ledger { Ledger }
+import ./notices { Notice }
+import ./record { Record, RestReliance, TradeId }
+import ./replay { Outcome, Step }
+import ./roster { Roster, ShiftId }
+
+fn step_text(book: Ledger, step: Step) -> Text {
+  published = book.record.roster
+  var details = verdicts(published, step) + consequences(book, step.outcome)
+  for difference in step.new_differences {
+    details.push(
+      "{published.shifts[difference.shift].name} now differs:"
+        + " old has {published.doctors[difference.first].name},"
+        + " new has {published.doctors[difference.second].name}"
+    )
+  }
+
+  for shift in step.agreed_again {
+    details.push("{published.shifts[shift].name} no longer differs")
+  }
+
+  section("line {step.request.line_number}: {step.request.text}", details)
+}
+
+fn verdicts(published: Roster, step: Step) -> List<Text> {
+  older: Text = if step.old_refusal is some(reason) { "refused, as {reason}" } else { "accepted" }
+  newer: Text = match step.outcome {
+    :traded(_) | :unwound(_, _) => "accepted"
+    :refused(refusal) => "refused, as {refusal.reason(published)}"
+  }
+
+  if older == newer { ["both: {older}"] } else { ["old: {older}", "new: {newer}"] }
+}
+
+fn consequences(book: Ledger, outcome: Outcome) -> List<Text> {
+  match outcome {
+    :traded(id) => reliances(book.record, id).map(reliance => "relies {reliance}")
+    :unwound(undone, tell) => undone.filter_map(id => why_undone(book, id))
+      + tell.map(notice => notice_text(book.record.roster, notice))
+    :refused(_) => []
+  }
+}
+
+fn reliances(record: Record, id: TradeId) -> List<Text> {
+  trade = record.trades[id]
+  trade.moves.filter_map(move => move.from.by.map(source => for_shift(record, source, move.shift)))
+    + trade.for_rest.map(reliance => for_rest(record, reliance))
+}
+
+// This is none for the trade that was canceled, which needs no explaining.
+fn why_undone(book: Ledger, id: TradeId) -> Text? {
+  reliance = match book.fates[id] {
+    :standing => panic("a trade that has fallen never stands again")
+    :canceled => return none
+    :lost_shift(on, shift) => for_shift(book.record, on, shift)
+    :lost_rest(lost, rule) => "{for_rest(book.record, lost)} ({rule})"
+  }
+
+  "new also undoes {book.record.trades[id].name}, which relied {reliance}"
+}
+
+fn for_shift(record: Record, on: TradeId, shift: ShiftId) -> Text {
+  "on {record.trades[on].name} for {record.roster.shifts[shift].name}"
+}
+
+fn for_rest(record: Record, reliance: RestReliance) -> Text {
+  doctor = record.roster.doctors[reliance.doctor].name
+  freed = record.roster.shifts[reliance.freed].name
+  "on {record.trades[reliance.on].name} for {doctor} to rest during {freed}"
+}
+
+fn notice_text(published: Roster, notice: Notice) -> Text {
+  "tell {notice.doctor.name}: {notice.message(published)}"
+}
+
+fn section(heading: Str, details: [Text]) -> Text {
+  "{heading}\n" + details.map(detail => "  {detail}\n").join("")
+}

@@ -1,0 +1,59 @@
+import ./helpers { ward }
+import ./requests
+
+fn replayed(script: [Str]) -> replay.Replay {
+  published = ward(["ann sat1-night", "bob", "cat sun1-day", "dan sat3-day"])
+  replay.run(published, requests.parse(published, script.join("\n")))
+}
+
+fn last_step(script: [Str]) -> Text {
+  ended = replayed(script)
+  step_text(ended.book, ended.steps[script.size - 1]).trim_end()
+}
+
+test "a trade is shown with what it relies on" {
+  expect last_step([
+    "favor T1 ann sat1-night bob",
+    "favor T2 cat sun1-day dan",
+    "favor T3 dan sun1-day ann",
+  ]) == """
+    line 3: favor T3 dan sun1-day ann
+      both: accepted
+      relies on T2 for sun1-day
+      relies on T1 for ann to rest during sat1-night
+    """
+}
+
+test "a cancellation is shown with what else fell and why, whom to tell, and what now differs" {
+  expect last_step([
+    "favor T1 ann sat1-night bob",
+    "favor T2 cat sun1-day ann",
+    "swap T3 bob sat1-night dan sat3-day",
+    "cancel T1",
+  ]) == """
+    line 4: cancel T1
+      both: accepted
+      new also undoes T2, which relied on T1 for ann to rest during sat1-night (11 hours between shifts)
+      new also undoes T3, which relied on T1 for sat1-night
+      tell ann: T1 is off; T2 is off; now works sat1-night; no longer works sun1-day; is even with bob; is even with cat
+      tell bob: T1 is off; T3 is off; no longer works sat3-day; is even with ann
+      tell cat: T2 is off; now works sun1-day; is even with ann
+      tell dan: T3 is off; now works sat3-day; no longer works sat1-night
+      sun1-day now differs: old has ann, new has cat
+      sat3-day now differs: old has bob, new has dan
+    """
+}
+
+test "each roster's answer is shown when they disagree" {
+  expect last_step([
+    "favor T1 ann sat1-night bob",
+    "favor T2 cat sun1-day ann",
+    "cancel T1",
+    "cancel T2",
+  ]) == """
+    line 4: cancel T2
+      old: accepted
+      new: refused, as T2 isn't in force
+      sun1-day no longer differs
+    """
+}
