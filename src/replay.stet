@@ -23,12 +23,16 @@ pub data Step {
   agreed_again: List<ShiftId>,
 }
 
+// How one roster stands after the last request.
+pub data Ending { position: Position, breaches: List<Unrested> }
+
 pub data Replay {
   steps: List<Step>,
   book: Ledger,
+  older: Ending,
+  newer: Ending,
   differences: List<Difference>,
   tell: List<Notice>,  // Those who'd be affected if the new roster replaced the old now.
-  old_breaches: List<Unrested>,
 }
 
 pub fn run(published: Roster, requests: [Request]) -> Replay {
@@ -58,10 +62,15 @@ pub fn run(published: Roster, requests: [Request]) -> Replay {
   Replay {
     steps,
     book,
+    older: ending(published, old_position),
+    newer: ending(published, new_position),
     differences: position.differences(old_position, new_position),
     tell: notices.between(published, old_position, new_position, []),
-    old_breaches: rest_rules.audit(published, old_position.holders),
   }
+}
+
+fn ending(published: Roster, take last: Position) -> Ending {
+  Ending { breaches: rest_rules.audit(published, last.holders), position: last }
 }
 
 fn apply(edit book: Ledger, action: Action) -> Outcome {

@@ -12,12 +12,12 @@ test "the rosters part when a cancellation has consequences, and can meet again"
   sunday = Difference { shift: ShiftId(1), first: DoctorId(0), second: DoctorId(2) }
   expect parted.steps.map(step => step.new_differences) == [[], [], [sunday]]
   expect parted.differences == [sunday] and not parted.ends_alike()
-  expect parted.old_breaches.map(found => found.doctor) == [DoctorId(0)]
+  expect parted.older.breaches.map(found => found.doctor) == [DoctorId(0)]
 
   met = replayed(script + ["cancel T2"])
   last = met.steps[3]
   expect last.old_refusal is none and last.outcome is :refused(:not_in_force(_))
-  expect last.agreed_again == [ShiftId(1)] and met.ends_alike() and met.old_breaches.is_empty()
+  expect last.agreed_again == [ShiftId(1)] and met.ends_alike() and met.older.breaches.is_empty()
 }
 
 test "rosters with the same shifts still differ if their favors do" {

@@ -1,18 +1,74 @@
 // Words a replay for the person who keeps the roster.
 import ./ledger { Ledger }
 import ./notices { Notice }
+import ./position { Difference, Favors }
 import ./record { Record, RestReliance, TradeId }
-import ./replay { Outcome, Step }
-import ./roster { Roster, ShiftId }
+import ./replay { Ending, Outcome, Replay, Step }
+import ./roster { DoctorId, Roster, ShiftId }
+
+pub fn full(ended: Replay) -> Text {
+  ended.steps.map(step => "{step_text(ended.book, step)}\n").join("") + summary(ended)
+}
+
+// Just how the two rosters end.
+pub fn summary(ended: Replay) -> Text {
+  published = ended.book.record.roster
+  shifts = ended.differences.map(difference => {
+    "{published.shifts[difference.shift].name}: {both_holders(published, difference)}"
+  })
+
+  tell = ended.tell.map(notice => notice_text(published, notice))
+  var text: Text = if ended.ends_alike() {
+    "The rosters end alike.\n"
+  } else {
+    "The rosters end differently.\n"
+  }
+
+  for (heading, details) in [
+    ("Shifts that differ:", shifts),
+    ("Favors that differ:", differing_favors(ended)),
+    ("Rest rules broken in the old roster:", breaches(published, ended.older)),
+    ("Rest rules broken in the new roster:", breaches(published, ended.newer)),
+    ("To change from the old roster to the new:", tell),
+  ] {
+    if not details.is_empty() { text.add("\n{section(heading, details)}") }
+  }
+
+  text
+}
+
+fn both_holders(published: Roster, difference: Difference) -> Text {
+  "old has {difference.first.name}, new has {difference.second.name}"
+}
+
+fn differing_favors(ended: Replay) -> List<Text> {
+  published = ended.book.record.roster
+  older = ended.older.position.favors
+  newer = ended.newer.position.favors
+  older.differences(newer).filter(pair => pair.0 < pair.1).sorted().map(pair => {
+    "old says {debt(published, older, pair)}, new says {debt(published, newer, pair)}"
+  })
+}
+
+fn debt(published: Roster, favors: Favors, pair: (DoctorId, DoctorId)) -> Text {
+  owed = favors.owed(pair.0, pair.1)
+  (debtor, creditor) = if owed < 0 { (pair.1, pair.0) } else { pair }
+  if owed == 0 { return "{debtor.name} is even with {creditor.name}" }
+  "{debtor.name} owes {creditor.name} {owed.abs().with_noun("favor", "favors")}"
+}
+
+fn breaches(published: Roster, ending: Ending) -> List<Text> {
+  ending.breaches.map(found => {
+    "{found.doctor.name} works {found.breach.shifts.join(", ")} ({found.breach.rule})"
+  })
+}
 
 fn step_text(book: Ledger, step: Step) -> Text {
   published = book.record.roster
   var details = verdicts(published, step) + consequences(book, step.outcome)
   for difference in step.new_differences {
     details.push(
-      "{published.shifts[difference.shift].name} now differs:"
-        + " old has {published.doctors[difference.first].name},"
-        + " new has {published.doctors[difference.second].name}"
+      "{published.shifts[difference.shift].name} now differs: {both_holders(published, difference)}"
     )
   }
 

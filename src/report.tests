@@ -57,3 +57,33 @@ test "each roster's answer is shown when they disagree" {
       sun1-day no longer differs
     """
 }
+
+test "rosters that end alike take one line to sum up" {
+  expect full(replayed([])) == "The rosters end alike.\n"
+  expect full(replayed(["favor T1 ann sun1-day bob"])).trim_end() == """
+    line 1: favor T1 ann sun1-day bob
+      both: refused, as ann doesn't have sun1-day
+
+    The rosters end alike.
+    """
+}
+
+test "the summary has the shifts and favors that differ, who lacks rest, and whom to tell" {
+  ended = replayed(["favor T1 ann sat1-night bob", "favor T2 cat sun1-day ann", "cancel T1"])
+  expect summary(ended).trim_end() == """
+    The rosters end differently.
+
+    Shifts that differ:
+      sun1-day: old has ann, new has cat
+
+    Favors that differ:
+      old says cat owes ann 1 favor, new says ann is even with cat
+
+    Rest rules broken in the old roster:
+      ann works sat1-night, sun1-day (11 hours between shifts)
+
+    To change from the old roster to the new:
+      tell ann: no longer works sun1-day; is even with cat
+      tell cat: now works sun1-day; is even with ann
+    """
+}
