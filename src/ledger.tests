@@ -240,3 +240,12 @@ test "a breach that the record doesn't account for refuses the cancellation" {
   expect ledger.cancel("T1") fails :unexplained_breach(_, _)
   expect ledger.fates == [:standing, :standing]
 }
+
+test "a breach in the published roster only blocks a cancellation that would bring it back" {
+  var ledger = traded(["ann sat1-night sun1-day sat5-day", "bob"], ["favor T1 ann sat5-day bob"])
+  expect ledger.unwound("T1") == ["T1"]
+
+  ledger.deal("favor T2 ann sun1-day bob")
+  expect ledger.cancel("T2") fails :unexplained_breach(_, _)
+  expect ledger.who_works() == "ann bob ann"
+}

@@ -87,3 +87,15 @@ test "the summary has the shifts and favors that differ, who lacks rest, and who
       tell cat: now works sun1-day; is even with ann
     """
 }
+
+test "a breach in the published roster is shown for both" {
+  expect summary(replay.run(ward(["ann sat1-night sun1-day"]), [])).trim_end() == """
+    The rosters end alike.
+
+    Rest rules broken in the old roster:
+      ann works sat1-night, sun1-day (11 hours between shifts)
+
+    Rest rules broken in the new roster:
+      ann works sat1-night, sun1-day (11 hours between shifts)
+    """
+}

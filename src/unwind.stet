@@ -1,7 +1,7 @@
 // Works out which trades fall when one is canceled.
 import ./record { Fate, Holding, Record, Trade, TradeId }
 import ./rest_rules { Breach, Unrested }
-import ./roster { DoctorId, Roster }
+import ./roster { DoctorId, Roster, ShiftId }
 
 // Returns every trade's fate once `canceled` and all that has to go with it are undone.
 //
@@ -53,23 +53,33 @@ data Clash { trade: TradeId, doctor: DoctorId, breach: Breach }
 // The earliest goes first because undoing it may cure later clashes, and spare their trades.
 fn earliest_clash(published: Roster, before: [Holding], after: [Holding]) -> Clash? {
   // Losing a shift never costs rest, so only the doctors who get one back are checked.
-  var doctors = Set<DoctorId>()
+  var returned = Map<DoctorId, List<ShiftId>>()
   for shift, holding in after {
-    if holding.doctor != before[shift].doctor { doctors.add(holding.doctor) }
+    if holding.doctor != before[shift].doctor {
+      returned.get_or_insert(holding.doctor, []).push(ShiftId(shift))
+    }
   }
 
   var clashes = List<Clash>()
-  for doctor in doctors {
-    if first_clash(published, after, doctor) is some(clash) { clashes.push(clash) }
+  for doctor, shifts in returned {
+    if first_clash(published, after, doctor, shifts) is some(clash) { clashes.push(clash) }
   }
 
   clashes.min_by(clash => clash.trade)
 }
 
 // Takes a doctor's shifts in the order they got them, and finds the first that's one too many.
-fn first_clash(published: Roster, holdings: [Holding], doctor: DoctorId) -> Clash? {
+fn first_clash(
+  published: Roster,
+  holdings: [Holding],
+  doctor: DoctorId,
+  returned: [ShiftId],
+) -> Clash? {
   shifts = roster.shifts_of(doctor, record.holders(holdings))
+
+  // Any other breach was in the published roster, and isn't this cancellation's doing.
   breaches = rest_rules.check(published, shifts)
+    .filter(breach => returned.any(shift => breach.involves(published.shifts[shift])))
   if breaches.is_empty() { return none }
 
   involved =
