@@ -7,6 +7,7 @@ import ./roster { DoctorId, Roster, ShiftId }
 import ./unwind
 
 pub type Ledger { pub readonly record: Record, pub readonly fates: List<Fate> }
+  claim @fates.size == @record.trades.size
 
 pub type Refusal =
   | on_both_sides(DoctorId)
@@ -34,6 +35,10 @@ pub fn Ledger.new(take published: Roster) -> Ledger {
 }
 
 pub fn Ledger.trade(edit self, deal: Deal) -> TradeId {
+  // A trade that's refused changes nothing, and one that's made undoes no other.
+  claim if fails { identical(self, old self) }
+  claim if succeeds { @fates == old @fates + [Fate.standing] }
+
   if deal.giver == deal.taker { fail Refusal.on_both_sides(deal.giver) }
 
   published = @record.roster
@@ -115,6 +120,8 @@ pub fn Ledger.cancel(edit self, name: Str) -> List<TradeId> {
 }
 
 pub fn Ledger.position(self) -> Position {
+  claim roster.is_staffed(@record.roster, result.holders)
+
   var favors = Favors.new()
   for id, trade in @record.trades {
     if @fates[id] is :standing and trade.moves is [move] {

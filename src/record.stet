@@ -1,6 +1,6 @@
 // The record of trades, and of what each relied on. It only grows: whether a trade still stands is
 // kept beside it, in a list of fates, so that a cancellation can be worked out on a copy of those.
-import ./roster { DoctorId, Roster, ShiftId }
+import ./roster { DoctorId, Roster, ShiftId, is_qualified }
 
 // A trade's position in the record, so a later trade has a larger id.
 pub type TradeId = Size
@@ -25,13 +25,30 @@ pub type Fate =
   | lost_rest(RestReliance, rule: Text)      // The shift came back, and broke this rule.
 
 pub type Record { pub readonly roster: Roster, pub readonly trades: List<Trade> }
+  claim every trade in @trades {
+    every move in trade.moves { keeps_grade(@roster, move) }
+  }
+
+pub spec fn keeps_grade(published: Roster, move: Move) -> Bool {
+  Int(move.shift) < published.shifts.size
+    and is_qualified(published.doctors, move.to, published.shifts[Int(move.shift)])
+}
 
 pub fn Record.new(take published: Roster) -> Record { Record { roster: published, trades: [] } }
 
-pub fn Record.add(edit self, take trade: Trade) { @trades.push(trade) }
+pub fn Record.add(edit self, take trade: Trade) {
+  proved require every move in trade.moves { keeps_grade(@roster, move) }
+
+  @trades.push(trade)
+}
 
 // Each shift is with whoever got it in the latest trade that stands.
 pub fn Record.holdings(self, fates: [Fate]) -> List<Holding> {
+  claim result.size == @roster.shifts.size
+  claim every at, shift in @roster.shifts {
+    is_qualified(@roster.doctors, result[at].doctor, shift)
+  }
+
   var holdings = @roster.shifts.map(shift => Holding { doctor: shift.rostered, by: none })
   for id, trade in @trades {
     if fates[id] is not :standing { continue }

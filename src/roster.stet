@@ -18,6 +18,12 @@ pub spec fn is_qualified(doctors: [Doctor], doctor: DoctorId, shift: Shift) -> B
   Int(doctor) < doctors.size and doctors[Int(doctor)].grade == shift.grade
 }
 
+// Every shift has exactly one doctor, who has the grade that it requires.
+pub spec fn is_staffed(published: Roster, holders: [DoctorId]) -> Bool {
+  holders.size == published.shifts.size
+    and every at, shift in published.shifts { is_qualified(published.doctors, holders[at], shift) }
+}
+
 pub data WrongGrade {}
 
 pub fn Roster.new() -> Roster { Roster {} }
