@@ -7,7 +7,7 @@ import ./roster { DoctorId, Roster, ShiftId }
 import ./unwind
 
 pub type Ledger { pub readonly record: Record, pub readonly fates: List<Fate> }
-  claim @fates.size == @record.trades.size
+  claim @record.explains(@fates)
 
 pub type Refusal =
   | on_both_sides(DoctorId)
@@ -85,6 +85,10 @@ fn checked_move(
 // checker is asked about all that they've given up at once, because a rule such as a limit on hours
 // may only break when several shifts come back.
 fn Ledger.rest_reliances(self, move: Move, shifts: [ShiftId]) -> List<RestReliance> {
+  claim if succeeds {
+    every reliance in result { reliance.on < @record.trades.size }
+  }
+
   published = @record.roster
   given_up = @record.given_up(@fates, move.to)
   away = given_up.keys().filter(shift => shift != move.shift)
@@ -103,6 +107,18 @@ fn Ledger.rest_reliances(self, move: Move, shifts: [ShiftId]) -> List<RestRelian
 
 // Returns the trades that were undone, oldest first, including the canceled one.
 pub fn Ledger.cancel(edit self, name: Str) -> List<TradeId> {
+  claim if fails { identical(self, old self) }
+  claim identical(@record, old @record)
+  claim if succeeds {
+    any id, trade in @record.trades {
+      trade.name == name and unwind.cancels_only(old @fates, @fates, id)
+    }
+  }
+
+  claim if succeeds {
+    every id, fate in @fates { result.has(id) == (fate != (old @fates)[id]) }
+  }
+
   id = @record.trades.find_where(trade => trade.name == name) else fail Refusal.not_in_force(name)
   if @fates[id] is not :standing { fail Refusal.not_in_force(name) }
 

@@ -28,16 +28,46 @@ pub type Record { pub readonly roster: Roster, pub readonly trades: List<Trade> 
   claim every trade in @trades {
     every move in trade.moves { keeps_grade(@roster, move) }
   }
+  claim every id, trade in @trades { relies_on_earlier(trade, id) }
 
 pub spec fn keeps_grade(published: Roster, move: Move) -> Bool {
   Int(move.shift) < published.shifts.size
     and is_qualified(published.doctors, move.to, published.shifts[Int(move.shift)])
 }
 
+pub spec fn relies_on_earlier(trade: Trade, id: Int) -> Bool {
+  every move in trade.moves {
+    if move.from.by is some(source) { source < id }
+  } and every reliance in trade.for_rest { reliance.on < id }
+}
+
+pub spec fn stands(fates: [Fate], id: Int) -> Bool {
+  0 <= id < fates.size and fates[id] is :standing
+}
+
+// A trade only stands if each trade that its shifts came by does. Unless it was canceled itself, it
+// has only fallen if one that it relied on has.
+pub spec fn is_deserved(trade: Trade, fate: Fate, fates: [Fate]) -> Bool {
+  match fate {
+    :standing => every move in trade.moves {
+      if move.from.by is some(source) { stands(fates, source) }
+    }
+    :canceled => true
+    :lost_shift(on, shift) => not stands(fates, on)
+      and any move in trade.moves { move.shift == shift and move.from.by == on }
+    :lost_rest(reliance, _) => not stands(fates, reliance.on) and trade.for_rest.has(reliance)
+  }
+}
+
+pub spec fn Record.explains(self, fates: [Fate]) -> Bool {
+  fates.size == @trades.size and every id, trade in @trades { is_deserved(trade, fates[id], fates) }
+}
+
 pub fn Record.new(take published: Roster) -> Record { Record { roster: published, trades: [] } }
 
 pub fn Record.add(edit self, take trade: Trade) {
   proved require every move in trade.moves { keeps_grade(@roster, move) }
+  proved require relies_on_earlier(trade, @trades.size)
 
   @trades.push(trade)
 }
@@ -47,6 +77,10 @@ pub fn Record.holdings(self, fates: [Fate]) -> List<Holding> {
   claim result.size == @roster.shifts.size
   claim every at, shift in @roster.shifts {
     is_qualified(@roster.doctors, result[at].doctor, shift)
+  }
+
+  claim every holding in result {
+    if holding.by is some(id) { id < @trades.size and stands(fates, id) }
   }
 
   var holdings = @roster.shifts.map(shift => Holding { doctor: shift.rostered, by: none })
@@ -64,6 +98,8 @@ pub fn holders(holdings: [Holding]) -> List<DoctorId> { holdings.map(holding => 
 
 // The shifts that a doctor has traded away and not got back, each with the trade that took it.
 pub fn Record.given_up(self, fates: [Fate], doctor: DoctorId) -> Map<ShiftId, TradeId> {
+  claim every _, id in result { id < @trades.size }
+
   var given = Map<ShiftId, TradeId>()
   for id, trade in @trades {
     if fates[id] is not :standing { continue }

@@ -1,7 +1,20 @@
 // Works out which trades fall when one is canceled.
-import ./record { Fate, Holding, Record, Trade, TradeId }
+import ./record { Fate, Holding, Record, Trade, TradeId, is_deserved }
 import ./rest_rules { Breach, Unrested }
 import ./roster { DoctorId, Roster, ShiftId }
+
+// This trade has been canceled, and no other. Those that had already fallen are as they were.
+pub spec fn cancels_only(before: [Fate], after: [Fate], canceled: Int) -> Bool {
+  before.size == after.size and every id, fate in after {
+    if id == canceled {
+      fate is :canceled
+    } else if before[id] is :standing {
+      fate is not :canceled
+    } else {
+      fate == before[id]
+    }
+  }
+}
 
 // Returns every trade's fate once `canceled` and all that has to go with it are undone.
 //
@@ -9,12 +22,19 @@ import ./roster { DoctorId, Roster, ShiftId }
 // it gives shifts back in turn, so this goes round until nobody lacks rest. It fails with Unrested
 // if the record doesn't account for a breach, since no trade may then be undone to mend it.
 pub fn fates_without(record: Record, fates: [Fate], canceled: TradeId) -> List<Fate> {
+  proved require record.explains(fates)
+  claim if succeeds {
+    record.explains(result) and cancels_only(fates, result, canceled)
+  }
+
   before = record.holdings(fates)
   var settled = copy fates
   undo(record, fates, edit settled, canceled, :canceled)
 
   var after = copy settled
   while earliest_clash(record.roster, before, record.holdings(after)) is some(clash) {
+    invariant record.explains(after) and cancels_only(settled, after, canceled)
+
     undo(record, settled, edit after, clash.trade, fate_by_rest(record, fates, after, clash))
   }
 
@@ -27,6 +47,20 @@ pub fn fates_without(record: Record, fates: [Fate], canceled: TradeId) -> List<F
 // Later trades start again from their `settled` fates. One that was undone to mend a breach may be
 // harmless now that an earlier one has fallen, and if it isn't, it will clash again.
 fn undo(record: Record, settled: [Fate], edit fates: List<Fate>, first: TradeId, take fate: Fate) {
+  proved require fates.size == settled.size and fates.size == record.trades.size
+  claim fates.size == old fates.size
+  claim every id, now in fates {
+    if id < first {
+      now == (old fates)[id]
+    } else if id == first {
+      now == old fate
+    } else if settled[id] is :standing {
+      now is not :canceled and is_deserved(record.trades[id], now, fates)
+    } else {
+      now == settled[id]
+    }
+  }
+
   fates[first] = fate
   for later in first + 1..fates.size {
     fates[later] = if settled[later] is :standing {
@@ -38,6 +72,8 @@ fn undo(record: Record, settled: [Fate], edit fates: List<Fate>, first: TradeId,
 }
 
 fn fate_by_shifts(trade: Trade, fates: [Fate]) -> Fate {
+  claim result is :standing | :lost_shift(_, _) and is_deserved(trade, result, fates)
+
   for move in trade.moves {
     if move.from.by is some(source) and fates[source] is not :standing {
       return :lost_shift(on: source, shift: move.shift)
@@ -52,6 +88,8 @@ data Clash { trade: TradeId, doctor: DoctorId, breach: Breach }
 
 // The earliest goes first because undoing it may cure later clashes, and spare their trades.
 fn earliest_clash(published: Roster, before: [Holding], after: [Holding]) -> Clash? {
+  claim if succeeds and result is some(clash) { after.any(holding => holding.by == clash.trade) }
+
   // Losing a shift never costs rest, so only the doctors who get one back are checked.
   var returned = Map<DoctorId, List<ShiftId>>()
   for shift, holding in after {
@@ -75,6 +113,8 @@ fn first_clash(
   doctor: DoctorId,
   returned: [ShiftId],
 ) -> Clash? {
+  claim if succeeds and result is some(clash) { holdings.any(holding => holding.by == clash.trade) }
+
   shifts = roster.shifts_of(doctor, record.holders(holdings))
 
   // Any other breach was in the published roster, and isn't this cancellation's doing.
@@ -95,6 +135,10 @@ fn first_clash(
 }
 
 fn fate_by_rest(record: Record, before: [Fate], after: [Fate], clash: Clash) -> Fate {
+  claim if succeeds {
+    result is :lost_rest(_, _) and is_deserved(record.trades[clash.trade], result, after)
+  }
+
   causes = record.trades[clash.trade].for_rest.filter(reliance => {
     reliance.doctor == clash.doctor
       and after[reliance.on] is not :standing
