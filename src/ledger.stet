@@ -9,6 +9,11 @@ import ./unwind
 pub type Ledger { pub readonly record: Record, pub readonly fates: List<Fate> }
   claim @record.explains(@fates)
 
+  // Nobody has given away a shift that wasn't theirs to give.
+  claim every id, trade in @record.trades {
+    every move in trade.moves { @record.is_held(Int(move.shift), move.from, @fates, id) }
+  }
+
 pub type Refusal =
   | on_both_sides(DoctorId)
   | not_holder(DoctorId, ShiftId)

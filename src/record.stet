@@ -63,6 +63,28 @@ pub spec fn Record.explains(self, fates: [Fate]) -> Bool {
   fates.size == @trades.size and every id, trade in @trades { is_deserved(trade, fates[id], fates) }
 }
 
+// The doctor really got the shift in the way that the holding says.
+pub spec fn Record.gave(self, shift: Int, holding: Holding) -> Bool {
+  if holding.by is some(source) {
+    source < @trades.size and any move in @trades[source].moves {
+      Int(move.shift) == shift and move.to == holding.doctor
+    }
+  } else {
+    0 <= shift < @roster.shifts.size and @roster.shifts[shift].rostered == holding.doctor
+  }
+}
+
+// The doctor got the shift, and still has it after those of the first `count` trades that stand.
+pub spec fn Record.is_held(self, shift: Int, holding: Holding, fates: [Fate], count: Int) -> Bool {
+  @gave(shift, holding) and every id, trade in @trades {
+    every move in trade.moves {
+      if id < count and stands(fates, id) and Int(move.shift) == shift {
+        holding.by is some(source) and id <= source
+      }
+    }
+  }
+}
+
 pub fn Record.new(take published: Roster) -> Record { Record { roster: published, trades: [] } }
 
 pub fn Record.add(edit self, take trade: Trade) {
@@ -83,10 +105,17 @@ pub fn Record.holdings(self, fates: [Fate]) -> List<Holding> {
     if holding.by is some(id) { id < @trades.size and stands(fates, id) }
   }
 
+  claim every at, holding in result { @is_held(at, holding, fates, @trades.size) }
+
   var holdings = @roster.shifts.map(shift => Holding { doctor: shift.rostered, by: none })
   for id, trade in @trades {
+    invariant every at, holding in holdings { @is_held(at, holding, fates, id) }
+
     if fates[id] is not :standing { continue }
-    for move in trade.moves {
+    for index, move in trade.moves {
+      invariant every at, holding in holdings { @is_held(at, holding, fates, id) }
+      invariant every done in trade.moves[..index] { holdings[Int(done.shift)].by == id }
+
       holdings[Int(move.shift)] = Holding { doctor: move.to, by: id }
     }
   }
