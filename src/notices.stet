@@ -8,10 +8,50 @@ pub data Balance { other: DoctorId, owed: Int }
 
 pub data Notice {
   doctor: DoctorId,
-  undone: List<Text>,
-  gained: List<ShiftId>,
-  lost: List<ShiftId>,
-  balances: List<Balance>,
+  undone: List<Text> = [],
+  gained: List<ShiftId> = [],
+  lost: List<ShiftId> = [],
+  balances: List<Balance> = [],
+}
+
+// The notice has each shift that its doctor gains or loses, each of their trades that's undone, and
+// each of their balances that changes.
+pub spec fn Notice.is_complete(self, before: Position, after: Position, undone: [Trade]) -> Bool {
+  has_shifts = before.holders.size == after.holders.size and every shift, had in before.holders {
+    if had != after.holders[shift] {
+      (had != @doctor or @lost.has(ShiftId(shift)))
+        and (after.holders[shift] != @doctor or @gained.has(ShiftId(shift)))
+    }
+  }
+
+  has_trades = every trade in undone {
+    every move in trade.moves {
+      if move.from.doctor == @doctor or move.to == @doctor { @undone.has(trade.name) }
+    }
+  }
+
+  has_favors = every other: DoctorId {
+    if before.favors.owed(@doctor, other) != after.favors.owed(@doctor, other) {
+      @balances.has(Balance { other, owed: after.favors.owed(@doctor, other) })
+    }
+  }
+
+  has_shifts and has_trades and has_favors
+}
+
+// A doctor only goes without a notice if a blank one would leave nothing out.
+pub spec fn tell_everyone(
+  notices: [Notice],
+  published: Roster,
+  before: Position,
+  after: Position,
+  undone: [Trade],
+) -> Bool {
+  every notice in notices { notice.is_complete(before, after, undone) }
+    and every index in 0..published.doctors.size {
+      any notice in notices { Int(notice.doctor) == index }
+        or Notice { doctor: DoctorId(index) }.is_complete(before, after, undone)
+    }
 }
 
 // Someone in the middle of a chain may end up with the shifts that they had, but is still told that
@@ -23,6 +63,7 @@ pub fn between(
   undone: [Trade],
 ) -> List<Notice> {
   require before.holders.size == after.holders.size
+  claim tell_everyone(result, published, before, after, undone)
 
   moved = position.differences(before, after)
   pairs = before.favors.differences(after.favors).sorted()
@@ -38,6 +79,7 @@ pub fn between(
         .map(pair => Balance { other: pair.1, owed: after.favors.owed(doctor, pair.1) }),
     }
 
+    prove notice.is_complete(before, after, undone)
     if not notice.is_empty() { notices.push(notice) }
   }
 

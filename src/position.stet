@@ -28,6 +28,10 @@ pub fn Favors.owed(self, doctor: DoctorId, other: DoctorId) -> Int {
 
 // Each pair of doctors whose balance differs, in both orders.
 pub fn Favors.differences(self, other: Favors) -> List<(DoctorId, DoctorId)> {
+  claim every pair: (DoctorId, DoctorId) {
+    result.has(pair) == (@owed(pair.0, pair.1) != other.owed(pair.0, pair.1))
+  }
+
   pairs = @balances.keys() + other.balances.keys().filter(pair => not @balances.has(pair))
   pairs.filter(pair => @owed(pair.0, pair.1) != other.owed(pair.0, pair.1))
 }
@@ -35,8 +39,17 @@ pub fn Favors.differences(self, other: Favors) -> List<(DoctorId, DoctorId)> {
 // A shift that two positions give to different doctors.
 pub data Difference { shift: ShiftId, first: DoctorId, second: DoctorId }
 
+pub spec fn lists_every_difference(found: [Difference], first: Position, second: Position) -> Bool {
+  first.holders.size == second.holders.size and every shift, holder in first.holders {
+    (holder != second.holders[shift]) == any each in found {
+      Int(each.shift) == shift and each.first == holder and each.second == second.holders[shift]
+    }
+  }
+}
+
 pub fn differences(first: Position, second: Position) -> List<Difference> {
   require first.holders.size == second.holders.size
+  claim lists_every_difference(result, first, second)
 
   var found = List<Difference>()
   for shift, holder in first.holders {

@@ -36,6 +36,16 @@ pub data Replay {
 }
 
 pub fn run(published: Roster, requests: [Request]) -> Replay {
+  claim if succeeds {
+    position.lists_every_difference(
+      result.differences, result.older.position, result.newer.position,
+    )
+  }
+
+  claim if succeeds {
+    notices.tell_everyone(result.tell, published, result.older.position, result.newer.position, [])
+  }
+
   var older = old_roster.start(published), book = Ledger.new(published)
   var steps = List<Step>(), before = List<Difference>()
   for request in requests {
@@ -74,6 +84,17 @@ fn ending(published: Roster, take last: Position) -> Ending {
 }
 
 fn apply(edit book: Ledger, action: Action) -> Outcome {
+  claim if succeeds and action is :cancel(_) {
+    result is :unwound(undone, tell)
+      and notices.tell_everyone(
+        tell,
+        book.record.roster,
+        (old book).position(),
+        book.position(),
+        undone.map(id => book.record.trades[id]),
+      )
+  }
+
   match action {
     :trade(deal) => :traded(book.trade(deal))
     :cancel(name) => {
