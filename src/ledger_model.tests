@@ -1,4 +1,4 @@
-// Checks the ledger against the spec's own words, on generated histories in a small, crowded ward.
+// Checks the ledger against the spec's own words, on generated histories in small, crowded wards.
 // The model has its own rest rules, and never looks at the ledger's record of reliance.
 import random
 import ./helpers { ward }
@@ -18,11 +18,21 @@ fn crowded_ward() -> Roster {
   ])
 }
 
-// Each shift here is within one weekend, and no weekend has 72 hours, so two rules are enough.
+fn busy_week() -> Roster {
+  ward([
+    "ann mon1-day-a tue1-day-a wed1-day-a thu1-day-a fri1-day-a sat1-day-a",
+    "bob tue1-day-b wed1-day-b thu1-day-b sat1-day-b sun1-day-b",
+    "cat mon1-day-c tue1-day-c fri1-day-c sat1-day-c sun1-day-c",
+    "dan mon1-day-d wed1-day-d thu1-day-d fri1-day-d sun1-day-d",
+  ])
+}
+
+// Each shift here lasts 12 hours, and a ward that covers several weeks only has weekend shifts.
 fn is_rested(published: Roster, shifts: [Int]) -> Bool {
   starts = shifts.map(shift => published.shifts[shift].starts.moment).sorted()
   for later in 1..starts.size {
     if starts[later] - starts[later - 1] < 12h + 11h { return false }
+    if later >= 6 and starts[later] - starts[later - 6] < 168h { return false }
   }
 
   weeks = shifts.map(shift => Int(published.shifts[shift].name[3]))
@@ -137,8 +147,7 @@ fn cancel(edit book: Ledger, edit model: Model, id: Int, edit tally: Tally) {
   }
 }
 
-fn play(steps: [Step]) -> Tally {
-  published = crowded_ward()
+fn play(published: Roster, steps: [Step]) -> Tally {
   var book = Ledger.new(published), model = Model { published }, tally = Tally {}
   count = published.shifts.size
   for step in steps {
@@ -167,23 +176,28 @@ fn play(steps: [Step]) -> Tally {
   tally
 }
 
-test "any history keeps the spec's rules" (steps: List<Step>) { _ = play(steps) }
+test "any history keeps the spec's rules" (steps: List<Step>) {
+  _ = play(crowded_ward(), steps)
+  _ = play(busy_week(), steps)
+}
 
 // Generated lists are short, and it takes many trades to build up a tangle.
+fn long_history(edit rng: random.Rng) -> List<Step> {
+  List.filled_by(80, _ => {
+    (a, b) = (u8(rng.below(256)), u8(rng.below(256)))
+    match rng.below(10) {
+      0 => Step.cancel(a)
+      1..=4 => Step.swap(a, b)
+      else => Step.favor(a, b)
+    }
+  })
+}
+
 test "long histories keep the spec's rules" {
   set_time_limit(120s)
   var rng = random.new(1), fallen = 0
   for _ in 0..1000 {
-    steps = List.filled_by(80, _ => {
-      (a, b) = (u8(rng.below(256)), u8(rng.below(256)))
-      match rng.below(10) {
-        0 => Step.cancel(a)
-        1..=4 => Step.swap(a, b)
-        else => Step.favor(a, b)
-      }
-    })
-
-    tally = play(steps)
+    tally = play(crowded_ward(), long_history(edit rng))
     fallen += tally.fallen
 
     // The spec doesn't ask for this, and a rare tangle breaks it (see NOTES.md), but none of these.
@@ -191,4 +205,11 @@ test "long histories keep the spec's rules" {
   }
 
   expect fallen > 2000
+}
+
+test "long histories keep them when doctors are close to 72 hours" {
+  set_time_limit(120s)
+  var rng = random.new(2), fallen = 0
+  for _ in 0..300 { fallen += play(busy_week(), long_history(edit rng)).fallen }
+  expect fallen > 300
 }
