@@ -57,10 +57,14 @@ fn debt(published: Roster, favors: Favors, pair: (DoctorId, DoctorId)) -> Text {
   "{debtor.name} owes {creditor.name} {owed.abs().with_noun("favor", "favors")}"
 }
 
+// The checker repeats itself about a shift that spans weekends, as one with a mistyped end may.
 fn breaches(published: Roster, ending: Ending) -> List<Text> {
-  ending.breaches.map(found => {
-    "{found.doctor.name} works {found.breach.shifts.join(", ")} ({found.breach.rule})"
+  lines = ending.breaches.map(found => {
+    shifts = Set.of(found.breach.shifts).keys()
+    "{found.doctor.name} works {shifts.join(", ")} ({found.breach.rule})"
   })
+
+  Set.of(lines).keys()
 }
 
 fn step_text(book: Ledger, step: Step) -> Text {

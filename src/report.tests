@@ -1,5 +1,6 @@
 import ./helpers { ward }
 import ./requests
+import ./roster_file
 
 fn replayed(script: [Str]) -> replay.Replay {
   published = ward(["ann sat1-night", "bob", "cat sun1-day", "dan sat3-day"])
@@ -98,4 +99,10 @@ test "a breach in the published roster is shown for both" {
     Rest rules broken in the new roster:
       ann works sat1-night, sun1-day (11 hours between shifts)
     """
+}
+
+test "a shift that ends in the wrong year is reported once for each rule" {
+  published = roster_file.parse("doctor ann F2\nshift sat F2 2027-01-09T08:00 2028-01-09T20:00 ann")
+  expect breaches(published, replay.run(published, []).newer)
+    == ["ann works sat (at most 72 hours in 168)", "ann works sat (at most two weekends running)"]
 }
