@@ -45,12 +45,12 @@ These hold for the new roster, whatever the Python checker answers:
 - A cancellation that goes through undoes its trade, and every trade that relied on an undone one for a shift. No undone trade ever stands again.
 - No other trade is undone, unless the record says that it relied for rest on one that's undone. That the record is right about rest is only tested.
 - Each doctor whose trade is undone, or whose shifts or favors a cancellation changes, gets a notice that says so.
-- Every shift on which the rosters end up differing is listed, and both of its doctors get a notice.
+- Every shift on which the rosters end up differing is listed. Fetching the old roster from Python is only tested.
 
 ## What's only tested or checked
 - Rest is checked on every trade and cancellation, by the Python checker, which is itself only tested.
 - That good requests go through, and that the right trades fall for rest, is tested against a separate model on generated histories.
-- Reading the files, counting favors, the old roster, and printing the notices and lists are tested. The old roster's answers are also checked after each request, for one doctor of the right grade on each shift.
+- Reading the files, adding up favors, the old roster, and printing the notices and lists are tested. The old roster's answers are also checked after each request, for one doctor of the right grade on each shift.
 
 A year for 400 doctors, with 5,200 shifts and 5,000 requests, takes about 4 seconds (test/hospital.py). The rosters are compared after every request, so four times the shifts and three times the requests take about 40.
 

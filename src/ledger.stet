@@ -142,6 +142,7 @@ pub fn Ledger.cancel(edit self, name: Str) -> List<TradeId> {
 
 pub fn Ledger.position(self) -> Position {
   claim roster.is_staffed(@record.roster, result.holders)
+  claim every at, holding in @record.holdings(@fates) { result.holders[at] == holding.doctor }
 
   var favors = Favors.new()
   for id, trade in @record.trades {

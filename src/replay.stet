@@ -37,6 +37,10 @@ pub data Replay {
 
 pub fn run(published: Roster, requests: [Request]) -> Replay {
   claim if succeeds {
+    result.newer.position.holders == result.book.position().holders
+  }
+
+  claim if succeeds {
     position.lists_every_difference(
       result.differences, result.older.position, result.newer.position,
     )
@@ -84,6 +88,10 @@ fn ending(published: Roster, take last: Position) -> Ending {
 }
 
 fn apply(edit book: Ledger, action: Action) -> Outcome {
+  claim if succeeds and result is :unwound(undone, _) {
+    every id, fate in book.fates { undone.has(id) == (fate != (old book).fates[id]) }
+  }
+
   claim if succeeds and action is :cancel(_) {
     result is :unwound(undone, tell)
       and notices.tell_everyone(
