@@ -109,10 +109,12 @@ pub fn Record.holdings(self, fates: [Fate]) -> List<Holding> {
 
   var holdings = @roster.shifts.map(shift => Holding { doctor: shift.rostered, by: none })
   for id, trade in @trades {
+    // The holdings are right for the trades so far.
     invariant every at, holding in holdings { @is_held(at, holding, fates, id) }
 
     if fates[id] is not :standing { continue }
     for index, move in trade.moves {
+      // They stay right for those, while this trade takes over each shift that it moves.
       invariant every at, holding in holdings { @is_held(at, holding, fates, id) }
       invariant every done in trade.moves[..index] { holdings[Int(done.shift)].by == id }
 
