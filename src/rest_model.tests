@@ -1,0 +1,155 @@
+// The rest rules as README.md and NOTES.md give them, for shifts of any length. This shares no code
+// with the Python checker, which is compared with it here.
+import random
+import time
+import ./rest_rules
+import ./roster { Doctor, DoctorId, Roster, Shift, ShiftId, Time }
+
+// A rule, and the shifts that break it together.
+pub data Broken { rule: Text, shifts: List<Int> }
+
+pub fn broken_rules(published: Roster, shifts: [Int]) -> List<Broken> {
+  spans = shifts.map(shift => Span.of(published, shift))
+  short_rests(spans) + long_weeks(spans) + weekends_running(spans)
+}
+
+pub fn is_rested(published: Roster, shifts: [Int]) -> Bool {
+  broken_rules(published, shifts).is_empty()
+}
+
+// Times are in minutes since the start of Monday, 4 January 2027.
+const first_monday = Moment.from_seconds(1_799_020_800)
+pub const hour = 60
+pub const day = 24 * hour
+pub const week = 7 * day
+
+data Span { shift: Int, from: Int, to: Int, weekends: List<Int> }
+
+fn Span.of(published: Roster, shift: Int) -> Span {
+  (starts, ends) = (published.shifts[shift].starts, published.shifts[shift].ends)
+  (from, to) = (minutes(starts), minutes(ends))
+  var weekends = List<Int>()
+  for number in (from + starts.offset).floor_div(week)..=(to + ends.offset).floor_div(week) {
+    if to + ends.offset > number * week + 5 * day { weekends.push(number) }
+  }
+
+  Span { shift, from, to, weekends }
+}
+
+fn minutes(at: Time) -> Int { (at.moment - first_monday).seconds() / 60 }
+
+fn Span.minutes_in_week(self, begins: Int) -> Int {
+  max(min(@to, begins + week) - max(@from, begins), 0)
+}
+
+fn short_rests(spans: [Span]) -> List<Broken> {
+  var found = List<Broken>()
+  for index, one in spans {
+    for other in spans[..index] {
+      if one.from < other.to + 11 * hour and other.from < one.to + 11 * hour {
+        found.push(Broken { rule: "11 hours between shifts", shifts: [one.shift, other.shift] })
+      }
+    }
+  }
+
+  found
+}
+
+fn long_weeks(spans: [Span]) -> List<Broken> {
+  spans.filter_map(first => {
+    inside = spans.filter(span => first.from <= span.from < first.from + week)
+    if inside.sum(span => span.minutes_in_week(first.from)) <= 72 * hour { return none }
+    Broken { rule: "at most 72 hours in 168", shifts: inside.map(span => span.shift) }
+  })
+}
+
+fn weekends_running(spans: [Span]) -> List<Broken> {
+  worked = spans.flat_map(span => span.weekends)
+  worked.filter(first => worked.has(first + 1) and worked.has(first + 2)).map(first => {
+    inside = spans.filter(span => span.weekends.any(number => first <= number <= first + 2))
+    Broken { rule: "at most two weekends running", shifts: inside.map(span => span.shift) }
+  })
+}
+
+// Times are on the hour or a minute off it, so that they often fall just either side of a limit.
+pub fn shift_near(edit rng: random.Rng, name: Str, from: Int, hours: Int) -> Shift {
+  offset: time.Offset = match rng.below(6) {
+    0 => 60
+    1 => -300
+    else => 0
+  }
+
+  starts = time_near(edit rng, from, offset)
+  ends = time_near(edit rng, from + hours * hour, offset)
+  Shift { name, grade: "F2", starts, ends, rostered: DoctorId(0) }
+}
+
+fn time_near(edit rng: random.Rng, local: Int, offset: time.Offset) -> Time {
+  slip = if rng.below(3) == 0 { rng.below(3) - 1 } else { 0 }
+  Time { moment: first_monday + 1m * (local + slip - offset), offset }
+}
+
+// One doctor's shifts. Most are about as far apart as they have to be, or are a week apart.
+fn one_doctor(edit rng: random.Rng) -> Roster {
+  var published = Roster.new(), from = rng.below(7 * 6) * 4 * hour
+  published.add_doctor(Doctor { name: "ann", grade: "F2" })
+  gaps = if rng.chance(0.5) { [11, 12, 12, 12, 16, 24] } else { [-1, 11, 120, 144, 156, 168] }
+  for number in 0..rng.below(8) {
+    hours = [1, 4, 8, 12, 12, 13, 24, 24, 48, 72][rng.below(10)]
+    published.add_shift(shift_near(edit rng, "{number}", from, hours))
+    from += (hours + gaps[rng.below(6)]) * hour
+  }
+
+  published
+}
+
+fn all_shifts(published: Roster) -> List<Int> { List.filled_by(published.shifts.size, at => at) }
+
+// Each rule that the checker finds broken, with each shift that has a part in that.
+fn blamed_by_checker(published: Roster, shifts: [Int]) -> Set<(Text, Text)> {
+  breaches = rest_rules.check(published, shifts.map(shift => ShiftId(shift)))
+  Set.of(breaches.flat_map(breach => breach.shifts.map(name => (copy breach.rule, copy name))))
+}
+
+test "the checker blames the same shifts as the model, whatever order they come in" {
+  var rng = random.new(1), seen = Map<Text, Int>()
+  for _ in 0..4000 {
+    published = one_doctor(edit rng)
+    var shifts = all_shifts(published)
+    rng.shuffle(edit shifts)
+
+    broken = broken_rules(published, shifts)
+    blamed = broken.flat_map(found => found.shifts.map(shift => (copy found.rule, "{shift}")))
+    expect blamed_by_checker(published, shifts) == Set.of(blamed)
+    seen.increment(broken.last()?.rule else "rested")
+  }
+
+  expect seen.size == 4 and seen.all((_, count) => count > 200)
+}
+
+test "no week has over 72 hours unless the checker objects, on whichever hour it begins" {
+  var rng = random.new(2)
+  for _ in 0..1000 {
+    published = one_doctor(edit rng)
+    shifts = all_shifts(published)
+    if not blamed_by_checker(published, shifts).is_empty() { continue }
+
+    spans = shifts.map(shift => Span.of(published, shift))
+    for begins in -week..(spans.last()?.to else 0) by hour {
+      expect spans.sum(span => span.minutes_in_week(begins)) <= 72 * hour
+    }
+  }
+}
+
+// The ledger takes this for granted, as it only asks about the doctors who gain a shift.
+test "losing a shift never puts another in breach" {
+  var rng = random.new(3)
+  for _ in 0..1000 {
+    published = one_doctor(edit rng)
+    shifts = all_shifts(published)
+    blamed = blamed_by_checker(published, shifts)
+    for lost in shifts {
+      expect blamed.has_all(blamed_by_checker(published, shifts.filter(shift => shift != lost)))
+    }
+  }
+}
