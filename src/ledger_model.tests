@@ -4,7 +4,8 @@ import random
 import ./helpers { ward }
 import ./ledger { Ledger, Refusal }
 import ./requests { Deal }
-import ./roster { DoctorId, Roster, ShiftId }
+import ./rest_model { day, hour, is_rested, shift_near, week }
+import ./roster { Doctor, DoctorId, Roster, Shift, ShiftId }
 
 fn crowded_ward() -> Roster {
   ward([
@@ -27,16 +28,33 @@ fn busy_week() -> Roster {
   ])
 }
 
-// Each shift here lasts 12 hours, and a ward that covers several weeks only has weekend shifts.
-fn is_rested(published: Roster, shifts: [Int]) -> Bool {
-  starts = shifts.map(shift => published.shifts[shift].starts.moment).sorted()
-  for later in 1..starts.size {
-    if starts[later] - starts[later - 1] < 12h + 11h { return false }
-    if later >= 6 and starts[later] - starts[later - 6] < 168h { return false }
+// Shifts of 1 to 48 hours, over either nine days or four weekends. Everyone starts out rested.
+fn mixed_ward(edit rng: random.Rng) -> Roster {
+  var published = Roster.new()
+  for name in ["ann", "bob", "cat", "dan"] { published.add_doctor(Doctor { name, grade: "F2" }) }
+
+  is_weekends = rng.chance(0.5)
+  for number in 0..24 {
+    date = if is_weekends {
+      rng.below(4) * week + rng.between(4, 6) * day
+    } else {
+      rng.below(9) * day
+    }
+
+    hours = [1, 4, 9, 12, 13, 24, 25, 48][rng.below(8)]
+    shift = shift_near(edit rng, "s{number}", date + rng.below(6) * 4 * hour, hours)
+
+    doctor = rng.below(4)
+    var larger = copy published
+    larger.add_shift(Shift { ..shift, rostered: DoctorId(doctor) })
+    if is_rested(larger, worked_by(doctor, first_holders(larger))) { published = larger }
   }
 
-  weeks = shifts.map(shift => Int(published.shifts[shift].name[3]))
-  not weeks.any(week => weeks.has(week + 1) and weeks.has(week + 2))
+  published
+}
+
+fn first_holders(published: Roster) -> List<Int> {
+  published.shifts.map(shift => Int(shift.rostered))
 }
 
 fn worked_by(doctor: Int, holders: [Int]) -> List<Int> {
@@ -53,7 +71,7 @@ fn is_allowed(published: Roster, holders: [Int]) -> Bool {
     if published.doctors[holder].grade != published.shifts[shift].grade { return false }
   }
 
-  holders.all(doctor => is_rested(published, worked_by(doctor, holders)))
+  Set.of(holders).all(doctor => is_rested(published, worked_by(doctor, holders)))
 }
 
 data Handover { shift: Int, from: Int, to: Int }
@@ -65,7 +83,7 @@ type Model { published: Roster, made: List<Made> = [], standing: List<Int> = [] 
 
 // Makes these trades in order. It's none if someone would give a shift that they don't have.
 fn Model.holders_after(self, trades: [Int]) -> List<Int>? {
-  var holders = @published.shifts.map(shift => Int(shift.rostered))
+  var holders = first_holders(@published)
   for id in trades {
     for handover in @made[id].handovers {
       if holders[handover.shift] != handover.from { return none }
@@ -212,4 +230,15 @@ test "long histories keep them when doctors are close to 72 hours" {
   var rng = random.new(2), fallen = 0
   for _ in 0..300 { fallen += play(busy_week(), long_history(edit rng)).fallen }
   expect fallen > 300
+}
+
+test "long histories keep them with shifts of any length" {
+  set_time_limit(120s)
+  var rng = random.new(3), fallen = 0
+  for _ in 0..500 {
+    published = mixed_ward(edit rng)
+    fallen += play(published, long_history(edit rng)).fallen
+  }
+
+  expect fallen > 500
 }
