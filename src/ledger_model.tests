@@ -100,6 +100,15 @@ fn Model.works(self, trades: [Int]) -> Bool {
 
 fn Model.holders(self) -> List<Int> { @holders_after(@standing) else panic("these trades work") }
 
+// Each favor that stands is owed, and those between two doctors cancel out.
+fn Model.owed(self, debtor: Int, creditor: Int) -> Int {
+  @standing.sum(id => match @made[id].handovers {
+    [favor] if favor.from == debtor and favor.to == creditor => 1
+    [favor] if favor.from == creditor and favor.to == debtor => -1
+    else => 0
+  })
+}
+
 // The handovers that stood when a trade was made, and have been undone since.
 fn Model.lost_since(self, id: Int) -> List<Handover> {
   @made[id].stood
@@ -165,6 +174,16 @@ fn cancel(edit book: Ledger, edit model: Model, id: Int, edit tally: Tally) {
   }
 }
 
+fn expect_same_position(book: Ledger, model: Model) {
+  now = book.position()
+  expect now.holders.map(doctor => Int(doctor)) == model.holders()
+  for debtor, _ in model.published.doctors {
+    for creditor, _ in model.published.doctors {
+      expect now.favors.owed(DoctorId(debtor), DoctorId(creditor)) == model.owed(debtor, creditor)
+    }
+  }
+}
+
 fn play(published: Roster, steps: [Step]) -> Tally {
   var book = Ledger.new(published), model = Model { published }, tally = Tally {}
   count = published.shifts.size
@@ -188,7 +207,7 @@ fn play(published: Roster, steps: [Step]) -> Tally {
     }
 
     expect model.works(model.standing)
-    expect book.position().holders.map(doctor => Int(doctor)) == model.holders()
+    expect_same_position(book, model)
   }
 
   tally
