@@ -20,6 +20,7 @@
 - Favors are kept as a balance between two doctors, so one that's returned is settled. Returning a favor doesn't rely on it: if the first is canceled, the second stands and is owed the other way.
 - If a cancellation leaves a doctor short of rest, their shifts are taken in the order they got them, and the trade that first made it too much is undone. If several doctors are short, the earliest such trade goes first.
 - A trade is shown as relying for rest on each trade that freed its doctor from a shift that could be part of a breach, even if several of those would have to fall to cause one.
+- When a trade falls for rest, the reason names one shift that has come back. If several have, they're taken one at a time, starting with those from earlier cancellations, and it's the one that first breaks a rule.
 - Canceling a trade that was refused, or is already undone, is refused, and the replay goes on.
 - An unknown doctor or shift, a name that's used twice, or a cancellation that names no earlier trade is a mistake in the file. The first one is reported, and nothing is replayed.
 - A shift counts toward a weekend if any of it falls on the Saturday or the Sunday, in the time that it's written in. So Friday night counts.

@@ -249,3 +249,22 @@ test "a breach in the published roster only blocks a cancellation that would bri
   expect ledger.cancel("T2") fails :unexplained_breach(_, _)
   expect ledger.who_works() == "ann bob ann"
 }
+
+// Ann gets two shifts back, but works the first weekend whether or not she has its Saturday.
+test "a shift that makes no difference isn't named as the reason" {
+  var ledger = traded(
+    ["ann sat1-day sun1-day sat2-day", "bob sat7-day", "cat sat3-day", "dan sat9-day"],
+    [
+      "swap T1 ann sat1-day bob sat7-day",
+      "swap T2 bob sat1-day dan sat9-day",
+      "swap T3 ann sat2-day bob sat9-day",
+      "favor T4 cat sat3-day ann",
+    ],
+  )
+
+  expect ledger.unwound("T1").last() == "T4 on T3 for rest"
+  expect ledger.fates[3] == :lost_rest(
+    RestReliance { on: 2, doctor: ann, freed: ShiftId(2) },
+    rule: "at most two weekends running",
+  )
+}

@@ -1,10 +1,12 @@
 // Checks the ledger against the spec's own words, on generated histories in small, crowded wards.
-// The model has its own rest rules, and never looks at the ledger's record of reliance.
+// The model has its own rest rules, and never looks at the ledger's record of reliance. It only
+// reads the reason that's given for each fall, to judge it.
 import random
 import ./helpers { ward }
 import ./ledger { Ledger, Refusal }
+import ./record { RestReliance }
 import ./requests { Deal }
-import ./rest_model { day, hour, is_rested, shift_near, week }
+import ./rest_model { broken_rules, day, hour, is_rested, shift_near, week }
 import ./roster { Doctor, DoctorId, Roster, Shift, ShiftId }
 
 fn crowded_ward() -> Roster {
@@ -132,6 +134,55 @@ fn Model.relied_for_rest(self, id: Int) -> Bool {
   })
 }
 
+// The latest of these trades to move a shift, and how it moved it.
+fn Model.last_move(self, trades: [Int], shift: Int) -> (Int, Handover)? {
+  for id in reverse trades {
+    for handover in @made[id].handovers {
+      if handover.shift == shift { return (id, handover) }
+    }
+  }
+
+  none
+}
+
+// The trade gave away this shift, which its giver had from the trade `on`.
+fn Model.got_shift_by(self, id: Int, on: Int, shift: Int) -> Bool {
+  (source, brought) = @last_move(@made[id].stood, shift) else return false
+  source == on
+    and @made[id].handovers.any(given => given.shift == shift and given.from == brought.to)
+}
+
+// The trade gave the doctor a shift while the one that's named kept them free of another, and
+// having that one back can make the difference between being rested and breaking the rule. `lately`
+// lists the trades that stood before this cancellation.
+fn Model.got_rest_by(self, id: Int, named: RestReliance, rule: Str, lately: [Int]) -> Bool {
+  (doctor, freed) = (Int(named.doctor), Int(named.freed))
+  theirs = @made[id].stood.filter(other => {
+    @made[other].handovers.any(moved => moved.shift == freed and [moved.from, moved.to].has(doctor))
+  })
+
+  (source, away) = @last_move(theirs, freed) else return false
+  taken = @made[id].handovers.first_where(handover => handover.to == doctor) else return false
+  if source != named.on or away.from != doctor { return false }
+
+  had = worked_by(doctor, @holders_after(@made[id].stood + [id]) else panic("it worked then"))
+  later = lately.filter(other => other > id)
+  now = @holders()
+  kept = had.filter(shift => now[shift] == doctor and @last_move(later, shift) is none)
+  back = @lost_since(id).filter(lost => lost.from == doctor).map(lost => lost.shift)
+
+  // Each way to be rested with the shift that they took, those they've kept, and some of the
+  // others.
+  var rested: List<List<Int>> = [Set.of(kept + [taken.shift]).keys()]
+  for shift in Set.of(had + back).difference(Set.of(kept + [taken.shift, freed])) {
+    rested += rested.map(shifts => shifts + [shift]).filter(shifts => is_rested(@published, shifts))
+  }
+
+  rested
+    .flat_map(shifts => broken_rules(@published, shifts + [freed]))
+    .any(broken => broken.rule == rule and broken.shifts.has(taken.shift))
+}
+
 type Step = swap(u8, u8) | favor(shift: u8, taker: u8) | cancel(u8)
 
 fn try_trade(edit book: Ledger, edit model: Model, shift: Int, taker: Int, in_return: Int?) {
@@ -164,10 +215,19 @@ fn cancel(edit book: Ledger, edit model: Model, id: Int, edit tally: Tally) {
   undone = book.cancel("T{id}").map(other => Int(other))
   expect undone.has(id) and model.standing.has(id)
   expect undone.all(other => model.standing.has(other))
+  lately = copy model.standing
   model.standing.retain(other => not undone.has(other))
 
   for other in undone.filter(other => other != id) {
     tally.fallen += 1
+    expect match book.fates[other] {
+      :lost_shift(on, shift) =>
+        not model.standing.has(on) and model.got_shift_by(other, on, Int(shift))
+      :lost_rest(named, rule) =>
+        not model.standing.has(named.on) and model.got_rest_by(other, named, rule, lately)
+      :standing | :canceled => false
+    }
+
     if model.relied_for_shift(other) { continue }
     expect model.relied_for_rest(other)
     if model.works((model.standing + [other]).sorted()) { tally.needless += 1 }

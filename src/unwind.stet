@@ -83,8 +83,9 @@ fn fate_by_shifts(trade: Trade, fates: [Fate]) -> Fate {
   :standing
 }
 
-// With the shift that this trade gave them, and those that they had before it, a doctor lacks rest.
-data Clash { trade: TradeId, doctor: DoctorId, breach: Breach }
+// A doctor lacks rest with these shifts: the one that this trade gave them, and some from before
+// it.
+data Clash { trade: TradeId, doctor: DoctorId, shifts: List<ShiftId>, breach: Breach }
 
 // The earliest goes first because undoing it may cure later clashes, and spare their trades.
 fn earliest_clash(published: Roster, before: [Holding], after: [Holding]) -> Clash? {
@@ -127,28 +128,37 @@ fn first_clash(
   for trade in involved.filter_map(shift => holdings[Int(shift)].by).sorted() {
     held_by_then = involved.filter(shift => holdings[Int(shift)].by is not some(by) or by <= trade)
     if rest_rules.check(published, held_by_then).first() is some(breach) {
-      return Clash { trade, doctor, breach }
+      return Clash { trade, doctor, shifts: held_by_then, breach }
     }
   }
 
   fail Unrested { doctor, breach: breaches[0] }
 }
 
+// Hands back the shifts that the trade relied on being rid of, one at a time, and blames the one
+// that first breaks a rule. Others may be part of the same breach and yet make no difference to it.
 fn fate_by_rest(record: Record, before: [Fate], after: [Fate], clash: Clash) -> Fate {
   claim if succeeds {
     result is :lost_rest(_, _) and is_deserved(record.trades[clash.trade], result, after)
   }
 
-  causes = record.trades[clash.trade].for_rest.filter(reliance => {
+  lost = record.trades[clash.trade].for_rest.filter(reliance => {
     reliance.doctor == clash.doctor
       and after[reliance.on] is not :standing
-      and clash.breach.involves(record.roster.shifts[reliance.freed])
+      and clash.shifts.has(reliance.freed)
   })
 
-  // One that fell just now explains more than one that fell in an earlier cancellation.
-  cause = causes.first_where(reliance => before[reliance.on] is :standing)
-    else causes.first()
-    else fail Unrested { doctor: clash.doctor, breach: clash.breach }
+  var shifts = clash.shifts.filter(shift => not lost.any(reliance => reliance.freed == shift))
 
-  :lost_rest(cause, rule: clash.breach.rule)
+  // Those that fell in an earlier cancellation came back first.
+  for reliance in lost.sorted_by(each => before[each.on] is :standing) {
+    shifts.push(reliance.freed)
+    for breach in rest_rules.check(record.roster, shifts) {
+      if breach.involves(record.roster.shifts[reliance.freed]) {
+        return :lost_rest(reliance, rule: breach.rule)
+      }
+    }
+  }
+
+  fail Unrested { doctor: clash.doctor, breach: clash.breach }
 }
