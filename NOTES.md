@@ -5,7 +5,7 @@
 - **Must the fewest possible trades be undone?** The spec only forbids undoing one that didn't rely on a canceled one. A trade that relied on a fallen one for a shift always falls, even if its giver happens to get that shift back anyway. For rest, the aim is to undo none needlessly, but where three trades clash with each other in turn, one may fall that could have stood.
 - **What about a shift that has already been worked?** Requests carry no dates, so every shift is taken to be still ahead.
 - **Which rest rules apply?** The spec gives none, so the older roster has three: 11 hours between shifts, at most 72 hours in any 168, and at most two weekends running.
-- **What if the published roster already breaks a rest rule?** It's replayed anyway, and the report ends with any breach that's left. That doctor may give shifts away, but may only take one in a trade that leaves them rested. A cancellation that would bring such a breach back, or add a shift to it, is refused.
+- **What if the published roster already breaks a rest rule?** It's replayed anyway, and the report ends with any breach that's left. That doctor may give shifts away, but may only take one in a trade that leaves them rested. A cancellation that would bring such a breach back, or add a shift to it, is refused. That includes a breach that its consequences would bring back, even if undoing other trades than the usual ones could avoid it.
 - **May a senior doctor cover a junior's shift?** No. "The required grade" is read as exactly that grade.
 
 ## Rules that must always hold

@@ -220,7 +220,8 @@ test "a trade that relied on the canceled one to stay within 72 hours is undone"
 test "if the checker fails partway through a cancellation, nothing changes" {
   var ledger = rested_for_sunday()
   clash = Breach { rule: "too close", shifts: ["sat1-night", "sun1-day"] }
-  for _ in 0..each(0..=2) { RestRules.breaches.answer_next([clash]) }
+  answers: List<List<Breach>> = [[clash], [], [clash], [clash], []]
+  for answer in answers[..each(0..=answers.size)] { RestRules.breaches.answer_next(answer) }
   RestRules.breaches.answer_next(glue.LibraryError { message: "broken" })
   expect ledger.cancel("T1") fails glue.LibraryError { .. }
   expect ledger.fates == [:standing, :standing] and ledger.who_works() == "bob ann"
@@ -233,9 +234,9 @@ test "a breach that the record doesn't account for refuses the cancellation" {
   )
 
   shifts: List<Text> = each(["sat1-day"], ["sat1-day", "sat5-day"])
-  for _ in 0..shifts.size {
-    RestRules.breaches.answer_next([Breach { rule: "new", shifts }])
-  }
+  breach = Breach { rule: "new", shifts }
+  answers: List<List<Breach>> = [[breach], [], [breach]]
+  for answer in answers[..shifts.size + 1] { RestRules.breaches.answer_next(answer) }
 
   expect ledger.cancel("T1") fails :unexplained_breach(_, _)
   expect ledger.fates == [:standing, :standing]
@@ -267,4 +268,23 @@ test "a shift that makes no difference isn't named as the reason" {
     RestReliance { on: 2, doctor: ann, freed: ShiftId(2) },
     rule: "at most two weekends running",
   )
+}
+
+// T3 is what takes Ann past 72 hours, and undoing it would put her Sunday back after Saturday
+// night. That clash is none of T2's doing.
+test "a published breach that would come back isn't blamed on an earlier trade" {
+  var ledger = traded(
+    [
+      "ann mon1-day tue1-day wed1-day thu1-day sat1-night sun1-day",
+      "bob fri1-day",
+      "cat sun1-night",
+    ],
+    [
+      "favor T1 ann sat1-night bob",
+      "favor T2 bob fri1-day ann",
+      "swap T3 ann sun1-day cat sun1-night",
+    ],
+  )
+
+  expect ledger.cancel("T1") fails :unexplained_breach(_, "11 hours between shifts")
 }

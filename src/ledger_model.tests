@@ -30,8 +30,9 @@ fn busy_week() -> Roster {
   ])
 }
 
-// Shifts of 1 to 48 hours, over either nine days or four weekends. Everyone starts out rested.
-fn mixed_ward(edit rng: random.Rng) -> Roster {
+// Shifts of 1 to 48 hours, over either nine days or four weekends. The first `overworked` doctors
+// are rostered with no regard for rest, until they lack it.
+fn mixed_ward(edit rng: random.Rng, overworked: Int) -> Roster {
   var published = Roster.new()
   for name in ["ann", "bob", "cat", "dan"] { published.add_doctor(Doctor { name, grade: "F2" }) }
 
@@ -49,7 +50,8 @@ fn mixed_ward(edit rng: random.Rng) -> Roster {
     doctor = rng.below(4)
     var larger = copy published
     larger.add_shift(Shift { ..shift, rostered: DoctorId(doctor) })
-    if is_rested(larger, worked_by(doctor, first_holders(larger))) { published = larger }
+    judged = if doctor < overworked { published } else { larger }
+    if is_rested(judged, worked_by(doctor, first_holders(judged))) { published = larger }
   }
 
   published
@@ -68,12 +70,16 @@ fn worked_by(doctor: Int, holders: [Int]) -> List<Int> {
   shifts
 }
 
-fn is_allowed(published: Roster, holders: [Int]) -> Bool {
-  for shift, holder in holders {
-    if published.doctors[holder].grade != published.shifts[shift].grade { return false }
+// Each doctor who lacks rest, with each rule that's broken and each shift that has a part in that.
+fn breaches(published: Roster, holders: [Int]) -> Set<(Int, Text, Int)> {
+  var found = Set<(Int, Text, Int)>()
+  for doctor, _ in published.doctors {
+    for broken in broken_rules(published, worked_by(doctor, holders)) {
+      for shift in broken.shifts { found.add((doctor, broken.rule, shift)) }
+    }
   }
 
-  Set.of(holders).all(doctor => is_rested(published, worked_by(doctor, holders)))
+  found
 }
 
 data Handover { shift: Int, from: Int, to: Int }
@@ -96,11 +102,23 @@ fn Model.holders_after(self, trades: [Int]) -> List<Int>? {
   holders
 }
 
-fn Model.works(self, trades: [Int]) -> Bool {
-  @holders_after(trades) is some(holders) and is_allowed(@published, holders)
+// Whether these trades could stand in place of `before`. The only breaches that they may leave are
+// those that were there already, so a ward that's rested has to stay so.
+fn Model.works(self, trades: [Int], before: [Int]) -> Bool {
+  holders = @holders_after(trades) else return false
+  for shift, holder in holders {
+    if @published.doctors[holder].grade != @published.shifts[shift].grade { return false }
+  }
+
+  found = breaches(@published, holders)
+  found.is_empty() or breaches(@published, @holders_with(before)).has_all(found)
 }
 
-fn Model.holders(self) -> List<Int> { @holders_after(@standing) else panic("these trades work") }
+fn Model.holders_with(self, trades: [Int]) -> List<Int> {
+  @holders_after(trades) else panic("these trades work")
+}
+
+fn Model.holders(self) -> List<Int> { @holders_with(@standing) }
 
 // Each favor that stands is owed, and those between two doctors cancel out.
 fn Model.owed(self, debtor: Int, creditor: Int) -> Int {
@@ -127,7 +145,7 @@ fn Model.relied_for_shift(self, id: Int) -> Bool {
 
 // Whether the trade would have been refused if its takers still had the shifts that they'd lost.
 fn Model.relied_for_rest(self, id: Int) -> Bool {
-  holders = @holders_after(@made[id].stood + [id]) else panic("it worked then")
+  holders = @holders_with(@made[id].stood + [id])
   @made[id].handovers.any(handover => {
     back = @lost_since(id).filter(earlier => earlier.from == handover.to).map(lost => lost.shift)
     not is_rested(@published, Set.of(worked_by(handover.to, holders) + back).keys())
@@ -165,7 +183,7 @@ fn Model.got_rest_by(self, id: Int, named: RestReliance, rule: Str, lately: [Int
   taken = @made[id].handovers.first_where(handover => handover.to == doctor) else return false
   if source != named.on or away.from != doctor { return false }
 
-  had = worked_by(doctor, @holders_after(@made[id].stood + [id]) else panic("it worked then"))
+  had = worked_by(doctor, @holders_with(@made[id].stood + [id]))
   later = lately.filter(other => other > id)
   now = @holders()
   kept = had.filter(shift => now[shift] == doctor and @last_move(later, shift) is none)
@@ -183,6 +201,51 @@ fn Model.got_rest_by(self, id: Int, named: RestReliance, rule: Str, lately: [Int
     .any(broken => broken.rule == rule and broken.shifts.has(taken.shift))
 }
 
+// What would stand without these trades, and without those that passed their shifts on.
+fn Model.without(self, undone: [Int]) -> List<Int> {
+  var left = List<Int>()
+  for id in @standing {
+    has_shifts = @made[id].handovers.all(handover => {
+      @last_move(@made[id].stood, handover.shift) is not some((source, _)) or left.has(source)
+    })
+
+    if has_shifts and not undone.has(id) { left.push(id) }
+  }
+
+  left
+}
+
+// Of these trades, the one that first gave the doctor too much. It's none if the shifts that
+// they've had all along are already too much.
+fn Model.one_too_many(self, trades: [Int], doctor: Int) -> Int? {
+  got = worked_by(doctor, @holders_with(trades))
+    .map(shift => (@last_move(trades, shift).map(last => last.0), shift))
+
+  var shifts = List<Int>()
+  for (trade, shift) in got.sorted_by(each => each.0 else -1) {
+    shifts.push(shift)
+    if not is_rested(@published, shifts) { return trade }
+  }
+
+  panic("this doctor lacks rest")
+}
+
+// The trades that a cancellation should leave standing, by the order that NOTES.md gives. It's none
+// if the cancellation should be refused.
+fn Model.after_canceling(self, id: Int) -> List<Int>? {
+  tolerated = breaches(@published, @holders())
+  var for_rest = List<Int>()
+  loop {
+    left = @without(for_rest + [id])
+    added = breaches(@published, @holders_with(left)).difference(tolerated)
+    var too_much = List<Int>()
+    for (doctor, _, _) in added { too_much.push(try @one_too_many(left, doctor)) }
+
+    earliest = too_much.min() else return left
+    for_rest = for_rest.filter(other => other < earliest) + [earliest]
+  }
+}
+
 type Step = swap(u8, u8) | favor(shift: u8, taker: u8) | cancel(u8)
 
 fn try_trade(edit book: Ledger, edit model: Model, shift: Int, taker: Int, in_return: Int?) {
@@ -194,7 +257,11 @@ fn try_trade(edit book: Ledger, edit model: Model, shift: Int, taker: Int, in_re
 
   id = model.made.size
   model.made.push(Made { handovers, stood: model.standing })
-  is_good = giver != taker and model.works(model.standing + [id])
+  with_it = model.standing + [id]
+  is_good = giver != taker and model.works(with_it, model.standing) and handovers.all(handover => {
+    is_rested(model.published, worked_by(handover.to, model.holders_with(with_it)))
+  })
+
   if is_good { model.standing.push(id) } else { _ = model.made.pop() }
 
   deal = Deal {
@@ -208,15 +275,25 @@ fn try_trade(edit book: Ledger, edit model: Model, shift: Int, taker: Int, in_re
   if is_good { expect book.trade(deal) == id } else { expect book.trade(deal) fails Refusal(_) }
 }
 
-// How many trades fell with another, and how many of those that fell for rest could be put back.
-data Tally { fallen: Int = 0, needless: Int = 0 }
+data Tally {
+  fallen: Int = 0,    // Trades that fell with another.
+  needless: Int = 0,  // Those that fell for rest, and could be put back.
+  refused: Int = 0,   // Cancellations that didn't go through.
+}
 
 fn cancel(edit book: Ledger, edit model: Model, id: Int, edit tally: Tally) {
+  left = model.after_canceling(id) else {
+    expect book.cancel("T{id}") fails :unexplained_breach(_, _)
+    tally.refused += 1
+    return
+  }
+
   undone = book.cancel("T{id}").map(other => Int(other))
   expect undone.has(id) and model.standing.has(id)
   expect undone.all(other => model.standing.has(other))
   lately = copy model.standing
   model.standing.retain(other => not undone.has(other))
+  expect model.standing == left
 
   for other in undone.filter(other => other != id) {
     tally.fallen += 1
@@ -230,7 +307,7 @@ fn cancel(edit book: Ledger, edit model: Model, id: Int, edit tally: Tally) {
 
     if model.relied_for_shift(other) { continue }
     expect model.relied_for_rest(other)
-    if model.works((model.standing + [other]).sorted()) { tally.needless += 1 }
+    if model.works((model.standing + [other]).sorted(), lately) { tally.needless += 1 }
   }
 }
 
@@ -248,6 +325,7 @@ fn play(published: Roster, steps: [Step]) -> Tally {
   var book = Ledger.new(published), model = Model { published }, tally = Tally {}
   count = published.shifts.size
   for step in steps {
+    before = copy model.standing
     match step {
       :swap(first, second) => {
         other = Int(second) % count
@@ -266,10 +344,12 @@ fn play(published: Roster, steps: [Step]) -> Tally {
       }
     }
 
-    expect model.works(model.standing)
+    expect model.works(model.standing, before)
     expect_same_position(book, model)
   }
 
+  // Only a breach in the published roster is a reason to refuse a cancellation.
+  expect tally.refused == 0 or not breaches(published, first_holders(published)).is_empty()
   tally
 }
 
@@ -315,9 +395,29 @@ test "long histories keep them with shifts of any length" {
   set_time_limit(120s)
   var rng = random.new(3), fallen = 0
   for _ in 0..500 {
-    published = mixed_ward(edit rng)
+    published = mixed_ward(edit rng, 0)
     fallen += play(published, long_history(edit rng)).fallen
   }
 
   expect fallen > 500
+}
+
+test "long histories keep them when the published roster already breaks a rest rule" {
+  set_time_limit(120s)
+  var rng = random.new(4), fallen = 0, refused = 0
+  for round in 0..900 {
+    published = mixed_ward(edit rng, 1 + round % 3)
+    tally = play(published, long_history(edit rng))
+    fallen += tally.fallen
+    refused += tally.refused
+  }
+
+  expect fallen > 500 and refused > 500
+}
+
+// Unlike those above, this tries new wards and histories under `stet test --for`.
+test "a long history keeps them in any ward" (seed: u64) {
+  var rng = random.new(seed)
+  published = mixed_ward(edit rng, Int(seed % 4))
+  _ = play(published, long_history(edit rng))
 }

@@ -125,6 +125,13 @@ fn first_clash(
 
   involved =
     shifts.filter(shift => breaches.any(breach => breach.involves(published.shifts[shift])))
+
+  // If those that they've had all along are too much, no trade is to blame.
+  rostered = involved.filter(shift => holdings[Int(shift)].by is none)
+  if rest_rules.check(published, rostered).first() is some(breach) {
+    fail Unrested { doctor, breach }
+  }
+
   for trade in involved.filter_map(shift => holdings[Int(shift)].by).sorted() {
     held_by_then = involved.filter(shift => holdings[Int(shift)].by is not some(by) or by <= trade)
     if rest_rules.check(published, held_by_then).first() is some(breach) {
