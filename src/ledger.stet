@@ -14,6 +14,8 @@ pub type Ledger { pub readonly record: Record, pub readonly fates: List<Fate> }
     every move in trade.moves { @record.is_held(Int(move.shift), move.from, @fates, id) }
   }
 
+pub spec fn Ledger.holder(self, shift: Int) -> DoctorId? { @record.holder(@fates, shift) }
+
 pub type Refusal =
   | on_both_sides(DoctorId)
   | not_holder(DoctorId, ShiftId)
@@ -39,10 +41,48 @@ pub fn Ledger.new(take published: Roster) -> Ledger {
   Ledger { record: Record.new(published), fates: [] }
 }
 
+pub spec fn records(trade: Trade, deal: Deal) -> Bool {
+  trade.name == deal.name
+    and if deal.in_return is some(shift) {
+      trade.moves is [there, back]
+        and hands_over(there, deal.shift, deal.giver, deal.taker)
+        and hands_over(back, shift, deal.taker, deal.giver)
+    } else {
+      trade.moves is [there] and hands_over(there, deal.shift, deal.giver, deal.taker)
+    }
+}
+
+pub spec fn hands_over(move: Move, shift: ShiftId, giver: DoctorId, taker: DoctorId) -> Bool {
+  move.shift == shift and move.from.doctor == giver and move.to == taker
+}
+
+// The deal's shifts have changed hands, and no others have.
+pub spec fn carries_out(deal: Deal, before: Ledger, after: Ledger) -> Bool {
+  every shift in 0..before.record.roster.shifts.size {
+    if shift == Int(deal.shift) {
+      before.holder(shift) == deal.giver and after.holder(shift) == deal.taker
+    } else if deal.in_return is some(other) and shift == Int(other) {
+      before.holder(shift) == deal.taker and after.holder(shift) == deal.giver
+    } else {
+      after.holder(shift) == before.holder(shift)
+    }
+  }
+}
+
 pub fn Ledger.trade(edit self, deal: Deal) -> TradeId {
   // A trade that's refused changes nothing, and one that's made undoes no other.
   claim if fails { identical(self, old self) }
   claim if succeeds { @fates == old @fates + [Fate.standing] }
+
+  // It's recorded as it was asked for, after the earlier trades, which stay as they were.
+  claim identical(@record.roster, old @record.roster)
+  claim if succeeds {
+    result == (old @record.trades).size
+      and @record.trades == old @record.trades + [@record.trades[result]]
+      and records(@record.trades[result], deal)
+  }
+
+  claim if succeeds { carries_out(deal, old self, self) }
 
   if deal.giver == deal.taker { fail Refusal.on_both_sides(deal.giver) }
 
@@ -143,6 +183,7 @@ pub fn Ledger.cancel(edit self, name: Str) -> List<TradeId> {
 pub fn Ledger.position(self) -> Position {
   claim roster.is_staffed(@record.roster, result.holders)
   claim every at, holding in @record.holdings(@fates) { result.holders[at] == holding.doctor }
+  claim every shift, holder in result.holders { @holder(shift) == holder }
 
   var favors = Favors.new()
   for id, trade in @record.trades {

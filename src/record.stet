@@ -28,11 +28,20 @@ pub type Record { pub readonly roster: Roster, pub readonly trades: List<Trade> 
   claim every trade in @trades {
     every move in trade.moves { keeps_grade(@roster, move) }
   }
+  claim every trade in @trades { moves_each_once(trade) }
   claim every id, trade in @trades { relies_on_earlier(trade, id) }
 
 pub spec fn keeps_grade(published: Roster, move: Move) -> Bool {
   Int(move.shift) < published.shifts.size
     and is_qualified(published.doctors, move.to, published.shifts[Int(move.shift)])
+}
+
+pub spec fn moves_each_once(trade: Trade) -> Bool {
+  every move in trade.moves {
+    every other in trade.moves {
+      if move.shift == other.shift { move == other }
+    }
+  }
 }
 
 pub spec fn relies_on_earlier(trade: Trade, id: Int) -> Bool {
@@ -85,10 +94,27 @@ pub spec fn Record.is_held(self, shift: Int, holding: Holding, fates: [Fate], co
   }
 }
 
+// Who works a shift. It's only none if there's no such shift.
+pub spec fn Record.holder(self, fates: [Fate], shift: Int) -> DoctorId? {
+  rostered = (try @roster.shifts.get(shift)).rostered
+  latest_taker(@trades, fates, shift) else rostered
+}
+
+pub spec fn latest_taker(trades: [Trade], fates: [Fate], shift: Int) -> DoctorId? {
+  trade = try trades.last()
+  fate = try fates.last()
+  if fate is :standing and trade.moves.find_where(move => Int(move.shift) == shift) is some(at) {
+    return trade.moves[at].to
+  }
+
+  latest_taker(trades[..trades.size - 1], fates[..fates.size - 1], shift)
+}
+
 pub fn Record.new(take published: Roster) -> Record { Record { roster: published, trades: [] } }
 
 pub fn Record.add(edit self, take trade: Trade) {
   proved require every move in trade.moves { keeps_grade(@roster, move) }
+  proved require moves_each_once(trade)
   proved require relies_on_earlier(trade, @trades.size)
 
   @trades.push(trade)
@@ -96,6 +122,7 @@ pub fn Record.add(edit self, take trade: Trade) {
 
 // Each shift is with whoever got it in the latest trade that stands.
 pub fn Record.holdings(self, fates: [Fate]) -> List<Holding> {
+  proved require fates.size == @trades.size
   claim result.size == @roster.shifts.size
   claim every at, shift in @roster.shifts {
     is_qualified(@roster.doctors, result[at].doctor, shift)
@@ -106,6 +133,7 @@ pub fn Record.holdings(self, fates: [Fate]) -> List<Holding> {
   }
 
   claim every at, holding in result { @is_held(at, holding, fates, @trades.size) }
+  claim every at, holding in result { @holder(fates, at) == holding.doctor }
 
   var holdings = @roster.shifts.map(shift => Holding { doctor: shift.rostered, by: none })
   for id, trade in @trades {
@@ -122,7 +150,35 @@ pub fn Record.holdings(self, fates: [Fate]) -> List<Holding> {
     }
   }
 
+  prove every at, holding in holdings { @holder(fates, at) == holding.doctor } by {
+    is_latest(@trades, fates, at, holding)
+  }
+
   holdings
+}
+
+// A holding that no later trade has taken over is the one that `latest_taker` finds.
+proof fn is_latest(trades: [Trade], fates: [Fate], shift: Int, holding: Holding) {
+  require fates.size == trades.size and every trade in trades { moves_each_once(trade) }
+  require if holding.by is some(source) {
+    stands(fates, source) and any move in trades[source].moves {
+      Int(move.shift) == shift and move.to == holding.doctor
+    }
+  }
+
+  require every id, trade in trades {
+    every move in trade.moves {
+      if stands(fates, id) and Int(move.shift) == shift {
+        holding.by is some(source) and id <= source
+      }
+    }
+  }
+
+  claim latest_taker(trades, fates, shift) == holding.by.map(_ => holding.doctor)
+
+  if trades.size > 0 and holding.by != trades.size - 1 {
+    is_latest(trades[..trades.size - 1], fates[..fates.size - 1], shift, holding)
+  }
 }
 
 pub fn holders(holdings: [Holding]) -> List<DoctorId> { holdings.map(holding => holding.doctor) }
