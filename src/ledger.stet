@@ -2,7 +2,7 @@
 import ./position { Favors, Position }
 import ./record { Fate, Holding, Move, Record, RestReliance, Trade, TradeId }
 import ./requests { Deal }
-import ./rest_rules
+import ./rest_rules { was_found_rested }
 import ./roster { DoctorId, Roster, ShiftId }
 import ./unwind
 
@@ -14,7 +14,7 @@ pub type Ledger { pub readonly record: Record, pub readonly fates: List<Fate> }
     every move in trade.moves { @record.is_held(Int(move.shift), move.from, @fates, id) }
   }
 
-pub spec fn Ledger.holder(self, shift: Int) -> DoctorId? { @record.holder(@fates, shift) }
+pub spec fn Ledger.staffing(self) -> [DoctorId] { @record.staffing(@fates) }
 
 pub type Refusal =
   | on_both_sides(DoctorId)
@@ -57,14 +57,14 @@ pub spec fn hands_over(move: Move, shift: ShiftId, giver: DoctorId, taker: Docto
 }
 
 // The deal's shifts have changed hands, and no others have.
-pub spec fn carries_out(deal: Deal, before: Ledger, after: Ledger) -> Bool {
-  every shift in 0..before.record.roster.shifts.size {
-    if shift == Int(deal.shift) {
-      before.holder(shift) == deal.giver and after.holder(shift) == deal.taker
-    } else if deal.in_return is some(other) and shift == Int(other) {
-      before.holder(shift) == deal.taker and after.holder(shift) == deal.giver
+pub spec fn carries_out(deal: Deal, before: [DoctorId], after: [DoctorId]) -> Bool {
+  before.size == after.size and every at, holder in after {
+    if at == Int(deal.shift) {
+      before[at] == deal.giver and holder == deal.taker
+    } else if deal.in_return is some(shift) and at == Int(shift) {
+      before[at] == deal.taker and holder == deal.giver
     } else {
-      after.holder(shift) == before.holder(shift)
+      holder == before[at]
     }
   }
 }
@@ -82,7 +82,14 @@ pub fn Ledger.trade(edit self, deal: Deal) -> TradeId {
       and records(@record.trades[result], deal)
   }
 
-  claim if succeeds { carries_out(deal, old self, self) }
+  claim if succeeds { carries_out(deal, (old self).staffing(), @staffing()) }
+
+  // Nobody is given a shift that leaves them short of rest.
+  claim if succeeds { was_found_rested(@record.roster, @staffing(), deal.taker) }
+
+  claim if succeeds and deal.in_return is not none {
+    was_found_rested(@record.roster, @staffing(), deal.giver)
+  }
 
   if deal.giver == deal.taker { fail Refusal.on_both_sides(deal.giver) }
 
@@ -95,8 +102,12 @@ pub fn Ledger.trade(edit self, deal: Deal) -> TradeId {
 
   var holders = record.holders(holdings)
   for move in moves { holders[Int(move.shift)] = move.to }
+  prove carries_out(deal, @staffing(), holders)
+
   var for_rest = List<RestReliance>()
-  for move in moves {
+  for index, move in moves {
+    invariant every done in moves[..index] { was_found_rested(published, holders, done.to) }
+
     shifts = roster.shifts_of(move.to, holders)
     if rest_rules.check(published, shifts).first() is some(breach) {
       fail Refusal.lacks_rest(move.to, breach.rule)
@@ -107,6 +118,8 @@ pub fn Ledger.trade(edit self, deal: Deal) -> TradeId {
 
   @record.add(Trade { name: deal.name, moves, for_rest })
   @fates.push(:standing)
+  prove carries_out(deal, (old self).staffing(), @staffing())
+  prove holders == @staffing()
   @fates.size - 1
 }
 
@@ -183,7 +196,7 @@ pub fn Ledger.cancel(edit self, name: Str) -> List<TradeId> {
 pub fn Ledger.position(self) -> Position {
   claim roster.is_staffed(@record.roster, result.holders)
   claim every at, holding in @record.holdings(@fates) { result.holders[at] == holding.doctor }
-  claim every shift, holder in result.holders { @holder(shift) == holder }
+  claim result.holders == @staffing()
 
   var favors = Favors.new()
   for id, trade in @record.trades {

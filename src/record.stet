@@ -94,10 +94,10 @@ pub spec fn Record.is_held(self, shift: Int, holding: Holding, fates: [Fate], co
   }
 }
 
-// Who works a shift. It's only none if there's no such shift.
-pub spec fn Record.holder(self, fates: [Fate], shift: Int) -> DoctorId? {
-  rostered = (try @roster.shifts.get(shift)).rostered
-  latest_taker(@trades, fates, shift) else rostered
+// The doctor on each shift, once the trades that stand have been made in order.
+pub spec fn Record.staffing(self, fates: [Fate]) -> [DoctorId] {
+  range_list(0, @roster.shifts.size)
+    .map(at => latest_taker(@trades, fates, at) else @roster.shifts[at].rostered)
 }
 
 pub spec fn latest_taker(trades: [Trade], fates: [Fate], shift: Int) -> DoctorId? {
@@ -133,7 +133,7 @@ pub fn Record.holdings(self, fates: [Fate]) -> List<Holding> {
   }
 
   claim every at, holding in result { @is_held(at, holding, fates, @trades.size) }
-  claim every at, holding in result { @holder(fates, at) == holding.doctor }
+  claim every at, holding in result { holding.doctor == @staffing(fates)[at] }
 
   var holdings = @roster.shifts.map(shift => Holding { doctor: shift.rostered, by: none })
   for id, trade in @trades {
@@ -150,7 +150,7 @@ pub fn Record.holdings(self, fates: [Fate]) -> List<Holding> {
     }
   }
 
-  prove every at, holding in holdings { @holder(fates, at) == holding.doctor } by {
+  prove every at, holding in holdings { holding.doctor == @staffing(fates)[at] } by {
     is_latest(@trades, fates, at, holding)
   }
 

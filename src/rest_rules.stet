@@ -21,7 +21,23 @@ fn timestamp(at: Time) -> Text { time.Timestamp.of(at.moment).format_with_offset
 
 // The rules that would be broken if one doctor worked all of these shifts.
 pub fn check(published: Roster, shifts: [ShiftId]) -> List<Breach> {
+  // The answer is Python's own, about just these shifts.
+  claim if succeeds {
+    any RestRules.breaches(duties) returned found {
+      found == result and duties == shifts.map(shift => Duty.of(published.shifts[shift]))
+    }
+  }
+
   RestRules.breaches(shifts.map(shift => Duty.of(published.shifts[shift])))
+}
+
+// The checker was asked about exactly the shifts that this doctor holds, and found no breach.
+pub spec fn was_found_rested(published: Roster, holders: [DoctorId], doctor: DoctorId) -> Bool {
+  any check(asked_of, shifts) returned breaches {
+    identical(asked_of, published)
+      and roster.are_shifts_of(doctor, holders, shifts)
+      and breaches.is_empty()
+  }
 }
 
 pub fn Breach.involves(self, shift: Shift) -> Bool { @shifts.has(shift.name) }

@@ -46,7 +46,13 @@ pub fn Roster.shift_named(self, name: Str) -> ShiftId? {
 // The doctor who was first rostered for each shift.
 pub fn Roster.holders(self) -> List<DoctorId> { @shifts.map(shift => shift.rostered) }
 
+pub spec fn are_shifts_of(doctor: DoctorId, holders: [DoctorId], shifts: [ShiftId]) -> Bool {
+  every shift: ShiftId { shifts.has(shift) == (holders.get(Int(shift)) == doctor) }
+}
+
 pub fn shifts_of(doctor: DoctorId, holders: [DoctorId]) -> List<ShiftId> {
+  claim are_shifts_of(doctor, holders, result)
+
   var shifts = List<ShiftId>()
   for shift, holder in holders {
     if holder == doctor { shifts.push(ShiftId(shift)) }
