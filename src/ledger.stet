@@ -177,6 +177,10 @@ pub fn Ledger.cancel(edit self, name: Str) -> List<TradeId> {
     every id, fate in @fates { result.has(id) == (fate != (old @fates)[id]) }
   }
 
+  claim if succeeds {
+    rest_rules.keeps_rest(@record.roster, (old self).staffing(), @staffing())
+  }
+
   id = @record.trades.find_where(trade => trade.name == name) else fail Refusal.not_in_force(name)
   if @fates[id] is not :standing { fail Refusal.not_in_force(name) }
 

@@ -88,6 +88,20 @@ fn ending(published: Roster, take last: Position) -> Ending {
 }
 
 fn apply(edit book: Ledger, action: Action) -> Outcome {
+  claim if fails { identical(book, old book) }
+  claim identical(book.record.roster, old book.record.roster)
+
+  // No request of any kind costs a doctor their rest.
+  claim if succeeds {
+    rest_rules.keeps_rest(book.record.roster, (old book).staffing(), book.staffing())
+  }
+
+  claim if succeeds and action is :trade(deal) {
+    result is :traded(id)
+      and id < book.record.trades.size
+      and ledger.records(book.record.trades[id], deal)
+  }
+
   claim if succeeds and result is :unwound(undone, _) {
     every id, fate in book.fates { undone.has(id) == (fate != (old book).fates[id]) }
   }

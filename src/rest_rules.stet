@@ -40,6 +40,24 @@ pub spec fn was_found_rested(published: Roster, holders: [DoctorId], doctor: Doc
   }
 }
 
+// The same was asked for this shift's doctor, and no breach that was found includes this shift.
+pub spec fn was_found_workable(published: Roster, holders: [DoctorId], shift: Int) -> Bool {
+  0 <= shift < holders.size
+    and shift < published.shifts.size
+    and any check(asked_of, shifts) returned breaches {
+      identical(asked_of, published)
+        and roster.are_shifts_of(holders[shift], holders, shifts)
+        and every breach in breaches { not breach.shifts.has(published.shifts[shift].name) }
+    }
+}
+
+// Nobody has been given a shift that has a part in a breach.
+pub spec fn keeps_rest(published: Roster, before: [DoctorId], after: [DoctorId]) -> Bool {
+  before.size == after.size and every shift, holder in after {
+    holder == before[shift] or was_found_workable(published, after, shift)
+  }
+}
+
 pub fn Breach.involves(self, shift: Shift) -> Bool { @shifts.has(shift.name) }
 
 pub data Unrested { doctor: DoctorId, breach: Breach }

@@ -1,6 +1,6 @@
 // Works out which trades fall when one is canceled.
 import ./record { Fate, Holding, Record, Trade, TradeId, is_deserved }
-import ./rest_rules { Breach, Unrested }
+import ./rest_rules { Breach, Unrested, keeps_rest, was_found_workable }
 import ./roster { DoctorId, Roster, ShiftId }
 
 // This trade has been canceled, and no other. Those that had already fallen are as they were.
@@ -27,6 +27,10 @@ pub fn fates_without(record: Record, fates: [Fate], canceled: TradeId) -> List<F
     record.explains(result) and cancels_only(fates, result, canceled)
   }
 
+  claim if succeeds {
+    keeps_rest(record.roster, record.staffing(fates), record.staffing(result))
+  }
+
   before = record.holdings(fates)
   var settled = copy fates
   undo(record, fates, edit settled, canceled, :canceled)
@@ -38,6 +42,8 @@ pub fn fates_without(record: Record, fates: [Fate], canceled: TradeId) -> List<F
     undo(record, settled, edit after, clash.trade, fate_by_rest(record, fates, after, clash))
   }
 
+  prove doctors(before) == record.staffing(fates)
+  prove doctors(record.holdings(after)) == record.staffing(after)
   after
 }
 
@@ -87,13 +93,23 @@ fn fate_by_shifts(trade: Trade, fates: [Fate]) -> Fate {
 // it.
 data Clash { trade: TradeId, doctor: DoctorId, shifts: List<ShiftId>, breach: Breach }
 
+spec fn doctors(holdings: [Holding]) -> [DoctorId] { holdings.map(holding => holding.doctor) }
+
 // The earliest goes first because undoing it may cure later clashes, and spare their trades.
 fn earliest_clash(published: Roster, before: [Holding], after: [Holding]) -> Clash? {
+  proved require before.size == after.size and after.size == published.shifts.size
   claim if succeeds and result is some(clash) { after.any(holding => holding.by == clash.trade) }
+  claim if succeeds and result is none { keeps_rest(published, doctors(before), doctors(after)) }
 
   // Losing a shift never costs rest, so only the doctors who get one back are checked.
   var returned = Map<DoctorId, List<ShiftId>>()
   for shift, holding in after {
+    // Each shift so far that has changed hands is listed under its doctor.
+    invariant every done in 0..shift {
+      after[done].doctor == before[done].doctor
+        or returned.get(after[done].doctor) is some(shifts) and shifts.has(ShiftId(done))
+    }
+
     if holding.doctor != before[shift].doctor {
       returned.get_or_insert(holding.doctor, []).push(ShiftId(shift))
     }
@@ -101,6 +117,13 @@ fn earliest_clash(published: Roster, before: [Holding], after: [Holding]) -> Cla
 
   var clashes = List<Clash>()
   for doctor, shifts in returned {
+    // If there's no clash yet, each doctor so far can work the shifts that they get back.
+    invariant every done, theirs in returned {
+      if clashes.is_empty() and not _rest.has(done) {
+        every shift in theirs { was_found_workable(published, doctors(after), Int(shift)) }
+      }
+    }
+
     if first_clash(published, after, doctor, shifts) is some(clash) { clashes.push(clash) }
   }
 
@@ -114,7 +137,15 @@ fn first_clash(
   doctor: DoctorId,
   returned: [ShiftId],
 ) -> Clash? {
+  proved require holdings.size == published.shifts.size
+  proved require every shift in returned {
+    Int(shift) < holdings.size and holdings[Int(shift)].doctor == doctor
+  }
+
   claim if succeeds and result is some(clash) { holdings.any(holding => holding.by == clash.trade) }
+  claim if succeeds and result is none {
+    every shift in returned { was_found_workable(published, doctors(holdings), Int(shift)) }
+  }
 
   shifts = roster.shifts_of(doctor, record.holders(holdings))
 
