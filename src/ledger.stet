@@ -69,6 +69,18 @@ pub spec fn carries_out(deal: Deal, before: [DoctorId], after: [DoctorId]) -> Bo
   }
 }
 
+pub spec fn made_room(
+  reliance: RestReliance,
+  move: Move,
+  published: Roster,
+  fates: [Fate],
+) -> Bool {
+  reliance.doctor == move.to
+    and reliance.freed != move.shift
+    and record.stands(fates, reliance.on)
+    and rest_rules.were_found_to_clash(published, reliance.freed, move.shift)
+}
+
 pub fn Ledger.trade(edit self, deal: Deal) -> TradeId {
   // A trade that's refused changes nothing, and one that's made undoes no other.
   claim if fails { identical(self, old self) }
@@ -89,6 +101,15 @@ pub fn Ledger.trade(edit self, deal: Deal) -> TradeId {
 
   claim if succeeds and deal.in_return is not none {
     was_found_rested(@record.roster, @staffing(), deal.giver)
+  }
+
+  // It only relies for rest on trades that stand, for shifts that clash with the one that's taken.
+  claim if succeeds {
+    every reliance in @record.trades[result].for_rest {
+      any move in @record.trades[result].moves {
+        made_room(reliance, move, @record.roster, old @fates)
+      }
+    }
   }
 
   if deal.giver == deal.taker { fail Refusal.on_both_sides(deal.giver) }
@@ -144,7 +165,11 @@ fn checked_move(
 // may only break when several shifts come back.
 fn Ledger.rest_reliances(self, move: Move, shifts: [ShiftId]) -> List<RestReliance> {
   claim if succeeds {
-    every reliance in result { reliance.on < @record.trades.size }
+    every reliance in result {
+      reliance.on < @record.trades.size
+        and record.takes_from(@record.trades[reliance.on], reliance.doctor, reliance.freed)
+        and made_room(reliance, move, @record.roster, @fates)
+    }
   }
 
   published = @record.roster
@@ -180,6 +205,8 @@ pub fn Ledger.cancel(edit self, name: Str) -> List<TradeId> {
   claim if succeeds {
     rest_rules.keeps_rest(@record.roster, (old self).staffing(), @staffing())
   }
+
+  claim if succeeds { unwind.rules_were_broken(@record.roster, old @fates, @fates) }
 
   id = @record.trades.find_where(trade => trade.name == name) else fail Refusal.not_in_force(name)
   if @fates[id] is not :standing { fail Refusal.not_in_force(name) }

@@ -30,6 +30,9 @@ pub type Record { pub readonly roster: Roster, pub readonly trades: List<Trade> 
   }
   claim every trade in @trades { moves_each_once(trade) }
   claim every id, trade in @trades { relies_on_earlier(trade, id) }
+  claim every trade in @trades {
+    every reliance in trade.for_rest { is_real(reliance, trade, @trades) }
+  }
 
 pub spec fn keeps_grade(published: Roster, move: Move) -> Bool {
   Int(move.shift) < published.shifts.size
@@ -48,6 +51,17 @@ pub spec fn relies_on_earlier(trade: Trade, id: Int) -> Bool {
   every move in trade.moves {
     if move.from.by is some(source) { source < id }
   } and every reliance in trade.for_rest { reliance.on < id }
+}
+
+// This trade gave the doctor a shift, and the one that it relies on took `freed` from them.
+pub spec fn is_real(reliance: RestReliance, trade: Trade, trades: [Trade]) -> Bool {
+  reliance.on < trades.size
+    and takes_from(trades[reliance.on], reliance.doctor, reliance.freed)
+    and any move in trade.moves { move.to == reliance.doctor and move.shift != reliance.freed }
+}
+
+pub spec fn takes_from(trade: Trade, doctor: DoctorId, shift: ShiftId) -> Bool {
+  any move in trade.moves { move.shift == shift and move.from.doctor == doctor }
 }
 
 pub spec fn stands(fates: [Fate], id: Int) -> Bool {
@@ -116,6 +130,7 @@ pub fn Record.add(edit self, take trade: Trade) {
   proved require every move in trade.moves { keeps_grade(@roster, move) }
   proved require moves_each_once(trade)
   proved require relies_on_earlier(trade, @trades.size)
+  proved require every reliance in trade.for_rest { is_real(reliance, trade, @trades) }
 
   @trades.push(trade)
 }
@@ -185,7 +200,9 @@ pub fn holders(holdings: [Holding]) -> List<DoctorId> { holdings.map(holding => 
 
 // The shifts that a doctor has traded away and not got back, each with the trade that took it.
 pub fn Record.given_up(self, fates: [Fate], doctor: DoctorId) -> Map<ShiftId, TradeId> {
-  claim every _, id in result { id < @trades.size }
+  claim every shift, id in result {
+    id < @trades.size and stands(fates, id) and takes_from(@trades[id], doctor, shift)
+  }
 
   var given = Map<ShiftId, TradeId>()
   for id, trade in @trades {

@@ -42,13 +42,11 @@ pub spec fn was_found_rested(published: Roster, holders: [DoctorId], doctor: Doc
 
 // The same was asked for this shift's doctor, and no breach that was found includes this shift.
 pub spec fn was_found_workable(published: Roster, holders: [DoctorId], shift: Int) -> Bool {
-  0 <= shift < holders.size
-    and shift < published.shifts.size
-    and any check(asked_of, shifts) returned breaches {
-      identical(asked_of, published)
-        and roster.are_shifts_of(holders[shift], holders, shifts)
-        and every breach in breaches { not breach.shifts.has(published.shifts[shift].name) }
-    }
+  0 <= shift < holders.size and any check(asked_of, shifts) returned breaches {
+    identical(asked_of, published)
+      and roster.are_shifts_of(holders[shift], holders, shifts)
+      and every breach in breaches { not includes(published, breach, shift) }
+  }
 }
 
 // Nobody has been given a shift that has a part in a breach.
@@ -56,6 +54,28 @@ pub spec fn keeps_rest(published: Roster, before: [DoctorId], after: [DoctorId])
   before.size == after.size and every shift, holder in after {
     holder == before[shift] or was_found_workable(published, after, shift)
   }
+}
+
+// The checker reported a breach that includes both of these shifts.
+pub spec fn were_found_to_clash(published: Roster, one: ShiftId, other: ShiftId) -> Bool {
+  any check(asked_of, _) returned breaches {
+    identical(asked_of, published) and any breach in breaches {
+      includes(published, breach, Int(one)) and includes(published, breach, Int(other))
+    }
+  }
+}
+
+// The checker reported a breach of this rule that includes this shift.
+pub spec fn was_found_to_break(published: Roster, shift: ShiftId, rule: Str) -> Bool {
+  any check(asked_of, _) returned breaches {
+    identical(asked_of, published) and any breach in breaches {
+      breach.rule == rule and includes(published, breach, Int(shift))
+    }
+  }
+}
+
+pub spec fn includes(published: Roster, breach: Breach, shift: Int) -> Bool {
+  0 <= shift < published.shifts.size and breach.shifts.has(published.shifts[shift].name)
 }
 
 pub fn Breach.involves(self, shift: Shift) -> Bool { @shifts.has(shift.name) }

@@ -1,6 +1,6 @@
 // Works out which trades fall when one is canceled.
-import ./record { Fate, Holding, Record, Trade, TradeId, is_deserved }
-import ./rest_rules { Breach, Unrested, keeps_rest, was_found_workable }
+import ./record { Fate, Holding, Record, Trade, TradeId, is_deserved, stands }
+import ./rest_rules { Breach, Unrested, keeps_rest, was_found_to_break, was_found_workable }
 import ./roster { DoctorId, Roster, ShiftId }
 
 // This trade has been canceled, and no other. Those that had already fallen are as they were.
@@ -12,6 +12,16 @@ pub spec fn cancels_only(before: [Fate], after: [Fate], canceled: Int) -> Bool {
       fate is not :canceled
     } else {
       fate == before[id]
+    }
+  }
+}
+
+// For each trade that has now fallen for rest, the checker found that the shift that's given as the
+// reason breaks the rule that's given.
+pub spec fn rules_were_broken(published: Roster, before: [Fate], after: [Fate]) -> Bool {
+  every id, fate in after {
+    if stands(before, id) and fate is :lost_rest(reliance, rule) {
+      was_found_to_break(published, reliance.freed, rule)
     }
   }
 }
@@ -31,6 +41,8 @@ pub fn fates_without(record: Record, fates: [Fate], canceled: TradeId) -> List<F
     keeps_rest(record.roster, record.staffing(fates), record.staffing(result))
   }
 
+  claim if succeeds { rules_were_broken(record.roster, fates, result) }
+
   before = record.holdings(fates)
   var settled = copy fates
   undo(record, fates, edit settled, canceled, :canceled)
@@ -38,6 +50,7 @@ pub fn fates_without(record: Record, fates: [Fate], canceled: TradeId) -> List<F
   var after = copy settled
   while earliest_clash(record.roster, before, record.holdings(after)) is some(clash) {
     invariant record.explains(after) and cancels_only(settled, after, canceled)
+    invariant rules_were_broken(record.roster, fates, after)
 
     undo(record, settled, edit after, clash.trade, fate_by_rest(record, fates, after, clash))
   }
@@ -61,7 +74,7 @@ fn undo(record: Record, settled: [Fate], edit fates: List<Fate>, first: TradeId,
     } else if id == first {
       now == old fate
     } else if settled[id] is :standing {
-      now is not :canceled and is_deserved(record.trades[id], now, fates)
+      now is :standing | :lost_shift(_, _) and is_deserved(record.trades[id], now, fates)
     } else {
       now == settled[id]
     }
@@ -177,7 +190,9 @@ fn first_clash(
 // that first breaks a rule. Others may be part of the same breach and yet make no difference to it.
 fn fate_by_rest(record: Record, before: [Fate], after: [Fate], clash: Clash) -> Fate {
   claim if succeeds {
-    result is :lost_rest(_, _) and is_deserved(record.trades[clash.trade], result, after)
+    result is :lost_rest(reliance, rule)
+      and is_deserved(record.trades[clash.trade], result, after)
+      and was_found_to_break(record.roster, reliance.freed, rule)
   }
 
   lost = record.trades[clash.trade].for_rest.filter(reliance => {
