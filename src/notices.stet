@@ -19,8 +19,8 @@ pub data Notice {
 pub spec fn Notice.is_complete(self, before: Position, after: Position, undone: [Trade]) -> Bool {
   has_shifts = before.holders.size == after.holders.size and every shift, had in before.holders {
     if had != after.holders[shift] {
-      (had != @doctor or @lost.has(ShiftId(shift)))
-        and (after.holders[shift] != @doctor or @gained.has(ShiftId(shift)))
+      (had != @doctor or any each in @lost { Int(each) == shift })
+        and (after.holders[shift] != @doctor or any each in @gained { Int(each) == shift })
     }
   }
 
@@ -47,11 +47,63 @@ pub spec fn tell_everyone(
   after: Position,
   undone: [Trade],
 ) -> Bool {
-  every notice in notices { notice.is_complete(before, after, undone) }
-    and every index in 0..published.doctors.size {
-      any notice in notices { Int(notice.doctor) == index }
-        or Notice { doctor: DoctorId(index) }.is_complete(before, after, undone)
+  every notice in notices { notice.is_complete(before, after, undone) } and every doctor: DoctorId {
+    if Int(doctor) < published.doctors.size {
+      any notice in notices { notice.doctor == doctor }
+        or Notice { doctor }.is_complete(before, after, undone)
     }
+  }
+}
+
+// Everything in the notice is so, concerns its doctor, and is a change.
+pub spec fn Notice.is_true(self, before: Position, after: Position, undone: [Trade]) -> Bool {
+  are_gained = every shift in @gained {
+    before.holders.get(Int(shift)) != @doctor and after.holders.get(Int(shift)) == @doctor
+  }
+
+  are_lost = every shift in @lost {
+    before.holders.get(Int(shift)) == @doctor and after.holders.get(Int(shift)) != @doctor
+  }
+
+  are_undone = every name in @undone {
+    any trade in undone {
+      trade.name == name
+        and any move in trade.moves { move.from.doctor == @doctor or move.to == @doctor }
+    }
+  }
+
+  are_owed = every balance in @balances {
+    before.favors.owed(@doctor, balance.other) != balance.owed
+      and after.favors.owed(@doctor, balance.other) == balance.owed
+  }
+
+  are_gained and are_lost and are_undone and are_owed
+}
+
+// Nobody is told anything false, is told twice, or gets a notice when nothing affects them.
+pub spec fn tell_only_news(
+  notices: [Notice],
+  before: Position,
+  after: Position,
+  undone: [Trade],
+) -> Bool {
+  every index, notice in notices {
+    notice.is_true(before, after, undone)
+      and notice != Notice { doctor: notice.doctor }
+      and every earlier in notices[..index] { earlier.doctor != notice.doctor }
+  }
+}
+
+pub spec fn are_exact(
+  notices: [Notice],
+  published: Roster,
+  before: Position,
+  after: Position,
+  undone: [Trade],
+) -> Bool {
+  opaque
+  tell_everyone(notices, published, before, after, undone)
+    and tell_only_news(notices, before, after, undone)
 }
 
 // Someone in the middle of a chain may end up with the shifts that they had, but is still told that
@@ -63,12 +115,15 @@ pub fn between(
   undone: [Trade],
 ) -> List<Notice> {
   require before.holders.size == after.holders.size
-  claim tell_everyone(result, published, before, after, undone)
+  claim are_exact(result, published, before, after, undone)
 
   moved = position.differences(before, after)
   pairs = before.favors.differences(after.favors).sorted()
   var notices = List<Notice>()
   for doctor: DoctorId, _ in published.doctors {
+    invariant tell_only_news(notices, before, after, undone)
+    invariant every earlier in notices { Int(earlier.doctor) < Int(doctor) }
+
     notice = Notice {
       doctor,
       undone: undone.filter(trade => trade.involves(doctor)).map(trade => trade.name),
@@ -80,6 +135,7 @@ pub fn between(
     }
 
     prove notice.is_complete(before, after, undone)
+    prove notice.is_true(before, after, undone)
     if not notice.is_empty() { notices.push(notice) }
   }
 

@@ -47,9 +47,18 @@ pub spec fn lists_every_difference(found: [Difference], first: Position, second:
   }
 }
 
+pub spec fn lists_only_differences(found: [Difference], first: Position, second: Position) -> Bool {
+  every each in found {
+    each.first != each.second
+      and first.holders.get(Int(each.shift)) == each.first
+      and second.holders.get(Int(each.shift)) == each.second
+  }
+}
+
 pub fn differences(first: Position, second: Position) -> List<Difference> {
   require first.holders.size == second.holders.size
   claim lists_every_difference(result, first, second)
+  claim lists_only_differences(result, first, second)
 
   var found = List<Difference>()
   for shift, holder in first.holders {

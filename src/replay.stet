@@ -47,7 +47,13 @@ pub fn run(published: Roster, requests: [Request]) -> Replay {
   }
 
   claim if succeeds {
-    notices.tell_everyone(result.tell, published, result.older.position, result.newer.position, [])
+    position.lists_only_differences(
+      result.differences, result.older.position, result.newer.position,
+    )
+  }
+
+  claim if succeeds {
+    notices.are_exact(result.tell, published, result.older.position, result.newer.position, [])
   }
 
   var older = old_roster.start(published), book = Ledger.new(published)
@@ -108,7 +114,7 @@ fn apply(edit book: Ledger, action: Action) -> Outcome {
 
   claim if succeeds and action is :cancel(_) {
     result is :unwound(undone, tell)
-      and notices.tell_everyone(
+      and notices.are_exact(
         tell,
         book.record.roster,
         (old book).position(),
