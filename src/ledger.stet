@@ -224,13 +224,25 @@ pub fn Ledger.cancel(edit self, name: Str) -> List<TradeId> {
   undone
 }
 
+pub spec fn add_up(favors: Favors, trades: [Trade], fates: [Fate]) -> Bool {
+  every pair: (DoctorId, DoctorId) {
+    favors.owed(pair.0, pair.1)
+      == record.favors_done(trades, fates, pair.0, pair.1)
+        - record.favors_done(trades, fates, pair.1, pair.0)
+  }
+}
+
 pub fn Ledger.position(self) -> Position {
   claim roster.is_staffed(@record.roster, result.holders)
   claim every at, holding in @record.holdings(@fates) { result.holders[at] == holding.doctor }
   claim result.holders == @staffing()
+  claim add_up(result.favors, @record.trades, @fates)
 
   var favors = Favors.new()
   for id, trade in @record.trades {
+    // The favors are right for the trades so far.
+    invariant add_up(favors, @record.trades[..id], @fates)
+
     if @fates[id] is :standing and trade.moves is [move] {
       favors.add(move.from.doctor, move.to, 1)
     }

@@ -11,6 +11,12 @@ pub Favors is Equal
 pub fn Favors.new() -> Favors { Favors {} }
 
 pub fn Favors.add(edit self, debtor: DoctorId, creditor: DoctorId, count: Int) {
+  claim every pair: (DoctorId, DoctorId) {
+    more = if pair == (debtor, creditor) { count } else { 0 }
+    less = if pair == (creditor, debtor) { count } else { 0 }
+    @owed(pair.0, pair.1) == (old self).owed(pair.0, pair.1) + more - less
+  }
+
   @change((debtor, creditor), count)
   @change((creditor, debtor), -count)
 }

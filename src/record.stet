@@ -124,6 +124,22 @@ pub spec fn latest_taker(trades: [Trade], fates: [Fate], shift: Int) -> DoctorId
   latest_taker(trades[..trades.size - 1], fates[..fates.size - 1], shift)
 }
 
+// How many of the trades that stand are favors that the creditor did for the debtor.
+pub spec fn favors_done(
+  trades: [Trade],
+  fates: [Fate],
+  debtor: DoctorId,
+  creditor: DoctorId,
+) -> Int {
+  trade = trades.last() else return 0
+  id = trades.size - 1
+  counts = stands(fates, id)
+    and trade.moves is [move]
+    and move.from.doctor == debtor
+    and move.to == creditor
+  favors_done(trades[..id], fates, debtor, creditor) + if counts { 1 } else { 0 }
+}
+
 pub fn Record.new(take published: Roster) -> Record { Record { roster: published, trades: [] } }
 
 pub fn Record.add(edit self, take trade: Trade) {

@@ -37,7 +37,8 @@ pub data Replay {
 
 pub fn run(published: Roster, requests: [Request]) -> Replay {
   claim if succeeds {
-    result.newer.position.holders == result.book.position().holders
+    result.newer.position == result.book.position()
+      and identical(result.book.record.roster, published)
   }
 
   claim if succeeds {
