@@ -70,6 +70,13 @@ fn run(options: Options) -> Exit {
 }
 
 fn main() -> u8 {
+  // Once the command line has been read, 0 and 1 only ever say whether the rosters end the same.
+  claim if result <= 1 {
+    not run called or any replay.run returned ended { (result == 0) == ended.are_rosters_same() }
+  }
+
+  claim if run returned _ { result <= 1 }
+
   options = cli.read<Options>("unwind") catch e { return cli.report(e) }
   exit = run(options) catch failure {
     return io.report(failure.exit.code, "unwind: {system.unquoted_line(failure.message)}")

@@ -83,12 +83,14 @@ pub spec fn Notice.is_true(self, before: Position, after: Position, undone: [Tra
 // Nobody is told anything false, is told twice, or gets a notice when nothing affects them.
 pub spec fn tell_only_news(
   notices: [Notice],
+  published: Roster,
   before: Position,
   after: Position,
   undone: [Trade],
 ) -> Bool {
   every index, notice in notices {
-    notice.is_true(before, after, undone)
+    Int(notice.doctor) < published.doctors.size
+      and notice.is_true(before, after, undone)
       and notice != Notice { doctor: notice.doctor }
       and every earlier in notices[..index] { earlier.doctor != notice.doctor }
   }
@@ -103,7 +105,39 @@ pub spec fn are_exact(
 ) -> Bool {
   opaque
   tell_everyone(notices, published, before, after, undone)
-    and tell_only_news(notices, before, after, undone)
+    and tell_only_news(notices, published, before, after, undone)
+}
+
+pub proof fn none_means_same(
+  notices: [Notice],
+  published: Roster,
+  before: Position,
+  after: Position,
+) {
+  require before.holders.size == after.holders.size and roster.is_staffed(published, after.holders)
+  require are_exact(notices, published, before, after, [])
+  claim notices.is_empty() == position.are_same(published, before, after)
+
+  if notices.first() is some(notice) {
+    prove notice.is_true(before, after, [])
+    if notice.gained.first() is some(shift) {
+      prove before.holders.get(Int(shift)) != after.holders.get(Int(shift))
+    }
+
+    if notice.lost.first() is some(shift) {
+      prove before.holders.get(Int(shift)) != after.holders.get(Int(shift))
+    }
+
+    if notice.balances.first() is some(balance) {
+      pair = (notice.doctor, balance.other)
+      prove before.favors.owed(pair.0, pair.1) != after.favors.owed(pair.0, pair.1)
+    }
+  } else {
+    prove every shift, holder in after.holders { before.holders[shift] == holder } by {
+      prove roster.is_qualified(published.doctors, holder, published.shifts[shift])
+      prove Notice { doctor: holder }.is_complete(before, after, [])
+    }
+  }
 }
 
 // Someone in the middle of a chain may end up with the shifts that they had, but is still told that
@@ -121,7 +155,7 @@ pub fn between(
   pairs = before.favors.differences(after.favors).sorted()
   var notices = List<Notice>()
   for doctor: DoctorId, _ in published.doctors {
-    invariant tell_only_news(notices, before, after, undone)
+    invariant tell_only_news(notices, published, before, after, undone)
     invariant every earlier in notices { Int(earlier.doctor) < Int(doctor) }
 
     notice = Notice {

@@ -1,5 +1,5 @@
 // Who works what and who owes whom at one moment, in a form that either roster can give.
-import ./roster { DoctorId, ShiftId }
+import ./roster { DoctorId, Roster, ShiftId }
 
 pub data Position { holders: List<DoctorId>, favors: Favors }
 
@@ -40,6 +40,15 @@ pub fn Favors.differences(self, other: Favors) -> List<(DoctorId, DoctorId)> {
 
   pairs = @balances.keys() + other.balances.keys().filter(pair => not @balances.has(pair))
   pairs.filter(pair => @owed(pair.0, pair.1) != other.owed(pair.0, pair.1))
+}
+
+// Each shift has the same doctor in both, and each of the roster's doctors owes the same favors.
+pub spec fn are_same(published: Roster, first: Position, second: Position) -> Bool {
+  first.holders == second.holders and every pair: (DoctorId, DoctorId) {
+    if Int(pair.0) < published.doctors.size {
+      first.favors.owed(pair.0, pair.1) == second.favors.owed(pair.0, pair.1)
+    }
+  }
 }
 
 // A shift that two positions give to different doctors.

@@ -35,6 +35,21 @@ pub data Replay {
   tell: List<Notice>,  // Those who'd be affected if the new roster replaced the old now.
 }
 
+pub spec fn Replay.are_rosters_same(self) -> Bool {
+  position.are_same(@book.record.roster, @older.position, @newer.position)
+}
+
+pub spec fn has_outcomes(steps: [Step]) -> Bool {
+  every apply(_, action) returned outcome {
+    any step in steps { step.request.action == action and step.outcome == outcome }
+  }
+    and every step in steps {
+      step.outcome is :refused(_) or any apply(_, action) returned outcome {
+        step.request.action == action and step.outcome == outcome
+      }
+    }
+}
+
 pub fn run(published: Roster, requests: [Request]) -> Replay {
   claim if succeeds {
     result.newer.position == result.book.position()
@@ -57,9 +72,18 @@ pub fn run(published: Roster, requests: [Request]) -> Replay {
     notices.are_exact(result.tell, published, result.older.position, result.newer.position, [])
   }
 
+  claim if succeeds { result.ends_alike() == result.are_rosters_same() }
+
+  // Each request has its step, and no outcome is dropped or made up on the way to the report.
+  claim if succeeds {
+    result.steps.map(step => step.request) == requests and has_outcomes(result.steps)
+  }
+
   var older = old_roster.start(published), book = Ledger.new(published)
   var steps = List<Step>(), before = List<Difference>()
   for request in requests {
+    invariant has_outcomes(steps)
+
     old_refusal = older.apply(published, request.action)
     outcome = apply(edit book, request.action) catch Refusal(refusal) { Outcome.refused(refusal) }
 
@@ -80,13 +104,15 @@ pub fn run(published: Roster, requests: [Request]) -> Replay {
   }
 
   (old_position, new_position) = (older.position(published), book.position())
+  tell = notices.between(published, old_position, new_position, [])
+  proof notices.none_means_same(tell, published, old_position, new_position)
   Replay {
     steps,
     book,
     older: ending(published, old_position),
     newer: ending(published, new_position),
     differences: position.differences(old_position, new_position),
-    tell: notices.between(published, old_position, new_position, []),
+    tell,
   }
 }
 
@@ -135,5 +161,4 @@ fn apply(edit book: Ledger, action: Action) -> Outcome {
   }
 }
 
-// Whether both rosters end with the same doctor on each shift, and the same favors owed.
 pub fn Replay.ends_alike(self) -> Bool { @tell.is_empty() }

@@ -12,6 +12,10 @@ pub fn full(ended: Replay) -> Text {
 
 // Just how the two rosters end.
 pub fn summary(ended: Replay) -> Text {
+  claim result.starts_with(
+    if ended.ends_alike() { "The rosters end alike." } else { "The rosters end differently." }
+  )
+
   published = ended.book.record.roster
   shifts = ended.differences.map(difference => {
     "{published.shifts[difference.shift].name}: {both_holders(published, difference)}"
