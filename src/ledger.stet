@@ -81,10 +81,44 @@ pub spec fn made_room(
     and rest_rules.were_found_to_clash(published, reliance.freed, move.shift)
 }
 
+// The deal asks this doctor to give up this shift.
+pub spec fn gives(deal: Deal, doctor: DoctorId, shift: ShiftId) -> Bool {
+  (doctor == deal.giver and shift == deal.shift)
+    or (doctor == deal.taker and deal.in_return == shift)
+}
+
+pub spec fn takes(deal: Deal, doctor: DoctorId, shift: ShiftId) -> Bool {
+  (doctor == deal.taker and shift == deal.shift)
+    or (doctor == deal.giver and deal.in_return == shift)
+}
+
+pub spec fn Refusal.is_true_of(self, deal: Deal, published: Roster, holders: [DoctorId]) -> Bool {
+  match self {
+    :on_both_sides(doctor) => doctor == deal.giver and doctor == deal.taker
+    :not_holder(doctor, shift) => gives(deal, doctor, shift) and holders.get(Int(shift)) != doctor
+    :wrong_grade(doctor, shift) => takes(deal, doctor, shift)
+      and published.shifts.get(Int(shift)) is some(taken)
+      and not roster.is_qualified(published.doctors, doctor, taken)
+    :lacks_rest(doctor, rule) => any rest_rules.check(asked_of, shifts) returned breaches {
+      identical(asked_of, published)
+        and any breach in breaches { breach.rule == rule }
+        and (doctor == deal.taker or (doctor == deal.giver and deal.in_return is not none))
+        and every shift in shifts {
+          takes(deal, doctor, shift)
+            or (holders.get(Int(shift)) == doctor and not gives(deal, doctor, shift))
+        }
+    }
+    :not_in_force(_) | :unexplained_breach(_, _) => false
+  }
+}
+
 pub fn Ledger.trade(edit self, deal: Deal) -> TradeId {
   // A trade that's refused changes nothing, and one that's made undoes no other.
   claim if fails { identical(self, old self) }
   claim if succeeds { @fates == old @fates + [Fate.standing] }
+
+  // It's only refused for a reason that's true.
+  claim if fails Refusal(refusal) { refusal.is_true_of(deal, @record.roster, @staffing()) }
 
   // It's recorded as it was asked for, after the earlier trades, which stay as they were.
   claim identical(@record.roster, old @record.roster)
@@ -207,6 +241,16 @@ pub fn Ledger.cancel(edit self, name: Str) -> List<TradeId> {
   }
 
   claim if succeeds { unwind.rules_were_broken(@record.roster, old @fates, @fates) }
+
+  // It's only refused if its trade doesn't stand, or over a breach that the checker reported.
+  claim if fails Refusal(refusal) {
+    if refusal is :unexplained_breach(_, rule) {
+      rest_rules.was_reported(rule)
+    } else {
+      @record.trades.find_where(trade => trade.name == name) is not some(named)
+        or not record.stands(@fates, named)
+    }
+  }
 
   id = @record.trades.find_where(trade => trade.name == name) else fail Refusal.not_in_force(name)
   if @fates[id] is not :standing { fail Refusal.not_in_force(name) }

@@ -74,6 +74,12 @@ pub spec fn was_found_to_break(published: Roster, shift: ShiftId, rule: Str) -> 
   }
 }
 
+pub spec fn was_reported(rule: Str) -> Bool {
+  any check returned breaches {
+    any breach in breaches { breach.rule == rule }
+  }
+}
+
 pub spec fn includes(published: Roster, breach: Breach, shift: Int) -> Bool {
   0 <= shift < published.shifts.size and breach.shifts.has(published.shifts[shift].name)
 }

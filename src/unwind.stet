@@ -7,7 +7,7 @@ import ./roster { DoctorId, Roster, ShiftId }
 pub spec fn cancels_only(before: [Fate], after: [Fate], canceled: Int) -> Bool {
   before.size == after.size and every id, fate in after {
     if id == canceled {
-      fate is :canceled
+      before[id] is :standing and fate is :canceled
     } else if before[id] is :standing {
       fate is not :canceled
     } else {
@@ -32,7 +32,7 @@ pub spec fn rules_were_broken(published: Roster, before: [Fate], after: [Fate]) 
 // it gives shifts back in turn, so this goes round until nobody lacks rest. It fails with Unrested
 // if the record doesn't account for a breach, since no trade may then be undone to mend it.
 pub fn fates_without(record: Record, fates: [Fate], canceled: TradeId) -> List<Fate> {
-  proved require record.explains(fates)
+  proved require record.explains(fates) and stands(fates, canceled)
   claim if succeeds {
     record.explains(result) and cancels_only(fates, result, canceled)
   }
@@ -42,6 +42,7 @@ pub fn fates_without(record: Record, fates: [Fate], canceled: TradeId) -> List<F
   }
 
   claim if succeeds { rules_were_broken(record.roster, fates, result) }
+  claim if fails Unrested(found) { rest_rules.was_reported(found.breach.rule) }
 
   before = record.holdings(fates)
   var settled = copy fates
@@ -49,7 +50,9 @@ pub fn fates_without(record: Record, fates: [Fate], canceled: TradeId) -> List<F
 
   var after = copy settled
   while earliest_clash(record.roster, before, record.holdings(after)) is some(clash) {
-    invariant record.explains(after) and cancels_only(settled, after, canceled)
+    invariant record.explains(after)
+      and cancels_only(fates, after, canceled)
+      and every id, fate in settled { fate is :standing or after[id] == fate }
     invariant rules_were_broken(record.roster, fates, after)
 
     undo(record, settled, edit after, clash.trade, fate_by_rest(record, fates, after, clash))
@@ -113,6 +116,8 @@ fn earliest_clash(published: Roster, before: [Holding], after: [Holding]) -> Cla
   proved require before.size == after.size and after.size == published.shifts.size
   claim if succeeds and result is some(clash) { after.any(holding => holding.by == clash.trade) }
   claim if succeeds and result is none { keeps_rest(published, doctors(before), doctors(after)) }
+  claim if fails Unrested(found) { rest_rules.was_reported(found.breach.rule) }
+  claim if succeeds and result is some(clash) { rest_rules.was_reported(clash.breach.rule) }
 
   // Losing a shift never costs rest, so only the doctors who get one back are checked.
   var returned = Map<DoctorId, List<ShiftId>>()
@@ -194,6 +199,8 @@ fn fate_by_rest(record: Record, before: [Fate], after: [Fate], clash: Clash) -> 
       and is_deserved(record.trades[clash.trade], result, after)
       and was_found_to_break(record.roster, reliance.freed, rule)
   }
+
+  claim if fails Unrested(found) { found.breach == clash.breach }
 
   lost = record.trades[clash.trade].for_rest.filter(reliance => {
     reliance.doctor == clash.doctor
