@@ -105,8 +105,7 @@ fn fate_by_shifts(trade: Trade, fates: [Fate]) -> Fate {
   :standing
 }
 
-// A doctor lacks rest with these shifts: the one that this trade gave them, and some from before
-// it.
+// A doctor lacks rest with these shifts: the one that this trade gave them, and some earlier ones.
 data Clash { trade: TradeId, doctor: DoctorId, shifts: List<ShiftId>, breach: Breach }
 
 spec fn doctors(holdings: [Holding]) -> [DoctorId] { holdings.map(holding => holding.doctor) }

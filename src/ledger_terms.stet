@@ -1,0 +1,86 @@
+// The terms in which the ledger's claims are stated. None of this is run.
+part of ledger
+
+pub spec fn Ledger.staffing(self) -> [DoctorId] { @record.staffing(@fates) }
+
+pub spec fn records(trade: Trade, deal: Deal) -> Bool {
+  trade.name == deal.name
+    and if deal.in_return is some(shift) {
+      trade.moves is [there, back]
+        and hands_over(there, deal.shift, deal.giver, deal.taker)
+        and hands_over(back, shift, deal.taker, deal.giver)
+    } else {
+      trade.moves is [there] and hands_over(there, deal.shift, deal.giver, deal.taker)
+    }
+}
+
+pub spec fn hands_over(move: Move, shift: ShiftId, giver: DoctorId, taker: DoctorId) -> Bool {
+  move.shift == shift and move.from.doctor == giver and move.to == taker
+}
+
+// The deal's shifts have changed hands, and no others have.
+pub spec fn carries_out(deal: Deal, before: [DoctorId], after: [DoctorId]) -> Bool {
+  before.size == after.size and every at, holder in after {
+    if at == Int(deal.shift) {
+      before[at] == deal.giver and holder == deal.taker
+    } else if deal.in_return is some(shift) and at == Int(shift) {
+      before[at] == deal.taker and holder == deal.giver
+    } else {
+      holder == before[at]
+    }
+  }
+}
+
+// The trade that's relied on stands, and keeps the taker free of a shift that clashes with this
+// one.
+pub spec fn made_room(
+  reliance: RestReliance,
+  move: Move,
+  published: Roster,
+  fates: [Fate],
+) -> Bool {
+  reliance.doctor == move.to
+    and reliance.freed != move.shift
+    and record.stands(fates, reliance.on)
+    and rest_rules.were_found_to_clash(published, reliance.freed, move.shift)
+}
+
+// The deal asks this doctor to give up this shift.
+pub spec fn gives(deal: Deal, doctor: DoctorId, shift: ShiftId) -> Bool {
+  (doctor == deal.giver and shift == deal.shift)
+    or (doctor == deal.taker and deal.in_return == shift)
+}
+
+pub spec fn takes(deal: Deal, doctor: DoctorId, shift: ShiftId) -> Bool {
+  (doctor == deal.taker and shift == deal.shift)
+    or (doctor == deal.giver and deal.in_return == shift)
+}
+
+pub spec fn Refusal.is_true_of(self, deal: Deal, published: Roster, holders: [DoctorId]) -> Bool {
+  match self {
+    :on_both_sides(doctor) => doctor == deal.giver and doctor == deal.taker
+    :not_holder(doctor, shift) => gives(deal, doctor, shift) and holders.get(Int(shift)) != doctor
+    :wrong_grade(doctor, shift) => takes(deal, doctor, shift)
+      and published.shifts.get(Int(shift)) is some(taken)
+      and not roster.is_qualified(published.doctors, doctor, taken)
+    :lacks_rest(doctor, rule) => any rest_rules.check(asked_of, shifts) returned breaches {
+      identical(asked_of, published)
+        and any breach in breaches { breach.rule == rule }
+        and (doctor == deal.taker or (doctor == deal.giver and deal.in_return is not none))
+        and every shift in shifts {
+          takes(deal, doctor, shift)
+            or (holders.get(Int(shift)) == doctor and not gives(deal, doctor, shift))
+        }
+    }
+    :not_in_force(_) | :unexplained_breach(_, _) => false
+  }
+}
+
+// Each favor that stands is owed, less those that stand the other way.
+pub spec fn add_up(favors: Favors, trades: [Trade], fates: [Fate]) -> Bool {
+  every pair: (DoctorId, DoctorId) {
+    favors.owed(pair.0, pair.1)
+      == record.favors_done(trades, fates, pair.0, pair.1)
+        - record.favors_done(trades, fates, pair.1, pair.0)
+  }
+}
