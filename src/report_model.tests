@@ -1,0 +1,158 @@
+// Reads the report on generated histories as the doctors would, and checks where that leaves them.
+// The proofs stop before the wording, and don't reach into the old roster, so this covers both.
+import random
+import ./helpers { ward }
+import ./position { Favors, Position }
+import ./replay { Replay }
+import ./report
+import ./requests { Deal }
+import ./roster { DoctorId, Roster }
+import ./roster_file { read_doctor, read_shift }
+
+// Most requests name whoever was last offered the shift, so that enough of them are accepted.
+fn history(edit rng: random.Rng, published: Roster) -> Text {
+  var holders = published.holders(), text = "", trades = 0
+  for _ in 0..rng.below(40) {
+    (given, back) = (rng.below(holders.size), rng.below(holders.size))
+    giver = holders[given]
+    terms = "T{trades} {published.doctors[giver].name} {published.shifts[given].name}"
+    if trades > 0 and rng.chance(0.25) {
+      text.add("cancel T{rng.below(trades)}\n")
+      continue
+    }
+
+    if rng.chance(0.5) {
+      holders.swap(given, back)
+      text.add(
+        "swap {terms} {published.doctors[holders[given]].name} {published.shifts[back].name}\n"
+      )
+    } else {
+      holders[given] = DoctorId(rng.below(published.doctors.size))
+      text.add("favor {terms} {published.doctors[holders[given]].name}\n")
+    }
+
+    trades += 1
+  }
+
+  text
+}
+
+fn make(edit now: Position, deal: Deal) {
+  now.holders[Int(deal.shift)] = deal.taker
+  if deal.in_return is some(shift) {
+    now.holders[Int(shift)] = deal.giver
+  } else {
+    now.favors.add(deal.giver, deal.taker, 1)
+  }
+}
+
+// Where the requests that the old roster accepted lead, if a cancellation simply swaps back.
+fn swapped_back(published: Roster, ended: Replay) -> Position {
+  var now = Position { holders: published.holders(), favors: Favors.new() }
+  var deals = Map<Text, Deal>()
+  for step in ended.steps.filter(step => step.old_refusal is none) {
+    match step.request.action {
+      :trade(deal) => {
+        deals[deal.name] = deal
+        make(edit now, deal)
+      }
+      :cancel(name) => {
+        deal = deals.swap_remove(name) else panic("only a deal that's in force can be canceled")
+        make(edit now, Deal { ..deal, giver: deal.taker, taker: deal.giver })
+      }
+    }
+  }
+
+  now
+}
+
+// Each doctor, with each thing that this part of the report says to tell them.
+fn told(published: Roster, text: Str) -> List<(DoctorId, Text)> {
+  var news = List<(DoctorId, Text)>()
+  for line in text.lines() {
+    notice = line.strip_prefix("  tell ") else continue
+    (name, some(message)) = notice.cut_text(": ") else panic("a notice has a message")
+    for item in message.split_text("; ") { news.push((read_doctor(published, name), item)) }
+  }
+
+  news
+}
+
+// Does as the notices say. Both doctors in each change have to be told the same thing.
+fn follow(published: Roster, before: Position, text: Str) -> Position {
+  var now = copy before
+  var gained = List<Int>()
+  var lost = List<Int>()
+  var owed = Map<(DoctorId, DoctorId), Int>()
+  for (doctor, item) in told(published, text) {
+    match item.words().list() {
+      ["now", "works", name] => {
+        shift = Int(read_shift(published, name))
+        now.holders[shift] = doctor
+        gained.push(shift)
+      }
+      ["no", "longer", "works", name] => {
+        shift = Int(read_shift(published, name))
+        expect before.holders[shift] == doctor
+        lost.push(shift)
+      }
+      ["owes", other, count, _] => owed[(doctor, read_doctor(published, other))] = number(count)
+      ["is", "owed", count, _, "by", other] =>
+        owed[(doctor, read_doctor(published, other))] = -number(count)
+      ["is", "even", "with", other] => owed[(doctor, read_doctor(published, other))] = 0
+      else => expect item.ends_with(" is off")
+    }
+  }
+
+  expect gained.sorted() == lost.sorted()
+  for (doctor, other), count in owed {
+    expect owed.get((other, doctor)) == -count
+    now.favors.add(doctor, other, count - now.favors.owed(doctor, other))
+  }
+
+  now
+}
+
+fn number(word: Str) -> Int { word.to_int() else panic("that's a count of favors") }
+
+fn check_report(published: Roster, ended: Replay) {
+  text = report.full(ended)
+  sections = text.split_text("\n\n").list()
+  var newer = Position { holders: published.holders(), favors: Favors.new() }
+  for index, step in ended.steps {
+    section = sections[index]
+    is_accepted = section.contains("both: accepted") or section.contains("new: accepted")
+    if is_accepted and step.request.action is :trade(deal) { make(edit newer, deal) }
+    newer = follow(published, newer, section)
+  }
+
+  expect newer == ended.book.position()
+
+  older = swapped_back(published, ended)
+  summary = report.summary(ended)
+  expect summary.starts_with("The rosters end alike.") == (older == newer)
+  expect follow(published, older, summary) == newer
+
+  var differing = List<Text>()
+  for at, shift in published.shifts {
+    (was, now) = (published.doctors[older.holders[at]], published.doctors[newer.holders[at]])
+    if was != now {
+      differing.push("  {shift.name}: old has {was.name}, new has {now.name}")
+    }
+  }
+
+  expect summary.lines().filter(line => line.contains("old has")).join("\n") == differing.join("\n")
+}
+
+test "doctors who do as the report says end up on the new roster, from the start or from the old" {
+  set_time_limit(120s)
+  published = ward(["ann sat1-night sat2-day", "bob sun1-day", "cat sat3-day sun2-day", "dan"])
+  var rng = random.new(1), alike = 0
+  for _ in 0..400 {
+    ended = replay.run(published, requests.parse(published, history(edit rng, published)))
+    check_report(published, ended)
+    if ended.ends_alike() { alike += 1 }
+  }
+
+  expect 100 < alike < 300
+}
