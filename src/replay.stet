@@ -40,14 +40,19 @@ pub spec fn Replay.are_rosters_same(self) -> Bool {
 }
 
 pub spec fn has_outcomes(steps: [Step]) -> Bool {
-  every apply(_, action) returned outcome {
+  are_all_kept = every apply(_, action) returned outcome {
     any step in steps { step.request.action == action and step.outcome == outcome }
   }
-    and every step in steps {
-      step.outcome is :refused(_) or any apply(_, action) returned outcome {
+
+  are_all_kept and every step in steps {
+    if step.outcome is :refused(_) {
+      any apply(_, action) failed _ { step.request.action == action }
+    } else {
+      any apply(_, action) returned outcome {
         step.request.action == action and step.outcome == outcome
       }
     }
+  }
 }
 
 pub fn run(published: Roster, requests: [Request]) -> Replay {
