@@ -90,6 +90,7 @@ pub fn Ledger.trade(edit self, deal: Deal) -> TradeId {
 
   var for_rest = List<RestReliance>()
   for index, move in moves {
+    // Each taker so far has been found rested.
     invariant every done in moves[..index] { was_found_rested(published, holders, done.to) }
 
     shifts = roster.shifts_of(move.to, holders)
@@ -102,6 +103,8 @@ pub fn Ledger.trade(edit self, deal: Deal) -> TradeId {
 
   @record.add(Trade { name: deal.name, moves, for_rest })
   @fates.push(:standing)
+
+  // So the roster that the checker was asked about is the one that now stands.
   prove carries_out(deal, (old self).staffing(), @staffing())
   prove holders == @staffing()
   @fates.size - 1

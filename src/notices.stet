@@ -118,24 +118,10 @@ pub proof fn none_means_same(
   require are_exact(notices, published, before, after, [])
   claim notices.is_empty() == position.are_same(published, before, after)
 
-  if notices.first() is some(notice) {
-    prove notice.is_true(before, after, [])
-    if notice.gained.first() is some(shift) {
-      prove before.holders.get(Int(shift)) != after.holders.get(Int(shift))
-    }
-
-    if notice.lost.first() is some(shift) {
-      prove before.holders.get(Int(shift)) != after.holders.get(Int(shift))
-    }
-
-    if notice.balances.first() is some(balance) {
-      pair = (notice.doctor, balance.other)
-      prove before.favors.owed(pair.0, pair.1) != after.favors.owed(pair.0, pair.1)
-    }
-  } else {
+  // Each shift ends up with one of the roster's doctors, who would be told if it had moved.
+  if notices.is_empty() {
     prove every shift, holder in after.holders { before.holders[shift] == holder } by {
       prove roster.is_qualified(published.doctors, holder, published.shifts[shift])
-      prove Notice { doctor: holder }.is_complete(before, after, [])
     }
   }
 }
