@@ -12,7 +12,7 @@
 1. Every shift has exactly one doctor, of the grade that it requires.
 2. A cancellation takes effect with all of its consequences, or changes nothing.
 3. My trade is never undone unless it relied on a canceled one, for a shift or for required rest. One that fell with a canceled trade counts as canceled too.
-4. No trade or cancellation leaves me without the rest that the checker requires.
+4. No trade or cancellation leaves me without the rest that the checker requires. If I lacked it in the published roster, none makes that worse.
 5. If a cancellation undoes my trade, or changes my shifts or favors, I'm on the list of people to tell.
 6. Every shift on which the two rosters end up differing is shown.
 

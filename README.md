@@ -38,19 +38,35 @@ Each has one entry on a line. Names are single words, and `#` begins a comment.
 Both rosters refuse a trade unless the giver has the shift, and the taker has its grade and would be rested. That means 11 hours between shifts, at most 72 hours in any 168, and at most two weekends running. [NOTES.md](NOTES.md) has the finer points.
 
 ## What's proved
-These hold for the new roster, whatever the Python checker answers:
+These hold for the new roster, whatever the Python checker answers.
+
+**Trades**
 - Every shift has exactly one doctor, of the required grade.
 - No trade that stands gives away a shift that its giver didn't have.
+- An accepted trade is recorded as the deal that was asked for. It moves its own shifts and no others, and leaves the earlier trades as they were.
+- The shifts that each doctor works, and the favors that they owe, are what the standing trades add up to.
+- A trade is only refused for a reason that's true. A cancellation is only refused if its trade doesn't stand, or the checker has reported a breach. That the breach is a good reason to refuse it is only tested.
 - A trade or a cancellation that's refused, or during which the checker fails, changes nothing.
-- A cancellation that goes through undoes its trade, and every trade that relied on an undone one for a shift. No undone trade ever stands again.
-- No other trade is undone, unless the record says that it relied for rest on one that's undone. That the record is right about rest is only tested.
-- Each doctor whose trade is undone, or whose shifts or favors a cancellation changes, gets a notice that says so.
-- Every shift on which the rosters end up differing is listed. Fetching the old roster from Python is only tested.
+
+**Rest**
+- A trade only goes through if the checker finds no breach in all the shifts that each taker would then work.
+- A cancellation only gives a doctor a shift if the checker, asked about all that they'd then work, finds no breach that includes it. That the checker is right, and that losing a shift never causes a breach, are only tested.
+
+**Cancellations**
+- One that goes through undoes its trade, and every trade that relied on an undone one for a shift. No undone trade ever stands again.
+- No other trade is undone, unless it relied for rest on one that's undone. That one stood when the trade was made, and had freed its doctor from a shift that the checker found in a breach with the one that they took. During the cancellation, the checker found that the freed shift breaks the rule that's named. That this shift made the difference, and that the right trade in a breach falls, are only tested.
+
+**Who's told, and what differs**
+- Each doctor whose trade is undone, or whose shifts or favors a cancellation changes, gets one notice that says so. It says nothing false, and nobody else gets one. The same goes for the notices on changing from the old roster to the new.
+- Every shift on which the rosters end up differing is listed, with its two doctors, and no other is.
+- A replay's summary begins "The rosters end alike", and its exit code is 0 and not 1, exactly when they end with the same shifts and favors. Fetching the old roster from Python is only tested.
 
 ## What's only tested or checked
-- Rest is checked on every trade and cancellation, by the Python checker, which is itself only tested.
-- That good requests go through, and that the right trades fall for rest, is tested against a separate model on generated histories.
-- Reading the files, adding up favors, the old roster, and printing the notices and lists are tested. The old roster's answers are also checked after each request, for one doctor of the right grade on each shift.
+- The Python checker, and passing times to it, are tested against a separate model of the rest rules, on shifts of 1 to 72 hours in several time zones.
+- The new roster is tested against a separate model on generated histories, some with shifts of mixed lengths, and some from a published roster that already breaks a rest rule. The model says which requests go through, which trades fall, and who works and owes what, and it judges the reason that's given for each fall. Nothing proves that a request always finishes, or never panics.
+- The proofs end before the notices and lists are put into words. That's tested by following the printed report of generated histories as the doctors would, which also tests the old roster.
+- Reading the files is tested. So are the differences that are shown after each request, and the list of breaches at the end.
+- The old roster's answers are checked after each request, for one doctor of the right grade on each shift.
 
 A year for 400 doctors, with 5,200 shifts and 5,000 requests, takes about 4 seconds (test/hospital.py). The rosters are compared after every request, so four times the shifts and three times the requests take about 40.
 
@@ -58,3 +74,4 @@ A year for 400 doctors, with 5,200 shifts and 5,000 requests, takes about 4 seco
 - legacy/duty_roster/ is the older roster and its checker. src/old_roster and src/rest_rules call it, in a sandbox.
 - src/record.stet is the record of what relied on what, src/ledger.stet accepts or refuses requests, and src/unwind.stet works out what falls.
 - src/replay.stet runs both rosters, src/notices.stet finds who to tell, and src/report.stet words it.
+- The models are src/rest_model.tests, src/ledger_model.tests and src/report_model.tests.
