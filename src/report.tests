@@ -106,3 +106,14 @@ test "a shift that ends in the wrong year is reported once for each rule" {
   expect breaches(published, replay.run(published, []).newer)
     == ["ann works sat (at most 72 hours in 168)", "ann works sat (at most two weekends running)"]
 }
+
+test "a cancellation that would bring back a published breach is shown as refused" {
+  published = ward(["ann sat1-night sun1-day", "bob"])
+  ended = replay.run(published, requests.parse(published, "favor T1 ann sun1-day bob\ncancel T1"))
+  expect step_text(ended.book, ended.steps[1]).trim_end() == """
+    line 2: cancel T1
+      old: accepted
+      new: refused, as ann would lack rest (11 hours between shifts), and no trade that relied on this one is the cause
+      sun1-day now differs: old has ann, new has bob
+    """
+}
