@@ -42,6 +42,13 @@ test "a mistake in either file is pointed out, and nothing is replayed" with sce
   })
 }
 
+test "a comment doesn't hide the rest of a file whose lines end with CR" with scenarios {
+  with_example(() => {
+    write_file("mac", requests_text.replace("\n", "\r"))
+    expect run_command("roster mac") == rejected("mac:1: each line must end with LF or CR LF")
+  })
+}
+
 test "if Python fails, there's no report" with scenarios {
   RestRules.breaches.answer_next(glue.LibraryError { message: "broken" })
   with_example(() => {
