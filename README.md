@@ -22,7 +22,7 @@ That prints [example/report.txt](example/report.txt), in which one cancellation 
 `--summary` shows only how the rosters end. The exit code is 0 if they end with the same shifts and favors, 1 if they don't, 2 for a mistake in the input, and 3 if Python fails or the report can't be written. No file is changed.
 
 ## The two files
-Each has one entry on a line. Names are single words, and `#` begins a comment.
+Each has one entry on a line, and lines end with LF or CR LF. Names are single words, and `#` begins a comment.
 
 | In the roster | |
 |-|-|
