@@ -208,6 +208,24 @@ test "a trade stands if undoing it wouldn't mend the breach" {
   expect ledger.unwound("T1") == ["T1", "T2 on T1 for rest"]
 }
 
+// Bob gets a third weekend running, which T5 was the last to add to. Undoing that would hand Ann
+// back the night that she can no longer work, but it's T4 that has to go, and that's enough.
+test "trades stand if the fall that threatened them turns out not to be needed" {
+  var ledger = traded(
+    ["ann sat3-day", "bob sat1-day sun3-night", "cat sat3-night", "dan sat2-day", "eve"],
+    [
+      "swap T1 ann sat3-day bob sat1-day",
+      "favor T2 bob sat3-day eve",
+      "favor T3 cat sat3-night ann",
+      "favor T4 dan sat2-day bob",
+      "swap T5 ann sat3-night bob sun3-night",
+    ],
+  )
+
+  expect ledger.unwound("T1") == ["T1", "T2 on T1 for sat3-day", "T4 on T1 for rest"]
+  expect ledger.who_works() == "ann bob ann bob dan"
+}
+
 test "a trade that relied on the canceled one to stay within 72 hours is undone" {
   var ledger = traded(
     ["ann mon1-day tue1-day wed1-day thu1-day fri1-day sat1-day", "bob", "cat sun1-day"],
