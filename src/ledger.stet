@@ -174,6 +174,9 @@ pub fn Ledger.cancel(edit self, name: Str) -> List<TradeId> {
 
   claim if succeeds { unwind.rules_were_broken(@record.roster, old @fates, @fates) }
 
+  // Nobody loses a trade for rest if everyone would be rested with it.
+  claim if succeeds { unwind.no_fall_is_needless(@record, old @fates, @fates) }
+
   // It's only refused if its trade doesn't stand, or over a breach that the checker reported.
   claim if fails Refusal(refusal) {
     if refusal is :unexplained_breach(_, rule) {

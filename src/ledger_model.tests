@@ -201,15 +201,18 @@ fn Model.got_rest_by(self, id: Int, named: RestReliance, rule: Str, lately: [Int
     .any(broken => broken.rule == rule and broken.shifts.has(taken.shift))
 }
 
+// Each shift that the trade gave away was rostered to its giver, or came by one of these trades.
+fn Model.has_shifts(self, id: Int, trades: [Int]) -> Bool {
+  @made[id].handovers.all(handover => {
+    @last_move(@made[id].stood, handover.shift) is not some((source, _)) or trades.has(source)
+  })
+}
+
 // What would stand without these trades, and without those that passed their shifts on.
 fn Model.without(self, undone: [Int]) -> List<Int> {
   var left = List<Int>()
   for id in @standing {
-    has_shifts = @made[id].handovers.all(handover => {
-      @last_move(@made[id].stood, handover.shift) is not some((source, _)) or left.has(source)
-    })
-
-    if has_shifts and not undone.has(id) { left.push(id) }
+    if @has_shifts(id, left) and not undone.has(id) { left.push(id) }
   }
 
   left
@@ -230,18 +233,19 @@ fn Model.one_too_many(self, trades: [Int], doctor: Int) -> Int? {
   panic("this doctor lacks rest")
 }
 
-// The trades that a cancellation should leave standing, by the order that NOTES.md gives. It's none
-// if the cancellation should be refused.
-fn Model.after_canceling(self, id: Int) -> List<Int>? {
+// The trades that a cancellation should leave standing, by the order that NOTES.md gives, and
+// whether a fall was taken back on the way. It's none if the cancellation should be refused.
+fn Model.after_canceling(self, id: Int) -> (List<Int>, Bool)? {
   tolerated = breaches(@published, @holders())
-  var for_rest = List<Int>()
+  var for_rest = List<Int>(), took_back = false
   loop {
     left = @without(for_rest + [id])
     added = breaches(@published, @holders_with(left)).difference(tolerated)
     var too_much = List<Int>()
     for (doctor, _, _) in added { too_much.push(try @one_too_many(left, doctor)) }
 
-    earliest = too_much.min() else return left
+    earliest = too_much.min() else return (left, took_back)
+    if for_rest.any(other => other > earliest) { took_back = true }
     for_rest = for_rest.filter(other => other < earliest) + [earliest]
   }
 }
@@ -277,12 +281,27 @@ fn try_trade(edit book: Ledger, edit model: Model, shift: Int, taker: Int, in_re
 
 data Tally {
   fallen: Int = 0,    // Trades that fell with another.
-  needless: Int = 0,  // Those that fell for rest, and could be put back.
+  needless: Int = 0,  // Those that fell for rest, and could be put back by themselves.
+  spared: Int = 0,    // Cancellations that put a trade back.
   refused: Int = 0,   // Cancellations that didn't go through.
 }
 
+// What would stand if one of these trades were put back, with those whose fall is put down to it.
+fn Model.with_back(self, book: Ledger, undone: [Int], first: Int) -> List<Int> {
+  var trades = @standing + [first]
+  for id in undone {
+    if book.fates[id] is :lost_shift(on, _) | :lost_rest(RestReliance { on, .. }, _)
+        and trades.has(on)
+        and @has_shifts(id, trades) {
+      trades.push(id)
+    }
+  }
+
+  trades.sorted()
+}
+
 fn cancel(edit book: Ledger, edit model: Model, id: Int, edit tally: Tally) {
-  left = model.after_canceling(id) else {
+  (left, took_back) = model.after_canceling(id) else {
     expect book.cancel("T{id}") fails :unexplained_breach(_, _)
     tally.refused += 1
     return
@@ -293,7 +312,12 @@ fn cancel(edit book: Ledger, edit model: Model, id: Int, edit tally: Tally) {
   expect undone.all(other => model.standing.has(other))
   lately = copy model.standing
   model.standing.retain(other => not undone.has(other))
-  expect model.standing == left
+
+  // Only a fall that was taken back can have brought down a trade that may then be put back.
+  if model.standing != left {
+    expect took_back and left.all(other => model.standing.has(other))
+    tally.spared += 1
+  }
 
   for other in undone.filter(other => other != id) {
     tally.fallen += 1
@@ -303,6 +327,11 @@ fn cancel(edit book: Ledger, edit model: Model, id: Int, edit tally: Tally) {
       :lost_rest(named, rule) =>
         not model.standing.has(named.on) and model.got_rest_by(other, named, rule, lately)
       :standing | :canceled => false
+    }
+
+    // Nobody loses a trade for rest if everyone would be rested with it.
+    if book.fates[other] is :lost_rest(_, _) {
+      expect not model.works(model.with_back(book, undone, other), lately)
     }
 
     if model.relied_for_shift(other) { continue }
@@ -413,6 +442,38 @@ test "long histories keep them when the published roster already breaks a rest r
   }
 
   expect fallen > 500 and refused > 500
+}
+
+// Histories that are wholly random hardly ever have a trade to put back. So these scatter other
+// requests among five trades that clash with each other in turn.
+test "tangled histories keep the spec's rules" {
+  set_time_limit(120s)
+  published = ward([
+    "ann sat3-day sat4-day",
+    "bob sat1-day sun3-night",
+    "cat sat3-night sun2-day",
+    "dan sat2-day sun1-day",
+    "eve",
+  ])
+
+  var rng = random.new(5), spared = 0
+  for _ in 0..1000 {
+    var steps: List<Step> = [
+      :swap(0, 2),
+      :favor(0, 4),
+      :favor(4, 0),
+      :favor(6, 1),
+      :swap(4, 3),
+      :cancel(0),
+    ]
+    for step in long_history(edit rng).first_items(8) {
+      steps.insert(1 + rng.below(steps.size), step)
+    }
+
+    spared += play(published, steps).spared
+  }
+
+  expect spared > 50
 }
 
 // Unlike those above, this tries new wards and histories under `stet test --for`.

@@ -24,6 +24,15 @@ pub type Fate =
   | lost_shift(on: TradeId, shift: ShiftId)  // It relied on a fallen trade for this shift.
   | lost_rest(RestReliance, rule: Text)      // The shift came back, and broke this rule.
 
+// The trade whose fall brought this one down.
+pub fn Fate.fell_with(self) -> TradeId? {
+  match self {
+    :standing | :canceled => none
+    :lost_shift(on, _) => on
+    :lost_rest(reliance, _) => reliance.on
+  }
+}
+
 pub type Record { pub readonly roster: Roster, pub readonly trades: List<Trade> }
   claim every trade in @trades {
     every move in trade.moves { keeps_grade(@roster, move) }

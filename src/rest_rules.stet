@@ -40,6 +40,15 @@ pub spec fn was_found_rested(published: Roster, holders: [DoctorId], doctor: Doc
   }
 }
 
+// The same was asked for some doctor, and there was a breach.
+pub spec fn was_found_unrested(published: Roster, holders: [DoctorId]) -> Bool {
+  any check(asked_of, shifts) returned breaches {
+    identical(asked_of, published)
+      and not breaches.is_empty()
+      and any doctor: DoctorId { roster.are_shifts_of(doctor, holders, shifts) }
+  }
+}
+
 // The same was asked for this shift's doctor, and no breach that was found includes this shift.
 pub spec fn was_found_workable(published: Roster, holders: [DoctorId], shift: Int) -> Bool {
   0 <= shift < holders.size and any check(asked_of, shifts) returned breaches {

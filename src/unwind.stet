@@ -1,6 +1,8 @@
 // Works out which trades fall when one is canceled.
 import ./record { Fate, Holding, Record, Trade, TradeId, is_deserved, stands }
-import ./rest_rules { Breach, Unrested, keeps_rest, was_found_to_break, was_found_workable }
+import ./rest_rules {
+  Breach, Unrested, keeps_rest, was_found_to_break, was_found_unrested, was_found_workable,
+}
 import ./roster { DoctorId, Roster, ShiftId }
 
 // This trade has been canceled, and no other. Those that had already fallen are as they were.
@@ -16,6 +18,10 @@ pub spec fn cancels_only(before: [Fate], after: [Fate], canceled: Int) -> Bool {
   }
 }
 
+spec fn keeps_falls(before: [Fate], after: [Fate]) -> Bool {
+  before.size == after.size and every id, fate in before { fate is :standing or after[id] == fate }
+}
+
 // For each trade that has now fallen for rest, the checker found that the shift that's given as the
 // reason breaks the rule that's given.
 pub spec fn rules_were_broken(published: Roster, before: [Fate], after: [Fate]) -> Bool {
@@ -23,6 +29,32 @@ pub spec fn rules_were_broken(published: Roster, before: [Fate], after: [Fate]) 
     if stands(before, id) and fate is :lost_rest(reliance, rule) {
       was_found_to_break(published, reliance.freed, rule)
     }
+  }
+}
+
+// `spared` is `fates` with one trade put back, and each that fell because of it. Those stand again,
+// unless they've also lost a shift to another fall.
+pub spec fn is_put_back(record: Record, fates: [Fate], first: Int, spared: [Fate]) -> Bool {
+  spared.size == fates.size and fates.size == record.trades.size and every id, fate in spared {
+    if id == first or (fates[id].fell_with() is some(cause) and stands(spared, cause)) {
+      fate is :standing | :lost_shift(_, _) and is_deserved(record.trades[id], fate, spared)
+    } else {
+      fate == fates[id]
+    }
+  }
+}
+
+// The roster was worked out with this trade put back, and the checker found someone short of rest.
+pub spec fn had_to_fall(record: Record, fates: [Fate], id: Int) -> Bool {
+  any Record.holdings(_, spared) returned _ {
+    is_put_back(record, fates, id, spared)
+      and was_found_unrested(record.roster, record.staffing(spared))
+  }
+}
+
+pub spec fn no_fall_is_needless(record: Record, before: [Fate], after: [Fate]) -> Bool {
+  every id, fate in after {
+    if stands(before, id) and fate is :lost_rest(_, _) { had_to_fall(record, after, id) }
   }
 }
 
@@ -42,6 +74,7 @@ pub fn fates_without(record: Record, fates: [Fate], canceled: TradeId) -> List<F
   }
 
   claim if succeeds { rules_were_broken(record.roster, fates, result) }
+  claim if succeeds { no_fall_is_needless(record, fates, result) }
   claim if fails Unrested(found) { rest_rules.was_reported(found.breach.rule) }
 
   before = record.holdings(fates)
@@ -52,7 +85,7 @@ pub fn fates_without(record: Record, fates: [Fate], canceled: TradeId) -> List<F
   while earliest_clash(record.roster, before, record.holdings(after)) is some(clash) {
     invariant record.explains(after)
       and cancels_only(fates, after, canceled)
-      and every id, fate in settled { fate is :standing or after[id] == fate }
+      and keeps_falls(settled, after)
     invariant rules_were_broken(record.roster, fates, after)
 
     undo(record, settled, edit after, clash.trade, fate_by_rest(record, fates, after, clash))
@@ -117,6 +150,9 @@ fn earliest_clash(published: Roster, before: [Holding], after: [Holding]) -> Cla
   claim if succeeds and result is none { keeps_rest(published, doctors(before), doctors(after)) }
   claim if fails Unrested(found) { rest_rules.was_reported(found.breach.rule) }
   claim if succeeds and result is some(clash) { rest_rules.was_reported(clash.breach.rule) }
+  claim if fails Unrested(_) or (succeeds and result is not none) {
+    was_found_unrested(published, doctors(after))
+  }
 
   // Losing a shift never costs rest, so only the doctors who get one back are checked.
   var returned = Map<DoctorId, List<ShiftId>>()
@@ -162,6 +198,10 @@ fn first_clash(
   claim if succeeds and result is some(clash) { holdings.any(holding => holding.by == clash.trade) }
   claim if succeeds and result is none {
     every shift in returned { was_found_workable(published, doctors(holdings), Int(shift)) }
+  }
+
+  claim if fails Unrested(_) or (succeeds and result is not none) {
+    was_found_unrested(published, doctors(holdings))
   }
 
   shifts = roster.shifts_of(doctor, record.holders(holdings))
