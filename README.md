@@ -55,6 +55,7 @@ These hold for the new roster, whatever the Python checker answers.
 **Cancellations**
 - One that goes through undoes its trade, and every trade that relied on an undone one for a shift. No undone trade ever stands again.
 - No other trade is undone, unless it relied for rest on one that's undone. That one stood when the trade was made, and had freed its doctor from a shift that the checker found in a breach with the one that they took. During the cancellation, the checker found that the freed shift breaks the rule that's named. That this shift made the difference, and that the right trade in a breach falls, are only tested.
+- A trade is only undone for rest if the checker finds someone short of rest when it's put back, along with the trades that fell because of it. That isn't always the fewest trades that could be undone.
 
 **Who's told, and what differs**
 - Each doctor whose trade is undone, or whose shifts or favors a cancellation changes, gets one notice that says so. It says nothing false, and nobody else gets one. The same goes for the notices on changing from the old roster to the new.

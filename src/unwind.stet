@@ -93,7 +93,79 @@ pub fn fates_without(record: Record, fates: [Fate], canceled: TradeId) -> List<F
 
   prove doctors(before) == record.staffing(fates)
   prove doctors(record.holdings(after)) == record.staffing(after)
+
+  while with_one_spared(record, fates, after) is some(spared) {
+    invariant record.explains(after) and cancels_only(fates, after, canceled)
+    invariant keeps_rest(record.roster, record.staffing(fates), record.staffing(after))
+    invariant rules_were_broken(record.roster, fates, after)
+
+    after = spared
+  }
+
   after
+}
+
+// A trade can fall over a shift that a later trade handed back, and that one then stand after all.
+// So this puts back the earliest that has fallen for rest and now costs nobody theirs.
+fn with_one_spared(record: Record, before: [Fate], after: [Fate]) -> List<Fate>? {
+  proved require record.explains(before) and record.explains(after) and keeps_falls(before, after)
+  claim if succeeds and result is some(spared) {
+    record.explains(spared)
+      and only_spares(before, after, spared)
+      and keeps_rest(record.roster, record.staffing(before), record.staffing(spared))
+  }
+
+  claim if succeeds and result is none { no_fall_is_needless(record, before, after) }
+
+  held = record.holdings(before)
+  for id, fate in after {
+    invariant every done in 0..id {
+      if stands(before, done) and after[done] is :lost_rest(_, _) {
+        had_to_fall(record, after, done)
+      }
+    }
+
+    if before[id] is not :standing or fate is not :lost_rest(_, _) { continue }
+
+    spared = put_back(record, before, after, id)
+    holdings = record.holdings(spared)
+    prove doctors(held) == record.staffing(before)
+    prove doctors(holdings) == record.staffing(spared)
+
+    clash = earliest_clash(record.roster, held, holdings) catch Unrested(_) { continue }
+    if clash is none { return spared }
+  }
+
+  none
+}
+
+// Each fate that differs is that of a trade that had fallen with the canceled one.
+spec fn only_spares(before: [Fate], after: [Fate], spared: [Fate]) -> Bool {
+  spared.size == after.size and every id, fate in spared {
+    fate == after[id]
+      or (stands(before, id)
+        and after[id] is not :canceled
+        and fate is :standing | :lost_shift(_, _))
+  }
+}
+
+// Puts back one trade, and each that fell because of it, unless that also lost a shift to another.
+fn put_back(record: Record, before: [Fate], after: [Fate], first: TradeId) -> List<Fate> {
+  proved require record.explains(before) and record.explains(after) and keeps_falls(before, after)
+  proved require stands(before, first) and after[first] is :lost_rest(_, _)
+  claim is_put_back(record, after, first, result)
+  claim record.explains(result) and only_spares(before, after, result)
+
+  var fates = copy after
+  for id in first..fates.size {
+    invariant only_spares(before, after, fates)
+
+    if id == first or (after[id].fell_with() is some(cause) and fates[cause] is :standing) {
+      fates[id] = fate_by_shifts(record.trades[id], fates)
+    }
+  }
+
+  fates
 }
 
 // Undoes one trade, and each that passed on a shift which it moved. A trade only relies on earlier
