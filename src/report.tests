@@ -117,3 +117,27 @@ test "a cancellation that would bring back a published breach is shown as refuse
       sun1-day now differs: old has ann, new has bob
     """
 }
+
+// T2 and T3 both relied on T1, and it's undoing T3 that would bring the published breach back.
+test "a refusal doesn't deny that other trades are the cause, when they are" {
+  published = ward([
+    "ann mon1-day tue1-day wed1-day thu1-day sat1-night sun1-day",
+    "bob fri1-day",
+    "cat sun1-night",
+  ])
+
+  script = """
+    favor T1 ann sat1-night bob
+    favor T2 bob fri1-day ann
+    swap T3 ann sun1-day cat sun1-night
+    cancel T1
+    cancel T2
+    cancel T1
+    """
+
+  steps = replay.run(published, requests.parse(published, script)).steps
+  expect steps[5].outcome is :unwound(_, _)
+  expect verdicts(published, steps[3]).last()
+    == "new: refused, as ann would lack rest (11 hours between shifts)"
+      + " once this trade and any that fall with it were undone"
+}
