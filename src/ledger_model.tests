@@ -233,16 +233,21 @@ fn Model.one_too_many(self, trades: [Int], doctor: Int) -> Int? {
   panic("this doctor lacks rest")
 }
 
+// A cancellation should be refused, as it and its consequences would leave these breaches.
+data WouldLeave { breaches: Set<(Int, Text, Int)> }
+
 // The trades that a cancellation should leave standing, by the order that NOTES.md gives, and
-// whether a fall was taken back on the way. It's none if the cancellation should be refused.
-fn Model.after_canceling(self, id: Int) -> (List<Int>, Bool)? {
+// whether a fall was taken back on the way.
+fn Model.after_canceling(self, id: Int) -> (List<Int>, Bool) {
   tolerated = breaches(@published, @holders())
   var for_rest = List<Int>(), took_back = false
   loop {
     left = @without(for_rest + [id])
-    added = breaches(@published, @holders_with(left)).difference(tolerated)
+    found = breaches(@published, @holders_with(left))
     var too_much = List<Int>()
-    for (doctor, _, _) in added { too_much.push(try @one_too_many(left, doctor)) }
+    for (doctor, _, _) in found.difference(tolerated) {
+      too_much.push(@one_too_many(left, doctor) else fail WouldLeave { breaches: found })
+    }
 
     earliest = too_much.min() else return (left, took_back)
     if for_rest.any(other => other > earliest) { took_back = true }
@@ -300,9 +305,18 @@ fn Model.with_back(self, book: Ledger, undone: [Int], first: Int) -> List<Int> {
   trades.sorted()
 }
 
+fn expect_refusal(edit book: Ledger, id: Int, would: WouldLeave) {
+  _ = book.cancel("T{id}") catch :unexplained_breach(doctor, rule) {
+    expect would.breaches.any(found => found.0 == Int(doctor) and found.1 == rule)
+    return
+  }
+
+  panic("this cancellation should have been refused")
+}
+
 fn cancel(edit book: Ledger, edit model: Model, id: Int, edit tally: Tally) {
-  (left, took_back) = model.after_canceling(id) else {
-    expect book.cancel("T{id}") fails :unexplained_breach(_, _)
+  (left, took_back) = model.after_canceling(id) catch would {
+    expect_refusal(edit book, id, would)
     tally.refused += 1
     return
   }
