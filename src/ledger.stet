@@ -32,8 +32,8 @@ pub fn Refusal.reason(self, published: Roster) -> Text {
       "{shift.name} needs grade {shift.grade}, which {doctor.name} isn't"
     :lacks_rest(doctor, rule) => "{doctor.name} would lack rest ({rule})"
     :not_in_force(name) => "{name} isn't in force"
-    :unexplained_breach(doctor, rule) =>
-      "{doctor.name} would lack rest ({rule}), and no trade that relied on this one is the cause"
+    :unexplained_breach(doctor, rule) => "{doctor.name} would lack rest ({rule})"
+      + " once this trade and any that fall with it were undone"
   }
 }
 

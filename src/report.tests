@@ -113,7 +113,7 @@ test "a cancellation that would bring back a published breach is shown as refuse
   expect step_text(ended.book, ended.steps[1]).trim_end() == """
     line 2: cancel T1
       old: accepted
-      new: refused, as ann would lack rest (11 hours between shifts), and no trade that relied on this one is the cause
+      new: refused, as ann would lack rest (11 hours between shifts) once this trade and any that fall with it were undone
       sun1-day now differs: old has ann, new has bob
     """
 }
