@@ -7,6 +7,7 @@ import ./record { TradeId }
 import ./requests { Action, Request }
 import ./rest_rules { Unrested }
 import ./roster { Roster, ShiftId }
+import ./unwind
 
 // What the new roster did with a request.
 pub type Outcome =
@@ -138,6 +139,14 @@ fn apply(edit book: Ledger, action: Action) -> Outcome {
     result is :traded(id)
       and id < book.record.trades.size
       and ledger.records(book.record.trades[id], deal)
+  }
+
+  // It's the trade that the request names that's canceled, and none falls for rest needlessly.
+  claim if succeeds and action is :cancel(name) {
+    unwind.no_fall_is_needless(book.record, (old book).fates, book.fates)
+      and any id, trade in book.record.trades {
+        trade.name == name and unwind.cancels_only((old book).fates, book.fates, id)
+      }
   }
 
   claim if succeeds and result is :unwound(undone, _) {
