@@ -86,18 +86,15 @@ pub fn fates_without(record: Record, fates: [Fate], canceled: TradeId) -> List<F
     invariant record.explains(after)
       and cancels_only(fates, after, canceled)
       and keeps_falls(settled, after)
-    invariant rules_were_broken(record.roster, fates, after)
 
     undo(record, settled, edit after, clash.trade, fate_by_rest(record, fates, after, clash))
   }
 
-  prove doctors(before) == record.staffing(fates)
   prove doctors(record.holdings(after)) == record.staffing(after)
 
   while with_one_spared(record, fates, after) is some(spared) {
-    invariant record.explains(after) and cancels_only(fates, after, canceled)
+    // Putting trades back costs nobody their rest.
     invariant keeps_rest(record.roster, record.staffing(fates), record.staffing(after))
-    invariant rules_were_broken(record.roster, fates, after)
 
     after = spared
   }
@@ -119,6 +116,7 @@ fn with_one_spared(record: Record, before: [Fate], after: [Fate]) -> List<Fate>?
 
   held = record.holdings(before)
   for id, fate in after {
+    // Each fall for rest so far has been tried, and is needed.
     invariant every done in 0..id {
       if stands(before, done) and after[done] is :lost_rest(_, _) {
         had_to_fall(record, after, done)
@@ -129,7 +127,6 @@ fn with_one_spared(record: Record, before: [Fate], after: [Fate]) -> List<Fate>?
 
     spared = put_back(record, before, after, id)
     holdings = record.holdings(spared)
-    prove doctors(held) == record.staffing(before)
     prove doctors(holdings) == record.staffing(spared)
 
     clash = earliest_clash(record.roster, held, holdings) catch Unrested(_) { continue }
@@ -158,6 +155,7 @@ fn put_back(record: Record, before: [Fate], after: [Fate], first: TradeId) -> Li
 
   var fates = copy after
   for id in first..fates.size {
+    // A trade that fell in an earlier cancellation stays undone, since its cause does.
     invariant only_spares(before, after, fates)
 
     if id == first or (after[id].fell_with() is some(cause) and fates[cause] is :standing) {
