@@ -19,7 +19,7 @@ That prints [example/report.txt](example/report.txt), in which one cancellation 
       sun10-day now differs: old has ann, new has cat
       sat23-day now differs: old has bob, new has dan
 
-`--summary` shows only how the rosters end. The exit code is 0 if they end with the same shifts and favors, 1 if they don't, 2 for a mistake in the input, and 3 if Python fails or the report can't be written. No file is changed.
+`--summary` shows only how the rosters end. The exit code is 0 if they end with the same shifts and favors, 1 if they don't, 2 for a mistake in the input or a missing main.foreign, and 3 if Python fails or the report can't be written. No file is changed.
 
 ## The two files
 Each has one entry on a line, and lines end with LF or CR LF. Names are single words, and `#` begins a comment.
@@ -64,9 +64,9 @@ These hold for the new roster, whatever the Python checker answers.
 
 ## What's only tested or checked
 - The Python checker, and passing times to it, are tested against a separate model of the rest rules, on shifts of 1 to 72 hours in several time zones.
-- The new roster is tested against a separate model on generated histories, some with shifts of mixed lengths, and some from a published roster that already breaks a rest rule. The model says which requests go through, which trades fall, and who works and owes what, and it judges the reason that's given for each fall. Nothing proves that a request always finishes, or never panics.
+- The new roster is tested against a separate model on generated histories, some with shifts of mixed lengths, and some from a published roster that already breaks a rest rule. The model says which requests go through, which trades fall, and who works and owes what, and it judges the reason that's given for each fall and each refused cancellation. Where trades are put back, it only checks that the result keeps the rules. Nothing proves that a request always finishes, or never panics.
 - The proofs end before the notices and lists are put into words. That's tested by following the printed report of generated histories as the doctors would, which also tests the old roster.
-- Reading the files is tested. So are the differences that are shown after each request, and the list of breaches at the end.
+- Reading the files is tested. So are making each request once and in order, the differences that are shown after each request, and the list of breaches at the end.
 - The old roster's answers are checked after each request, for one doctor of the right grade on each shift.
 
 A year for 400 doctors, with 5,200 shifts and 5,000 requests, takes about 4 seconds (test/hospital.py). The rosters are compared after every request, so four times the shifts and three times the requests take about 40.
