@@ -41,6 +41,8 @@ pub fn Ledger.new(take published: Roster) -> Ledger {
   Ledger { record: Record.new(published), fates: [] }
 }
 
+pub fn Ledger.set_clock(edit self, moment: Moment) { @record.set_clock(moment) }
+
 pub fn Ledger.trade(edit self, deal: Deal) -> TradeId {
   // A trade that's refused changes nothing, and one that's made undoes no other.
   claim if fails { identical(self, old self) }

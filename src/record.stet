@@ -33,7 +33,11 @@ pub fn Fate.fell_with(self) -> TradeId? {
   }
 }
 
-pub type Record { pub readonly roster: Roster, pub readonly trades: List<Trade> }
+pub type Record {
+  pub readonly roster: Roster,
+  pub readonly trades: List<Trade>,
+  pub readonly now: Moment? = none,  // It's none until a request gives the time.
+}
   claim every trade in @trades {
     every move in trade.moves { keeps_grade(@roster, move) }
   }
@@ -150,6 +154,12 @@ pub spec fn favors_done(
 }
 
 pub fn Record.new(take published: Roster) -> Record { Record { roster: published, trades: [] } }
+
+pub fn Record.set_clock(edit self, moment: Moment) {
+  require @now is not some(last) or last <= moment
+
+  @now = moment
+}
 
 pub fn Record.add(edit self, take trade: Trade) {
   proved require every move in trade.moves { keeps_grade(@roster, move) }

@@ -14,14 +14,15 @@ pub type Outcome =
   | traded(TradeId)
   | unwound(undone: List<TradeId>, tell: List<Notice>)
   | refused(Refusal)
+  | clock_set
 
 // In each Difference here, `first` is the old roster's doctor and `second` is the new one's.
 pub data Step {
   request: Request,
   old_refusal: Text?,
   outcome: Outcome,
-  new_differences: List<Difference>,
-  agreed_again: List<ShiftId>,
+  new_differences: List<Difference> = [],
+  agreed_again: List<ShiftId> = [],
 }
 
 // How one roster stands after the last request.
@@ -92,6 +93,12 @@ pub fn run(published: Roster, requests: [Request]) -> Replay {
 
     old_refusal = older.apply(published, request.action)
     outcome = apply(edit book, request.action) catch Refusal(refusal) { Outcome.refused(refusal) }
+
+    // Comparing the rosters takes most of a replay's time, and the clock moves no shift.
+    if outcome is :clock_set {
+      steps.push(Step { request, old_refusal, outcome })
+      continue
+    }
 
     after = position.differences(older.position(published), book.position())
     known = Set.of(before)
@@ -171,6 +178,10 @@ fn apply(edit book: Ledger, action: Action) -> Outcome {
       undone = book.cancel(name)
       trades = undone.map(id => book.record.trades[id])
       :unwound(undone, tell: notices.between(book.record.roster, before, book.position(), trades))
+    }
+    :set_clock(moment) => {
+      book.set_clock(moment)
+      :clock_set
     }
   }
 }

@@ -92,6 +92,7 @@ fn verdicts(published: Roster, step: Step) -> List<Text> {
   newer: Text = match step.outcome {
     :traded(_) | :unwound(_, _) => "accepted"
     :refused(refusal) => "refused, as {refusal.reason(published)}"
+    :clock_set => return []
   }
 
   if older == newer { ["both: {older}"] } else { ["old: {older}", "new: {newer}"] }
@@ -102,7 +103,7 @@ fn consequences(book: Ledger, outcome: Outcome) -> List<Text> {
     :traded(id) => reliances(book.record, id).map(reliance => "relies {reliance}")
     :unwound(undone, tell) => undone.filter_map(id => why_undone(book, id))
       + tell.map(notice => notice_text(book.record.roster, notice))
-    :refused(_) => []
+    :refused(_) | :clock_set => []
   }
 }
 

@@ -141,3 +141,14 @@ test "a refusal doesn't deny that other trades are the cause, when they are" {
     == "new: refused, as ann would lack rest (11 hours between shifts)"
       + " once this trade and any that fall with it were undone"
 }
+
+test "the time is shown with nothing under it, and doesn't change what's known to differ" {
+  script = [
+    "favor T1 ann sat1-night bob",
+    "favor T2 cat sun1-day ann",
+    "cancel T1",
+    "now 2027-01-08T09:00",
+  ]
+  expect last_step(script) == "line 4: now 2027-01-08T09:00"
+  expect last_step(script + ["cancel T2"]).ends_with("sun1-day no longer differs")
+}

@@ -2,19 +2,21 @@
 //
 //   swap T1 ann sat-day bob sun-day
 //   favor T2 bob sat-day cat
+//   now 2027-01-09T09:00
 //   cancel T1
 import ./lines { BadEntry }
 import ./roster { DoctorId, Roster, ShiftId }
-import ./roster_file { read_doctor, read_shift }
+import ./roster_file { read_doctor, read_shift, read_time }
 
 // The giver hands a shift to the taker. With no shift in return, the giver owes a favor.
 pub data Deal { name: Text, giver: DoctorId, shift: ShiftId, taker: DoctorId, in_return: ShiftId? }
 
-pub type Action = trade(Deal) | cancel(name: Text)
+pub type Action = trade(Deal) | cancel(name: Text) | set_clock(Moment)
 pub data Request { line_number: Int, text: Text, action: Action }
 
 pub fn parse(published: Roster, text: Str) -> List<Request> {
   var requests = List<Request>(), names = Set<Text>()
+  var now: Moment? = none
   lines.each_entry(text, (line_number, words) => {
     action = read_action(published, words)
     match action {
@@ -27,6 +29,13 @@ pub fn parse(published: Roster, text: Str) -> List<Request> {
       }
       :cancel(name) => if not names.has(name) {
         fail BadEntry { problem: "no earlier line has a trade named {name}" }
+      }
+      :set_clock(moment) => {
+        if now is some(last) and moment < last {
+          fail BadEntry { problem: "{words[1]} is earlier than the last `now`" }
+        }
+
+        now = moment
       }
     }
 
@@ -44,9 +53,10 @@ fn read_action(published: Roster, words: [Str]) -> Action {
     })
     ["favor", name, giver, shift, taker] => :trade(read_favor(published, name, giver, shift, taker))
     ["cancel", name] => :cancel(name)
+    ["now", time] => :set_clock(read_time(time).moment)
     else => fail BadEntry {
       problem: "expected `swap TRADE DOCTOR SHIFT DOCTOR SHIFT`, `favor TRADE DOCTOR SHIFT DOCTOR`"
-        + " or `cancel TRADE`",
+        + ", `cancel TRADE` or `now TIME`",
     }
   }
 }

@@ -32,3 +32,17 @@ test "each mistake is reported with its line" {
   expect problem_in("swap T2 bob sun1-day ann").starts_with("2: expected `swap")
   expect problem_in("cancel T1 T1").starts_with("2: expected `swap")
 }
+
+test "the time is written as in the roster" {
+  published = two_doctors()
+  line = each("now 2027-01-09T08:00", "now 2027-01-09T09:00+01:00")
+  expect parse(published, line)[0].action == :set_clock(published.shifts[0].starts.moment)
+  expect problem_in("now 2027-02-30T08:00").starts_with("2: 2027-02-30T08:00 isn't a time like")
+  expect problem_in(each("now", "now 2027-01-09 08:00")).ends_with("or `now TIME`")
+}
+
+test "a moment may repeat, but the clock can't go back" {
+  expect problem_in("now 2027-01-08T09:00\nnow 2027-01-08T08:00-01:00") == "none"
+  expect problem_in("now 2027-01-08T07:00\nnow 2027-01-08T09:00\nnow 2027-01-08T09:59+01:00")
+    == "4: 2027-01-08T09:59+01:00 is earlier than the last `now`"
+}

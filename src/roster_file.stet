@@ -51,7 +51,7 @@ pub fn read_shift(published: Roster, name: Str) -> ShiftId {
   published.shift_named(name) else fail BadEntry { problem: "there's no shift named {name}" }
 }
 
-fn read_time(word: Str) -> Time {
+pub fn read_time(word: Str) -> Time {
   parse_time(word) else fail BadEntry {
     problem: "{word} isn't a time like 2027-01-09T08:00 or 2027-06-05T08:00+01:00",
   }
