@@ -17,6 +17,7 @@ pub type Ledger { pub readonly record: Record, pub readonly fates: List<Fate> }
   }
 
 pub type Refusal =
+  | has_begun(ShiftId)
   | on_both_sides(DoctorId)
   | not_holder(DoctorId, ShiftId)
   | wrong_grade(DoctorId, ShiftId)
@@ -26,6 +27,7 @@ pub type Refusal =
 
 pub fn Refusal.reason(self, published: Roster) -> Text {
   match self {
+    :has_begun(shift) => "{shift.name} has begun"
     :on_both_sides(doctor) => "{doctor.name} is on both sides"
     :not_holder(doctor, shift) => "{doctor.name} doesn't have {shift.name}"
     :wrong_grade(doctor, shift) =>
@@ -49,10 +51,17 @@ pub fn Ledger.trade(edit self, deal: Deal) -> TradeId {
   claim if succeeds { @fates == old @fates + [Fate.standing] }
 
   // It's only refused for a reason that's true.
-  claim if fails Refusal(refusal) { refusal.is_true_of(deal, @record.roster, @staffing()) }
+  claim if fails Refusal(refusal) {
+    refusal.is_true_of(deal, @record.roster, @record.now, @staffing())
+  }
+
+  // A begun shift is never traded, and that reason comes before any other.
+  claim if first_begun(deal, @record.roster, @record.now) is some(shift) {
+    fails Refusal(refusal) and refusal == :has_begun(shift)
+  }
 
   // It's recorded as it was asked for, after the earlier trades, which stay as they were.
-  claim identical(@record.roster, old @record.roster)
+  claim identical(@record.roster, old @record.roster) and @record.now == old @record.now
   claim if succeeds {
     result == (old @record.trades).size
       and @record.trades == old @record.trades + [@record.trades[result]]
@@ -72,9 +81,13 @@ pub fn Ledger.trade(edit self, deal: Deal) -> TradeId {
   claim if succeeds {
     every reliance in @record.trades[result].for_rest {
       any move in @record.trades[result].moves {
-        made_room(reliance, move, @record.roster, old @fates)
+        made_room(reliance, move, @record.roster, @record.now, old @fates)
       }
     }
+  }
+
+  for shift in deal.shifts() {
+    if @record.has_begun(shift) { fail Refusal.has_begun(shift) }
   }
 
   if deal.giver == deal.taker { fail Refusal.on_both_sides(deal.giver) }
@@ -130,25 +143,25 @@ fn checked_move(
 
 // Finds the earlier trades that made room for a move, after which its taker works `shifts`. The
 // checker is asked about all that they've given up at once, because a rule such as a limit on hours
-// may only break when several shifts come back.
+// may only break when several shifts come back. One that has begun can't.
 fn Ledger.rest_reliances(self, move: Move, shifts: [ShiftId]) -> List<RestReliance> {
   claim if succeeds {
     every reliance in result {
       reliance.on < @record.trades.size
         and record.takes_from(@record.trades[reliance.on], reliance.doctor, reliance.freed)
-        and made_room(reliance, move, @record.roster, @fates)
+        and made_room(reliance, move, @record.roster, @record.now, @fates)
     }
   }
 
   published = @record.roster
   given_up = @record.given_up(@fates, move.to)
-  away = given_up.keys().filter(shift => shift != move.shift)
+  away = given_up.keys().filter(shift => shift != move.shift and not @record.has_begun(shift))
   breaches = rest_rules.check(published, shifts + away)
     .filter(breach => breach.involves(published.shifts[move.shift]))
 
   var reliances = List<RestReliance>()
   for freed, on in given_up {
-    if freed != move.shift and breaches.any(breach => breach.involves(published.shifts[freed])) {
+    if away.has(freed) and breaches.any(breach => breach.involves(published.shifts[freed])) {
       reliances.push(RestReliance { on, doctor: move.to, freed })
     }
   }

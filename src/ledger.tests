@@ -3,6 +3,7 @@ import glue
 import ./helpers { names_of, ward }
 import ./requests
 import ./rest_rules { Breach, RestRules }
+import ./roster_file { read_shift }
 
 const ann = DoctorId(0)
 const bob = DoctorId(1)
@@ -10,6 +11,11 @@ const bob = DoctorId(1)
 fn Ledger.deal(edit self, line: Str) {
   :trade(deal) = requests.parse(@record.roster, line)[0].action else panic("that's a trade")
   _ = @trade(deal)
+}
+
+// Sets the clock to the moment that this shift starts.
+fn Ledger.begin(edit self, name: Str) {
+  @set_clock(@record.roster.shifts[read_shift(@record.roster, name)].starts.moment)
 }
 
 fn Ledger.refusal(edit self, line: Str) -> Text {
@@ -305,4 +311,38 @@ test "a published breach that would come back isn't blamed on an earlier trade" 
   )
 
   expect ledger.cancel("T1") fails :unexplained_breach(_, "11 hours between shifts")
+}
+
+test "a shift can be traded until the moment that it starts" {
+  var ledger = traded(["ann sat1-day", "bob"], [])
+  ledger.set_clock(ledger.record.roster.shifts[0].starts.moment - 1m)
+  expect ledger.refusal("favor T1 ann sat1-day bob") == "accepted"
+  ledger.begin("sat1-day")
+  expect ledger.refusal("favor T2 bob sat1-day ann") == "sat1-day has begun"
+}
+
+test "the first begun shift on the line is named, before any other reason" {
+  var ledger = traded(["ann sat1-day sat2-day", "bob sun1-day", "fay"], [])
+  ledger.begin("sun1-day")
+  line = each(
+    "swap T bob sun1-day ann sat1-day",
+    "swap T ann sat2-day bob sun1-day",
+    "swap T fay sat2-day bob sun1-day",
+    "favor T bob sun1-day bob",
+    "favor T bob sun1-day fay",
+  )
+
+  expect ledger.refusal(line) == "sun1-day has begun"
+}
+
+test "a new trade doesn't rely on resting during a shift that has begun" {
+  var ledger = traded(
+    ["ann sat1-day sat2-day", "bob", "cat sat3-day"],
+    ["favor T1 ann sat1-day bob", "favor T2 ann sat2-day bob"],
+  )
+
+  // Without the first weekend, the second is harmless too.
+  ledger.begin("sat1-day")
+  ledger.deal("favor T3 cat sat3-day ann")
+  expect ledger.record.trades[2].for_rest.is_empty()
 }

@@ -32,15 +32,17 @@ pub spec fn carries_out(deal: Deal, before: [DoctorId], after: [DoctorId]) -> Bo
 }
 
 // The trade that's relied on stands, and keeps the taker free of a shift that clashes with this
-// one.
+// one and hasn't begun.
 pub spec fn made_room(
   reliance: RestReliance,
   move: Move,
   published: Roster,
+  now: Moment?,
   fates: [Fate],
 ) -> Bool {
   reliance.doctor == move.to
     and reliance.freed != move.shift
+    and not roster.is_begun(published, now, Int(reliance.freed))
     and record.stands(fates, reliance.on)
     and rest_rules.were_found_to_clash(published, reliance.freed, move.shift)
 }
@@ -56,8 +58,21 @@ pub spec fn takes(deal: Deal, doctor: DoctorId, shift: ShiftId) -> Bool {
     or (doctor == deal.giver and deal.in_return == shift)
 }
 
-pub spec fn Refusal.is_true_of(self, deal: Deal, published: Roster, holders: [DoctorId]) -> Bool {
+pub spec fn first_begun(deal: Deal, published: Roster, now: Moment?) -> ShiftId? {
+  if roster.is_begun(published, now, Int(deal.shift)) { return deal.shift }
+  other = try deal.in_return
+  if roster.is_begun(published, now, Int(other)) { other } else { none }
+}
+
+pub spec fn Refusal.is_true_of(
+  self,
+  deal: Deal,
+  published: Roster,
+  now: Moment?,
+  holders: [DoctorId],
+) -> Bool {
   match self {
+    :has_begun(shift) => first_begun(deal, published, now) == shift
     :on_both_sides(doctor) => doctor == deal.giver and doctor == deal.taker
     :not_holder(doctor, shift) => gives(deal, doctor, shift) and holders.get(Int(shift)) != doctor
     :wrong_grade(doctor, shift) => takes(deal, doctor, shift)

@@ -161,6 +161,8 @@ pub fn Record.set_clock(edit self, moment: Moment) {
   @now = moment
 }
 
+pub fn Record.has_begun(self, shift: ShiftId) -> Bool { @roster.shifts[shift].has_begun(@now) }
+
 pub fn Record.add(edit self, take trade: Trade) {
   proved require every move in trade.moves { keeps_grade(@roster, move) }
   proved require moves_each_once(trade)

@@ -11,6 +11,11 @@ import ./roster_file { read_doctor, read_shift, read_time }
 // The giver hands a shift to the taker. With no shift in return, the giver owes a favor.
 pub data Deal { name: Text, giver: DoctorId, shift: ShiftId, taker: DoctorId, in_return: ShiftId? }
 
+// The deal's shifts, in the order that its line has them.
+pub fn Deal.shifts(self) -> List<ShiftId> {
+  if @in_return is some(other) { [@shift, other] } else { [@shift] }
+}
+
 pub type Action = trade(Deal) | cancel(name: Text) | set_clock(Moment)
 pub data Request { line_number: Int, text: Text, action: Action }
 

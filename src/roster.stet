@@ -11,11 +11,22 @@ pub data Time { moment: Moment, offset: time.Offset }
 
 pub data Shift { name: Text, grade: Text, starts: Time, ends: Time, rostered: DoctorId }
 
+// Until the time is known, no shift has begun.
+pub fn Shift.has_begun(self, now: Moment?) -> Bool {
+  now is some(moment) and @starts.moment <= moment
+}
+
 pub type Roster { pub readonly doctors: List<Doctor> = [], pub readonly shifts: List<Shift> = [] }
   claim every shift in @shifts { is_qualified(@doctors, shift.rostered, shift) }
 
 pub spec fn is_qualified(doctors: [Doctor], doctor: DoctorId, shift: Shift) -> Bool {
   Int(doctor) < doctors.size and doctors[Int(doctor)].grade == shift.grade
+}
+
+pub spec fn is_begun(published: Roster, now: Moment?, shift: Int) -> Bool {
+  0 <= shift < published.shifts.size
+    and now is some(moment)
+    and published.shifts[shift].starts.moment <= moment
 }
 
 // Every shift has exactly one doctor, who has the grade that it requires.
