@@ -78,10 +78,10 @@ fn Ledger.unwound(edit self, name: Str) -> List<Text> {
   undone = @cancel(name)
   undone.map(id => match @fates[id] {
     :standing => panic("it was undone")
-    :canceled => "{trades[id].name}"
-    :lost_shift(on, shift) =>
+    :undone(:canceled) => "{trades[id].name}"
+    :undone(:lost_shift(on, shift)) =>
       "{trades[id].name} on {trades[on].name} for {@record.roster.shifts[shift].name}"
-    :lost_rest(reliance, _) => "{trades[id].name} on {trades[reliance.on].name} for rest"
+    :undone(:lost_rest(reliance, _)) => "{trades[id].name} on {trades[reliance.on].name} for rest"
   })
 }
 
@@ -288,10 +288,8 @@ test "a shift that makes no difference isn't named as the reason" {
   )
 
   expect ledger.unwound("T1").last() == "T4 on T3 for rest"
-  expect ledger.fates[3] == :lost_rest(
-    RestReliance { on: 2, doctor: ann, freed: ShiftId(2) },
-    rule: "at most two weekends running",
-  )
+  reliance = RestReliance { on: 2, doctor: ann, freed: ShiftId(2) }
+  expect ledger.fates[3] == :undone(:lost_rest(reliance, rule: "at most two weekends running"))
 }
 
 // T3 is what takes Ann past 72 hours, and undoing it would put her Sunday back after Saturday

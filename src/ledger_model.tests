@@ -295,7 +295,8 @@ data Tally {
 fn Model.with_back(self, book: Ledger, undone: [Int], first: Int) -> List<Int> {
   var trades = @standing + [first]
   for id in undone {
-    if book.fates[id] is :lost_shift(on, _) | :lost_rest(RestReliance { on, .. }, _)
+    if book.fates[id] is :undone(cause)
+        and cause is :lost_shift(on, _) | :lost_rest(RestReliance { on, .. }, _)
         and trades.has(on)
         and @has_shifts(id, trades) {
       trades.push(id)
@@ -335,16 +336,17 @@ fn cancel(edit book: Ledger, edit model: Model, id: Int, edit tally: Tally) {
 
   for other in undone.filter(other => other != id) {
     tally.fallen += 1
-    expect match book.fates[other] {
+    :undone(cause) = book.fates[other] else panic("this trade should have been undone")
+    expect match cause {
       :lost_shift(on, shift) =>
         not model.standing.has(on) and model.got_shift_by(other, on, Int(shift))
       :lost_rest(named, rule) =>
         not model.standing.has(named.on) and model.got_rest_by(other, named, rule, lately)
-      :standing | :canceled => false
+      :canceled => false
     }
 
     // Nobody loses a trade for rest if everyone would be rested with it.
-    if book.fates[other] is :lost_rest(_, _) {
+    if cause is :lost_rest(_, _) {
       expect not model.works(model.with_back(book, undone, other), lately)
     }
 

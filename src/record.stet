@@ -18,16 +18,18 @@ pub data RestReliance { on: TradeId, doctor: DoctorId, freed: ShiftId }
 // A favor has one move, and a swap has two.
 pub data Trade { name: Text, moves: List<Move>, for_rest: List<RestReliance> }
 
-pub type Fate =
-  | standing
+pub type Fate = standing | undone(Cause)
+
+pub type Cause =
   | canceled
   | lost_shift(on: TradeId, shift: ShiftId)  // It relied on a fallen trade for this shift.
   | lost_rest(RestReliance, rule: Text)      // The shift came back, and broke this rule.
 
 // The trade whose fall brought this one down.
 pub fn Fate.fell_with(self) -> TradeId? {
-  match self {
-    :standing | :canceled => none
+  :undone(cause) = self else return none
+  match cause {
+    :canceled => none
     :lost_shift(on, _) => on
     :lost_rest(reliance, _) => reliance.on
   }
@@ -88,10 +90,11 @@ pub spec fn is_deserved(trade: Trade, fate: Fate, fates: [Fate]) -> Bool {
     :standing => every move in trade.moves {
       if move.from.by is some(source) { stands(fates, source) }
     }
-    :canceled => true
-    :lost_shift(on, shift) => not stands(fates, on)
+    :undone(:canceled) => true
+    :undone(:lost_shift(on, shift)) => not stands(fates, on)
       and any move in trade.moves { move.shift == shift and move.from.by == on }
-    :lost_rest(reliance, _) => not stands(fates, reliance.on) and trade.for_rest.has(reliance)
+    :undone(:lost_rest(reliance, _)) =>
+      not stands(fates, reliance.on) and trade.for_rest.has(reliance)
   }
 }
 

@@ -1,5 +1,5 @@
 // Works out which trades fall when one is canceled.
-import ./record { Fate, Holding, Record, Trade, TradeId, is_deserved, stands }
+import ./record { Cause, Fate, Holding, Record, Trade, TradeId, is_deserved, stands }
 import ./rest_rules {
   Breach, Unrested, keeps_rest, was_found_to_break, was_found_unrested, was_found_workable,
 }
@@ -9,9 +9,9 @@ import ./roster { DoctorId, Roster, ShiftId }
 pub spec fn cancels_only(before: [Fate], after: [Fate], canceled: Int) -> Bool {
   before.size == after.size and every id, fate in after {
     if id == canceled {
-      before[id] is :standing and fate is :canceled
+      before[id] is :standing and fate is :undone(:canceled)
     } else if before[id] is :standing {
-      fate is not :canceled
+      fate is not :undone(:canceled)
     } else {
       fate == before[id]
     }
@@ -26,7 +26,7 @@ spec fn keeps_falls(before: [Fate], after: [Fate]) -> Bool {
 // reason breaks the rule that's given.
 pub spec fn rules_were_broken(published: Roster, before: [Fate], after: [Fate]) -> Bool {
   every id, fate in after {
-    if stands(before, id) and fate is :lost_rest(reliance, rule) {
+    if stands(before, id) and fate is :undone(:lost_rest(reliance, rule)) {
       was_found_to_break(published, reliance.freed, rule)
     }
   }
@@ -37,7 +37,8 @@ pub spec fn rules_were_broken(published: Roster, before: [Fate], after: [Fate]) 
 pub spec fn is_put_back(record: Record, fates: [Fate], first: Int, spared: [Fate]) -> Bool {
   spared.size == fates.size and fates.size == record.trades.size and every id, fate in spared {
     if id == first or (fates[id].fell_with() is some(cause) and stands(spared, cause)) {
-      fate is :standing | :lost_shift(_, _) and is_deserved(record.trades[id], fate, spared)
+      fate is :standing | :undone(:lost_shift(_, _))
+        and is_deserved(record.trades[id], fate, spared)
     } else {
       fate == fates[id]
     }
@@ -54,7 +55,7 @@ pub spec fn had_to_fall(record: Record, fates: [Fate], id: Int) -> Bool {
 
 pub spec fn no_fall_is_needless(record: Record, before: [Fate], after: [Fate]) -> Bool {
   every id, fate in after {
-    if stands(before, id) and fate is :lost_rest(_, _) { had_to_fall(record, after, id) }
+    if stands(before, id) and fate is :undone(:lost_rest(_, _)) { had_to_fall(record, after, id) }
   }
 }
 
@@ -87,7 +88,7 @@ pub fn fates_without(record: Record, fates: [Fate], canceled: TradeId) -> List<F
       and cancels_only(fates, after, canceled)
       and keeps_falls(settled, after)
 
-    undo(record, settled, edit after, clash.trade, fate_by_rest(record, fates, after, clash))
+    undo(record, settled, edit after, clash.trade, rest_lost(record, fates, after, clash))
   }
 
   prove doctors(record.holdings(after)) == record.staffing(after)
@@ -118,12 +119,12 @@ fn with_one_spared(record: Record, before: [Fate], after: [Fate]) -> List<Fate>?
   for id, fate in after {
     // Each fall for rest so far has been tried, and is needed.
     invariant every done in 0..id {
-      if stands(before, done) and after[done] is :lost_rest(_, _) {
+      if stands(before, done) and after[done] is :undone(:lost_rest(_, _)) {
         had_to_fall(record, after, done)
       }
     }
 
-    if before[id] is not :standing or fate is not :lost_rest(_, _) { continue }
+    if before[id] is not :standing or fate is not :undone(:lost_rest(_, _)) { continue }
 
     spared = put_back(record, before, after, id)
     holdings = record.holdings(spared)
@@ -141,15 +142,15 @@ spec fn only_spares(before: [Fate], after: [Fate], spared: [Fate]) -> Bool {
   spared.size == after.size and every id, fate in spared {
     fate == after[id]
       or (stands(before, id)
-        and after[id] is not :canceled
-        and fate is :standing | :lost_shift(_, _))
+        and after[id] is not :undone(:canceled)
+        and fate is :standing | :undone(:lost_shift(_, _)))
   }
 }
 
 // Puts back one trade, and each that fell because of it, unless that also lost a shift to another.
 fn put_back(record: Record, before: [Fate], after: [Fate], first: TradeId) -> List<Fate> {
   proved require record.explains(before) and record.explains(after) and keeps_falls(before, after)
-  proved require stands(before, first) and after[first] is :lost_rest(_, _)
+  proved require stands(before, first) and after[first] is :undone(:lost_rest(_, _))
   claim is_put_back(record, after, first, result)
   claim record.explains(result) and only_spares(before, after, result)
 
@@ -171,22 +172,28 @@ fn put_back(record: Record, before: [Fate], after: [Fate], first: TradeId) -> Li
 //
 // Later trades start again from their `settled` fates. One that was undone to mend a breach may be
 // harmless now that an earlier one has fallen, and if it isn't, it will clash again.
-fn undo(record: Record, settled: [Fate], edit fates: List<Fate>, first: TradeId, take fate: Fate) {
+fn undo(
+  record: Record,
+  settled: [Fate],
+  edit fates: List<Fate>,
+  first: TradeId,
+  take cause: Cause,
+) {
   proved require fates.size == settled.size and fates.size == record.trades.size
   claim fates.size == old fates.size
   claim every id, now in fates {
     if id < first {
       now == (old fates)[id]
     } else if id == first {
-      now == old fate
+      now == :undone(old cause)
     } else if settled[id] is :standing {
-      now is :standing | :lost_shift(_, _) and is_deserved(record.trades[id], now, fates)
+      now is :standing | :undone(:lost_shift(_, _)) and is_deserved(record.trades[id], now, fates)
     } else {
       now == settled[id]
     }
   }
 
-  fates[first] = fate
+  fates[first] = :undone(cause)
   for later in first + 1..fates.size {
     fates[later] = if settled[later] is :standing {
       fate_by_shifts(record.trades[later], fates)
@@ -197,11 +204,11 @@ fn undo(record: Record, settled: [Fate], edit fates: List<Fate>, first: TradeId,
 }
 
 fn fate_by_shifts(trade: Trade, fates: [Fate]) -> Fate {
-  claim result is :standing | :lost_shift(_, _) and is_deserved(trade, result, fates)
+  claim result is :standing | :undone(:lost_shift(_, _)) and is_deserved(trade, result, fates)
 
   for move in trade.moves {
     if move.from.by is some(source) and fates[source] is not :standing {
-      return :lost_shift(on: source, shift: move.shift)
+      return :undone(:lost_shift(on: source, shift: move.shift))
     }
   }
 
@@ -302,10 +309,10 @@ fn first_clash(
 
 // Hands back the shifts that the trade relied on being rid of, one at a time, and blames the one
 // that first breaks a rule. Others may be part of the same breach and yet make no difference to it.
-fn fate_by_rest(record: Record, before: [Fate], after: [Fate], clash: Clash) -> Fate {
+fn rest_lost(record: Record, before: [Fate], after: [Fate], clash: Clash) -> Cause {
   claim if succeeds {
     result is :lost_rest(reliance, rule)
-      and is_deserved(record.trades[clash.trade], result, after)
+      and is_deserved(record.trades[clash.trade], :undone(result), after)
       and was_found_to_break(record.roster, reliance.freed, rule)
   }
 
