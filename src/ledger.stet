@@ -71,10 +71,12 @@ pub fn Ledger.trade(edit self, deal: Deal) -> TradeId {
   claim if succeeds { carries_out(deal, (old self).staffing(), @staffing()) }
 
   // Nobody is given a shift that leaves them short of rest.
-  claim if succeeds { was_found_rested(@record.roster, @staffing(), deal.taker) }
+  claim if succeeds {
+    was_found_rested(@record.roster, @record.now, @staffing(), deal.taker)
+  }
 
   claim if succeeds and deal.in_return is not none {
-    was_found_rested(@record.roster, @staffing(), deal.giver)
+    was_found_rested(@record.roster, @record.now, @staffing(), deal.giver)
   }
 
   // It only relies for rest on trades that stand, for shifts that clash with the one that's taken.
@@ -106,10 +108,12 @@ pub fn Ledger.trade(edit self, deal: Deal) -> TradeId {
   var for_rest = List<RestReliance>()
   for index, move in moves {
     // Each taker so far has been found rested.
-    invariant every done in moves[..index] { was_found_rested(published, holders, done.to) }
+    invariant every done in moves[..index] {
+      was_found_rested(published, @record.now, holders, done.to)
+    }
 
     shifts = roster.shifts_of(move.to, holders)
-    if rest_rules.check(published, shifts).first() is some(breach) {
+    if rest_rules.mendable(published, @record.now, shifts).first() is some(breach) {
       fail Refusal.lacks_rest(move.to, breach.rule)
     }
 

@@ -344,3 +344,28 @@ test "a new trade doesn't rely on resting during a shift that has begun" {
   ledger.deal("favor T3 cat sat3-day ann")
   expect ledger.record.trades[2].for_rest.is_empty()
 }
+
+test "a breach stops a trade until all of its shifts have begun, and those still count for rest" {
+  var ledger = traded(["ann sat1-night sun1-day", "bob sat2-day sat3-day"], [])
+  ledger.begin("sat1-night")
+  expect ledger.refusal("favor T1 bob sat2-day ann")
+    == "ann would lack rest (11 hours between shifts)"
+
+  ledger.begin("sun1-day")
+  expect ledger.refusal("favor T2 bob sat2-day ann") == "accepted"
+  expect ledger.refusal("favor T3 bob sat3-day ann")
+    == "ann would lack rest (at most two weekends running)"
+}
+
+// Both of Ann's first shifts are also part of the three weekends that she'd now work.
+test "a breach of begun shifts doesn't stop a cancellation" {
+  var ledger = traded(
+    ["ann sat1-night sun1-day sat3-day", "bob", "cat sat2-day"],
+    ["favor T1 ann sat3-day bob"],
+  )
+
+  ledger.begin("sun1-day")
+  ledger.deal("favor T2 cat sat2-day ann")
+  expect ledger.unwound("T1") == ["T1", "T2 on T1 for rest"]
+  expect ledger.who_works() == "ann ann ann cat"
+}

@@ -80,7 +80,9 @@ pub spec fn Refusal.is_true_of(
       and not roster.is_qualified(published.doctors, doctor, taken)
     :lacks_rest(doctor, rule) => any rest_rules.check(asked_of, shifts) returned breaches {
       identical(asked_of, published)
-        and any breach in breaches { breach.rule == rule }
+        and any breach in breaches {
+          breach.rule == rule and rest_rules.can_mend(published, now, shifts, breach)
+        }
         and (doctor == deal.taker or (doctor == deal.giver and deal.in_return is not none))
         and every shift in shifts {
           takes(deal, doctor, shift)

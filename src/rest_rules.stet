@@ -31,20 +31,58 @@ pub fn check(published: Roster, shifts: [ShiftId]) -> List<Breach> {
   RestRules.breaches(shifts.map(shift => Duty.of(published.shifts[shift])))
 }
 
-// The checker was asked about exactly the shifts that this doctor holds, and found no breach.
-pub spec fn was_found_rested(published: Roster, holders: [DoctorId], doctor: DoctorId) -> Bool {
-  any check(asked_of, shifts) returned breaches {
-    identical(asked_of, published)
-      and roster.are_shifts_of(doctor, holders, shifts)
-      and breaches.is_empty()
+// The same, without the breaches that are wholly of begun shifts, since nothing can mend those.
+pub fn mendable(published: Roster, now: Moment?, shifts: [ShiftId]) -> List<Breach> {
+  claim if succeeds {
+    any check(asked_of, asked) returned found {
+      identical(asked_of, published)
+        and asked == shifts
+        and every breach in result {
+          found.has(breach) and can_mend(published, now, shifts, breach)
+        }
+        and every breach in found {
+          result.has(breach) or not can_mend(published, now, shifts, breach)
+        }
+    }
+  }
+
+  var ahead = Set<Text>()
+  for shift in shifts {
+    if not published.shifts[shift].has_begun(now) { ahead.add(published.shifts[shift].name) }
+  }
+
+  var breaches = check(published, shifts)
+  breaches.retain(breach => breach.shifts.any(name => ahead.has(name)))
+  breaches
+}
+
+// The breach includes one of these shifts that hasn't begun.
+pub spec fn can_mend(published: Roster, now: Moment?, shifts: [ShiftId], breach: Breach) -> Bool {
+  any shift in shifts {
+    includes(published, breach, Int(shift)) and not roster.is_begun(published, now, Int(shift))
   }
 }
 
-// The same was asked for some doctor, and there was a breach.
-pub spec fn was_found_unrested(published: Roster, holders: [DoctorId]) -> Bool {
+// The checker was asked about exactly the shifts that this doctor holds, and found no breach that
+// can still be mended.
+pub spec fn was_found_rested(
+  published: Roster,
+  now: Moment?,
+  holders: [DoctorId],
+  doctor: DoctorId,
+) -> Bool {
   any check(asked_of, shifts) returned breaches {
     identical(asked_of, published)
-      and not breaches.is_empty()
+      and roster.are_shifts_of(doctor, holders, shifts)
+      and every breach in breaches { not can_mend(published, now, shifts, breach) }
+  }
+}
+
+// The same was asked for some doctor, and there was such a breach.
+pub spec fn was_found_unrested(published: Roster, now: Moment?, holders: [DoctorId]) -> Bool {
+  any check(asked_of, shifts) returned breaches {
+    identical(asked_of, published)
+      and any breach in breaches { can_mend(published, now, shifts, breach) }
       and any doctor: DoctorId { roster.are_shifts_of(doctor, holders, shifts) }
   }
 }

@@ -49,7 +49,7 @@ pub spec fn is_put_back(record: Record, fates: [Fate], first: Int, spared: [Fate
 pub spec fn had_to_fall(record: Record, fates: [Fate], id: Int) -> Bool {
   any Record.holdings(_, spared) returned _ {
     is_put_back(record, fates, id, spared)
-      and was_found_unrested(record.roster, record.staffing(spared))
+      and was_found_unrested(record.roster, record.now, record.staffing(spared))
   }
 }
 
@@ -83,7 +83,7 @@ pub fn fates_without(record: Record, fates: [Fate], canceled: TradeId) -> List<F
   undo(record, fates, edit settled, canceled, :canceled)
 
   var after = copy settled
-  while earliest_clash(record.roster, before, record.holdings(after)) is some(clash) {
+  while earliest_clash(record.roster, record.now, before, record.holdings(after)) is some(clash) {
     invariant record.explains(after)
       and cancels_only(fates, after, canceled)
       and keeps_falls(settled, after)
@@ -130,7 +130,7 @@ fn with_one_spared(record: Record, before: [Fate], after: [Fate]) -> List<Fate>?
     holdings = record.holdings(spared)
     prove doctors(holdings) == record.staffing(spared)
 
-    clash = earliest_clash(record.roster, held, holdings) catch Unrested(_) { continue }
+    clash = earliest_clash(record.roster, record.now, held, holdings) catch Unrested(_) { continue }
     if clash is none { return spared }
   }
 
@@ -221,14 +221,14 @@ data Clash { trade: TradeId, doctor: DoctorId, shifts: List<ShiftId>, breach: Br
 spec fn doctors(holdings: [Holding]) -> [DoctorId] { holdings.map(holding => holding.doctor) }
 
 // The earliest goes first because undoing it may cure later clashes, and spare their trades.
-fn earliest_clash(published: Roster, before: [Holding], after: [Holding]) -> Clash? {
+fn earliest_clash(published: Roster, now: Moment?, before: [Holding], after: [Holding]) -> Clash? {
   proved require before.size == after.size and after.size == published.shifts.size
   claim if succeeds and result is some(clash) { after.any(holding => holding.by == clash.trade) }
   claim if succeeds and result is none { keeps_rest(published, doctors(before), doctors(after)) }
   claim if fails Unrested(found) { rest_rules.was_reported(found.breach.rule) }
   claim if succeeds and result is some(clash) { rest_rules.was_reported(clash.breach.rule) }
   claim if fails Unrested(_) or (succeeds and result is not none) {
-    was_found_unrested(published, doctors(after))
+    was_found_unrested(published, now, doctors(after))
   }
 
   // Losing a shift never costs rest, so only the doctors who get one back are checked.
@@ -254,7 +254,7 @@ fn earliest_clash(published: Roster, before: [Holding], after: [Holding]) -> Cla
       }
     }
 
-    if first_clash(published, after, doctor, shifts) is some(clash) { clashes.push(clash) }
+    if first_clash(published, now, after, doctor, shifts) is some(clash) { clashes.push(clash) }
   }
 
   clashes.min_by(clash => clash.trade)
@@ -263,6 +263,7 @@ fn earliest_clash(published: Roster, before: [Holding], after: [Holding]) -> Cla
 // Takes a doctor's shifts in the order they got them, and finds the first that's one too many.
 fn first_clash(
   published: Roster,
+  now: Moment?,
   holdings: [Holding],
   doctor: DoctorId,
   returned: [ShiftId],
@@ -278,7 +279,7 @@ fn first_clash(
   }
 
   claim if fails Unrested(_) or (succeeds and result is not none) {
-    was_found_unrested(published, doctors(holdings))
+    was_found_unrested(published, now, doctors(holdings))
   }
 
   shifts = roster.shifts_of(doctor, record.holders(holdings))
@@ -293,13 +294,13 @@ fn first_clash(
 
   // If those that they've had all along are too much, no trade is to blame.
   rostered = involved.filter(shift => holdings[Int(shift)].by is none)
-  if rest_rules.check(published, rostered).first() is some(breach) {
+  if rest_rules.mendable(published, now, rostered).first() is some(breach) {
     fail Unrested { doctor, breach }
   }
 
   for trade in involved.filter_map(shift => holdings[Int(shift)].by).sorted() {
     held_by_then = involved.filter(shift => holdings[Int(shift)].by is not some(by) or by <= trade)
-    if rest_rules.check(published, held_by_then).first() is some(breach) {
+    if rest_rules.mendable(published, now, held_by_then).first() is some(breach) {
       return Clash { trade, doctor, shifts: held_by_then, breach }
     }
   }
@@ -329,7 +330,7 @@ fn rest_lost(record: Record, before: [Fate], after: [Fate], clash: Clash) -> Cau
   // Those that fell in an earlier cancellation came back first.
   for reliance in lost.sorted_by(each => before[each.on] is :standing) {
     shifts.push(reliance.freed)
-    for breach in rest_rules.check(record.roster, shifts) {
+    for breach in rest_rules.mendable(record.roster, record.now, shifts) {
       if breach.involves(record.roster.shifts[reliance.freed]) {
         return :lost_rest(reliance, rule: breach.rule)
       }
