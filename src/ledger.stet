@@ -23,6 +23,7 @@ pub type Refusal =
   | wrong_grade(DoctorId, ShiftId)
   | lacks_rest(DoctorId, rule: Text)
   | not_in_force(name: Text)
+  | all_begun(name: Text)
   | unexplained_breach(DoctorId, rule: Text)
 
 pub fn Refusal.reason(self, published: Roster) -> Text {
@@ -34,6 +35,7 @@ pub fn Refusal.reason(self, published: Roster) -> Text {
       "{shift.name} needs grade {shift.grade}, which {doctor.name} isn't"
     :lacks_rest(doctor, rule) => "{doctor.name} would lack rest ({rule})"
     :not_in_force(name) => "{name} isn't in force"
+    :all_begun(name) => "every shift in {name} has begun"
     :unexplained_breach(doctor, rule) => "{doctor.name} would lack rest ({rule})"
       + " once this trade and any that fall with it were undone"
   }
@@ -196,10 +198,15 @@ pub fn Ledger.cancel(edit self, name: Str) -> List<TradeId> {
   // Nobody loses a trade for rest if everyone would be rested with it.
   claim if succeeds { unwind.no_fall_is_needless(@record, old @fates, @fates) }
 
-  // It's only refused if its trade doesn't stand, or over a breach that the checker reported.
+  // It's only refused if its trade doesn't stand or has wholly begun, or over a breach that the
+  // checker reported.
   claim if fails Refusal(refusal) {
     if refusal is :unexplained_breach(_, rule) {
       rest_rules.was_reported(rule)
+    } else if refusal is :all_begun(_) {
+      @record.trades.find_where(trade => trade.name == name) is some(named)
+        and record.stands(@fates, named)
+        and not @record.can_undo(@record.trades[named])
     } else {
       @record.trades.find_where(trade => trade.name == name) is not some(named)
         or not record.stands(@fates, named)
@@ -208,6 +215,9 @@ pub fn Ledger.cancel(edit self, name: Str) -> List<TradeId> {
 
   id = @record.trades.find_where(trade => trade.name == name) else fail Refusal.not_in_force(name)
   if @fates[id] is not :standing { fail Refusal.not_in_force(name) }
+  if @record.trades[id].moves.all(move => @record.has_begun(move.shift)) {
+    fail Refusal.all_begun(name)
+  }
 
   after = unwind.fates_without(@record, @fates, id) catch rest_rules.Unrested(found) {
     fail Refusal.unexplained_breach(found.doctor, found.breach.rule)

@@ -369,3 +369,50 @@ test "a breach of begun shifts doesn't stop a cancellation" {
   expect ledger.unwound("T1") == ["T1", "T2 on T1 for rest"]
   expect ledger.who_works() == "ann ann ann cat"
 }
+
+test "a trade can't be canceled once all of its shifts have begun" {
+  var ledger = traded(
+    ["ann sat1-day", "bob sun1-day", "cat sat1-night", "dan"],
+    [
+      "favor T1 cat sat1-night dan",
+      "swap T2 ann sat1-day bob sun1-day",
+      "favor T3 dan sat1-night cat",
+    ],
+  )
+
+  _ = ledger.cancel("T3")
+  ledger.begin("sun1-day")
+  expect ledger.cancel(each("T1", "T2")) fails :all_begun(_)
+  expect ledger.cancel("T3") fails :not_in_force(_)
+  expect ledger.who_works() == "bob ann dan"
+}
+
+// Ann gives up the third weekend, and then takes the other two in the order that's given.
+fn first_two_weekends(script: [Str]) -> Ledger {
+  entries = ["ann sat3-day", "bob sun1-day", "cat sat2-day", "dan sat1-day"]
+  traded(entries, ["favor T1 ann sat3-day bob"] + script)
+}
+
+test "a begun shift counts as its doctor's all along, so an earlier trade falls in its place" {
+  var ledger = first_two_weekends([
+    "favor T2 dan sat1-day ann",
+    "favor T3 cat sat2-day ann",
+    "swap T4 ann sat1-day bob sun1-day",
+  ])
+
+  ledger.begin("sun1-day")
+  expect ledger.unwound("T1") == ["T1", "T3 on T1 for rest"]
+}
+
+test "a cancellation is refused if that earlier trade didn't rely on it" {
+  var ledger = first_two_weekends(["favor T2 cat sat2-day ann", "favor T3 dan sat1-day ann"])
+  ledger.begin("sat1-day")
+  expect ledger.cancel("T1") fails :unexplained_breach(_, "at most two weekends running")
+  expect ledger.unwound("T2") == ["T2"] and ledger.unwound("T1") == ["T1"]
+}
+
+test "a cancellation is refused if the begun shifts and the rostered ones are too much" {
+  var ledger = first_two_weekends(["favor T2 dan sat1-day ann", "favor T3 cat sat2-day ann"])
+  ledger.begin("sat2-day")
+  expect ledger.cancel("T1") fails :unexplained_breach(_, "at most two weekends running")
+}

@@ -89,7 +89,7 @@ pub spec fn Refusal.is_true_of(
             or (holders.get(Int(shift)) == doctor and not gives(deal, doctor, shift))
         }
     }
-    :not_in_force(_) | :unexplained_breach(_, _) => false
+    :not_in_force(_) | :all_begun(_) | :unexplained_breach(_, _) => false
   }
 }
 

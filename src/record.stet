@@ -83,6 +83,13 @@ pub spec fn stands(fates: [Fate], id: Int) -> Bool {
   0 <= id < fates.size and fates[id] is :standing
 }
 
+pub spec fn Record.is_begun(self, shift: Int) -> Bool { roster.is_begun(@roster, @now, shift) }
+
+// Some shift in the trade can still go back.
+pub spec fn Record.can_undo(self, trade: Trade) -> Bool {
+  any move in trade.moves { not @is_begun(Int(move.shift)) }
+}
+
 // A trade only stands if each trade that its shifts came by does. Unless it was canceled itself, it
 // has only fallen if one that it relied on has.
 pub spec fn is_deserved(trade: Trade, fate: Fate, fates: [Fate]) -> Bool {

@@ -293,19 +293,28 @@ fn first_clash(
     shifts.filter(shift => breaches.any(breach => breach.involves(published.shifts[shift])))
 
   // If those that they've had all along are too much, no trade is to blame.
-  rostered = involved.filter(shift => holdings[Int(shift)].by is none)
-  if rest_rules.mendable(published, now, rostered).first() is some(breach) {
+  all_along = involved.filter(shift => blamed_for(published, now, holdings, shift) is none)
+  if rest_rules.mendable(published, now, all_along).first() is some(breach) {
     fail Unrested { doctor, breach }
   }
 
-  for trade in involved.filter_map(shift => holdings[Int(shift)].by).sorted() {
-    held_by_then = involved.filter(shift => holdings[Int(shift)].by is not some(by) or by <= trade)
+  for trade in involved.filter_map(shift => blamed_for(published, now, holdings, shift)).sorted() {
+    held_by_then = involved.filter(shift => {
+      blamed_for(published, now, holdings, shift) is not some(by) or by <= trade
+    })
+
     if rest_rules.mendable(published, now, held_by_then).first() is some(breach) {
       return Clash { trade, doctor, shifts: held_by_then, breach }
     }
   }
 
   fail Unrested { doctor, breach: breaches[0] }
+}
+
+// The trade whose fall would take a shift from its doctor. There's none if they were rostered for
+// it or it has begun, and then it counts as theirs all along.
+fn blamed_for(published: Roster, now: Moment?, holdings: [Holding], shift: ShiftId) -> TradeId? {
+  if published.shifts[shift].has_begun(now) { none } else { holdings[Int(shift)].by }
 }
 
 // Hands back the shifts that the trade relied on being rid of, one at a time, and blames the one
