@@ -243,9 +243,7 @@ pub fn Ledger.position(self) -> Position {
     // The favors are right for the trades so far.
     invariant add_up(favors, @record.trades[..id], @fates)
 
-    if @fates[id] is :standing and trade.moves is [move] {
-      favors.add(move.from.doctor, move.to, 1)
-    }
+    if trade.favor(@fates[id]) is some(move) { favors.add(move.from.doctor, move.to, 1) }
   }
 
   Position { holders: record.holders(@record.holdings(@fates)), favors }

@@ -7,6 +7,7 @@ import ./roster_file { read_shift }
 
 const ann = DoctorId(0)
 const bob = DoctorId(1)
+const cat = DoctorId(2)
 
 fn Ledger.deal(edit self, line: Str) {
   :trade(deal) = requests.parse(@record.roster, line)[0].action else panic("that's a trade")
@@ -78,10 +79,11 @@ fn Ledger.unwound(edit self, name: Str) -> List<Text> {
   undone = @cancel(name)
   undone.map(id => match @fates[id] {
     :standing => panic("it was undone")
-    :undone(:canceled) => "{trades[id].name}"
-    :undone(:lost_shift(on, shift)) =>
+    :undone(:canceled, _) => "{trades[id].name}"
+    :undone(:lost_shift(on, shift), _) =>
       "{trades[id].name} on {trades[on].name} for {@record.roster.shifts[shift].name}"
-    :undone(:lost_rest(reliance, _)) => "{trades[id].name} on {trades[reliance.on].name} for rest"
+    :undone(:lost_rest(reliance, _), _) =>
+      "{trades[id].name} on {trades[reliance.on].name} for rest"
   })
 }
 
@@ -289,7 +291,8 @@ test "a shift that makes no difference isn't named as the reason" {
 
   expect ledger.unwound("T1").last() == "T4 on T3 for rest"
   reliance = RestReliance { on: 2, doctor: ann, freed: ShiftId(2) }
-  expect ledger.fates[3] == :undone(:lost_rest(reliance, rule: "at most two weekends running"))
+  expect ledger.fates[3]
+    == :undone(:lost_rest(reliance, rule: "at most two weekends running"), none)
 }
 
 // T3 is what takes Ann past 72 hours, and undoing it would put her Sunday back after Saturday
@@ -415,4 +418,83 @@ test "a cancellation is refused if the begun shifts and the rostered ones are to
   var ledger = first_two_weekends(["favor T2 dan sat1-day ann", "favor T3 cat sat2-day ann"])
   ledger.begin("sat2-day")
   expect ledger.cancel("T1") fails :unexplained_breach(_, "at most two weekends running")
+}
+
+test "when a swap is canceled halfway, its begun shift stays, and is owed as a favor" {
+  line = each("swap T1 ann sat1-day bob sat3-day", "swap T1 bob sat3-day ann sat1-day")
+  var ledger = traded(["ann sat1-day", "bob sat3-day"], [line])
+  ledger.begin("sat1-day")
+  expect ledger.unwound("T1") == ["T1"]
+
+  ledger.begin(each("sat1-day", "sat3-day"))
+  expect ledger.cancel("T1") fails :not_in_force(_)
+  expect ledger.who_works() == "bob bob" and ledger.position().favors.owed(ann, bob) == 1
+}
+
+test "a swap that was undone before either shift began stays wholly undone" {
+  var ledger = chain()
+  _ = ledger.cancel("T2")
+  ledger.begin("sat1-day")
+  expect ledger.unwound("T1") == ["T1"] and ledger.who_works() == "bob bob cat eve dan"
+  expect ledger.position().favors.owed(bob, cat) == 0
+}
+
+test "a trade that passed a begun shift on stands" {
+  var ledger = chain()
+  ledger.begin("sat1-day")
+  expect ledger.unwound("T1") == ["T1"] and ledger.who_works() == "cat bob eve eve dan"
+  expect ledger.position().favors.owed(ann, bob) == 1
+}
+
+test "the favor for a begun shift outlasts the trade that the shift came by" {
+  var ledger = chain()
+  ledger.begin("sat1-day")
+  expect ledger.unwound("T2") == ["T2", "T4 on T2 for sat5-day"] and ledger.unwound("T1") == ["T1"]
+  expect ledger.who_works() == "cat bob cat eve dan"
+  expect ledger.position().favors.owed(bob, cat) == 1
+}
+
+test "a swap that falls for rest keeps its begun shift too" {
+  var ledger = traded(
+    ["ann sat1-day sat5-night", "bob sun5-day", "cat"],
+    ["favor T1 ann sat5-night cat", "swap T2 ann sat1-day bob sun5-day"],
+  )
+
+  ledger.begin("sat1-day")
+  expect ledger.unwound("T1") == ["T1", "T2 on T1 for rest"]
+  expect ledger.who_works() == "bob ann bob" and ledger.position().favors.owed(ann, bob) == 1
+}
+
+// Ann could only take Sunday because she'd swapped Saturday night away, and has passed Sunday on.
+fn sunday_passed_on() -> Ledger {
+  traded(
+    ["ann sat1-night", "bob sat5-day", "cat sun1-day", "dan"],
+    [
+      "swap T1 ann sat1-night bob sat5-day",
+      "favor T2 cat sun1-day ann",
+      "favor T3 ann sun1-day dan",
+    ],
+  )
+}
+
+test "a trade that relied on resting during a begun shift stands" {
+  var ledger = sunday_passed_on()
+  ledger.begin("sat1-night")
+  expect ledger.unwound("T3") == ["T3"] and ledger.unwound("T1") == ["T1"]
+  expect ledger.who_works() == "bob bob ann"
+}
+
+test "it stands even if another trade had handed that shift back" {
+  var ledger = sunday_passed_on()
+  ledger.deal("favor T4 bob sat1-night ann")
+  ledger.begin("sat1-night")
+  expect ledger.unwound("T1") == ["T1"]
+  expect ledger.cancel("T3") fails :unexplained_breach(_, "11 hours between shifts")
+}
+
+test "it can still fall over a shift that a cancellation handed back before it began" {
+  var ledger = sunday_passed_on()
+  _ = ledger.cancel("T1")
+  ledger.begin("sat1-night")
+  expect ledger.unwound("T3") == ["T2 on T1 for rest", "T3"]
 }

@@ -295,7 +295,7 @@ data Tally {
 fn Model.with_back(self, book: Ledger, undone: [Int], first: Int) -> List<Int> {
   var trades = @standing + [first]
   for id in undone {
-    if book.fates[id] is :undone(cause)
+    if book.fates[id] is :undone(cause, _)
         and cause is :lost_shift(on, _) | :lost_rest(RestReliance { on, .. }, _)
         and trades.has(on)
         and @has_shifts(id, trades) {
@@ -336,7 +336,7 @@ fn cancel(edit book: Ledger, edit model: Model, id: Int, edit tally: Tally) {
 
   for other in undone.filter(other => other != id) {
     tally.fallen += 1
-    :undone(cause) = book.fates[other] else panic("this trade should have been undone")
+    :undone(cause, _) = book.fates[other] else panic("this trade should have been undone")
     expect match cause {
       :lost_shift(on, shift) =>
         not model.standing.has(on) and model.got_shift_by(other, on, Int(shift))

@@ -18,16 +18,25 @@ pub data RestReliance { on: TradeId, doctor: DoctorId, freed: ShiftId }
 // A favor has one move, and a swap has two.
 pub data Trade { name: Text, moves: List<Move>, for_rest: List<RestReliance> }
 
-pub type Fate = standing | undone(Cause)
+// If a swap is undone after one of its shifts has begun, that one is `kept`: it doesn't go back.
+pub type Fate = standing | undone(Cause, kept: ShiftId?)
 
 pub type Cause =
   | canceled
   | lost_shift(on: TradeId, shift: ShiftId)  // It relied on a fallen trade for this shift.
   | lost_rest(RestReliance, rule: Text)      // The shift came back, and broke this rule.
 
+// Whether the trade's move of this shift still counts.
+pub fn Fate.upholds(self, shift: ShiftId) -> Bool {
+  match self {
+    :standing => true
+    :undone(_, kept) => kept == shift
+  }
+}
+
 // The trade whose fall brought this one down.
 pub fn Fate.fell_with(self) -> TradeId? {
-  :undone(cause) = self else return none
+  :undone(cause, _) = self else return none
   match cause {
     :canceled => none
     :lost_shift(on, _) => on
@@ -43,7 +52,7 @@ pub type Record {
   claim every trade in @trades {
     every move in trade.moves { keeps_grade(@roster, move) }
   }
-  claim every trade in @trades { moves_each_once(trade) }
+  claim every trade in @trades { trade.moves.size <= 2 and moves_each_once(trade) }
   claim every id, trade in @trades { relies_on_earlier(trade, id) }
   claim every trade in @trades {
     every reliance in trade.for_rest { is_real(reliance, trade, @trades) }
@@ -83,6 +92,12 @@ pub spec fn stands(fates: [Fate], id: Int) -> Bool {
   0 <= id < fates.size and fates[id] is :standing
 }
 
+// The trade stands, or was undone except for this shift.
+pub spec fn stands_for(fates: [Fate], id: Int, shift: Int) -> Bool {
+  0 <= id < fates.size
+    and (fates[id] is :standing or fates[id] is :undone(_, some(kept)) and Int(kept) == shift)
+}
+
 pub spec fn Record.is_begun(self, shift: Int) -> Bool { roster.is_begun(@roster, @now, shift) }
 
 // Some shift in the trade can still go back.
@@ -90,23 +105,24 @@ pub spec fn Record.can_undo(self, trade: Trade) -> Bool {
   any move in trade.moves { not @is_begun(Int(move.shift)) }
 }
 
-// A trade only stands if each trade that its shifts came by does. Unless it was canceled itself, it
-// has only fallen if one that it relied on has.
-pub spec fn is_deserved(trade: Trade, fate: Fate, fates: [Fate]) -> Bool {
+// A trade only stands if each trade that its shifts came by does, apart from shifts that have
+// begun. Unless it was canceled itself, it has only fallen if one that it relied on has.
+pub spec fn Record.is_deserved(self, trade: Trade, fate: Fate, fates: [Fate]) -> Bool {
   match fate {
     :standing => every move in trade.moves {
-      if move.from.by is some(source) { stands(fates, source) }
+      if move.from.by is some(source) { stands(fates, source) or @is_begun(Int(move.shift)) }
     }
-    :undone(:canceled) => true
-    :undone(:lost_shift(on, shift)) => not stands(fates, on)
+    :undone(:canceled, _) => true
+    :undone(:lost_shift(on, shift), _) => not stands(fates, on)
       and any move in trade.moves { move.shift == shift and move.from.by == on }
-    :undone(:lost_rest(reliance, _)) =>
-      not stands(fates, reliance.on) and trade.for_rest.has(reliance)
+    :undone(:lost_rest(reliance, _), _) =>
+      not stands_for(fates, reliance.on, Int(reliance.freed)) and trade.for_rest.has(reliance)
   }
 }
 
 pub spec fn Record.explains(self, fates: [Fate]) -> Bool {
-  fates.size == @trades.size and every id, trade in @trades { is_deserved(trade, fates[id], fates) }
+  fates.size == @trades.size
+    and every id, trade in @trades { @is_deserved(trade, fates[id], fates) }
 }
 
 // The doctor really got the shift in the way that the holding says.
@@ -120,18 +136,18 @@ pub spec fn Record.gave(self, shift: Int, holding: Holding) -> Bool {
   }
 }
 
-// The doctor got the shift, and still has it after those of the first `count` trades that stand.
+// The doctor got the shift, and still has it after what stands of the first `count` trades.
 pub spec fn Record.is_held(self, shift: Int, holding: Holding, fates: [Fate], count: Int) -> Bool {
   @gave(shift, holding) and every id, trade in @trades {
     every move in trade.moves {
-      if id < count and stands(fates, id) and Int(move.shift) == shift {
+      if id < count and stands_for(fates, id, shift) and Int(move.shift) == shift {
         holding.by is some(source) and id <= source
       }
     }
   }
 }
 
-// The doctor on each shift, once the trades that stand have been made in order.
+// The doctor on each shift, once what stands of each trade has been done in order.
 pub spec fn Record.staffing(self, fates: [Fate]) -> [DoctorId] {
   range_list(0, @roster.shifts.size)
     .map(at => latest_taker(@trades, fates, at) else @roster.shifts[at].rostered)
@@ -139,15 +155,17 @@ pub spec fn Record.staffing(self, fates: [Fate]) -> [DoctorId] {
 
 pub spec fn latest_taker(trades: [Trade], fates: [Fate], shift: Int) -> DoctorId? {
   trade = try trades.last()
-  fate = try fates.last()
-  if fate is :standing and trade.moves.find_where(move => Int(move.shift) == shift) is some(at) {
+  if fates.is_empty() { return none }
+  if stands_for(fates, fates.size - 1, shift)
+      and trade.moves.find_where(move => Int(move.shift) == shift) is some(at) {
     return trade.moves[at].to
   }
 
   latest_taker(trades[..trades.size - 1], fates[..fates.size - 1], shift)
 }
 
-// How many of the trades that stand are favors that the creditor did for the debtor.
+// How many favors the creditor did for the debtor: those that stand, and the shifts that are kept
+// from undone swaps.
 pub spec fn favors_done(
   trades: [Trade],
   fates: [Fate],
@@ -156,10 +174,10 @@ pub spec fn favors_done(
 ) -> Int {
   trade = trades.last() else return 0
   id = trades.size - 1
-  counts = stands(fates, id)
-    and trade.moves is [move]
-    and move.from.doctor == debtor
-    and move.to == creditor
+  counts = (trade.moves.size == 1 or not stands(fates, id)) and any move in trade.moves {
+    stands_for(fates, id, Int(move.shift)) and move.from.doctor == debtor and move.to == creditor
+  }
+
   favors_done(trades[..id], fates, debtor, creditor) + if counts { 1 } else { 0 }
 }
 
@@ -175,14 +193,14 @@ pub fn Record.has_begun(self, shift: ShiftId) -> Bool { @roster.shifts[shift].ha
 
 pub fn Record.add(edit self, take trade: Trade) {
   proved require every move in trade.moves { keeps_grade(@roster, move) }
-  proved require moves_each_once(trade)
+  proved require trade.moves.size <= 2 and moves_each_once(trade)
   proved require relies_on_earlier(trade, @trades.size)
   proved require every reliance in trade.for_rest { is_real(reliance, trade, @trades) }
 
   @trades.push(trade)
 }
 
-// Each shift is with whoever got it in the latest trade that stands.
+// Each shift is with whoever got it in the latest move that still counts.
 pub fn Record.holdings(self, fates: [Fate]) -> List<Holding> {
   proved require fates.size == @trades.size
   claim result.size == @roster.shifts.size
@@ -190,8 +208,8 @@ pub fn Record.holdings(self, fates: [Fate]) -> List<Holding> {
     is_qualified(@roster.doctors, result[at].doctor, shift)
   }
 
-  claim every holding in result {
-    if holding.by is some(id) { id < @trades.size and stands(fates, id) }
+  claim every at, holding in result {
+    if holding.by is some(id) { id < @trades.size and stands_for(fates, id, at) }
   }
 
   claim every at, holding in result { @is_held(at, holding, fates, @trades.size) }
@@ -202,12 +220,14 @@ pub fn Record.holdings(self, fates: [Fate]) -> List<Holding> {
     // The holdings are right for the trades so far.
     invariant every at, holding in holdings { @is_held(at, holding, fates, id) }
 
-    if fates[id] is not :standing { continue }
     for index, move in trade.moves {
       // They stay right for those, while this trade takes over each shift that it moves.
       invariant every at, holding in holdings { @is_held(at, holding, fates, id) }
-      invariant every done in trade.moves[..index] { holdings[Int(done.shift)].by == id }
+      invariant every done in trade.moves[..index] {
+        if fates[id].upholds(done.shift) { holdings[Int(done.shift)].by == id }
+      }
 
+      if not fates[id].upholds(move.shift) { continue }
       holdings[Int(move.shift)] = Holding { doctor: move.to, by: id }
     }
   }
@@ -223,14 +243,14 @@ pub fn Record.holdings(self, fates: [Fate]) -> List<Holding> {
 proof fn is_latest(trades: [Trade], fates: [Fate], shift: Int, holding: Holding) {
   require fates.size == trades.size and every trade in trades { moves_each_once(trade) }
   require if holding.by is some(source) {
-    stands(fates, source) and any move in trades[source].moves {
+    stands_for(fates, source, shift) and any move in trades[source].moves {
       Int(move.shift) == shift and move.to == holding.doctor
     }
   }
 
   require every id, trade in trades {
     every move in trade.moves {
-      if stands(fates, id) and Int(move.shift) == shift {
+      if stands_for(fates, id, shift) and Int(move.shift) == shift {
         holding.by is some(source) and id <= source
       }
     }
@@ -261,6 +281,14 @@ pub fn Record.given_up(self, fates: [Fate], doctor: DoctorId) -> Map<ShiftId, Tr
   }
 
   given
+}
+
+// The move for which a favor is owed, if this trade has one.
+pub fn Trade.favor(self, fate: Fate) -> Move? {
+  match fate {
+    :standing => if @moves is [move] { move } else { none }
+    :undone(_, kept) => @moves.first_where(move => move.shift == kept)
+  }
 }
 
 pub fn Trade.involves(self, doctor: DoctorId) -> Bool {

@@ -115,7 +115,7 @@ fn reliances(record: Record, id: TradeId) -> List<Text> {
 
 // This is none for the trade that was canceled, which needs no explaining.
 fn why_undone(book: Ledger, id: TradeId) -> Text? {
-  :undone(cause) = book.fates[id] else panic("a trade that has fallen never stands again")
+  :undone(cause, _) = book.fates[id] else panic("a trade that has fallen never stands again")
   reliance = match cause {
     :canceled => return none
     :lost_shift(on, shift) => for_shift(book.record, on, shift)

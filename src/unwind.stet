@@ -1,5 +1,5 @@
 // Works out which trades fall when one is canceled.
-import ./record { Cause, Fate, Holding, Record, Trade, TradeId, is_deserved, stands }
+import ./record { Cause, Fate, Holding, Record, Trade, TradeId, stands }
 import ./rest_rules {
   Breach, Unrested, keeps_rest, was_found_to_break, was_found_unrested, was_found_workable,
 }
@@ -9,9 +9,9 @@ import ./roster { DoctorId, Roster, ShiftId }
 pub spec fn cancels_only(before: [Fate], after: [Fate], canceled: Int) -> Bool {
   before.size == after.size and every id, fate in after {
     if id == canceled {
-      before[id] is :standing and fate is :undone(:canceled)
+      before[id] is :standing and fate is :undone(:canceled, _)
     } else if before[id] is :standing {
-      fate is not :undone(:canceled)
+      fate is not :undone(:canceled, _)
     } else {
       fate == before[id]
     }
@@ -26,7 +26,7 @@ spec fn keeps_falls(before: [Fate], after: [Fate]) -> Bool {
 // reason breaks the rule that's given.
 pub spec fn rules_were_broken(published: Roster, before: [Fate], after: [Fate]) -> Bool {
   every id, fate in after {
-    if stands(before, id) and fate is :undone(:lost_rest(reliance, rule)) {
+    if stands(before, id) and fate is :undone(:lost_rest(reliance, rule), _) {
       was_found_to_break(published, reliance.freed, rule)
     }
   }
@@ -37,8 +37,8 @@ pub spec fn rules_were_broken(published: Roster, before: [Fate], after: [Fate]) 
 pub spec fn is_put_back(record: Record, fates: [Fate], first: Int, spared: [Fate]) -> Bool {
   spared.size == fates.size and fates.size == record.trades.size and every id, fate in spared {
     if id == first or (fates[id].fell_with() is some(cause) and stands(spared, cause)) {
-      fate is :standing | :undone(:lost_shift(_, _))
-        and is_deserved(record.trades[id], fate, spared)
+      fate is :standing | :undone(:lost_shift(_, _), _)
+        and record.is_deserved(record.trades[id], fate, spared)
     } else {
       fate == fates[id]
     }
@@ -55,7 +55,9 @@ pub spec fn had_to_fall(record: Record, fates: [Fate], id: Int) -> Bool {
 
 pub spec fn no_fall_is_needless(record: Record, before: [Fate], after: [Fate]) -> Bool {
   every id, fate in after {
-    if stands(before, id) and fate is :undone(:lost_rest(_, _)) { had_to_fall(record, after, id) }
+    if stands(before, id) and fate is :undone(:lost_rest(_, _), _) {
+      had_to_fall(record, after, id)
+    }
   }
 }
 
@@ -119,12 +121,12 @@ fn with_one_spared(record: Record, before: [Fate], after: [Fate]) -> List<Fate>?
   for id, fate in after {
     // Each fall for rest so far has been tried, and is needed.
     invariant every done in 0..id {
-      if stands(before, done) and after[done] is :undone(:lost_rest(_, _)) {
+      if stands(before, done) and after[done] is :undone(:lost_rest(_, _), _) {
         had_to_fall(record, after, done)
       }
     }
 
-    if before[id] is not :standing or fate is not :undone(:lost_rest(_, _)) { continue }
+    if before[id] is not :standing or fate is not :undone(:lost_rest(_, _), _) { continue }
 
     spared = put_back(record, before, after, id)
     holdings = record.holdings(spared)
@@ -142,15 +144,15 @@ spec fn only_spares(before: [Fate], after: [Fate], spared: [Fate]) -> Bool {
   spared.size == after.size and every id, fate in spared {
     fate == after[id]
       or (stands(before, id)
-        and after[id] is not :undone(:canceled)
-        and fate is :standing | :undone(:lost_shift(_, _)))
+        and after[id] is not :undone(:canceled, _)
+        and fate is :standing | :undone(:lost_shift(_, _), _))
   }
 }
 
 // Puts back one trade, and each that fell because of it, unless that also lost a shift to another.
 fn put_back(record: Record, before: [Fate], after: [Fate], first: TradeId) -> List<Fate> {
   proved require record.explains(before) and record.explains(after) and keeps_falls(before, after)
-  proved require stands(before, first) and after[first] is :undone(:lost_rest(_, _))
+  proved require stands(before, first) and after[first] is :undone(:lost_rest(_, _), _)
   claim is_put_back(record, after, first, result)
   claim record.explains(result) and only_spares(before, after, result)
 
@@ -160,7 +162,7 @@ fn put_back(record: Record, before: [Fate], after: [Fate], first: TradeId) -> Li
     invariant only_spares(before, after, fates)
 
     if id == first or (after[id].fell_with() is some(cause) and fates[cause] is :standing) {
-      fates[id] = fate_by_shifts(record.trades[id], fates)
+      fates[id] = fate_by_shifts(record, record.trades[id], fates)
     }
   }
 
@@ -185,34 +187,42 @@ fn undo(
     if id < first {
       now == (old fates)[id]
     } else if id == first {
-      now == :undone(old cause)
+      now is :undone(why, _) and why == old cause
     } else if settled[id] is :standing {
-      now is :standing | :undone(:lost_shift(_, _)) and is_deserved(record.trades[id], now, fates)
+      now is :standing | :undone(:lost_shift(_, _), _)
+        and record.is_deserved(record.trades[id], now, fates)
     } else {
       now == settled[id]
     }
   }
 
-  fates[first] = :undone(cause)
+  fates[first] = fall(record, record.trades[first], cause)
   for later in first + 1..fates.size {
     fates[later] = if settled[later] is :standing {
-      fate_by_shifts(record.trades[later], fates)
+      fate_by_shifts(record, record.trades[later], fates)
     } else {
       settled[later]
     }
   }
 }
 
-fn fate_by_shifts(trade: Trade, fates: [Fate]) -> Fate {
-  claim result is :standing | :undone(:lost_shift(_, _)) and is_deserved(trade, result, fates)
+fn fate_by_shifts(record: Record, trade: Trade, fates: [Fate]) -> Fate {
+  claim result is :standing | :undone(:lost_shift(_, _), _)
+    and record.is_deserved(trade, result, fates)
 
   for move in trade.moves {
+    if record.has_begun(move.shift) { continue }
     if move.from.by is some(source) and fates[source] is not :standing {
-      return :undone(:lost_shift(on: source, shift: move.shift))
+      return fall(record, trade, :lost_shift(on: source, shift: move.shift))
     }
   }
 
   :standing
+}
+
+// The fate of a trade that's undone now.
+fn fall(record: Record, trade: Trade, take cause: Cause) -> Fate {
+  :undone(cause, kept: trade.moves.first_where(move => record.has_begun(move.shift))?.shift)
 }
 
 // A doctor lacks rest with these shifts: the one that this trade gave them, and some earlier ones.
@@ -322,7 +332,7 @@ fn blamed_for(published: Roster, now: Moment?, holdings: [Holding], shift: Shift
 fn rest_lost(record: Record, before: [Fate], after: [Fate], clash: Clash) -> Cause {
   claim if succeeds {
     result is :lost_rest(reliance, rule)
-      and is_deserved(record.trades[clash.trade], :undone(result), after)
+      and record.is_deserved(record.trades[clash.trade], :undone(result, none), after)
       and was_found_to_break(record.roster, reliance.freed, rule)
   }
 
@@ -330,7 +340,7 @@ fn rest_lost(record: Record, before: [Fate], after: [Fate], clash: Clash) -> Cau
 
   lost = record.trades[clash.trade].for_rest.filter(reliance => {
     reliance.doctor == clash.doctor
-      and after[reliance.on] is not :standing
+      and not after[reliance.on].upholds(reliance.freed)
       and clash.shifts.has(reliance.freed)
   })
 
