@@ -1,14 +1,21 @@
 // Works out who needs to be told of a change, and what to tell them.
 import ./position { Position }
-import ./record { Trade }
+import ./record { Fate, Trade }
 import ./roster { DoctorId, Roster, ShiftId }
 
 // What one doctor now owes another. It's negative if they're owed.
 pub data Balance { other: DoctorId, owed: Int }
 
+// A trade that's off, except for any shift that's kept.
+pub data Undone { trade: Trade, kept: ShiftId? }
+
+pub fn Undone.of(trade: Trade, fate: Fate) -> Undone {
+  Undone { trade, kept: if fate is :undone(_, kept) { kept } else { none } }
+}
+
 pub data Notice {
   doctor: DoctorId,
-  undone: List<Text> = [],
+  undone: List<Undone> = [],
   gained: List<ShiftId> = [],
   lost: List<ShiftId> = [],
   balances: List<Balance> = [],
@@ -16,7 +23,7 @@ pub data Notice {
 
 // The notice has each shift that its doctor gains or loses, each of their trades that's undone, and
 // each of their balances that changes.
-pub spec fn Notice.is_complete(self, before: Position, after: Position, undone: [Trade]) -> Bool {
+pub spec fn Notice.is_complete(self, before: Position, after: Position, undone: [Undone]) -> Bool {
   has_shifts = before.holders.size == after.holders.size and every shift, had in before.holders {
     if had != after.holders[shift] {
       (had != @doctor or any each in @lost { Int(each) == shift })
@@ -24,9 +31,9 @@ pub spec fn Notice.is_complete(self, before: Position, after: Position, undone: 
     }
   }
 
-  has_trades = every trade in undone {
-    every move in trade.moves {
-      if move.from.doctor == @doctor or move.to == @doctor { @undone.has(trade.name) }
+  has_trades = every each in undone {
+    every move in each.trade.moves {
+      if move.from.doctor == @doctor or move.to == @doctor { @undone.has(each) }
     }
   }
 
@@ -45,7 +52,7 @@ pub spec fn tell_everyone(
   published: Roster,
   before: Position,
   after: Position,
-  undone: [Trade],
+  undone: [Undone],
 ) -> Bool {
   every notice in notices { notice.is_complete(before, after, undone) } and every doctor: DoctorId {
     if Int(doctor) < published.doctors.size {
@@ -56,7 +63,7 @@ pub spec fn tell_everyone(
 }
 
 // Everything in the notice is so, concerns its doctor, and is a change.
-pub spec fn Notice.is_true(self, before: Position, after: Position, undone: [Trade]) -> Bool {
+pub spec fn Notice.is_true(self, before: Position, after: Position, undone: [Undone]) -> Bool {
   are_gained = every shift in @gained {
     before.holders.get(Int(shift)) != @doctor and after.holders.get(Int(shift)) == @doctor
   }
@@ -65,11 +72,9 @@ pub spec fn Notice.is_true(self, before: Position, after: Position, undone: [Tra
     before.holders.get(Int(shift)) == @doctor and after.holders.get(Int(shift)) != @doctor
   }
 
-  are_undone = every name in @undone {
-    any trade in undone {
-      trade.name == name
-        and any move in trade.moves { move.from.doctor == @doctor or move.to == @doctor }
-    }
+  are_undone = every each in @undone {
+    undone.has(each)
+      and any move in each.trade.moves { move.from.doctor == @doctor or move.to == @doctor }
   }
 
   are_owed = every balance in @balances {
@@ -86,7 +91,7 @@ pub spec fn tell_only_news(
   published: Roster,
   before: Position,
   after: Position,
-  undone: [Trade],
+  undone: [Undone],
 ) -> Bool {
   every index, notice in notices {
     Int(notice.doctor) < published.doctors.size
@@ -101,7 +106,7 @@ pub spec fn are_exact(
   published: Roster,
   before: Position,
   after: Position,
-  undone: [Trade],
+  undone: [Undone],
 ) -> Bool {
   opaque
   tell_everyone(notices, published, before, after, undone)
@@ -132,7 +137,7 @@ pub fn between(
   published: Roster,
   before: Position,
   after: Position,
-  undone: [Trade],
+  undone: [Undone],
 ) -> List<Notice> {
   require before.holders.size == after.holders.size
   claim are_exact(result, published, before, after, undone)
@@ -146,7 +151,7 @@ pub fn between(
 
     notice = Notice {
       doctor,
-      undone: undone.filter(trade => trade.involves(doctor)).map(trade => trade.name),
+      undone: undone.filter(each => each.trade.involves(doctor)),
       gained: moved.filter(change => change.second == doctor).map(change => change.shift),
       lost: moved.filter(change => change.first == doctor).map(change => change.shift),
       balances: pairs
@@ -167,7 +172,11 @@ fn Notice.is_empty(self) -> Bool {
 }
 
 pub fn Notice.message(self, published: Roster) -> Text {
-  var parts = @undone.map(name => "{name} is off")
+  var parts = @undone.map(each => match each.kept {
+    none => "{each.trade.name} is off"
+    some(shift) => "{each.trade.name} is off except for {shift.name}"
+  })
+
   for shift in @gained { parts.push("now works {shift.name}") }
   for shift in @lost { parts.push("no longer works {shift.name}") }
   for balance in @balances {

@@ -8,11 +8,12 @@ fn told(script: [Str]) -> List<Text> {
   var book = Ledger.new(published)
   for request in requests.parse(published, script.join("\n")) {
     if request.action is :trade(deal) { _ = book.trade(deal) }
+    if request.action is :set_clock(moment) { book.set_clock(moment) }
   }
 
   before = book.position()
   ids = book.cancel("T1")
-  undone = ids.map(id => book.record.trades[id])
+  undone = ids.map(id => Undone.of(book.record.trades[id], book.fates[id]))
   between(published, before, book.position(), undone).map(notice => {
     "{published.doctors[notice.doctor].name}: {notice.message(published)}"
   })
@@ -42,5 +43,17 @@ test "doctors are told who owes whom now" {
     == [
       "ann: T1 is off; now works sat1-day; is owed 2 favors by dan",
       "dan: T1 is off; no longer works sat1-day; owes ann 2 favors",
+    ]
+}
+
+test "both sides are told which shift is kept, and its favor settles one the other way" {
+  expect told([
+    "swap T1 dan sat5-day ann sat1-day",
+    "favor T2 dan sat7-day ann",
+    "now 2027-01-09T08:00",
+  ])
+    == [
+      "ann: T1 is off except for sat1-day; no longer works sat5-day; is even with dan",
+      "dan: T1 is off except for sat1-day; now works sat5-day; is even with ann",
     ]
 }

@@ -1,6 +1,6 @@
 // Puts each request to the old roster and to the new, and keeps what came of it.
 import ./ledger { Ledger, Refusal }
-import ./notices { Notice }
+import ./notices { Notice, Undone }
 import ./old_roster
 import ./position { Difference, Position }
 import ./record { TradeId }
@@ -167,7 +167,7 @@ fn apply(edit book: Ledger, action: Action) -> Outcome {
         book.record.roster,
         (old book).position(),
         book.position(),
-        undone.map(id => book.record.trades[id]),
+        undone.map(id => Undone.of(book.record.trades[id], book.fates[id])),
       )
   }
 
@@ -176,7 +176,7 @@ fn apply(edit book: Ledger, action: Action) -> Outcome {
     :cancel(name) => {
       before = book.position()
       undone = book.cancel(name)
-      trades = undone.map(id => book.record.trades[id])
+      trades = undone.map(id => Undone.of(book.record.trades[id], book.fates[id]))
       :unwound(undone, tell: notices.between(book.record.roster, before, book.position(), trades))
     }
     :set_clock(moment) => {
