@@ -2,6 +2,7 @@
 
 ## Open questions about the spec
 - **Can a trade fall over a shift that came back first, and has begun since?** Here it can. Say Ann gave up Saturday night, took Sunday and passed Sunday on, and the first deal was canceled in time. If Sunday comes back to her during Saturday night, the trade that gave it to her falls, since it relied for that rest on an undone one. "A begun shift that stays where it is" is read as one that had begun when its trade was undone. The alternative is to refuse the cancellation.
+- **Does a trade fall for rest if a begun shift would be too much for it anyway?** Say Ann's Sunday comes back, and clashes both with a night that an undone trade had freed her from, and with another that she took later and has begun. Here the trade that gave her Sunday falls, since it relied on the undone one for some of the rest that she lacks. The reason names the freed night, though that made no difference. The alternative is again to refuse.
 
 ## Rules that must always hold
 1. Every shift has exactly one doctor, of the grade that it requires.

@@ -498,3 +498,20 @@ test "it can still fall over a shift that a cancellation handed back before it b
   ledger.begin("sat1-night")
   expect ledger.unwound("T3") == ["T2 on T1 for rest", "T3"]
 }
+
+// Ann's Sunday now clashes with both nights, and T2 relied on T1 to be free of one of them.
+test "a trade that lost the rest it relied on falls, even if a begun shift is in its way too" {
+  var ledger = traded(
+    ["ann sun1-night", "bob", "cat sun1-day", "dan", "eve sat1-night"],
+    [
+      "favor T1 ann sun1-night bob",
+      "favor T2 cat sun1-day ann",
+      "favor T3 ann sun1-day dan",
+      "favor T4 eve sat1-night ann",
+    ],
+  )
+
+  ledger.begin("sat1-night")
+  expect ledger.cancel("T3") fails :unexplained_breach(_, "11 hours between shifts")
+  expect ledger.unwound("T1") == ["T1"] and ledger.unwound("T3") == ["T2 on T1 for rest", "T3"]
+}

@@ -6,7 +6,7 @@ import ./helpers { ward }
 import ./ledger { Ledger, Refusal }
 import ./record { RestReliance }
 import ./requests { Deal }
-import ./rest_model { broken_rules, day, hour, is_rested, shift_near, week }
+import ./rest_model { Broken, broken_rules, day, hour, is_rested, shift_near, week }
 import ./roster { Doctor, DoctorId, Roster, Shift, ShiftId }
 
 fn crowded_ward() -> Roster {
@@ -70,11 +70,22 @@ fn worked_by(doctor: Int, holders: [Int]) -> List<Int> {
   shifts
 }
 
+fn has_started(published: Roster, now: Moment?, shift: Int) -> Bool {
+  moment = now else return false
+  not (moment < published.shifts[shift].starts.moment)
+}
+
+fn open_breaches(published: Roster, now: Moment?, shifts: [Int]) -> List<Broken> {
+  broken_rules(published, shifts)
+    .filter(broken => not broken.shifts.all(shift => has_started(published, now, shift)))
+}
+
 // Each doctor who lacks rest, with each rule that's broken and each shift that has a part in that.
-fn breaches(published: Roster, holders: [Int]) -> Set<(Int, Text, Int)> {
+// Given the time, it leaves out the breaches that have wholly begun.
+fn breaches(published: Roster, holders: [Int], now: Moment? = none) -> Set<(Int, Text, Int)> {
   var found = Set<(Int, Text, Int)>()
   for doctor, _ in published.doctors {
-    for broken in broken_rules(published, worked_by(doctor, holders)) {
+    for broken in open_breaches(published, now, worked_by(doctor, holders)) {
       for shift in broken.shifts { found.add((doctor, broken.rule, shift)) }
     }
   }
@@ -82,18 +93,32 @@ fn breaches(published: Roster, holders: [Int]) -> Set<(Int, Text, Int)> {
   found
 }
 
-data Handover { shift: Int, from: Int, to: Int }
+// It's final if its trade stood when the shift began.
+data Handover { shift: Int, from: Int, to: Int, is_final: Bool = false }
 
-// `stood` lists the trades that stood when this one was made.
-data Made { handovers: List<Handover>, stood: List<Int> }
+// `stood` lists the trades that stood when this one was made, and `holders` is how it left things.
+data Made { handovers: List<Handover>, stood: List<Int>, now: Moment?, holders: List<Int> = [] }
 
-type Model { published: Roster, made: List<Made> = [], standing: List<Int> = [] }
+type Model {
+  published: Roster,
+  made: List<Made> = [],
+  standing: List<Int> = [],
+  now: Moment? = none,
+}
 
-// Makes these trades in order. It's none if someone would give a shift that they don't have.
+fn Model.has_begun(self, shift: Int) -> Bool { has_started(@published, @now, shift) }
+
+fn Model.is_rested(self, shifts: [Int]) -> Bool {
+  open_breaches(@published, @now, shifts).is_empty()
+}
+
+// Makes these trades, and the handovers that are final, in order. It's none if someone would give a
+// shift that they don't have.
 fn Model.holders_after(self, trades: [Int]) -> List<Int>? {
   var holders = first_holders(@published)
-  for id in trades {
-    for handover in @made[id].handovers {
+  for id, made in @made {
+    for handover in made.handovers {
+      if not handover.is_final and not trades.has(id) { continue }
       if holders[handover.shift] != handover.from { return none }
       holders[handover.shift] = handover.to
     }
@@ -120,13 +145,18 @@ fn Model.holders_with(self, trades: [Int]) -> List<Int> {
 
 fn Model.holders(self) -> List<Int> { @holders_with(@standing) }
 
-// Each favor that stands is owed, and those between two doctors cancel out.
-fn Model.owed(self, debtor: Int, creditor: Int) -> Int {
-  @standing.sum(id => match @made[id].handovers {
-    [favor] if favor.from == debtor and favor.to == creditor => 1
-    [favor] if favor.from == creditor and favor.to == debtor => -1
-    else => 0
-  })
+// Each favor that stands is owed, as is what's final of each trade that doesn't. Those between two
+// doctors cancel out.
+fn Model.owed(self) -> Map<(Int, Int), Int> {
+  var owed = Map<(Int, Int), Int>()
+  for id, made in @made {
+    if made.handovers.filter(handover => handover.is_final or @standing.has(id)) is [favor] {
+      owed.get_or_insert((favor.from, favor.to), 0) += 1
+      owed.get_or_insert((favor.to, favor.from), 0) -= 1
+    }
+  }
+
+  owed
 }
 
 // The handovers that stood when a trade was made, and have been undone since.
@@ -134,6 +164,7 @@ fn Model.lost_since(self, id: Int) -> List<Handover> {
   @made[id].stood
     .filter(other => not @standing.has(other))
     .flat_map(other => @made[other].handovers)
+    .filter(handover => not handover.is_final)
 }
 
 fn Model.relied_for_shift(self, id: Int) -> Bool {
@@ -143,12 +174,20 @@ fn Model.relied_for_shift(self, id: Int) -> Bool {
   })
 }
 
-// Whether the trade would have been refused if its takers still had the shifts that they'd lost.
+fn Model.begun_by(self, doctor: Int) -> List<Int> {
+  worked_by(doctor, @holders()).filter(shift => @has_begun(shift))
+}
+
+// Whether the trade would have been refused if its takers still had the shifts that they'd lost,
+// and had had their begun shifts all along.
 fn Model.relied_for_rest(self, id: Int) -> Bool {
-  holders = @holders_with(@made[id].stood + [id])
+  holders = @made[id].holders
   @made[id].handovers.any(handover => {
     back = @lost_since(id).filter(earlier => earlier.from == handover.to).map(lost => lost.shift)
-    not is_rested(@published, Set.of(worked_by(handover.to, holders) + back).keys())
+    not is_rested(
+      @published,
+      Set.of(worked_by(handover.to, holders) + back + @begun_by(handover.to)).keys(),
+    )
   })
 }
 
@@ -167,7 +206,34 @@ fn Model.last_move(self, trades: [Int], shift: Int) -> (Int, Handover)? {
 fn Model.got_shift_by(self, id: Int, on: Int, shift: Int) -> Bool {
   (source, brought) = @last_move(@made[id].stood, shift) else return false
   source == on
+    and not brought.is_final
     and @made[id].handovers.any(given => given.shift == shift and given.from == brought.to)
+}
+
+// The trade that kept the doctor free of a shift when this one was made, unless that's now final.
+fn Model.freed_by(self, id: Int, doctor: Int, shift: Int) -> Int? {
+  theirs = @made[id].stood.filter(other => {
+    @made[other].handovers.any(moved => moved.shift == shift and [moved.from, moved.to].has(doctor))
+  })
+
+  (source, away) = try @last_move(theirs, shift)
+  if away.from == doctor and not away.is_final { source } else { none }
+}
+
+// When the trade was made, it relied on one that isn't among these to keep the doctor free of this
+// shift. That is, it clashed with what they took, supposing that all came back that still could.
+fn Model.relied_on_undone(self, id: Int, trades: [Int], doctor: Int, freed: Int) -> Bool {
+  made = @made[id]
+  given = made.stood
+    .flat_map(other => @made[other].handovers)
+    .filter(moved => moved.from == doctor and not has_started(@published, made.now, moved.shift))
+    .filter(moved => made.handovers.all(own => own.shift != moved.shift))
+  shifts = Set.of(worked_by(doctor, made.holders) + given.map(moved => moved.shift)).keys()
+  taken = made.handovers.first_where(handover => handover.to == doctor) else return false
+  @freed_by(id, doctor, freed) is some(source)
+    and not trades.has(source)
+    and broken_rules(@published, shifts)
+      .any(broken => broken.shifts.has(freed) and broken.shifts.has(taken.shift))
 }
 
 // The trade gave the doctor a shift while the one that's named kept them free of another, and
@@ -175,25 +241,30 @@ fn Model.got_shift_by(self, id: Int, on: Int, shift: Int) -> Bool {
 // lists the trades that stood before this cancellation.
 fn Model.got_rest_by(self, id: Int, named: RestReliance, rule: Str, lately: [Int]) -> Bool {
   (doctor, freed) = (Int(named.doctor), Int(named.freed))
-  theirs = @made[id].stood.filter(other => {
-    @made[other].handovers.any(moved => moved.shift == freed and [moved.from, moved.to].has(doctor))
-  })
-
-  (source, away) = @last_move(theirs, freed) else return false
   taken = @made[id].handovers.first_where(handover => handover.to == doctor) else return false
-  if source != named.on or away.from != doctor { return false }
+  if @freed_by(id, doctor, freed) != Int(named.on) or taken.is_final { return false }
 
-  had = worked_by(doctor, @holders_with(@made[id].stood + [id]))
+  had = worked_by(doctor, @made[id].holders)
   later = lately.filter(other => other > id)
   now = @holders()
-  kept = had.filter(shift => now[shift] == doctor and @last_move(later, shift) is none)
+  var kept = had.filter(shift => now[shift] == doctor and @last_move(later, shift) is none)
   back = @lost_since(id).filter(lost => lost.from == doctor).map(lost => lost.shift)
+
+  // A shift that they took later, and has begun, may be too much whatever comes back. Then the one
+  // that's named only has to be part of a breach.
+  if not @is_rested(
+    Set.of(kept + [taken.shift] + @begun_by(doctor)).keys().filter(shift => shift != freed)
+  ) {
+    expect @begun_by(doctor).any(shift => not had.has(shift))
+    kept = []
+  }
 
   // Each way to be rested with the shift that they took, those they've kept, and some of the
   // others.
   var rested: List<List<Int>> = [Set.of(kept + [taken.shift]).keys()]
-  for shift in Set.of(had + back).difference(Set.of(kept + [taken.shift, freed])) {
-    rested += rested.map(shifts => shifts + [shift]).filter(shifts => is_rested(@published, shifts))
+  for shift in Set.of(had + back + @begun_by(doctor))
+      .difference(Set.of(kept + [taken.shift, freed])) {
+    rested += rested.map(shifts => shifts + [shift]).filter(shifts => @is_rested(shifts))
   }
 
   rested
@@ -201,10 +272,13 @@ fn Model.got_rest_by(self, id: Int, named: RestReliance, rule: Str, lately: [Int
     .any(broken => broken.rule == rule and broken.shifts.has(taken.shift))
 }
 
-// Each shift that the trade gave away was rostered to its giver, or came by one of these trades.
+// Each shift that the trade gave away has begun, was rostered to its giver, or came by one of these
+// trades.
 fn Model.has_shifts(self, id: Int, trades: [Int]) -> Bool {
   @made[id].handovers.all(handover => {
-    @last_move(@made[id].stood, handover.shift) is not some((source, _)) or trades.has(source)
+    handover.is_final
+      or @last_move(@made[id].stood, handover.shift) is not some((source, _))
+      or trades.has(source)
   })
 }
 
@@ -218,16 +292,25 @@ fn Model.without(self, undone: [Int]) -> List<Int> {
   left
 }
 
+// `relied` says whether the trade relied on an undone one for the rest that's lacking.
+data TooMuch { trade: Int, relied: Bool }
+
 // Of these trades, the one that first gave the doctor too much. It's none if the shifts that
-// they've had all along are already too much.
-fn Model.one_too_many(self, trades: [Int], doctor: Int) -> Int? {
-  got = worked_by(doctor, @holders_with(trades))
-    .map(shift => (@last_move(trades, shift).map(last => last.0), shift))
+// they've had all along, which include any that have begun, are already too much.
+fn Model.one_too_many(self, trades: [Int], doctor: Int) -> TooMuch? {
+  got = worked_by(doctor, @holders_with(trades)).map(shift => {
+    (if @has_begun(shift) { none } else { @last_move(trades, shift).map(last => last.0) }, shift)
+  })
 
   var shifts = List<Int>()
   for (trade, shift) in got.sorted_by(each => each.0 else -1) {
     shifts.push(shift)
-    if not is_rested(@published, shifts) { return trade }
+    too_much = Set.of(open_breaches(@published, @now, shifts).flat_map(broken => broken.shifts))
+    if too_much.is_empty() { continue }
+
+    id = try trade
+    relied = too_much.any(freed => @relied_on_undone(id, trades, doctor, freed))
+    return TooMuch { trade: id, relied }
   }
 
   panic("this doctor lacks rest")
@@ -243,19 +326,38 @@ fn Model.after_canceling(self, id: Int) -> (List<Int>, Bool) {
   var for_rest = List<Int>(), took_back = false
   loop {
     left = @without(for_rest + [id])
-    found = breaches(@published, @holders_with(left))
-    var too_much = List<Int>()
+    found = breaches(@published, @holders_with(left), @now)
+    var too_much = List<TooMuch>()
     for (doctor, _, _) in found.difference(tolerated) {
       too_much.push(@one_too_many(left, doctor) else fail WouldLeave { breaches: found })
     }
 
-    earliest = too_much.min() else return (left, took_back)
+    earliest = too_much.map(each => each.trade).min() else return (left, took_back)
+    if too_much.any(each => each.trade == earliest and not each.relied) {
+      expect @now is not none
+      fail WouldLeave { breaches: found }
+    }
+
     if for_rest.any(other => other > earliest) { took_back = true }
     for_rest = for_rest.filter(other => other < earliest) + [earliest]
   }
 }
 
-type Step = swap(u8, u8) | favor(shift: u8, taker: u8) | cancel(u8)
+type Step = swap(u8, u8) | favor(shift: u8, taker: u8) | cancel(u8) | wait(is_early: Bool)
+
+// Moves the clock on to when the next shift starts, or to a minute before.
+fn wait(edit book: Ledger, edit model: Model, is_early: Bool) {
+  starts = model.published.shifts.map(shift => shift.starts.moment)
+  next = starts.filter(start => model.now is not some(now) or now < start).min() else return
+  moment = if is_early { next - 1m } else { next }
+  book.set_clock(moment)
+  model.now = moment
+  for id in model.standing {
+    for edit handover in model.made[id].handovers {
+      if starts[handover.shift] <= moment { handover.is_final = true }
+    }
+  }
+}
 
 fn try_trade(edit book: Ledger, edit model: Model, shift: Int, taker: Int, in_return: Int?) {
   giver = model.holders()[shift]
@@ -265,13 +367,19 @@ fn try_trade(edit book: Ledger, edit model: Model, shift: Int, taker: Int, in_re
   }
 
   id = model.made.size
-  model.made.push(Made { handovers, stood: model.standing })
+  model.made.push(Made { handovers, stood: model.standing, now: model.now })
   with_it = model.standing + [id]
   is_good = giver != taker and model.works(with_it, model.standing) and handovers.all(handover => {
-    is_rested(model.published, worked_by(handover.to, model.holders_with(with_it)))
+    not model.has_begun(handover.shift)
+      and model.is_rested(worked_by(handover.to, model.holders_with(with_it)))
   })
 
-  if is_good { model.standing.push(id) } else { _ = model.made.pop() }
+  if is_good {
+    model.standing.push(id)
+    model.made[id].holders = model.holders()
+  } else {
+    _ = model.made.pop()
+  }
 
   deal = Deal {
     name: "T{id}",
@@ -288,7 +396,8 @@ data Tally {
   fallen: Int = 0,    // Trades that fell with another.
   needless: Int = 0,  // Those that fell for rest, and could be put back by themselves.
   spared: Int = 0,    // Cancellations that put a trade back.
-  refused: Int = 0,   // Cancellations that didn't go through.
+  refused: Int = 0,   // Cancellations that didn't go through for rest.
+  halved: Int = 0,    // Swaps that fell with another trade after one of their shifts had begun.
 }
 
 // What would stand if one of these trades were put back, with those whose fall is put down to it.
@@ -316,6 +425,11 @@ fn expect_refusal(edit book: Ledger, id: Int, would: WouldLeave) {
 }
 
 fn cancel(edit book: Ledger, edit model: Model, id: Int, edit tally: Tally) {
+  if model.made[id].handovers.all(handover => handover.is_final) {
+    expect book.cancel("T{id}") fails :all_begun(_)
+    return
+  }
+
   (left, took_back) = model.after_canceling(id) catch would {
     expect_refusal(edit book, id, would)
     tally.refused += 1
@@ -336,6 +450,9 @@ fn cancel(edit book: Ledger, edit model: Model, id: Int, edit tally: Tally) {
 
   for other in undone.filter(other => other != id) {
     tally.fallen += 1
+    expect not model.made[other].handovers.all(handover => handover.is_final)
+    if model.made[other].handovers.any(handover => handover.is_final) { tally.halved += 1 }
+
     :undone(cause, _) = book.fates[other] else panic("this trade should have been undone")
     expect match cause {
       :lost_shift(on, shift) =>
@@ -358,10 +475,12 @@ fn cancel(edit book: Ledger, edit model: Model, id: Int, edit tally: Tally) {
 
 fn expect_same_position(book: Ledger, model: Model) {
   now = book.position()
+  owed = model.owed()
   expect now.holders.map(doctor => Int(doctor)) == model.holders()
   for debtor, _ in model.published.doctors {
     for creditor, _ in model.published.doctors {
-      expect now.favors.owed(DoctorId(debtor), DoctorId(creditor)) == model.owed(debtor, creditor)
+      expect now.favors.owed(DoctorId(debtor), DoctorId(creditor))
+        == (owed.get((debtor, creditor)) else 0)
     }
   }
 }
@@ -369,8 +488,10 @@ fn expect_same_position(book: Ledger, model: Model) {
 fn play(published: Roster, steps: [Step]) -> Tally {
   var book = Ledger.new(published), model = Model { published }, tally = Tally {}
   count = published.shifts.size
+  has_breach = not breaches(published, first_holders(published)).is_empty()
   for step in steps {
     before = copy model.standing
+    held = book.position().holders
     match step {
       :swap(first, second) => {
         other = Int(second) % count
@@ -387,14 +508,18 @@ fn play(published: Roster, steps: [Step]) -> Tally {
         id = model.standing[Int(which) % model.standing.size]
         cancel(edit book, edit model, id, edit tally)
       }
+      :wait(is_early) => wait(edit book, edit model, is_early)
     }
 
+    // With no clock, only a breach in the published roster is a reason to refuse a cancellation.
+    expect tally.refused == 0 or has_breach or model.now is not none
     expect model.works(model.standing, before)
     expect_same_position(book, model)
+    for shift, holder in book.position().holders {
+      expect holder == held[shift] or not model.has_begun(shift)
+    }
   }
 
-  // Only a breach in the published roster is a reason to refuse a cancellation.
-  expect tally.refused == 0 or not breaches(published, first_holders(published)).is_empty()
   tally
 }
 
@@ -460,6 +585,38 @@ test "long histories keep them when the published roster already breaks a rest r
   expect fallen > 500 and refused > 500
 }
 
+// A long history to build up a tangle, and then another while the shifts begin.
+fn timed_history(edit rng: random.Rng) -> List<Step> {
+  var later = long_history(edit rng)
+  for _ in 0..10 {
+    later.insert(rng.below(later.size), :cancel(u8(rng.below(256))))
+  }
+
+  for _ in 0..rng.between(2, 16) {
+    later.insert(rng.below(1 + rng.below(later.size)), :wait(rng.chance(0.2)))
+  }
+
+  long_history(edit rng) + later
+}
+
+test "long histories keep them as the shifts begin" {
+  set_time_limit(120s)
+  var rng = random.new(6), halved = 0, refused = 0
+  for round in 0..900 {
+    published = match round % 6 {
+      0 | 1 => crowded_ward()
+      2 => busy_week()
+      else => mixed_ward(edit rng, round % 3)
+    }
+
+    tally = play(published, timed_history(edit rng))
+    halved += tally.halved
+    refused += tally.refused
+  }
+
+  expect halved > 100 and refused > 300
+}
+
 // Histories that are wholly random hardly ever have a trade to put back. So these scatter other
 // requests among five trades that clash with each other in turn.
 test "tangled histories keep the spec's rules" {
@@ -497,4 +654,5 @@ test "a long history keeps them in any ward" (seed: u64) {
   var rng = random.new(seed)
   published = mixed_ward(edit rng, Int(seed % 4))
   _ = play(published, long_history(edit rng))
+  _ = play(published, timed_history(edit rng))
 }

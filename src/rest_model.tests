@@ -64,11 +64,22 @@ fn long_weeks(spans: [Span]) -> List<Broken> {
 }
 
 fn weekends_running(spans: [Span]) -> List<Broken> {
-  worked = spans.flat_map(span => span.weekends)
-  worked.filter(first => worked.has(first + 1) and worked.has(first + 2)).map(first => {
-    inside = spans.filter(span => span.weekends.any(number => first <= number <= first + 2))
-    Broken { rule: "at most two weekends running", shifts: inside.map(span => span.shift) }
-  })
+  var found = List<Broken>()
+  for first in Set.of(spans.flat_map(span => span.weekends)) {
+    for one in shifts_in(spans, first) {
+      for two in shifts_in(spans, first + 1) {
+        for three in shifts_in(spans, first + 2) {
+          found.push(Broken { rule: "at most two weekends running", shifts: [one, two, three] })
+        }
+      }
+    }
+  }
+
+  found
+}
+
+fn shifts_in(spans: [Span], weekend: Int) -> List<Int> {
+  spans.filter_map(span => if span.weekends.has(weekend) { some(span.shift) } else { none })
 }
 
 // Times are on the hour or a minute off it, so that they often fall just either side of a limit.
