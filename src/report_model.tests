@@ -1,6 +1,7 @@
 // Reads the report on generated histories as the doctors would, and checks where that leaves them.
 // The proofs stop before the wording, and don't reach into the old roster, so this covers both.
 import random
+import time
 import ./helpers { ward }
 import ./position { Favors, Position }
 import ./replay { Replay }
@@ -9,10 +10,16 @@ import ./requests { Deal }
 import ./roster { DoctorId, Roster }
 import ./roster_file { read_doctor, read_shift }
 
-// Most requests name whoever was last offered the shift, so that enough of them are accepted.
-fn history(edit rng: random.Rng, published: Roster) -> Text {
+// Most requests name whoever was last offered the shift, so that enough of them are accepted. With
+// a clock, it moves on to the start of the next shift now and then.
+fn history(edit rng: random.Rng, published: Roster, has_clock: Bool = false) -> Text {
   var holders = published.holders(), text = "", trades = 0
+  var starts = published.shifts.map(shift => shift.starts.moment).sorted().reversed()
   for _ in 0..rng.below(40) {
+    if has_clock and rng.chance(0.1) and starts.pop() is some(start) {
+      text.add("now {time.format(start).first_bytes("2027-01-09T08:00".size)}\n")
+    }
+
     (given, back) = (rng.below(holders.size), rng.below(holders.size))
     giver = holders[given]
     terms = "T{trades} {published.doctors[giver].name} {published.shifts[given].name}"
@@ -84,6 +91,7 @@ fn follow(published: Roster, before: Position, text: Str) -> Position {
   var now = copy before
   var gained = List<Int>()
   var lost = List<Int>()
+  var kept = List<Int>()
   var owed = Map<(DoctorId, DoctorId), Int>()
   for (doctor, item) in told(published, text) {
     match item.words().list() {
@@ -101,11 +109,13 @@ fn follow(published: Roster, before: Position, text: Str) -> Position {
       ["is", "owed", count, _, "by", other] =>
         owed[(doctor, read_doctor(published, other))] = -number(count)
       ["is", "even", "with", other] => owed[(doctor, read_doctor(published, other))] = 0
+      [_, "is", "off", "except", "for", name] => kept.push(Int(read_shift(published, name)))
       else => expect item.ends_with(" is off")
     }
   }
 
   expect gained.sorted() == lost.sorted()
+  expect kept.all(shift => not gained.has(shift) and kept.count(each => each == shift) % 2 == 0)
   for (doctor, other), count in owed {
     expect owed.get((other, doctor)) == -count
     now.favors.add(doctor, other, count - now.favors.owed(doctor, other))
@@ -156,4 +166,18 @@ test "doctors who do as the report says end up on the new roster, from the start
   }
 
   expect 100 < alike < 300
+}
+
+test "they still do as the shifts begin" {
+  set_time_limit(120s)
+  published = ward(["ann sat1-night sat2-day", "bob sun1-day", "cat sat3-day sun2-day", "dan"])
+  var rng = random.new(2), halved = 0
+  for _ in 0..1000 {
+    asked = requests.parse(published, history(edit rng, published, has_clock: true))
+    ended = replay.run(published, asked)
+    check_report(published, ended)
+    if report.full(ended).contains("is off except for") { halved += 1 }
+  }
+
+  expect halved > 20
 }

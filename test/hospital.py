@@ -2,13 +2,14 @@
 """Replays a year of trading in a large hospital through the built program, $PROGRAM.
 
 It then follows the report as the doctors would, from the trades that were accepted and from what
-they're told, and checks that they end up on the shifts that the standing trades give them.
+they're told, and checks that they end up on the shifts that the standing trades give them. The year
+is replayed twice, the second time with a `now` line before every request.
 """
 import os
 import random
 import re
 import subprocess
-from datetime import date, timedelta
+from datetime import date, datetime, timedelta
 
 TEAMS, TEAM_SIZE, WEEKS, REQUESTS = 25, 16, 52, 5000
 
@@ -49,6 +50,15 @@ def ask(teams):
     return lines
 
 
+def with_clock(requests):
+    """The clock runs a little ahead, so that some of the shifts that are asked about have begun."""
+    lines = []
+    for n, request in enumerate(requests):
+        now = datetime(2027, 1, 12) + timedelta(weeks=WEEKS - 8) * n / REQUESTS
+        lines += [f"now {now:%Y-%m-%dT%H:%M}", request]
+    return lines
+
+
 def hand_over(holders, giver, shift, taker, in_return=None):
     assert holders[shift] == giver
     holders[shift] = taker
@@ -58,13 +68,17 @@ def hand_over(holders, giver, shift, taker, in_return=None):
 
 def follow(report, published):
     believed, standing = dict(published), {}
-    for step in report.split("\n\n")[:REQUESTS]:
+    for step in report.split("\n\nThe rosters end")[0].split("\n\n"):
         _, _, kind, name, *terms = step.splitlines()[0].split()
         if kind != "cancel" and re.search("(both|new): accepted", step):
             standing[name] = terms
             hand_over(believed, *terms)
-        for trade in set(re.findall(r"(\w+) is off", step)):
-            del standing[trade]
+        for trade, kept in set(re.findall(r"(\w+) is off(?: except for ([\w-]+))?", step)):
+            if kept:
+                giver, shift, taker, in_return = standing[trade]
+                standing[trade] = {shift: (giver, shift, taker), in_return: (taker, in_return, giver)}[kept]
+            else:
+                del standing[trade]
         for doctor, message in re.findall(r"tell (\S+): (.*)", step):
             believed.update((shift, doctor) for shift in re.findall(r"now works ([\w-]+)", message))
 
@@ -74,18 +88,24 @@ def follow(report, published):
     assert believed == expected
 
 
-def main():
-    roster, teams = publish()
-    for name, lines in ("roster", roster), ("requests", ask(teams)):
+def replay(roster, teams, requests):
+    for name, lines in ("roster", roster), ("requests", requests):
         with open(name, "w") as file:
             file.write("\n".join(lines))
 
     run = subprocess.run([os.environ["PROGRAM"], "roster", "requests"], capture_output=True, text=True)
     assert run.returncode == 1, run.stderr
     follow(run.stdout, {shift: doctor for team in teams for shift, doctor in team.items()})
-    assert run.stdout.count("also undoes") > 50
     assert "broken in the old roster" in run.stdout
     assert "broken in the new roster" not in run.stdout
+    return run.stdout
+
+
+def main():
+    roster, teams = publish()
+    requests = ask(teams)
+    assert replay(roster, teams, requests).count("also undoes") > 50
+    assert replay(roster, teams, with_clock(requests)).count("is off except for") > 20
 
 
 main()
