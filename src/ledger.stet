@@ -10,10 +10,20 @@ import ./unwind
 
 pub type Ledger { pub readonly record: Record, pub readonly fates: List<Fate> }
   claim @record.explains(@fates)
+  claim @record.keeps_only_begun(@fates)
 
   // Nobody has given away a shift that wasn't theirs to give.
   claim every id, trade in @record.trades {
     every move in trade.moves { @record.is_held(Int(move.shift), move.from, @fates, id) }
+  }
+
+  // That goes for begun shifts too: each came by a move that still counts.
+  claim every id, trade in @record.trades {
+    every move in trade.moves {
+      if record.stands_for(@fates, id, Int(move.shift)) and move.from.by is some(source) {
+        record.stands_for(@fates, source, Int(move.shift))
+      }
+    }
   }
 
 pub type Refusal =
@@ -194,6 +204,11 @@ pub fn Ledger.cancel(edit self, name: Str) -> List<TradeId> {
   }
 
   claim if succeeds { unwind.rules_were_broken(@record.roster, old @fates, @fates) }
+
+  // Begun shifts stay where they are, and whoever took one in an undone swap is owed for it.
+  claim if succeeds { unwind.falls_suit_clock(@record, old @fates, @fates) }
+  claim roster.keeps_begun(@record.roster, @record.now, (old self).staffing(), @staffing())
+  claim credits_begun_shifts(@record, old @fates, @fates)
 
   // Nobody loses a trade for rest if everyone would be rested with it.
   claim if succeeds { unwind.no_fall_is_needless(@record, old @fates, @fates) }

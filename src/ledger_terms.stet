@@ -101,3 +101,21 @@ pub spec fn add_up(favors: Favors, trades: [Trade], fates: [Fate]) -> Bool {
         - record.favors_done(trades, fates, pair.1, pair.0)
   }
 }
+
+// A trade that has just been undone counts as a favor if, and only if, the creditor took a shift in
+// it that has begun. One that was undone earlier counts as it did before.
+pub spec fn credits_begun_shifts(book: Record, before: [Fate], after: [Fate]) -> Bool {
+  every id, trade in book.trades {
+    record.stands(after, id) or every pair: (DoctorId, DoctorId) {
+      is_owed = if record.stands(before, id) {
+        any move in trade.moves {
+          book.is_begun(Int(move.shift)) and move.from.doctor == pair.0 and move.to == pair.1
+        }
+      } else {
+        record.is_favor(trade, before, id, pair.0, pair.1)
+      }
+
+      record.is_favor(trade, after, id, pair.0, pair.1) == is_owed
+    }
+  }
+}

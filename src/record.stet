@@ -105,6 +105,12 @@ pub spec fn Record.can_undo(self, trade: Trade) -> Bool {
   any move in trade.moves { not @is_begun(Int(move.shift)) }
 }
 
+pub spec fn Record.keeps_only_begun(self, fates: [Fate]) -> Bool {
+  every fate in fates {
+    if fate is :undone(_, some(kept)) { @is_begun(Int(kept)) }
+  }
+}
+
 // A trade only stands if each trade that its shifts came by does, apart from shifts that have
 // begun. Unless it was canceled itself, it has only fallen if one that it relied on has.
 pub spec fn Record.is_deserved(self, trade: Trade, fate: Fate, fates: [Fate]) -> Bool {
@@ -164,8 +170,21 @@ pub spec fn latest_taker(trades: [Trade], fates: [Fate], shift: Int) -> DoctorId
   latest_taker(trades[..trades.size - 1], fates[..fates.size - 1], shift)
 }
 
-// How many favors the creditor did for the debtor: those that stand, and the shifts that are kept
-// from undone swaps.
+// The debtor owes the creditor for this trade: it's a favor that stands, or it's undone except for
+// a shift that the creditor took from them.
+pub spec fn is_favor(
+  trade: Trade,
+  fates: [Fate],
+  id: Int,
+  debtor: DoctorId,
+  creditor: DoctorId,
+) -> Bool {
+  (trade.moves.size == 1 or not stands(fates, id)) and any move in trade.moves {
+    stands_for(fates, id, Int(move.shift)) and move.from.doctor == debtor and move.to == creditor
+  }
+}
+
+// How many favors the creditor did for the debtor.
 pub spec fn favors_done(
   trades: [Trade],
   fates: [Fate],
@@ -174,10 +193,7 @@ pub spec fn favors_done(
 ) -> Int {
   trade = trades.last() else return 0
   id = trades.size - 1
-  counts = (trade.moves.size == 1 or not stands(fates, id)) and any move in trade.moves {
-    stands_for(fates, id, Int(move.shift)) and move.from.doctor == debtor and move.to == creditor
-  }
-
+  counts = is_favor(trade, fates, id, debtor, creditor)
   favors_done(trades[..id], fates, debtor, creditor) + if counts { 1 } else { 0 }
 }
 

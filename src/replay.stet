@@ -142,6 +142,24 @@ fn apply(edit book: Ledger, action: Action) -> Outcome {
     rest_rules.keeps_rest(book.record.roster, (old book).staffing(), book.staffing())
   }
 
+  // Nor does any move a begun shift, or leave someone without the credit for one.
+  claim roster.keeps_begun(
+    book.record.roster,
+    book.record.now,
+    (old book).staffing(),
+    book.staffing(),
+  )
+  claim ledger.credits_begun_shifts(book.record, (old book).fates, book.fates)
+
+  // Only a `now` line changes the time, and it changes nothing else.
+  claim if action is :set_clock(moment) {
+    book.record.now == moment
+      and book.record.trades == old book.record.trades
+      and book.fates == old book.fates
+  } else {
+    book.record.now == old book.record.now
+  }
+
   claim if succeeds and action is :trade(deal) {
     result is :traded(id)
       and id < book.record.trades.size

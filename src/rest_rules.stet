@@ -46,14 +46,31 @@ pub fn mendable(published: Roster, now: Moment?, shifts: [ShiftId]) -> List<Brea
     }
   }
 
-  var ahead = Set<Text>()
-  for shift in shifts {
-    if not published.shifts[shift].has_begun(now) { ahead.add(published.shifts[shift].name) }
+  ahead = names_not_begun(published, now, shifts)
+  var breaches = check(published, shifts)
+  prove every breach in breaches {
+    breach.shifts.any(name => ahead.has(name)) == can_mend(published, now, shifts, breach)
   }
 
-  var breaches = check(published, shifts)
   breaches.retain(breach => breach.shifts.any(name => ahead.has(name)))
   breaches
+}
+
+fn names_not_begun(published: Roster, now: Moment?, shifts: [ShiftId]) -> Set<Text> {
+  claim every name: Text {
+    result.has(name) == any shift in shifts {
+      published.shifts.get(Int(shift)) is some(found)
+        and found.name == name
+        and not roster.is_begun(published, now, Int(shift))
+    }
+  }
+
+  var names = Set<Text>()
+  for shift in shifts {
+    if not published.shifts[shift].has_begun(now) { names.add(published.shifts[shift].name) }
+  }
+
+  names
 }
 
 // The breach includes one of these shifts that hasn't begun.

@@ -29,6 +29,18 @@ pub spec fn is_begun(published: Roster, now: Moment?, shift: Int) -> Bool {
     and published.shifts[shift].starts.moment <= moment
 }
 
+// No shift that has begun has changed its doctor.
+pub spec fn keeps_begun(
+  published: Roster,
+  now: Moment?,
+  before: [DoctorId],
+  after: [DoctorId],
+) -> Bool {
+  before.size == after.size and every shift, holder in after {
+    if is_begun(published, now, shift) { holder == before[shift] }
+  }
+}
+
 // Every shift has exactly one doctor, who has the grade that it requires.
 pub spec fn is_staffed(published: Roster, holders: [DoctorId]) -> Bool {
   holders.size == published.shifts.size

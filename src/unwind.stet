@@ -1,9 +1,9 @@
 // Works out which trades fall when one is canceled.
-import ./record { Cause, Fate, Holding, Record, Trade, TradeId, stands }
+import ./record { Cause, Fate, Holding, Record, Trade, TradeId, latest_taker, stands, stands_for }
 import ./rest_rules {
   Breach, Unrested, keeps_rest, was_found_to_break, was_found_unrested, was_found_workable,
 }
-import ./roster { DoctorId, Roster, ShiftId }
+import ./roster { DoctorId, Roster, ShiftId, is_begun, keeps_begun }
 
 // This trade has been canceled, and no other. Those that had already fallen are as they were.
 pub spec fn cancels_only(before: [Fate], after: [Fate], canceled: Int) -> Bool {
@@ -20,6 +20,54 @@ pub spec fn cancels_only(before: [Fate], after: [Fate], canceled: Int) -> Bool {
 
 spec fn keeps_falls(before: [Fate], after: [Fate]) -> Bool {
   before.size == after.size and every id, fate in before { fate is :standing or after[id] == fate }
+}
+
+// If the trade is undone, it keeps just its begun shift, and has another that goes back. It didn't
+// fall for want of a begun shift.
+pub spec fn suits_clock(record: Record, trade: Trade, fate: Fate) -> Bool {
+  :undone(cause, kept) = fate else return true
+  record.can_undo(trade)
+    and (cause is not :lost_shift(_, lost) or not record.is_begun(Int(lost)))
+    and (kept is none or any move in trade.moves { kept == move.shift })
+    and every move in trade.moves { (kept == move.shift) == record.is_begun(Int(move.shift)) }
+}
+
+pub spec fn falls_suit_clock(record: Record, before: [Fate], after: [Fate]) -> Bool {
+  after.size == record.trades.size and every id, fate in after {
+    if stands(before, id) { suits_clock(record, record.trades[id], fate) }
+  }
+}
+
+// Such falls leave each move of a begun shift as it was, and so its doctor too.
+proof fn begun_shifts_stay(record: Record, before: [Fate], after: [Fate]) {
+  require keeps_falls(before, after) and falls_suit_clock(record, before, after)
+  claim keeps_begun(record.roster, record.now, record.staffing(before), record.staffing(after))
+
+  prove every shift in 0..record.roster.shifts.size {
+    if record.is_begun(shift) {
+      latest_taker(record.trades, before, shift) == latest_taker(record.trades, after, shift)
+    }
+  } by {
+    if record.is_begun(shift) { same_taker(record.trades, before, after, shift) }
+  }
+}
+
+proof fn same_taker(trades: [Trade], before: [Fate], after: [Fate], shift: Int) {
+  require before.size == trades.size and after.size == trades.size
+  require every id, trade in trades {
+    every move in trade.moves {
+      if Int(move.shift) == shift {
+        stands_for(before, id, shift) == stands_for(after, id, shift)
+      }
+    }
+  }
+
+  claim latest_taker(trades, before, shift) == latest_taker(trades, after, shift)
+
+  last = trades.size - 1
+  if last >= 0 {
+    same_taker(trades[..last], before[..last], after[..last], shift)
+  }
 }
 
 // For each trade that has now fallen for rest, the checker found that the shift that's given as the
@@ -68,6 +116,7 @@ pub spec fn no_fall_is_needless(record: Record, before: [Fate], after: [Fate]) -
 // if the record doesn't account for a breach, since no trade may then be undone to mend it.
 pub fn fates_without(record: Record, fates: [Fate], canceled: TradeId) -> List<Fate> {
   proved require record.explains(fates) and stands(fates, canceled)
+  proved require record.keeps_only_begun(fates) and record.can_undo(record.trades[canceled])
   claim if succeeds {
     record.explains(result) and cancels_only(fates, result, canceled)
   }
@@ -76,6 +125,11 @@ pub fn fates_without(record: Record, fates: [Fate], canceled: TradeId) -> List<F
     keeps_rest(record.roster, record.staffing(fates), record.staffing(result))
   }
 
+  claim if succeeds {
+    keeps_begun(record.roster, record.now, record.staffing(fates), record.staffing(result))
+  }
+
+  claim if succeeds { falls_suit_clock(record, fates, result) }
   claim if succeeds { rules_were_broken(record.roster, fates, result) }
   claim if succeeds { no_fall_is_needless(record, fates, result) }
   claim if fails Unrested(found) { rest_rules.was_reported(found.breach.rule) }
@@ -85,12 +139,17 @@ pub fn fates_without(record: Record, fates: [Fate], canceled: TradeId) -> List<F
   undo(record, fates, edit settled, canceled, :canceled)
 
   var after = copy settled
+  proof begun_shifts_stay(record, fates, after)
   while earliest_clash(record.roster, record.now, before, record.holdings(after)) is some(clash) {
     invariant record.explains(after)
       and cancels_only(fates, after, canceled)
       and keeps_falls(settled, after)
+      and falls_suit_clock(record, fates, after)
+      and keeps_begun(record.roster, record.now, record.staffing(fates), record.staffing(after))
 
+    prove stands(after, clash.trade) and record.can_undo(record.trades[clash.trade])
     undo(record, settled, edit after, clash.trade, rest_lost(record, fates, after, clash))
+    proof begun_shifts_stay(record, fates, after)
   }
 
   prove doctors(record.holdings(after)) == record.staffing(after)
@@ -102,6 +161,7 @@ pub fn fates_without(record: Record, fates: [Fate], canceled: TradeId) -> List<F
     after = spared
   }
 
+  proof begun_shifts_stay(record, fates, after)
   after
 }
 
@@ -109,8 +169,10 @@ pub fn fates_without(record: Record, fates: [Fate], canceled: TradeId) -> List<F
 // So this puts back the earliest that has fallen for rest and now costs nobody theirs.
 fn with_one_spared(record: Record, before: [Fate], after: [Fate]) -> List<Fate>? {
   proved require record.explains(before) and record.explains(after) and keeps_falls(before, after)
+  proved require falls_suit_clock(record, before, after)
   claim if succeeds and result is some(spared) {
     record.explains(spared)
+      and falls_suit_clock(record, before, spared)
       and only_spares(before, after, spared)
       and keeps_rest(record.roster, record.staffing(before), record.staffing(spared))
   }
@@ -131,6 +193,7 @@ fn with_one_spared(record: Record, before: [Fate], after: [Fate]) -> List<Fate>?
     spared = put_back(record, before, after, id)
     holdings = record.holdings(spared)
     prove doctors(holdings) == record.staffing(spared)
+    proof begun_shifts_stay(record, before, spared)
 
     clash = earliest_clash(record.roster, record.now, held, holdings) catch Unrested(_) { continue }
     if clash is none { return spared }
@@ -153,7 +216,8 @@ spec fn only_spares(before: [Fate], after: [Fate], spared: [Fate]) -> Bool {
 fn put_back(record: Record, before: [Fate], after: [Fate], first: TradeId) -> List<Fate> {
   proved require record.explains(before) and record.explains(after) and keeps_falls(before, after)
   proved require stands(before, first) and after[first] is :undone(:lost_rest(_, _), _)
-  claim is_put_back(record, after, first, result)
+  proved require falls_suit_clock(record, before, after)
+  claim is_put_back(record, after, first, result) and falls_suit_clock(record, before, result)
   claim record.explains(result) and only_spares(before, after, result)
 
   var fates = copy after
@@ -182,17 +246,20 @@ fn undo(
   take cause: Cause,
 ) {
   proved require fates.size == settled.size and fates.size == record.trades.size
+  proved require first < fates.size and record.can_undo(record.trades[first])
+  proved require cause is not :lost_shift(_, _)
   claim fates.size == old fates.size
-  claim every id, now in fates {
+  claim every id, fate in fates {
     if id < first {
-      now == (old fates)[id]
+      fate == (old fates)[id]
     } else if id == first {
-      now is :undone(why, _) and why == old cause
+      fate is :undone(why, _) and why == old cause and suits_clock(record, record.trades[id], fate)
     } else if settled[id] is :standing {
-      now is :standing | :undone(:lost_shift(_, _), _)
-        and record.is_deserved(record.trades[id], now, fates)
+      fate is :standing | :undone(:lost_shift(_, _), _)
+        and record.is_deserved(record.trades[id], fate, fates)
+        and suits_clock(record, record.trades[id], fate)
     } else {
-      now == settled[id]
+      fate == settled[id]
     }
   }
 
@@ -207,8 +274,10 @@ fn undo(
 }
 
 fn fate_by_shifts(record: Record, trade: Trade, fates: [Fate]) -> Fate {
+  proved require trade.moves.size <= 2
   claim result is :standing | :undone(:lost_shift(_, _), _)
     and record.is_deserved(trade, result, fates)
+    and suits_clock(record, trade, result)
 
   for move in trade.moves {
     if record.has_begun(move.shift) { continue }
@@ -230,10 +299,21 @@ data Clash { trade: TradeId, doctor: DoctorId, shifts: List<ShiftId>, breach: Br
 
 spec fn doctors(holdings: [Holding]) -> [DoctorId] { holdings.map(holding => holding.doctor) }
 
+// Someone holds a shift by this trade, and it hasn't begun.
+spec fn can_take_back(
+  published: Roster,
+  now: Moment?,
+  holdings: [Holding],
+  trade: TradeId,
+) -> Bool {
+  any shift, holding in holdings { holding.by == trade and not is_begun(published, now, shift) }
+}
+
 // The earliest goes first because undoing it may cure later clashes, and spare their trades.
 fn earliest_clash(published: Roster, now: Moment?, before: [Holding], after: [Holding]) -> Clash? {
   proved require before.size == after.size and after.size == published.shifts.size
-  claim if succeeds and result is some(clash) { after.any(holding => holding.by == clash.trade) }
+  proved require keeps_begun(published, now, doctors(before), doctors(after))
+  claim if succeeds and result is some(clash) { can_take_back(published, now, after, clash.trade) }
   claim if succeeds and result is none { keeps_rest(published, doctors(before), doctors(after)) }
   claim if fails Unrested(found) { rest_rules.was_reported(found.breach.rule) }
   claim if succeeds and result is some(clash) { rest_rules.was_reported(clash.breach.rule) }
@@ -280,10 +360,15 @@ fn first_clash(
 ) -> Clash? {
   proved require holdings.size == published.shifts.size
   proved require every shift in returned {
-    Int(shift) < holdings.size and holdings[Int(shift)].doctor == doctor
+    Int(shift) < holdings.size
+      and holdings[Int(shift)].doctor == doctor
+      and not is_begun(published, now, Int(shift))
   }
 
-  claim if succeeds and result is some(clash) { holdings.any(holding => holding.by == clash.trade) }
+  claim if succeeds and result is some(clash) {
+    can_take_back(published, now, holdings, clash.trade)
+  }
+
   claim if succeeds and result is none {
     every shift in returned { was_found_workable(published, doctors(holdings), Int(shift)) }
   }
@@ -291,6 +376,9 @@ fn first_clash(
   claim if fails Unrested(_) or (succeeds and result is not none) {
     was_found_unrested(published, now, doctors(holdings))
   }
+
+  claim if fails Unrested(found) { rest_rules.was_reported(found.breach.rule) }
+  claim if succeeds and result is some(clash) { rest_rules.was_reported(clash.breach.rule) }
 
   shifts = roster.shifts_of(doctor, record.holders(holdings))
 
