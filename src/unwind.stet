@@ -1,5 +1,5 @@
 // Works out which trades fall when one is canceled.
-import ./record { Cause, Fate, Holding, Record, Trade, TradeId, latest_taker, stands, stands_for }
+import ./record { Cause, Fate, Holding, Record, Trade, TradeId, stands }
 import ./rest_rules {
   Breach, Unrested, keeps_rest, was_found_to_break, was_found_unrested, was_found_workable,
 }
@@ -42,32 +42,6 @@ pub spec fn falls_suit_clock(record: Record, before: [Fate], after: [Fate]) -> B
 proof fn begun_shifts_stay(record: Record, before: [Fate], after: [Fate]) {
   require keeps_falls(before, after) and falls_suit_clock(record, before, after)
   claim keeps_begun(record.roster, record.now, record.staffing(before), record.staffing(after))
-
-  prove every shift in 0..record.roster.shifts.size {
-    if record.is_begun(shift) {
-      latest_taker(record.trades, before, shift) == latest_taker(record.trades, after, shift)
-    }
-  } by {
-    if record.is_begun(shift) { same_taker(record.trades, before, after, shift) }
-  }
-}
-
-proof fn same_taker(trades: [Trade], before: [Fate], after: [Fate], shift: Int) {
-  require before.size == trades.size and after.size == trades.size
-  require every id, trade in trades {
-    every move in trade.moves {
-      if Int(move.shift) == shift {
-        stands_for(before, id, shift) == stands_for(after, id, shift)
-      }
-    }
-  }
-
-  claim latest_taker(trades, before, shift) == latest_taker(trades, after, shift)
-
-  last = trades.size - 1
-  if last >= 0 {
-    same_taker(trades[..last], before[..last], after[..last], shift)
-  }
 }
 
 // For each trade that has now fallen for rest, the checker found that the shift that's given as the
@@ -147,6 +121,7 @@ pub fn fates_without(record: Record, fates: [Fate], canceled: TradeId) -> List<F
       and falls_suit_clock(record, fates, after)
       and keeps_begun(record.roster, record.now, record.staffing(fates), record.staffing(after))
 
+    // The trade is blamed for a shift that hasn't begun, so it stands, and can still be undone.
     prove stands(after, clash.trade) and record.can_undo(record.trades[clash.trade])
     undo(record, settled, edit after, clash.trade, rest_lost(record, fates, after, clash))
     proof begun_shifts_stay(record, fates, after)
@@ -161,7 +136,6 @@ pub fn fates_without(record: Record, fates: [Fate], canceled: TradeId) -> List<F
     after = spared
   }
 
-  proof begun_shifts_stay(record, fates, after)
   after
 }
 
