@@ -34,28 +34,43 @@ Each has one entry on a line, and lines end with LF or CR LF. Names are single w
 | `swap T1 ann sat bob sun` | In the trade T1, Ann gives Bob her shift `sat` for his shift `sun`. |
 | `favor T2 bob sat cat` | Cat takes Bob's shift `sat`, and he owes her a favor. |
 | `cancel T1` | The trade T1 is off. |
+| `now 2027-01-09T09:00` | From here on, each shift that starts at or before this time has begun. Until the first such line, none has. A time may repeat, but can't be earlier than the last. |
 
 Both rosters refuse a trade unless the giver has the shift, and the taker has its grade and would be rested. That means 11 hours between shifts, at most 72 hours in any 168, and at most two weekends running. [NOTES.md](NOTES.md) has the finer points.
+
+## Shifts that have begun
+The old roster has no clock. In the new one, a begun shift stays with its doctor, and still counts toward their rest.
+- It can't be traded, and a trade whose shifts have all begun can't be canceled and never falls.
+- If a swap is undone after one shift has begun, only the other goes back. Both doctors are told `T1 is off except for sat`, and the one who gave that shift owes a favor for it. No other trade falls over that shift.
+- A breach made up wholly of begun shifts stops nothing, though it's listed at the end.
+- When a cancellation leaves someone short of rest, their begun shifts count as theirs all along. So a different trade may fall, or the cancellation may be refused.
 
 ## What's proved
 These hold for the new roster, whatever the Python checker answers.
 
 **Trades**
 - Every shift has exactly one doctor, of the required grade.
-- No trade that stands gives away a shift that its giver didn't have.
+- No trade that stands, even in part, gives away a shift that its giver didn't have.
 - An accepted trade is recorded as the deal that was asked for. It moves its own shifts and no others, and leaves the earlier trades as they were.
-- The shifts that each doctor works, and the favors that they owe, are what the standing trades add up to.
-- A trade is only refused for a reason that's true. A cancellation is only refused if its trade doesn't stand, or the checker has reported a breach. That the breach is a good reason to refuse it is only tested.
+- The shifts that each doctor works, and the favors that they owe, are what the standing trades add up to, along with the shifts that are kept from undone swaps.
+- A trade is only refused for a reason that's true. A cancellation is only refused if its trade doesn't stand, all of its shifts have begun, or the checker has reported a breach. That the breach is a good reason to refuse it is only tested.
 - A trade or a cancellation that's refused, or during which the checker fails, changes nothing.
 
+**Begun shifts**
+- Once a shift has begun, no request changes its doctor. Only a `now` line changes the time.
+- A trade of a begun shift is refused for that reason before any other, and the first such shift on its line is named.
+- A trade is never undone once all of its shifts have begun. One that's undone keeps its begun shift, if it has one, and no other.
+- If a swap is undone after just the shift that you took has begun, it counts as exactly one favor owed to you by that shift's giver, and no later request changes that. Other favors between the two of you still add to the balance or settle it.
+- No trade falls for passing on a begun shift, or for resting during one that's kept. No new trade relies on resting during a begun shift.
+
 **Rest**
-- A trade only goes through if the checker finds no breach in all the shifts that each taker would then work.
+- A trade only goes through if the checker finds no breach in all the shifts that each taker would then work, apart from breaches that are wholly of begun shifts.
 - A cancellation only gives a doctor a shift if the checker, asked about all that they'd then work, finds no breach that includes it. That the checker is right, and that losing a shift never causes a breach, are only tested.
 
 **Cancellations**
-- One that goes through undoes its trade, and every trade that relied on an undone one for a shift. No undone trade ever stands again.
-- No other trade is undone, unless it relied for rest on one that's undone. That one stood when the trade was made, and had freed its doctor from a shift that the checker found in a breach with the one that they took. During the cancellation, the checker found that the freed shift breaks the rule that's named. That this shift made the difference, and that the right trade in a breach falls, are only tested.
-- A trade is only undone for rest if the checker finds someone short of rest when it's put back, along with the trades that fell because of it. That isn't always the fewest trades that could be undone.
+- One that goes through undoes its trade, and every trade that relied on an undone one for a shift that hasn't begun. No undone trade ever stands again.
+- No other trade is undone, unless it relied for rest on one that's undone. That one stood when the trade was made, and had freed its doctor from a shift that the checker found in a breach with the one that they took. During the cancellation, the checker found that the freed shift breaks the rule that's named. That this shift made the difference, unless begun shifts were too much anyway, and that the right trade in a breach falls, are only tested.
+- A trade is only undone for rest if the checker finds someone short of rest, in a breach that hasn't wholly begun, when it's put back, along with the trades that fell because of it. That isn't always the fewest trades that could be undone.
 
 **Who's told, and what differs**
 - Each doctor whose trade is undone, or whose shifts or favors a cancellation changes, gets one notice that says so. It says nothing false, and nobody else gets one. The same goes for the notices on changing from the old roster to the new.
@@ -64,12 +79,14 @@ These hold for the new roster, whatever the Python checker answers.
 
 ## What's only tested or checked
 - The Python checker, and passing times to it, are tested against a separate model of the rest rules, on shifts of 1 to 72 hours in several time zones.
-- The new roster is tested against a separate model on generated histories, some with shifts of mixed lengths, and some from a published roster that already breaks a rest rule. The model says which requests go through, which trades fall, and who works and owes what, and it judges the reason that's given for each fall and each refused cancellation. Where trades are put back, it only checks that the result keeps the rules. Nothing proves that a request always finishes, or never panics.
+- The new roster is tested against a separate model on generated histories, some with shifts of mixed lengths, some with a clock, and some from a published roster that already breaks a rest rule. The model says which requests go through, which trades fall, and who works and owes what, and it judges the reason that's given for each fall and each refused cancellation. Where trades are put back, it only checks that the result keeps the rules. Nothing proves that a request always finishes, or never panics.
 - The proofs end before the notices and lists are put into words. That's tested by following the printed report of generated histories as the doctors would, which also tests the old roster.
 - Reading the files is tested. So are making each request once and in order, the differences that are shown after each request, and the list of breaches at the end.
 - The old roster's answers are checked after each request, for one doctor of the right grade on each shift.
 
-A year for 400 doctors, with 5,200 shifts and 5,000 requests, takes about 4 seconds (test/hospital.py). The rosters are compared after every request, so four times the shifts and three times the requests take about 40.
+A year for 400 doctors, with 5,200 shifts and 5,000 requests, takes about 4 seconds (test/hospital.py), with or without a `now` line before each request. The rosters are compared after every trade and cancellation, so four times the shifts and three times the requests take about 40.
+
+**A stand-in doctor with many shifts makes the rest-rule checker slow.** It reports three weekends running once for every choice of one shift from each. So a stand-in for unfilled shifts, with 20 of them each weekend for a year, gets 800,000 lines of breaches. That, or a shift that's mistyped to end in 9999, can slow a hospital's year from seconds to over a minute.
 
 ## Where things are
 - legacy/duty_roster/ is the older roster and its checker. src/old_roster and src/rest_rules call it, in a sandbox.
