@@ -247,23 +247,22 @@ fn Model.got_rest_by(self, id: Int, named: RestReliance, rule: Str, lately: [Int
   had = worked_by(doctor, @made[id].holders)
   later = lately.filter(other => other > id)
   now = @holders()
-  var kept = had.filter(shift => now[shift] == doctor and @last_move(later, shift) is none)
+  kept = had.filter(shift => now[shift] == doctor and @last_move(later, shift) is none)
   back = @lost_since(id).filter(lost => lost.from == doctor).map(lost => lost.shift)
 
   // A shift that they took later, and has begun, may be too much whatever comes back. Then the one
   // that's named only has to be part of a breach.
-  if not @is_rested(
-    Set.of(kept + [taken.shift] + @begun_by(doctor)).keys().filter(shift => shift != freed)
-  ) {
-    expect @begun_by(doctor).any(shift => not had.has(shift))
-    kept = []
+  begun = @begun_by(doctor).filter(shift => shift != freed)
+  if not @is_rested(Set.of(kept + begun + [taken.shift]).keys()) {
+    return broken_rules(@published, Set.of(had + back + begun).keys()).any(broken => {
+      broken.rule == rule and broken.shifts.has(taken.shift) and broken.shifts.has(freed)
+    })
   }
 
   // Each way to be rested with the shift that they took, those they've kept, and some of the
   // others.
   var rested: List<List<Int>> = [Set.of(kept + [taken.shift]).keys()]
-  for shift in Set.of(had + back + @begun_by(doctor))
-      .difference(Set.of(kept + [taken.shift, freed])) {
+  for shift in Set.of(had + back + begun).difference(Set.of(kept + [taken.shift, freed])) {
     rested += rested.map(shifts => shifts + [shift]).filter(shifts => @is_rested(shifts))
   }
 
