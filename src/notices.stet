@@ -10,6 +10,11 @@ pub data Balance { other: DoctorId, owed: Int }
 pub data Undone { trade: Trade, kept: ShiftId? }
 
 pub fn Undone.of(trade: Trade, fate: Fate) -> Undone {
+  claim result.trade == trade
+  claim every shift: ShiftId {
+    (result.kept == shift) == (fate is not :standing and fate.upholds(shift))
+  }
+
   Undone { trade, kept: if fate is :undone(_, kept) { kept } else { none } }
 }
 
