@@ -16,6 +16,7 @@
 9. Requests with no `now` line get exactly the report that they got before there was a clock.
 
 ## Other rules
+- The rest rules are the older roster's three: 11 hours between shifts, at most 72 hours in any 168, and at most two weekends running.
 - A shift needs exactly its grade, so a senior doctor can't cover a junior's.
 - A published roster that already breaks a rest rule is replayed anyway, and the report ends with any breach that's left. That doctor may give shifts away, but may only take one in a trade that leaves them rested. A cancellation that would bring such a breach back, or add a shift to it, is refused. That includes a breach that its consequences would bring back, even if undoing other trades than the usual ones could avoid it.
 - A breach made up wholly of begun shifts stops nothing, and brings no trade down. A breach of the 72 hours is made up of every shift that starts in those 168, so it counts until the last of them has begun.
@@ -31,4 +32,4 @@
 - Canceling a trade that was refused, or is already undone, is refused, and the replay goes on.
 - An unknown doctor or shift, a name that's used twice, or a cancellation that names no earlier trade is a mistake in the file. The first one is reported, and nothing is replayed.
 - A shift counts toward a weekend if any of it falls on the Saturday or the Sunday, in the time that it's written in. So Friday night counts. If its start and end have different offsets, each date is still taken as it's written, so a shift from Saturday 01:00+10:00 to Friday 23:00 in UTC counts toward no weekend.
-- Three weekends running are reported once for every choice of one shift from each weekend.
+- The checker stays as it is, so three weekends running are reported once for every choice of one shift from each weekend.

@@ -69,7 +69,7 @@ These hold for the new roster, whatever the Python checker answers.
 
 **Cancellations**
 - One that goes through undoes its trade, and every trade that relied on an undone one for a shift that hasn't begun. No undone trade ever stands again.
-- No other trade is undone, unless it relied for rest on one that's undone. That one stood when the trade was made, and had freed its doctor from a shift that the checker found in a breach with the one that they took. During the cancellation, the checker found that the freed shift breaks the rule that's named. That this shift made the difference, unless begun shifts were too much anyway, and that the right trade in a breach falls, are only tested.
+- No other trade is undone, unless it relied for rest on one that's undone. That one stood when the trade was made, and had freed its doctor from a shift that the checker found in a breach with the one that they took. During the cancellation, the checker found that the freed shift breaks the rule that's named. That this shift made the difference (unless a begun shift was too much anyway), and that the right trade in a breach falls, are only tested.
 - A trade is only undone for rest if the checker finds someone short of rest, in a breach that hasn't wholly begun, when it's put back, along with the trades that fell because of it. That isn't always the fewest trades that could be undone.
 
 **Who's told, and what differs**
