@@ -1,8 +1,8 @@
 # Notes
 
 ## Open questions about the spec
-- **Can a trade fall over a shift that came back first, and has begun since?** Here it can. Say Ann gave up Saturday night, took Sunday and passed Sunday on, and the first deal was canceled in time. If Sunday comes back to her during Saturday night, the trade that gave it to her falls, since it relied for that rest on an undone one. "A begun shift that stays where it is" is read as one that had begun when its trade was undone. The alternative is to refuse the cancellation.
-- **Does a trade fall for rest if a begun shift would be too much for it anyway?** Say Ann's Sunday comes back, and clashes both with a night that an undone trade had freed her from, and with another that she took later and has begun. Here the trade that gave her Sunday falls, since it relied on the undone one for some of the rest that she lacks. The reason names the freed night, though that made no difference. The alternative is again to refuse.
+- **Can a trade be canceled if a confirmed one would fall with it?** Here it can't. Say Bob got Saturday from Ann and passed it on to Cat, and only the second trade is confirmed. The ticket says that trades that aren't confirmed can be canceled as before, but Ann's would take Cat's with it. So rules 2 and 10 win, and it's `refused, as T2 is confirmed, and would be undone too`. The same goes for a confirmed trade that would fall for rest, even over the cancellation of a later trade. The alternative is to refuse to confirm a trade until those that it relies on are confirmed.
+- **If a confirmed trade would fall for rest, should another fall in its place?** Here none does, and the cancellation is refused. Say Ann gave up one weekend and took the next two, and only the last trade is confirmed. Undoing the middle one would leave her rested, but it wouldn't have fallen before, so she has to cancel it first. The alternative is to count a confirmed trade's shift as hers all along, like a begun one.
 
 ## Rules that must always hold
 1. Every shift has exactly one doctor, of the grade that it requires.
@@ -13,7 +13,10 @@
 6. Every shift on which the two rosters end up differing is shown.
 7. Once a shift has begun, no request changes its doctor in the new roster.
 8. If a swap is undone after just the shift that I took in it has begun, I'm credited with exactly one favor for that, and no later cancellation takes that credit back.
-9. Requests with no `now` line get exactly the report that they got before there was a clock.
+9. Requests with no `now` or `confirm` line get exactly the report that they got before there was a clock.
+10. Once my trade is confirmed, it stays in force.
+11. Confirming a trade changes nobody's shifts or favors.
+12. Requests with no `confirm` line get exactly the report that they got before trades could be confirmed.
 
 ## Other rules
 - The rest rules are the older roster's three: 11 hours between shifts, at most 72 hours in any 168, and at most two weekends running.
@@ -24,12 +27,16 @@
 - A trade that once relied on the canceled one for rest, but no longer needs it, stands. Say Ann gave up Saturday night, took Sunday, and has since passed Sunday on. Canceling the first deal upsets nobody else. If Sunday later comes back to her, the trade that gave it to her is undone then, although it's older than the one being canceled.
 - A trade that relied on a fallen one for a shift that hasn't begun always falls, even if its giver happens to get that shift back anyway.
 - No trade falls over the begun shift of a swap that's otherwise off, whether it passed that shift on or relied on resting during it. That's so even if other trades had taken the shift back to its giver.
+- A trade can fall over a shift that came back first, and has begun since. Say Ann gave up Saturday night, took Sunday and passed Sunday on, and the first deal was canceled in time. If Sunday comes back to her during Saturday night, the trade that gave it to her falls.
+- A trade that lost rest that it relied on falls, even if a begun shift would be too much for it anyway. Say Ann's Sunday comes back, and clashes both with a night that an undone trade had freed her from, and with another that she took later and has begun. The trade that gave her Sunday falls, and the reason names the freed night, though that made no difference.
 - The fewest possible trades aren't always undone. None falls for rest that could simply be put back, but no search is made for a different trade to undo in its place, so three may fall where undoing just the second would have done.
 - Favors are kept as a balance between two doctors, so one that's returned is settled. Returning a favor doesn't rely on it: if the first is canceled, the second stands and is owed the other way.
 - If a cancellation leaves a doctor short of rest, their shifts are taken in the order they got them, and the trade that first made it too much is undone. Those that they were rostered for, and those that have begun, count as theirs all along. If those are too much by themselves, or that trade didn't rely on an undone one to be free of a shift in the breach, the cancellation is refused. If several doctors are short, the earliest such trade goes first. At the end, a trade that fell for rest is put back, with those that fell because of it, if everyone is then rested.
 - A trade is shown as relying for rest on each trade that freed its doctor from a shift that could be part of a breach, even if several of those would have to fall to cause one, or those shifts could never all come back together.
 - When a trade falls for rest, the reason names one shift that has come back. If several have, they're taken one at a time, starting with those from earlier cancellations, and it's the one that first breaks a rule. The doctor may since have traded that shift away, if the trade can't stand even so.
 - Canceling a trade that was refused, or is already undone, is refused, and the replay goes on.
-- An unknown doctor or shift, a name that's used twice, or a cancellation that names no earlier trade is a mistake in the file. The first one is reported, and nothing is replayed.
+- A swap that's off except for a begun shift isn't in force, so it can't be confirmed, and a confirmed swap can't be undone in part.
+- A cancellation's consequences are worked out as if nothing were confirmed. If they'd undo several confirmed trades, the refusal names the oldest. If it would be refused for rest anyway, that's the reason that's given.
+- An unknown doctor or shift, a name that's used twice, or a cancellation or confirmation that names no earlier trade is a mistake in the file. The first one is reported, and nothing is replayed.
 - A shift counts toward a weekend if any of it falls on the Saturday or the Sunday, in the time that it's written in. So Friday night counts. If its start and end have different offsets, each date is still taken as it's written, so a shift from Saturday 01:00+10:00 to Friday 23:00 in UTC counts toward no weekend.
 - The checker stays as it is, so three weekends running are reported once for every choice of one shift from each weekend.
