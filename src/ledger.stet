@@ -8,7 +8,11 @@ import ./rest_rules { was_found_rested }
 import ./roster { DoctorId, Roster, ShiftId }
 import ./unwind
 
-pub type Ledger { pub readonly record: Record, pub readonly fates: List<Fate> }
+pub type Ledger {
+  pub readonly record: Record,
+  pub readonly fates: List<Fate>,
+  pub readonly confirmed: Set<TradeId> = Set(),
+}
   claim @record.explains(@fates)
   claim @record.keeps_only_begun(@fates)
 
@@ -33,6 +37,8 @@ pub type Refusal =
   | wrong_grade(DoctorId, ShiftId)
   | lacks_rest(DoctorId, rule: Text)
   | not_in_force(name: Text)
+  | is_confirmed(name: Text)
+  | undoes_confirmed(name: Text)
   | all_begun(name: Text)
   | unexplained_breach(DoctorId, rule: Text)
 
@@ -45,6 +51,8 @@ pub fn Refusal.reason(self, published: Roster) -> Text {
       "{shift.name} needs grade {shift.grade}, which {doctor.name} isn't"
     :lacks_rest(doctor, rule) => "{doctor.name} would lack rest ({rule})"
     :not_in_force(name) => "{name} isn't in force"
+    :is_confirmed(name) => "{name} is confirmed"
+    :undoes_confirmed(name) => "{name} is confirmed, and would be undone too"
     :all_begun(name) => "every shift in {name} has begun"
     :unexplained_breach(doctor, rule) => "{doctor.name} would lack rest ({rule})"
       + " once this trade and any that fall with it were undone"
@@ -185,6 +193,15 @@ fn Ledger.rest_reliances(self, move: Move, shifts: [ShiftId]) -> List<RestRelian
   reliances
 }
 
+fn Ledger.in_force(self, name: Str) -> TradeId {
+  id = @record.trades.find_where(trade => trade.name == name) else fail Refusal.not_in_force(name)
+  if @fates[id] is not :standing { fail Refusal.not_in_force(name) }
+  id
+}
+
+// Marks a trade as final.
+pub fn Ledger.confirm(edit self, name: Str) { @confirmed.add(@in_force(name)) }
+
 // Returns the trades that were undone, oldest first, including the canceled one.
 pub fn Ledger.cancel(edit self, name: Str) -> List<TradeId> {
   claim if fails { identical(self, old self) }
@@ -228,8 +245,8 @@ pub fn Ledger.cancel(edit self, name: Str) -> List<TradeId> {
     }
   }
 
-  id = @record.trades.find_where(trade => trade.name == name) else fail Refusal.not_in_force(name)
-  if @fates[id] is not :standing { fail Refusal.not_in_force(name) }
+  id = @in_force(name)
+  if @confirmed.has(id) { fail Refusal.is_confirmed(name) }
   if @record.trades[id].moves.all(move => @record.has_begun(move.shift)) {
     fail Refusal.all_begun(name)
   }
@@ -241,6 +258,11 @@ pub fn Ledger.cancel(edit self, name: Str) -> List<TradeId> {
   var undone = List<TradeId>()
   for each, fate in after {
     if fate != @fates[each] { undone.push(each) }
+  }
+
+  // A trade may fall and be put back as `after` is worked out, so only the end result is judged.
+  if undone.first_where(each => @confirmed.has(each)) is some(fallen) {
+    fail Refusal.undoes_confirmed(@record.trades[fallen].name)
   }
 
   @fates = after

@@ -230,6 +230,7 @@ test "trades stand if the fall that threatened them turns out not to be needed" 
     ],
   )
 
+  if each(false, true) { ledger.confirm("T5") }
   expect ledger.unwound("T1") == ["T1", "T2 on T1 for sat3-day", "T4 on T1 for rest"]
   expect ledger.who_works() == "ann bob ann bob dan"
 }
@@ -514,4 +515,78 @@ test "a trade that lost the rest it relied on falls, even if a begun shift is in
   ledger.begin("sat1-night")
   expect ledger.cancel("T3") fails :unexplained_breach(_, "11 hours between shifts")
   expect ledger.unwound("T1") == ["T1"] and ledger.unwound("T3") == ["T2 on T1 for rest", "T3"]
+}
+
+test "a confirmed trade can't be canceled, whether or not its shifts have begun" {
+  var ledger = traded(["ann sat1-day", "bob sat3-day"], ["swap T1 ann sat1-day bob sat3-day"])
+  if each(none, "sat1-day", "sat3-day") is some(shift) { ledger.begin(shift) }
+  for _ in 0..each(1, 2) { ledger.confirm("T1") }
+  expect ledger.cancel("T1") fails :is_confirmed("T1")
+  expect ledger.who_works() == "bob ann" and ledger.position().favors == Favors.new()
+}
+
+test "only a trade that stands can be confirmed" {
+  var ledger = chain()
+  ledger.begin("sat1-day")
+  _ = ledger.cancel("T2")
+  expect ledger.confirm(each("T2", "T4", "T9")) fails :not_in_force(_)
+  expect ledger.confirmed.is_empty()
+}
+
+test "a trade that passes on a confirmed trade's shift can still be canceled" {
+  var ledger = chain()
+  ledger.confirm("T1")
+  expect ledger.unwound("T2") == ["T2", "T4 on T2 for sat5-day"]
+}
+
+test "a cancellation is refused if a confirmed trade would lose its shift" {
+  var ledger = chain()
+  ledger.confirm("T4")
+  expect ledger.cancel(each("T1", "T2")) fails :undoes_confirmed("T4")
+  ledger.confirm("T2")
+  expect ledger.cancel("T1") fails :undoes_confirmed("T2")
+  expect ledger.unwound("T3") == ["T3"] and ledger.who_works() == "cat ann eve dan eve"
+}
+
+test "a confirmed swap isn't undone in part" {
+  var ledger = traded(
+    ["ann sat3-day", "bob", "cat sat1-day"],
+    ["favor T1 ann sat3-day bob", "swap T2 bob sat3-day cat sat1-day"],
+  )
+
+  ledger.confirm("T2")
+  ledger.begin("sat1-day")
+  expect ledger.cancel("T1") fails :undoes_confirmed("T2")
+}
+
+test "a confirmed trade stops holding up a cancellation once the shift it relied on has begun" {
+  var ledger = chain()
+  ledger.confirm("T2")
+  ledger.begin("sat1-day")
+  expect ledger.unwound("T1") == ["T1"]
+}
+
+test "a cancellation is refused if a confirmed trade would fall for rest" {
+  var ledger = rested_for_sunday()
+  ledger.confirm("T2")
+  expect ledger.cancel("T1") fails :undoes_confirmed("T2")
+  expect ledger.who_works() == "bob ann"
+}
+
+test "that goes for canceling a later trade too" {
+  var ledger = sunday_passed_on()
+  ledger.confirm("T2")
+  expect ledger.unwound("T1") == ["T1"]
+  expect ledger.cancel("T3") fails :undoes_confirmed("T2")
+}
+
+test "no other trade falls for rest in a confirmed one's place" {
+  var ledger = traded(
+    ["ann sat1-day", "bob", "cat sat2-day", "dan sat3-day"],
+    ["favor T1 ann sat1-day bob", "favor T2 cat sat2-day ann", "favor T3 dan sat3-day ann"],
+  )
+
+  ledger.confirm("T3")
+  expect ledger.cancel("T1") fails :undoes_confirmed("T3")
+  expect ledger.unwound("T2") == ["T2"] and ledger.unwound("T1") == ["T1"]
 }

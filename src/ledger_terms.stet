@@ -90,6 +90,7 @@ pub spec fn Refusal.is_true_of(
         }
     }
     :not_in_force(_) | :all_begun(_) | :unexplained_breach(_, _) => false
+    :is_confirmed(_) | :undoes_confirmed(_) => false
   }
 }
 
