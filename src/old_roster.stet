@@ -53,7 +53,7 @@ pub fn OldRoster.apply(edit self, published: Roster, action: Action) -> Text? {
       deal.in_return.map(shift => published.shifts[shift].name),
     )
     :cancel(name) => @cancel(name)
-    :set_clock(_) => none  // The old roster has no clock.
+    :confirm(_) | :set_clock(_) => none  // The old roster knows nothing of these.
   }
 }
 

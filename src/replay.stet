@@ -12,6 +12,7 @@ import ./unwind
 // What the new roster did with a request.
 pub type Outcome =
   | traded(TradeId)
+  | confirmed
   | unwound(undone: List<TradeId>, tell: List<Notice>)
   | refused(Refusal)
   | clock_set
@@ -94,8 +95,8 @@ pub fn run(published: Roster, requests: [Request]) -> Replay {
     old_refusal = older.apply(published, request.action)
     outcome = apply(edit book, request.action) catch Refusal(refusal) { Outcome.refused(refusal) }
 
-    // Comparing the rosters takes most of a replay's time, and the clock moves no shift.
-    if outcome is :clock_set {
+    // Comparing the rosters takes most of a replay's time, and these requests move no shift.
+    if request.action is :confirm(_) | :set_clock(_) {
       steps.push(Step { request, old_refusal, outcome })
       continue
     }
@@ -191,6 +192,10 @@ fn apply(edit book: Ledger, action: Action) -> Outcome {
 
   match action {
     :trade(deal) => :traded(book.trade(deal))
+    :confirm(name) => {
+      book.confirm(name)
+      :confirmed
+    }
     :cancel(name) => {
       before = book.position()
       undone = book.cancel(name)

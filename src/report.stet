@@ -90,11 +90,12 @@ fn step_text(book: Ledger, step: Step) -> Text {
 fn verdicts(published: Roster, step: Step) -> List<Text> {
   older: Text = if step.old_refusal is some(reason) { "refused, as {reason}" } else { "accepted" }
   newer: Text = match step.outcome {
-    :traded(_) | :unwound(_, _) => "accepted"
+    :traded(_) | :confirmed | :unwound(_, _) => "accepted"
     :refused(refusal) => "refused, as {refusal.reason(published)}"
     :clock_set => return []
   }
 
+  if step.request.action is :confirm(_) { return ["new: {newer}"] }
   if older == newer { ["both: {older}"] } else { ["old: {older}", "new: {newer}"] }
 }
 
@@ -103,7 +104,7 @@ fn consequences(book: Ledger, outcome: Outcome) -> List<Text> {
     :traded(id) => reliances(book.record, id).map(reliance => "relies {reliance}")
     :unwound(undone, tell) => undone.filter_map(id => why_undone(book, id))
       + tell.map(notice => notice_text(book.record.roster, notice))
-    :refused(_) | :clock_set => []
+    :confirmed | :refused(_) | :clock_set => []
   }
 }
 

@@ -152,3 +152,32 @@ test "the time is shown with nothing under it, and doesn't change what's known t
   expect last_step(script) == "line 4: now 2027-01-08T09:00"
   expect last_step(script + ["cancel T2"]).ends_with("sun1-day no longer differs")
 }
+
+test "a confirmation has only the new roster's answer, and doesn't change what's known to differ" {
+  script = [
+    "favor T1 ann sat1-night bob",
+    "favor T2 cat sun1-day ann",
+    "favor T3 dan sat3-day cat",
+    "cancel T1",
+  ]
+
+  expect last_step(script + ["confirm T3"]) == "line 5: confirm T3\n  new: accepted"
+  expect last_step(script + ["confirm T2"])
+    == "line 5: confirm T2\n  new: refused, as T2 isn't in force"
+  expect last_step(script + [each("confirm T2", "confirm T3"), "cancel T2"])
+    .ends_with("sun1-day no longer differs")
+}
+
+test "a refusal names the confirmed trade that would have fallen" {
+  expect last_step([
+    "favor T1 ann sat1-night bob",
+    "favor T2 cat sun1-day ann",
+    "confirm T2",
+    "cancel T1",
+  ]) == """
+    line 4: cancel T1
+      old: accepted
+      new: refused, as T2 is confirmed, and would be undone too
+      sat1-night now differs: old has ann, new has bob
+    """
+}

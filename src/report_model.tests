@@ -67,7 +67,7 @@ fn swapped_back(published: Roster, ended: Replay) -> Position {
         deal = deals.swap_remove(name) else panic("only a deal that's in force can be canceled")
         make(edit now, Deal { ..deal, giver: deal.taker, taker: deal.giver })
       }
-      :set_clock(_) => {}
+      :confirm(_) | :set_clock(_) => {}
     }
   }
 

@@ -2,6 +2,7 @@
 //
 //   swap T1 ann sat-day bob sun-day
 //   favor T2 bob sat-day cat
+//   confirm T2
 //   now 2027-01-09T09:00
 //   cancel T1
 import ./lines { BadEntry }
@@ -16,7 +17,7 @@ pub fn Deal.shifts(self) -> List<ShiftId> {
   if @in_return is some(other) { [@shift, other] } else { [@shift] }
 }
 
-pub type Action = trade(Deal) | cancel(name: Text) | set_clock(Moment)
+pub type Action = trade(Deal) | confirm(name: Text) | cancel(name: Text) | set_clock(Moment)
 pub data Request { line_number: Int, text: Text, action: Action }
 
 pub fn parse(published: Roster, text: Str) -> List<Request> {
@@ -32,7 +33,7 @@ pub fn parse(published: Roster, text: Str) -> List<Request> {
 
         names.add(deal.name)
       }
-      :cancel(name) => if not names.has(name) {
+      :confirm(name) | :cancel(name) => if not names.has(name) {
         fail BadEntry { problem: "no earlier line has a trade named {name}" }
       }
       :set_clock(moment) => {
@@ -57,11 +58,12 @@ fn read_action(published: Roster, words: [Str]) -> Action {
       in_return: read_shift(published, in_return),
     })
     ["favor", name, giver, shift, taker] => :trade(read_favor(published, name, giver, shift, taker))
+    ["confirm", name] => :confirm(name)
     ["cancel", name] => :cancel(name)
     ["now", time] => :set_clock(read_time(time).moment)
     else => fail BadEntry {
       problem: "expected `swap TRADE DOCTOR SHIFT DOCTOR SHIFT`, `favor TRADE DOCTOR SHIFT DOCTOR`"
-        + ", `cancel TRADE` or `now TIME`",
+        + ", `confirm TRADE`, `cancel TRADE` or `now TIME`",
     }
   }
 }

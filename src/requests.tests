@@ -46,3 +46,10 @@ test "a moment may repeat, but the clock can't go back" {
   expect problem_in("now 2027-01-08T07:00\nnow 2027-01-08T09:00\nnow 2027-01-08T09:59+01:00")
     == "4: 2027-01-08T09:59+01:00 is earlier than the last `now`"
 }
+
+test "a confirmation names an earlier trade" {
+  expect parse(two_doctors(), "favor T1 ann sat1-day bob\nconfirm T1")[1].action == :confirm("T1")
+  expect problem_in("confirm T2\nfavor T2 bob sun1-day ann")
+    == "2: no earlier line has a trade named T2"
+  expect problem_in(each("confirm", "confirm T1 T1")).contains("`confirm TRADE`")
+}
