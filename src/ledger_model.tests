@@ -103,6 +103,7 @@ type Model {
   published: Roster,
   made: List<Made> = [],
   standing: List<Int> = [],
+  confirmed: List<Int> = [],
   now: Moment? = none,
 }
 
@@ -342,7 +343,12 @@ fn Model.after_canceling(self, id: Int) -> (List<Int>, Bool) {
   }
 }
 
-type Step = swap(u8, u8) | favor(shift: u8, taker: u8) | cancel(u8) | wait(is_early: Bool)
+type Step =
+  | swap(u8, u8)
+  | favor(shift: u8, taker: u8)
+  | confirm(u8)
+  | cancel(u8)
+  | wait(is_early: Bool)
 
 // Moves the clock on to when the next shift starts, or to a minute before.
 fn wait(edit book: Ledger, edit model: Model, is_early: Bool) {
@@ -391,12 +397,22 @@ fn try_trade(edit book: Ledger, edit model: Model, shift: Int, taker: Int, in_re
   if is_good { expect book.trade(deal) == id } else { expect book.trade(deal) fails Refusal(_) }
 }
 
+fn confirm(edit book: Ledger, edit model: Model, id: Int) {
+  if model.standing.has(id) {
+    book.confirm("T{id}")
+    model.confirmed.push_unique(id)
+  } else {
+    expect book.confirm("T{id}") fails :not_in_force(_)
+  }
+}
+
 data Tally {
   fallen: Int = 0,    // Trades that fell with another.
   needless: Int = 0,  // Those that fell for rest, and could be put back by themselves.
   spared: Int = 0,    // Cancellations that put a trade back.
   refused: Int = 0,   // Cancellations that didn't go through for rest.
   halved: Int = 0,    // Swaps that fell with another trade after one of their shifts had begun.
+  blocked: Int = 0,   // Cancellations that would have brought a confirmed trade down.
 }
 
 // What would stand if one of these trades were put back, with those whose fall is put down to it.
@@ -424,6 +440,11 @@ fn expect_refusal(edit book: Ledger, id: Int, would: WouldLeave) {
 }
 
 fn cancel(edit book: Ledger, edit model: Model, id: Int, edit tally: Tally) {
+  if model.confirmed.has(id) {
+    expect book.cancel("T{id}") fails :is_confirmed(_)
+    return
+  }
+
   if model.made[id].handovers.all(handover => handover.is_final) {
     expect book.cancel("T{id}") fails :all_begun(_)
     return
@@ -435,7 +456,15 @@ fn cancel(edit book: Ledger, edit model: Model, id: Int, edit tally: Tally) {
     return
   }
 
-  undone = book.cancel("T{id}").map(other => Int(other))
+  // Where a fall was taken back, the model can't tell which of these would be put back.
+  at_risk = model.confirmed.filter(other => not left.has(other)).sorted().map(other => "T{other}")
+  fallen = book.cancel("T{id}") catch :undoes_confirmed(name) {
+    expect if took_back { at_risk.has(name) } else { at_risk.first() == name }
+    tally.blocked += 1
+    return
+  }
+
+  undone = fallen.map(other => Int(other))
   expect undone.has(id) and model.standing.has(id)
   expect undone.all(other => model.standing.has(other))
   lately = copy model.standing
@@ -503,6 +532,7 @@ fn play(published: Roster, steps: [Step]) -> Tally {
         Int(taker) % published.doctors.size,
         none,
       )
+      :confirm(which) => confirm(edit book, edit model, Int(which) % (model.made.size + 1))
       :cancel(which) => if not model.standing.is_empty() {
         id = model.standing[Int(which) % model.standing.size]
         cancel(edit book, edit model, id, edit tally)
@@ -513,6 +543,7 @@ fn play(published: Roster, steps: [Step]) -> Tally {
     // With no clock, only a breach in the published roster is a reason to refuse a cancellation.
     expect tally.refused == 0 or has_breach or model.now is not none
     expect model.works(model.standing, before)
+    expect model.confirmed.all(id => model.standing.has(id))
     expect_same_position(book, model)
     for shift, holder in book.position().holders {
       expect holder == held[shift] or not model.has_begun(shift)
@@ -616,6 +647,33 @@ test "long histories keep them as the shifts begin" {
   expect halved > 100 and refused > 300
 }
 
+fn with_confirmations(edit rng: random.Rng, take steps: List<Step>) -> List<Step> {
+  for _ in 0..rng.between(1, 12) {
+    steps.insert(rng.below(steps.size), :confirm(u8(rng.below(256))))
+  }
+
+  steps
+}
+
+test "long histories keep them as trades are confirmed" {
+  set_time_limit(120s)
+  var rng = random.new(7), blocked = 0, fallen = 0
+  for round in 0..600 {
+    published = match round % 6 {
+      0 | 1 => crowded_ward()
+      2 => busy_week()
+      else => mixed_ward(edit rng, round % 3)
+    }
+
+    steps = if rng.chance(0.5) { timed_history(edit rng) } else { long_history(edit rng) }
+    tally = play(published, with_confirmations(edit rng, steps))
+    blocked += tally.blocked
+    fallen += tally.fallen
+  }
+
+  expect blocked > 100 and fallen > 500
+}
+
 // Histories that are wholly random hardly ever have a trade to put back. So these scatter other
 // requests among five trades that clash with each other in turn.
 test "tangled histories keep the spec's rules" {
@@ -629,7 +687,7 @@ test "tangled histories keep the spec's rules" {
   ])
 
   var rng = random.new(5), spared = 0
-  for _ in 0..1000 {
+  for round in 0..1000 {
     var steps: List<Step> = [
       :swap(0, 2),
       :favor(0, 4),
@@ -643,6 +701,11 @@ test "tangled histories keep the spec's rules" {
     }
 
     spared += play(published, steps).spared
+
+    // Just before the last cancellation, each of the first few trades is confirmed in its turn.
+    last = steps.find_last_where(step => step is :cancel(_)) else panic("there's a cancellation")
+    steps.insert(last, :confirm(u8(round % 6)))
+    _ = play(published, steps)
   }
 
   expect spared > 50
@@ -653,5 +716,7 @@ test "a long history keeps them in any ward" (seed: u64) {
   var rng = random.new(seed)
   published = mixed_ward(edit rng, Int(seed % 4))
   _ = play(published, long_history(edit rng))
-  _ = play(published, timed_history(edit rng))
+  timed = timed_history(edit rng)
+  _ = play(published, timed)
+  _ = play(published, with_confirmations(edit rng, timed))
 }
