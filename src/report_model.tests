@@ -181,3 +181,53 @@ test "they still do as the shifts begin" {
 
   expect halved > 20
 }
+
+// Now and then, this confirms one of the trades that have been asked for so far.
+fn with_confirmations(edit rng: random.Rng, asked: Str) -> Text {
+  var text = "", trades = 0
+  for line in asked.lines() {
+    text.add("{line}\n")
+    if line.starts_with("swap") or line.starts_with("favor") { trades += 1 }
+    if trades > 0 and rng.chance(0.2) { text.add("confirm T{rng.below(trades)}\n") }
+  }
+
+  text
+}
+
+// What the report says under each request, leaving out the confirmations.
+fn answers(ended: Replay) -> List<Text> {
+  report.full(ended)
+    .split_text("\n\n")
+    .filter(section => not section.contains(": confirm "))
+    .map(section => "{section.cut('\n').1 else ""}")
+}
+
+test "confirmations change no answer until one stops a cancellation, and are never called off" {
+  set_time_limit(120s)
+  published = ward(["ann sat1-night sat2-day", "bob sun1-day", "cat sat3-day sun2-day", "dan"])
+  var rng = random.new(3), stopped = 0
+  for round in 0..600 {
+    plain = history(edit rng, published, has_clock: round % 2 == 0)
+    ended = replay.run(published, requests.parse(published, with_confirmations(edit rng, plain)))
+    check_report(published, ended)
+
+    text = report.full(ended)
+    for step in ended.steps {
+      if step.request.action is :confirm(name) and step.outcome is :confirmed {
+        expect not text.contains(" {name} is off")
+      }
+    }
+
+    expected = answers(replay.run(published, requests.parse(published, plain)))
+    for index, answer in answers(ended) {
+      if answer.contains("is confirmed") {
+        stopped += 1
+        break
+      }
+
+      expect answer == expected[index]
+    }
+  }
+
+  expect 50 < stopped < 300
+}

@@ -3,7 +3,7 @@
 
 It then follows the report as the doctors would, from the trades that were accepted and from what
 they're told, and checks that they end up on the shifts that the standing trades give them. The year
-is replayed twice, the second time with a `now` line before every request.
+is replayed again with a `now` line before every request, and then with confirmations.
 """
 import os
 import random
@@ -59,6 +59,17 @@ def with_clock(requests):
     return lines
 
 
+def with_confirmations(requests):
+    """Two trades in three are confirmed at once, so that many rely on one that isn't."""
+    rng, lines = random.Random(2), []
+    for request in requests:
+        kind, name, *_ = request.split()
+        lines.append(request)
+        if kind != "cancel" and rng.randrange(3):
+            lines.append(f"confirm {name}")
+    return lines
+
+
 def hand_over(holders, giver, shift, taker, in_return=None):
     assert holders[shift] == giver
     holders[shift] = taker
@@ -67,13 +78,17 @@ def hand_over(holders, giver, shift, taker, in_return=None):
 
 
 def follow(report, published):
-    believed, standing = dict(published), {}
+    believed, standing, confirmed = dict(published), {}, set()
     for step in report.split("\n\nThe rosters end")[0].split("\n\n"):
         _, _, kind, name, *terms = step.splitlines()[0].split()
-        if kind != "cancel" and re.search("(both|new): accepted", step):
+        if kind == "confirm" and "new: accepted" in step:
+            assert name in standing
+            confirmed.add(name)
+        if kind in ("swap", "favor") and re.search("(both|new): accepted", step):
             standing[name] = terms
             hand_over(believed, *terms)
         for trade, kept in set(re.findall(r"(\w+) is off(?: except for ([\w-]+))?", step)):
+            assert trade not in confirmed
             if kept:
                 giver, shift, taker, in_return = standing[trade]
                 standing[trade] = {shift: (giver, shift, taker), in_return: (taker, in_return, giver)}[kept]
@@ -106,6 +121,7 @@ def main():
     requests = ask(teams)
     assert replay(roster, teams, requests).count("also undoes") > 50
     assert replay(roster, teams, with_clock(requests)).count("is off except for") > 20
+    assert replay(roster, teams, with_confirmations(requests)).count("would be undone too") > 10
 
 
 main()
