@@ -16,6 +16,12 @@ pub type Ledger {
   claim @record.explains(@fates)
   claim @record.keeps_only_begun(@fates)
 
+  // A confirmed trade stays in force.
+  claim every id in @confirmed { record.stands(@fates, id) }
+  claim every method {
+    every id in old @confirmed { @confirmed.has(id) }
+  }
+
   // Nobody has given away a shift that wasn't theirs to give.
   claim every id, trade in @record.trades {
     every move in trade.moves { @record.is_held(Int(move.shift), move.from, @fates, id) }
@@ -200,7 +206,21 @@ fn Ledger.in_force(self, name: Str) -> TradeId {
 }
 
 // Marks a trade as final.
-pub fn Ledger.confirm(edit self, name: Str) { @confirmed.add(@in_force(name)) }
+pub fn Ledger.confirm(edit self, name: Str) {
+  // It confirms the trade that's named and no other, and is only refused if that isn't in force.
+  claim if @named(name) is some(named) and record.stands(@fates, named) {
+    succeeds and every id: TradeId {
+      @confirmed.has(id) == (id == named or (old @confirmed).has(id))
+    }
+  } else {
+    fails Refusal(refusal) and refusal == :not_in_force(name) and identical(self, old self)
+  }
+
+  // Nobody's shifts or favors change.
+  claim identical(@record, old @record) and @fates == old @fates
+
+  @confirmed.add(@in_force(name))
+}
 
 // Returns the trades that were undone, oldest first, including the canceled one.
 pub fn Ledger.cancel(edit self, name: Str) -> List<TradeId> {
@@ -230,18 +250,26 @@ pub fn Ledger.cancel(edit self, name: Str) -> List<TradeId> {
   // Nobody loses a trade for rest if everyone would be rested with it.
   claim if succeeds { unwind.no_fall_is_needless(@record, old @fates, @fates) }
 
-  // It's only refused if its trade doesn't stand or has wholly begun, or over a breach that the
-  // checker reported.
+  // A confirmed trade is never canceled, and that reason comes before any other.
+  claim if @named(name) is some(named) and @confirmed.has(named) {
+    fails Refusal(refusal) and refusal == :is_confirmed(name)
+  }
+
+  // It's only refused if its trade doesn't stand, is confirmed or has wholly begun, if it would
+  // undo a confirmed one, or over a breach that the checker reported.
   claim if fails Refusal(refusal) {
     if refusal is :unexplained_breach(_, rule) {
       rest_rules.was_reported(rule)
+    } else if refusal is :is_confirmed(_) {
+      @named(name) is some(named) and @confirmed.has(named)
+    } else if refusal is :undoes_confirmed(other) {
+      @named(name) is some(named) and @would_undo_confirmed(named, other)
     } else if refusal is :all_begun(_) {
-      @record.trades.find_where(trade => trade.name == name) is some(named)
+      @named(name) is some(named)
         and record.stands(@fates, named)
         and not @record.can_undo(@record.trades[named])
     } else {
-      @record.trades.find_where(trade => trade.name == name) is not some(named)
-        or not record.stands(@fates, named)
+      @named(name) is not some(named) or not record.stands(@fates, named)
     }
   }
 
@@ -260,11 +288,15 @@ pub fn Ledger.cancel(edit self, name: Str) -> List<TradeId> {
     if fate != @fates[each] { undone.push(each) }
   }
 
+  prove every each, fate in after { undone.has(each) == (fate != @fates[each]) }
+
   // A trade may fall and be put back as `after` is worked out, so only the end result is judged.
   if undone.first_where(each => @confirmed.has(each)) is some(fallen) {
     fail Refusal.undoes_confirmed(@record.trades[fallen].name)
   }
 
+  prove every each in @confirmed { not undone.has(each) }
+  prove every each in @confirmed { record.stands(after, each) }
   @fates = after
   undone
 }

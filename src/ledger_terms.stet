@@ -3,6 +3,22 @@ part of ledger
 
 pub spec fn Ledger.staffing(self) -> [DoctorId] { @record.staffing(@fates) }
 
+pub spec fn Ledger.named(self, name: Str) -> TradeId? {
+  @record.trades.find_where(trade => trade.name == name)
+}
+
+// The cancellation was worked out in full, and the confirmed trade with this name fell in it.
+pub spec fn Ledger.would_undo_confirmed(self, canceled: TradeId, name: Str) -> Bool {
+  any unwind.fates_without(asked_of, before, id) returned after {
+    identical(asked_of, @record)
+      and before == @fates
+      and id == canceled
+      and any fallen in @confirmed {
+        @record.trades[fallen].name == name and not record.stands(after, fallen)
+      }
+  }
+}
+
 pub spec fn records(trade: Trade, deal: Deal) -> Bool {
   trade.name == deal.name
     and if deal.in_return is some(shift) {

@@ -161,6 +161,22 @@ fn apply(edit book: Ledger, action: Action) -> Outcome {
     book.record.now == old book.record.now
   }
 
+  // No request withdraws a confirmation, or undoes a confirmed trade.
+  claim every id in (old book).confirmed { book.confirmed.has(id) and book.fates[id] is :standing }
+
+  // Only a `confirm` line confirms a trade, and it changes nothing else.
+  claim if action is :confirm(name) {
+    identical(book.record, old book.record)
+      and book.fates == old book.fates
+      and if book.named(name) is some(id) and book.fates[id] is :standing {
+        succeeds and result is :confirmed and book.confirmed.has(id)
+      } else {
+        fails
+      }
+  } else {
+    book.confirmed == old book.confirmed
+  }
+
   claim if succeeds and action is :trade(deal) {
     result is :traded(id)
       and id < book.record.trades.size
