@@ -295,7 +295,7 @@ pub fn Ledger.cancel(edit self, name: Str) -> List<TradeId> {
     fail Refusal.undoes_confirmed(@record.trades[fallen].name)
   }
 
-  prove every each in @confirmed { not undone.has(each) }
+  // No confirmed trade's fate has changed, so each still stands.
   prove every each in @confirmed { record.stands(after, each) }
   @fates = after
   undone

@@ -90,6 +90,7 @@ pub fn run(published: Roster, requests: [Request]) -> Replay {
   var older = old_roster.start(published), book = Ledger.new(published)
   var steps = List<Step>(), before = List<Difference>()
   for request in requests {
+    // Each step so far has its request's own outcome.
     invariant has_outcomes(steps)
 
     old_refusal = older.apply(published, request.action)
