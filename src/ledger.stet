@@ -138,6 +138,11 @@ pub fn Ledger.trade(edit self, deal: Deal) -> TradeId {
       was_found_rested(published, @record.now, holders, done.to)
     }
 
+    // Each reliance so far made room for one of the moves.
+    invariant every reliance in for_rest {
+      any each in moves { made_room(reliance, each, published, @record.now, @fates) }
+    }
+
     shifts = roster.shifts_of(move.to, holders)
     if rest_rules.mendable(published, @record.now, shifts).first() is some(breach) {
       fail Refusal.lacks_rest(move.to, breach.rule)
