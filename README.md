@@ -33,6 +33,7 @@ Each has one entry on a line, and lines end with LF or CR LF. Names are single w
 |-|-|
 | `swap T1 ann sat bob sun` | In the trade T1, Ann gives Bob her shift `sat` for his shift `sun`. |
 | `favor T2 bob sat cat` | Cat takes Bob's shift `sat`, and he owes her a favor. |
+| `confirm T1` | The trade T1 is final. |
 | `cancel T1` | The trade T1 is off. |
 | `now 2027-01-09T09:00` | From here on, each shift that starts at or before this time has begun. Until the first such line, none has. A time may repeat, but can't be earlier than the last. |
 
@@ -45,6 +46,12 @@ The old roster has no clock. In the new one, a begun shift stays with its doctor
 - A breach made up wholly of begun shifts stops nothing, though it's listed at the end.
 - When a cancellation leaves someone short of rest, their begun shifts count as theirs all along. So a different trade may fall, or the cancellation may be refused.
 
+## Confirmed trades
+In the new roster, a trade that's in force can be confirmed, whether or not its shifts have begun. It then stays in force for good. Nobody is told, and no shift or favor changes. The old roster skips the line, and cancels as before.
+- Canceling it is `refused, as T1 is confirmed`.
+- **It also holds up any cancellation that would bring it down,** for a shift or for rest. That's `refused, as T1 is confirmed, and would be undone too`, even though the trade that was to be canceled isn't confirmed.
+- Its shifts can still be traded onward, and those trades aren't confirmed by that.
+
 ## What's proved
 These hold for the new roster, whatever the Python checker answers.
 
@@ -53,7 +60,7 @@ These hold for the new roster, whatever the Python checker answers.
 - No trade that stands, even in part, gives away a shift that its giver didn't have.
 - An accepted trade is recorded as the deal that was asked for. It moves its own shifts and no others, and leaves the earlier trades as they were.
 - The shifts that each doctor works, and the favors that they owe, are what the standing trades add up to, along with the shifts that are kept from undone swaps.
-- A trade is only refused for a reason that's true. A cancellation is only refused if its trade doesn't stand, all of its shifts have begun, or the checker has reported a breach. That the breach is a good reason to refuse it is only tested.
+- A trade is only refused for a reason that's true. A cancellation is only refused if its trade doesn't stand, is confirmed or has wholly begun, if a confirmed trade is among those that were worked out to fall with it, or if the checker has reported a breach. That the breach is a good reason to refuse it is only tested.
 - A trade or a cancellation that's refused, or during which the checker fails, changes nothing.
 
 **Begun shifts**
@@ -62,6 +69,11 @@ These hold for the new roster, whatever the Python checker answers.
 - A trade is never undone once all of its shifts have begun. One that's undone keeps its begun shift, if it has one, and no other.
 - If a swap is undone after just the shift that you took has begun, it counts as exactly one favor owed to you by that shift's giver, and no later request changes that. Other favors between the two of you still add to the balance or settle it.
 - No trade falls for passing on a begun shift, or for resting during one that's kept. No new trade relies on resting during a begun shift.
+
+**Confirmed trades**
+- Once a trade is confirmed, it stays confirmed and wholly in force, whatever is asked later.
+- A confirmation is accepted exactly when its trade is in force. It confirms that trade alone, and changes nobody's shifts or favors. No other request confirms a trade.
+- Canceling a confirmed trade is refused for that reason before any other.
 
 **Rest**
 - A trade only goes through if the checker finds no breach in all the shifts that each taker would then work, apart from breaches that are wholly of begun shifts.
@@ -79,12 +91,13 @@ These hold for the new roster, whatever the Python checker answers.
 
 ## What's only tested or checked
 - The Python checker, and passing times to it, are tested against a separate model of the rest rules, on shifts of 1 to 72 hours in several time zones.
-- The new roster is tested against a separate model on generated histories, some with shifts of mixed lengths, some with a clock, and some from a published roster that already breaks a rest rule. The model says which requests go through, which trades fall, and who works and owes what, and it judges the reason that's given for each fall and each refused cancellation. Where trades are put back, it only checks that the result keeps the rules. Nothing proves that a request always finishes, or never panics.
+- The new roster is tested against a separate model on generated histories, some with shifts of mixed lengths, some with a clock, some with confirmations, and some from a published roster that already breaks a rest rule. The model says which requests go through, which trades fall, and who works and owes what, and it judges the reason that's given for each fall and each refused cancellation. Where trades are put back, it only checks that the result keeps the rules. Nothing proves that a request always finishes, or never panics.
 - The proofs end before the notices and lists are put into words. That's tested by following the printed report of generated histories as the doctors would, which also tests the old roster.
+- It's tested that confirmations change no other answer in the report until one stops a cancellation, and that the oldest confirmed trade in its way is named.
 - Reading the files is tested. So are making each request once and in order, the differences that are shown after each request, and the list of breaches at the end.
 - The old roster's answers are checked after each request, for one doctor of the right grade on each shift.
 
-A year for 400 doctors, with 5,200 shifts and 5,000 requests, takes about 4 seconds (test/hospital.py), with or without a `now` line before each request. The rosters are compared after every trade and cancellation, so four times the shifts and three times the requests take about 40.
+A year for 400 doctors, with 5,200 shifts and 5,000 requests, takes 4 to 8 seconds (test/hospital.py), with or without confirmations, or a `now` line before each request. The rosters are compared after every trade and cancellation, so four times the shifts and three times the requests take ten times as long.
 
 **A stand-in doctor with many shifts makes the rest-rule checker slow.** It reports three weekends running once for every choice of one shift from each. So a stand-in for unfilled shifts, with 20 of them each weekend for a year, gets 800,000 lines of breaches. That, or a shift that's mistyped to end in 9999, can slow a hospital's year from seconds to over a minute.
 
