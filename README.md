@@ -53,14 +53,15 @@ In the new roster, a trade that's in force can be confirmed, whether or not its 
 - Its shifts can still be traded onward, and those trades aren't confirmed by that.
 
 ## What's proved
-These hold for the new roster, whatever the Python checker answers.
+These hold for what the new roster decides. Reading the requests and putting its answers into the report are only tested. So is the Python checker: where a rule is about rest, what's proved is that the roster goes by the checker's answers.
 
 **Trades**
 - Every shift has exactly one doctor, of the required grade.
 - No trade that stands, even in part, gives away a shift that its giver didn't have.
 - An accepted trade is recorded as the deal that was asked for. It moves its own shifts and no others, and leaves the earlier trades as they were.
 - The shifts that each doctor works, and the favors that they owe, are what the standing trades add up to, along with the shifts that are kept from undone swaps.
-- A trade is only refused for a reason that's true. A cancellation is only refused if its trade doesn't stand, is confirmed or has wholly begun, if a confirmed trade is among those that were worked out to fall with it, or if the checker has reported a breach. That the breach is a good reason to refuse it is only tested.
+- A trade is only refused for a reason that's true.
+- A cancellation is only refused if its trade isn't in force, is confirmed or has wholly begun, if it would undo a confirmed trade, or if the checker has reported a breach. That the breach is a good reason to refuse it is only tested.
 - A trade or a cancellation that's refused, or during which the checker fails, changes nothing.
 
 **Begun shifts**
@@ -77,22 +78,26 @@ These hold for the new roster, whatever the Python checker answers.
 
 **Rest**
 - A trade only goes through if the checker finds no breach in all the shifts that each taker would then work, apart from breaches that are wholly of begun shifts.
-- A cancellation only gives a doctor a shift if the checker, asked about all that they'd then work, finds no breach that includes it. That the checker is right, and that losing a shift never causes a breach, are only tested.
+- A cancellation only gives a doctor a shift if the checker, asked about all that they'd then work, finds no breach that includes it. That losing a shift never causes a breach is only tested.
+
+These two don't ensure 72 hours in *any* 168. A doctor who was published with more than that can still be given a shift that puts them over again ([REVIEWS.md](REVIEWS.md), bug 1).
 
 **Cancellations**
 - One that goes through undoes its trade, and every trade that relied on an undone one for a shift that hasn't begun. No undone trade ever stands again.
-- No other trade is undone, unless it relied for rest on one that's undone. That one stood when the trade was made, and had freed its doctor from a shift that the checker found in a breach with the one that they took. During the cancellation, the checker found that the freed shift breaks the rule that's named. That this shift made the difference (unless a begun shift was too much anyway), and that the right trade in a breach falls, are only tested.
-- A trade is only undone for rest if the checker finds someone short of rest, in a breach that hasn't wholly begun, when it's put back, along with the trades that fell because of it. That isn't always the fewest trades that could be undone.
+- No other trade is undone, unless it relied for rest on one that's undone, now or earlier. To rely for rest means that the earlier trade had freed you from a shift, which the checker found in a breach with the one that you took.
+- When a trade falls for rest, the reason names such a shift, and a rule that the checker found it to break. That this shift made the difference (unless a begun shift was too much anyway) is only tested.
+- A trade only falls for rest if keeping it, and those that fell because of it, would leave some doctor with a breach that hasn't wholly begun. That the breach has to do with this cancellation, and that the right trade falls, are only tested. More trades may fall than need to.
 
 **Who's told, and what differs**
-- Each doctor whose trade is undone, or whose shifts or favors a cancellation changes, gets one notice that says so. It says nothing false, and nobody else gets one. The same goes for the notices on changing from the old roster to the new.
+- Each doctor whose trade is undone, or whose shifts or favors a cancellation changes, gets one notice that says so. It says nothing false, and nobody else gets one.
+- The notices on changing from the old roster to the new are just as exact, but only cover shifts and favors. They don't say which trades are off.
 - Every shift on which the rosters end up differing is listed, with its two doctors, and no other is.
-- A replay's summary begins "The rosters end alike", and its exit code is 0 and not 1, exactly when they end with the same shifts and favors. Fetching the old roster from Python is only tested.
+- If the rosters end with the same shifts and favors, the summary begins "The rosters end alike" and the exit code is 0. If they don't, it says so and the code is 1. An error gives 2 or 3 instead. Fetching the old roster from Python is only tested.
 
 ## What's only tested or checked
 - The Python checker, and passing times to it, are tested against a separate model of the rest rules, on shifts of 1 to 72 hours in several time zones.
 - The new roster is tested against a separate model on generated histories, some with shifts of mixed lengths, some with a clock, some with confirmations, and some from a published roster that already breaks a rest rule. The model says which requests go through, which trades fall, and who works and owes what, and it judges the reason that's given for each fall and each refused cancellation. Where trades are put back, it only checks that the result keeps the rules. Nothing proves that a request always finishes, or never panics.
-- The proofs end before the notices and lists are put into words. That's tested by following the printed report of generated histories as the doctors would, which also tests the old roster.
+- The proofs end before the notices, lists and reasons for refusal reach the report. That's tested by following the printed report of generated histories as the doctors would, which also tests the old roster.
 - It's tested that confirmations change no other answer in the report until one stops a cancellation, and that the oldest confirmed trade in its way is named.
 - Reading the files is tested. So are making each request once and in order, the differences that are shown after each request, and the list of breaches at the end.
 - The old roster's answers are checked after each request, for one doctor of the right grade on each shift.
