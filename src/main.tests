@@ -767,3 +767,117 @@ test "confirming a trade before it's made is a mistake in the file" with scenari
     rejected("requests:1: no earlier line has a trade named T1"),
   )
 }
+
+// Ann was published with 75 hours in six days.
+const long_week = """
+  doctor ann F2
+  doctor bob F2
+  doctor cat F2
+  doctor dan F2
+  shift d09 F2 2027-01-09T08:00 2027-01-09T20:30 ann
+  shift d10 F2 2027-01-10T08:00 2027-01-10T20:30 ann
+  shift d11 F2 2027-01-11T08:00 2027-01-11T20:30 ann
+  shift d12 F2 2027-01-12T08:00 2027-01-12T20:30 ann
+  shift d13 F2 2027-01-13T08:00 2027-01-13T20:30 ann
+  shift d14 F2 2027-01-14T08:00 2027-01-14T20:30 ann
+  """
+
+test "a trade can't put an overworked doctor over 72 hours again" with scenarios {
+  roster = "{long_week}\nshift sat16 F2 2027-01-16T08:00 2027-01-16T16:00 bob"
+  asked = """
+    now 2027-01-15T09:00
+    favor T1 bob sat16 ann
+    """
+
+  printed = """
+    line 1: now 2027-01-15T09:00
+
+    line 2: favor T1 bob sat16 ann
+      both: refused, as ann would lack rest (at most 72 hours in 168)
+
+    The rosters end alike.
+
+    Rest rules broken in the old roster:
+      ann works d09, d10, d11, d12, d13, d14 (at most 72 hours in 168)
+
+    Rest rules broken in the new roster:
+      ann works d09, d10, d11, d12, d13, d14 (at most 72 hours in 168)
+    """
+
+  expect_result(roster, asked, CommandResult { stdout: "{printed}\n" })
+}
+
+test "nor can a cancellation" with scenarios {
+  roster = "{long_week}\nshift sat16 F2 2027-01-16T08:00 2027-01-16T16:00 ann"
+  asked = """
+    favor T1 ann sat16 bob
+    cancel T1
+    """
+
+  printed = """
+    line 1: favor T1 ann sat16 bob
+      both: accepted
+
+    line 2: cancel T1
+      old: accepted
+      new: refused, as ann would lack rest (at most 72 hours in 168) once this trade and any that fall with it were undone
+      sat16 now differs: old has ann, new has bob
+
+    The rosters end differently.
+
+    Shifts that differ:
+      sat16: old has ann, new has bob
+
+    Favors that differ:
+      old says ann is even with bob, new says ann owes bob 1 favor
+
+    Rest rules broken in the old roster:
+      ann works d09, d10, d11, d12, d13, d14 (at most 72 hours in 168)
+
+    Rest rules broken in the new roster:
+      ann works d09, d10, d11, d12, d13, d14 (at most 72 hours in 168)
+
+    To change from the old roster to the new:
+      tell ann: no longer works sat16; owes bob 1 favor
+      tell bob: now works sat16; is owed 1 favor by ann
+    """
+
+  expect_result(roster, asked, CommandResult { exit_code: 1, stdout: "{printed}\n" })
+}
+
+test "an overworked doctor can take a shift that makes just 72 hours" with scenarios {
+  roster = "{long_week}\nshift sat16 F2 2027-01-16T11:00 2027-01-16T19:00 bob"
+  asked = """
+    now 2027-01-15T09:00
+    favor T1 bob sat16 ann
+    """
+
+  printed = """
+    line 1: now 2027-01-15T09:00
+
+    line 2: favor T1 bob sat16 ann
+      old: refused, as ann would lack rest (at most 72 hours in 168)
+      new: accepted
+      sat16 now differs: old has bob, new has ann
+
+    The rosters end differently.
+
+    Shifts that differ:
+      sat16: old has bob, new has ann
+
+    Favors that differ:
+      old says ann is even with bob, new says bob owes ann 1 favor
+
+    Rest rules broken in the old roster:
+      ann works d09, d10, d11, d12, d13, d14 (at most 72 hours in 168)
+
+    Rest rules broken in the new roster:
+      ann works d09, d10, d11, d12, d13, d14 (at most 72 hours in 168)
+
+    To change from the old roster to the new:
+      tell ann: now works sat16; is owed 1 favor by bob
+      tell bob: no longer works sat16; owes ann 1 favor
+    """
+
+  expect_result(roster, asked, CommandResult { exit_code: 1, stdout: "{printed}\n" })
+}
