@@ -6,7 +6,7 @@ import ./helpers { ward }
 import ./ledger { Ledger, Refusal }
 import ./record { RestReliance }
 import ./requests { Deal }
-import ./rest_model { Broken, broken_rules, day, hour, is_rested, shift_near, week }
+import ./rest_model { Broken, broken_rules, busiest_week, day, hour, is_rested, shift_near, week }
 import ./roster { Doctor, DoctorId, Roster, Shift, ShiftId }
 
 fn crowded_ward() -> Roster {
@@ -546,7 +546,9 @@ fn play(published: Roster, steps: [Step]) -> Tally {
     expect model.confirmed.all(id => model.standing.has(id))
     expect_same_position(book, model)
     for shift, holder in book.position().holders {
-      expect holder == held[shift] or not model.has_begun(shift)
+      if holder == held[shift] { continue }
+      expect not model.has_begun(shift)
+      expect busiest_week(published, worked_by(Int(holder), model.holders()), shift) <= 72 * hour
     }
   }
 
@@ -645,6 +647,37 @@ test "long histories keep them as the shifts begin" {
   }
 
   expect halved > 100 and refused > 300
+}
+
+// Each doctor works a long day for up to a week, and has a few shorter shifts on either side of
+// that.
+fn hard_weeks(edit rng: random.Rng) -> Roster {
+  var published = Roster.new()
+  for doctor, name in ["ann", "bob", "cat", "dan"] {
+    published.add_doctor(Doctor { name, grade: "F2" })
+    (first, days) = (rng.below(5), if doctor < 2 { rng.between(5, 7) } else { rng.below(3) })
+    for date in 0..12 {
+      is_long = first <= date < first + days
+      if not is_long and rng.chance(0.7) { continue }
+
+      (starts, hours) = if is_long { (8, 13) } else { (rng.between(8, 12), rng.between(1, 8)) }
+      shift = shift_near(edit rng, "{name}{date}", date * day + starts * hour, hours)
+      published.add_shift(Shift { ..shift, rostered: DoctorId(doctor) })
+    }
+  }
+
+  published
+}
+
+test "long histories keep them when doctors were published with over 72 hours" {
+  set_time_limit(120s)
+  var rng = random.new(8), refused = 0
+  for _ in 0..300 {
+    published = hard_weeks(edit rng)
+    refused += play(published, timed_history(edit rng)).refused
+  }
+
+  expect refused > 300
 }
 
 fn with_confirmations(edit rng: random.Rng, take steps: List<Step>) -> List<Step> {

@@ -17,6 +17,24 @@ pub fn is_rested(published: Roster, shifts: [Int]) -> Bool {
   broken_rules(published, shifts).is_empty()
 }
 
+// The most that's worked in any 168 hours that this shift has time in, on whichever hour they begin.
+// Time that's spent on two shifts at once is only worked once.
+pub fn busiest_week(published: Roster, shifts: [Int], around: Int) -> Int {
+  var spans = shifts.map(shift => Span.of(published, shift)).sorted_by(span => span.from)
+  for at in 1..spans.size {
+    spans[at].from = max(spans[at].from, spans[at - 1].to)
+    spans[at].to = max(spans[at].to, spans[at].from)
+  }
+
+  middle = Span.of(published, around)
+  var most = 0
+  for begins in (middle.from - week).floor_div(hour) * hour + hour..middle.to by hour {
+    most = max(most, spans.sum(span => span.minutes_in_week(begins)))
+  }
+
+  most
+}
+
 // Times are in minutes since the start of Monday, 4 January 2027.
 const first_monday = Moment.from_seconds(1_799_020_800)
 pub const hour = 60
