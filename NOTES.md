@@ -13,16 +13,18 @@
 6. Every shift on which the two rosters end up differing is shown.
 7. Once a shift has begun, no request changes its doctor in the new roster.
 8. If a swap is undone after just the shift that I took in it has begun, I'm credited with exactly one favor for that, and no later cancellation takes that credit back.
-9. Requests with no `now` or `confirm` line get exactly the report that they got before there was a clock.
+9. Requests with no `now` or `confirm` line get exactly the report that they got before there was a clock, except where today's rules on rest, falls and refusals differ.
 10. Once my trade is confirmed, it stays in force.
 11. Confirming a trade changes nobody's shifts or favors.
-12. Requests with no `confirm` line get exactly the report that they got before trades could be confirmed.
+12. Requests with no `confirm` line get exactly the report that they got before trades could be confirmed, with the same exception.
+13. No trade or cancellation gives me a shift that lies in any 168 hours in which I'd work more than 72.
 
 ## Other rules
 - The rest rules are the older roster's three: 11 hours between shifts, at most 72 hours in any 168, and at most two weekends running.
 - A shift needs exactly its grade, so a senior doctor can't cover a junior's.
 - A published roster that already breaks a rest rule is replayed anyway, and the report ends with any breach that's left. That doctor may give shifts away, but may only take one in a trade that leaves them rested. A cancellation that would bring such a breach back, or add a shift to it, is refused. That includes a breach that its consequences would bring back, even if undoing other trades than the usual ones could avoid it.
-- A breach made up wholly of begun shifts stops nothing, and brings no trade down. A breach of the 72 hours is made up of every shift that starts in those 168, so it counts until the last of them has begun.
+- A breach made up wholly of begun shifts stops nothing, and brings no trade down.
+- The checker counts each 168 hours that begin as a shift does, and a breach there is made up of every shift that starts in them. The new roster also counts each 168 that end as a shift does, and a breach there is made up of every shift with any time in them. Either counts until the last of its shifts has begun. The closing lists only have the checker's breaches, and a refusal names one of those if there is one.
 - A begun shift that a doctor gave away is left out of what their new trades rely on for rest.
 - A trade that once relied on the canceled one for rest, but no longer needs it, stands. Say Ann gave up Saturday night, took Sunday, and has since passed Sunday on. Canceling the first deal upsets nobody else. If Sunday later comes back to her, the trade that gave it to her is undone then, although it's older than the one being canceled.
 - A trade that relied on a fallen one for a shift that hasn't begun always falls, even if its giver happens to get that shift back anyway.

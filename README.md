@@ -53,7 +53,7 @@ In the new roster, a trade that's in force can be confirmed, whether or not its 
 - Its shifts can still be traded onward, and those trades aren't confirmed by that.
 
 ## What's proved
-These hold for what the new roster decides. Reading the requests and putting its answers into the report are only tested. So is the Python checker: where a rule is about rest, what's proved is that the roster goes by the checker's answers.
+These hold for what the new roster decides. Reading the requests and putting its answers into the report are only tested. So is the checker, which here means the Python one along with the new roster's count of each 168 hours that end as a shift does. Where a rule is about rest, what's proved is that the roster goes by the checker's answers.
 
 **Trades**
 - Every shift has exactly one doctor, of the required grade.
@@ -80,7 +80,7 @@ These hold for what the new roster decides. Reading the requests and putting its
 - A trade only goes through if the checker finds no breach in all the shifts that each taker would then work, apart from breaches that are wholly of begun shifts.
 - A cancellation only gives a doctor a shift if the checker, asked about all that they'd then work, finds no breach that includes it. That losing a shift never causes a breach is only tested.
 
-These two don't ensure 72 hours in *any* 168. A doctor who was published with more than that can still be given a shift that puts them over again ([REVIEWS.md](REVIEWS.md), bug 1).
+That nobody is then given a shift in *any* 168 hours in which they'd work more than 72 is only tested.
 
 **Cancellations**
 - One that goes through undoes its trade, and every trade that relied on an undone one for a shift that hasn't begun. No undone trade ever stands again.

@@ -17,8 +17,8 @@ pub fn is_rested(published: Roster, shifts: [Int]) -> Bool {
   broken_rules(published, shifts).is_empty()
 }
 
-// The most that's worked in any 168 hours that this shift has time in, on whichever hour they begin.
-// Time that's spent on two shifts at once is only worked once.
+// The most that's worked in any 168 hours that this shift has time in, on whichever hour they
+// begin. Time that's spent on two shifts at once is only worked once.
 pub fn busiest_week(published: Roster, shifts: [Int], around: Int) -> Int {
   var spans = shifts.map(shift => Span.of(published, shift)).sorted_by(span => span.from)
   for at in 1..spans.size {
@@ -74,11 +74,17 @@ fn short_rests(spans: [Span]) -> List<Broken> {
 }
 
 fn long_weeks(spans: [Span]) -> List<Broken> {
-  spans.filter_map(first => {
-    inside = spans.filter(span => first.from <= span.from < first.from + week)
-    if inside.sum(span => span.minutes_in_week(first.from)) <= 72 * hour { return none }
-    Broken { rule: "at most 72 hours in 168", shifts: inside.map(span => span.shift) }
+  beginning = spans.filter_map(first => {
+    too_long(spans.filter(span => first.from <= span.from), first.from)
   })
+
+  beginning + spans.filter_map(last => too_long(spans, last.to - week))
+}
+
+fn too_long(spans: [Span], begins: Int) -> Broken? {
+  if spans.sum(span => span.minutes_in_week(begins)) <= 72 * hour { return none }
+  inside = spans.filter(span => span.minutes_in_week(begins) > 0)
+  Broken { rule: "at most 72 hours in 168", shifts: inside.map(span => span.shift) }
 }
 
 fn weekends_running(spans: [Span]) -> List<Broken> {

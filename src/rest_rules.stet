@@ -1,4 +1,5 @@
-// The older roster's rest-rule checker, which is kept as it is. rest_rules.py answers the port.
+// The older roster's rest-rule checker, which is kept as it is, and the weeks that the new roster
+// counts as well. rest_rules.py answers the port.
 import glue
 import time
 import ./roster { DoctorId, Roster, Shift, ShiftId, Time }
@@ -19,8 +20,7 @@ pub fn Duty.of(shift: Shift) -> Duty {
 
 fn timestamp(at: Time) -> Text { time.Timestamp.of(at.moment).format_with_offset(at.offset) }
 
-// The rules that would be broken if one doctor worked all of these shifts.
-pub fn check(published: Roster, shifts: [ShiftId]) -> List<Breach> {
+fn ask_checker(published: Roster, shifts: [ShiftId]) -> List<Breach> {
   // The answer is Python's own, about just these shifts.
   claim if succeeds {
     any RestRules.breaches(duties) returned found {
@@ -29,6 +29,40 @@ pub fn check(published: Roster, shifts: [ShiftId]) -> List<Breach> {
   }
 
   RestRules.breaches(shifts.map(shift => Duty.of(published.shifts[shift])))
+}
+
+// The time that a shift has in the 168 hours up to `end`.
+fn time_in_week(shift: Shift, end: Moment) -> Duration {
+  max(min(shift.ends.moment, end) - max(shift.starts.moment, end - 168h), 0s)
+}
+
+// The checker counts the weeks that begin as a shift does. That shows whether a doctor works too
+// much, but it takes those that end as one does to find every shift that has a part in it.
+fn long_weeks(published: Roster, shifts: [ShiftId]) -> List<Breach> {
+  var breaches = List<Breach>()
+  for end in Set.of(shifts.map(shift => published.shifts[shift].ends.moment)) {
+    week = shifts.filter(shift => time_in_week(published.shifts[shift], end) > 0s)
+    if week.sum(shift => time_in_week(published.shifts[shift], end)) > 72h {
+      names = week.map(shift => published.shifts[shift].name)
+      breaches.push(Breach { rule: "at most 72 hours in 168", shifts: names })
+    }
+  }
+
+  breaches
+}
+
+// The rules that would be broken if one doctor worked all of these shifts.
+pub fn check(published: Roster, shifts: [ShiftId]) -> List<Breach> {
+  // The checker's own answer is kept whole, and comes first.
+  claim if succeeds {
+    any ask_checker(asked_of, asked) returned found {
+      identical(asked_of, published)
+        and asked == shifts
+        and result == found + long_weeks(published, shifts)
+    }
+  }
+
+  ask_checker(published, shifts) + long_weeks(published, shifts)
 }
 
 // The same, without the breaches that are wholly of begun shifts, since nothing can mend those.
@@ -152,11 +186,11 @@ pub fn Breach.involves(self, shift: Shift) -> Bool { @shifts.has(shift.name) }
 
 pub data Unrested { doctor: DoctorId, breach: Breach }
 
-// Every breach in a roster, where `holders` has the doctor for each shift.
+// Every breach that the checker finds in a roster, where `holders` has the doctor for each shift.
 pub fn audit(published: Roster, holders: [DoctorId]) -> List<Unrested> {
   var found = List<Unrested>()
   for doctor: DoctorId, _ in published.doctors {
-    for breach in check(published, roster.shifts_of(doctor, holders)) {
+    for breach in ask_checker(published, roster.shifts_of(doctor, holders)) {
       found.push(Unrested { doctor, breach })
     }
   }
