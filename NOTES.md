@@ -1,8 +1,7 @@
 # Notes
 
 ## Open questions about the spec
-- **Can a trade be canceled if a confirmed one would fall with it?** Here it can't. Say Bob got Saturday from Ann and passed it on to Cat, and only the second trade is confirmed. The ticket says that trades that aren't confirmed can be canceled as before, but Ann's would take Cat's with it. So rules 2 and 10 win, and it's `refused, as T2 is confirmed, and would be undone too`. The same goes for a confirmed trade that would fall for rest, even over the cancellation of a later trade. The alternative is to refuse to confirm a trade until those that it relies on are confirmed.
-- **If a confirmed trade would fall for rest, should another fall in its place?** Here none does, and the cancellation is refused. Say Ann gave up one weekend and took the next two, and only the last trade is confirmed. Undoing the middle one would leave her rested, but it wouldn't have fallen before, so she has to cancel it first. The alternative is to count a confirmed trade's shift as hers all along, like a begun one.
+None.
 
 ## Rules that must always hold
 1. Every shift has exactly one doctor, of the grade that it requires.
@@ -38,6 +37,8 @@
 - When a trade falls for rest, the reason names one shift that has come back. If several have, they're taken one at a time, starting with those from earlier cancellations, and it's the one that first breaks a rule. The doctor may since have traded that shift away, if the trade can't stand even so.
 - Canceling a trade that was refused, or is already undone, is refused, and the replay goes on.
 - A swap that's off except for a begun shift isn't in force, so it can't be confirmed, and a confirmed swap can't be undone in part.
+- A cancellation that would bring down a confirmed trade, for a shift or for rest, is refused. That's so even if it's a later trade that's being canceled.
+- No other trade falls in a confirmed one's place. Say Ann gave up one weekend and took the next two, and only the last trade is confirmed. Undoing the middle one would leave her rested, but she has to cancel it first.
 - A cancellation's consequences are worked out as if nothing were confirmed. If they'd undo several confirmed trades, the refusal names the oldest. If it would be refused for rest anyway, that's the reason that's given.
 - An unknown doctor or shift, a name that's used twice, or a cancellation or confirmation that names no earlier trade is a mistake in the file. The first one is reported, and nothing is replayed.
 - A shift counts toward a weekend if any of it falls on the Saturday or the Sunday, in the time that it's written in. So Friday night counts. If its start and end have different offsets, each date is still taken as it's written, so a shift from Saturday 01:00+10:00 to Friday 23:00 in UTC counts toward no weekend.
