@@ -881,3 +881,73 @@ test "an overworked doctor can take a shift that makes just 72 hours" with scena
 
   expect_result(roster, asked, CommandResult { exit_code: 1, stdout: "{printed}\n" })
 }
+
+test "a swap that's too much for both doctors falls if either relied on an undone trade"
+    with scenarios {
+  roster = """
+    doctor ann F2
+    doctor bob F2
+    doctor cat F2
+    doctor dan F2
+    shift night9 F2 2027-01-09T20:00 2027-01-10T08:00 dan
+    shift sun10 F2 2027-01-10T08:00 2027-01-10T20:00 ann
+    shift night16 F2 2027-01-16T20:00 2027-01-17T08:00 ann
+    shift sun17 F2 2027-01-17T08:00 2027-01-17T20:00 bob
+    """
+
+  asked = """
+    favor T1 ann night16 cat
+    swap T2 ann sun10 bob sun17
+    swap T3 bob sun10 cat night16
+    favor T4 dan night9 bob
+    now 2027-01-09T21:00
+    cancel T1
+    """
+
+  printed = """
+    line 1: favor T1 ann night16 cat
+      both: accepted
+
+    line 2: swap T2 ann sun10 bob sun17
+      both: accepted
+      relies on T1 for ann to rest during night16
+
+    line 3: swap T3 bob sun10 cat night16
+      both: accepted
+      relies on T2 for sun10
+      relies on T1 for night16
+      relies on T2 for bob to rest during sun17
+
+    line 4: favor T4 dan night9 bob
+      both: accepted
+      relies on T3 for bob to rest during sun10
+
+    line 5: now 2027-01-09T21:00
+
+    line 6: cancel T1
+      both: accepted
+      new also undoes T2, which relied on T1 for ann to rest during night16 (11 hours between shifts)
+      new also undoes T3, which relied on T1 for night16
+      tell ann: T1 is off; T2 is off; now works sun10; now works night16; no longer works sun17; is even with cat
+      tell bob: T2 is off; T3 is off; now works sun17; no longer works night16
+      tell cat: T1 is off; T3 is off; no longer works sun10; is even with ann
+      sun10 now differs: old has cat, new has ann
+      sun17 now differs: old has ann, new has bob
+
+    The rosters end differently.
+
+    Shifts that differ:
+      sun10: old has cat, new has ann
+      sun17: old has ann, new has bob
+
+    Rest rules broken in the old roster:
+      ann works night16, sun17 (11 hours between shifts)
+
+    To change from the old roster to the new:
+      tell ann: now works sun10; no longer works sun17
+      tell bob: now works sun17
+      tell cat: no longer works sun10
+    """
+
+  expect_result(roster, asked, CommandResult { exit_code: 1, stdout: "{printed}\n" })
+}
