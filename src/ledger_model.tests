@@ -333,7 +333,7 @@ fn Model.after_canceling(self, id: Int) -> (List<Int>, Bool) {
     }
 
     earliest = too_much.map(each => each.trade).min() else return (left, took_back)
-    if too_much.any(each => each.trade == earliest and not each.relied) {
+    if not too_much.any(each => each.trade == earliest and each.relied) {
       expect @now is not none
       fail WouldLeave { breaches: found }
     }
@@ -343,7 +343,7 @@ fn Model.after_canceling(self, id: Int) -> (List<Int>, Bool) {
   }
 }
 
-type Step =
+pub type Step =
   | swap(u8, u8)
   | favor(shift: u8, taker: u8)
   | confirm(u8)
@@ -406,7 +406,7 @@ fn confirm(edit book: Ledger, edit model: Model, id: Int) {
   }
 }
 
-data Tally {
+pub data Tally {
   fallen: Int = 0,    // Trades that fell with another.
   needless: Int = 0,  // Those that fell for rest, and could be put back by themselves.
   spared: Int = 0,    // Cancellations that put a trade back.
@@ -513,7 +513,7 @@ fn expect_same_position(book: Ledger, model: Model) {
   }
 }
 
-fn play(published: Roster, steps: [Step]) -> Tally {
+pub fn play(published: Roster, steps: [Step]) -> Tally {
   var book = Ledger.new(published), model = Model { published }, tally = Tally {}
   count = published.shifts.size
   has_breach = not breaches(published, first_holders(published)).is_empty()

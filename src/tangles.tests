@@ -1,0 +1,123 @@
+// Histories that are wholly random hardly ever have falls that depend on each other. So these start
+// from small tangles, and scatter other shifts and requests among them. Each is checked against the
+// ledger's model, and against itself written in other ways.
+import random
+import ./helpers { ward }
+import ./ledger { Ledger, Refusal }
+import ./ledger_model { Step, play }
+import ./requests { Deal }
+import ./roster { DoctorId, Roster, Shift }
+import ./roster_file { read_doctor, read_shift }
+
+// A deal is a shift, and either the one that it's swapped for or the doctor who takes it. After the
+// last deal, the first is canceled.
+data Tangle { entries: List<Text>, deals: List<Text>, begun: Text? = none }
+
+fn with_more_shifts(edit rng: random.Rng, take entries: List<Text>) -> Roster {
+  for number in 0..rng.below(6) {
+    week = rng.between(1, 5)
+    name: Text = match rng.below(3) {
+      0 => "sat{week}-day"
+      1 => "sat{week}-night"
+      else => "sun{week}-day"
+    }
+
+    entries[rng.below(entries.size)].add(" {name}-{number}")
+  }
+
+  ward(entries.map(entry => entry[..]))
+}
+
+fn with_more_deals(edit rng: random.Rng, published: Roster, tangle: Tangle) -> List<Step> {
+  var steps = tangle.deals.map(deal => {
+    [first, second] = deal.words().list() else panic("a deal has two words")
+    shift = u8(Int(read_shift(published, first)))
+    if published.doctor_named(second) is some(taker) { return Step.favor(shift, u8(Int(taker))) }
+    Step.swap(shift, u8(Int(read_shift(published, second))))
+  })
+
+  for _ in 0..rng.below(8) {
+    (a, b) = (u8(rng.below(256)), u8(rng.below(256)))
+    step = if rng.chance(0.5) { Step.swap(a, b) } else { Step.favor(a, b) }
+    steps.insert(rng.between(1, steps.size), step)
+  }
+
+  if tangle.begun is some(name) {
+    now = published.shifts[read_shift(published, name)].starts.moment
+    for start in Set.of(published.shifts.map(shift => shift.starts.moment)) {
+      if start <= now { steps.push(:wait(false)) }
+    }
+  }
+
+  steps + [Step.cancel(0), Step.cancel(u8(rng.below(256)))]
+}
+
+fn shuffled(edit rng: random.Rng, published: Roster) -> Roster {
+  var written = Roster.new()
+  for doctor in rng.sample(published.doctors, published.doctors.size) { written.add_doctor(doctor) }
+  for shift in rng.sample(published.shifts, published.shifts.size) {
+    rostered = read_doctor(written, published.doctors[shift.rostered].name)
+    written.add_shift(Shift { ..shift, rostered })
+  }
+
+  written
+}
+
+fn ask(edit rng: random.Rng, edit book: Ledger, published: Roster, step: Step) {
+  written = copy book.record.roster
+  shifts = published.shifts.map(shift => read_shift(written, shift.name))
+  holders = book.position().holders
+  name: Text = "T{book.fates.size}"
+  match step {
+    :swap(a, b) => {
+      (first, second) = if rng.chance(0.5) { (a, b) } else { (b, a) }
+      (shift, other) = (shifts[Int(first) % shifts.size], shifts[Int(second) % shifts.size])
+      (giver, taker) = (holders[Int(shift)], holders[Int(other)])
+      _ = book.trade(Deal { name, giver, shift, taker, in_return: other })
+    }
+    :favor(a, b) => {
+      shift = shifts[Int(a) % shifts.size]
+      taker = read_doctor(written, published.doctors[Int(b) % published.doctors.size].name)
+      _ = book.trade(Deal { name, giver: holders[Int(shift)], shift, taker, in_return: none })
+    }
+    :confirm(which) => book.confirm("T{Int(which) % (book.fates.size + 1)}")
+    :cancel(which) => _ = book.cancel("T{Int(which) % (book.fates.size + 1)}")
+    :wait(_) => {
+      ahead = written.shifts.filter(shift => not shift.has_begun(book.record.now))
+      if ahead.map(shift => shift.starts.moment).min() is some(next) { book.set_clock(next) }
+    }
+  }
+}
+
+// Which trades stand after each step, with the roster's lines in some order, and each swap written
+// one way round or the other.
+fn outcomes(edit rng: random.Rng, published: Roster, steps: [Step]) -> List<List<Bool>> {
+  var book = Ledger.new(shuffled(edit rng, published)), standing = List<List<Bool>>()
+  for step in steps {
+    ask(edit rng, edit book, published, step) catch Refusal(_) {}
+    standing.push(book.fates.map(fate => fate is :standing))
+  }
+
+  standing
+}
+
+fn check_around(tangle: Tangle) {
+  var rng = random.new(1), fallen = 0
+  for _ in 0..400 {
+    published = with_more_shifts(edit rng, tangle.entries)
+    steps = with_more_deals(edit rng, published, tangle)
+    expected = outcomes(edit rng, published, steps)
+    for _ in 0..2 { expect outcomes(edit rng, published, steps) == expected }
+    fallen += play(published, steps).fallen
+  }
+
+  expect fallen > 100
+}
+
+test "around a swap that's too much for both of its doctors" {
+  check_around(Tangle {
+    entries: ["ann sun1-day sat2-night", "bob sun2-day", "cat", "dan sat1-night"],
+    deals: ["sat2-night cat", "sun1-day sun2-day", "sun1-day sat2-night", "sat1-night bob"],
+    begun: "sat1-night",
+  })
+}
