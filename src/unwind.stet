@@ -108,26 +108,21 @@ pub fn fates_without(record: Record, fates: [Fate], canceled: TradeId) -> List<F
   claim if succeeds { no_fall_is_needless(record, fates, result) }
   claim if fails Unrested(found) { rest_rules.was_reported(found.breach.rule) }
 
-  before = record.holdings(fates)
   var settled = copy fates
   undo(record, fates, edit settled, canceled, :canceled)
 
   var after = copy settled
   proof begun_shifts_stay(record, fates, after)
-  while earliest_clash(record.roster, record.now, before, record.holdings(after)) is some(clash) {
+  while next_fall(record, fates, after, clashes(record, fates, after)) is some((id, cause)) {
     invariant record.explains(after)
       and cancels_only(fates, after, canceled)
       and keeps_falls(settled, after)
       and falls_suit_clock(record, fates, after)
       and keeps_begun(record.roster, record.now, record.staffing(fates), record.staffing(after))
 
-    // The trade is blamed for a shift that hasn't begun, so it stands, and can still be undone.
-    prove stands(after, clash.trade) and record.can_undo(record.trades[clash.trade])
-    undo(record, settled, edit after, clash.trade, rest_lost(record, fates, after, clash))
+    undo(record, settled, edit after, id, cause)
     proof begun_shifts_stay(record, fates, after)
   }
-
-  prove doctors(record.holdings(after)) == record.staffing(after)
 
   while with_one_spared(record, fates, after) is some(spared) {
     // Putting trades back costs nobody their rest.
@@ -137,6 +132,19 @@ pub fn fates_without(record: Record, fates: [Fate], canceled: TradeId) -> List<F
   }
 
   after
+}
+
+// The earliest goes first because undoing it may cure later clashes, and spare their trades. A swap
+// may be too much for both of its doctors, and it's enough that one of them lost their rest.
+fn next_fall(record: Record, before: [Fate], after: [Fate], found: [Clash]) -> (TradeId, Cause)? {
+  earliest = try found.min_by(clash => clash.trade)
+  for clash in found {
+    if clash.trade == earliest.trade and rest_lost(record, before, after, clash) is some(cause) {
+      return (clash.trade, cause)
+    }
+  }
+
+  fail Unrested { doctor: earliest.doctor, breach: earliest.breach }
 }
 
 // A trade can fall over a shift that a later trade handed back, and that one then stand after all.
@@ -153,7 +161,6 @@ fn with_one_spared(record: Record, before: [Fate], after: [Fate]) -> List<Fate>?
 
   claim if succeeds and result is none { no_fall_is_needless(record, before, after) }
 
-  held = record.holdings(before)
   for id, fate in after {
     // Each fall for rest so far has been tried, and is needed.
     invariant every done in 0..id {
@@ -165,12 +172,9 @@ fn with_one_spared(record: Record, before: [Fate], after: [Fate]) -> List<Fate>?
     if before[id] is not :standing or fate is not :undone(:lost_rest(_, _), _) { continue }
 
     spared = put_back(record, before, after, id)
-    holdings = record.holdings(spared)
-    prove doctors(holdings) == record.staffing(spared)
     proof begun_shifts_stay(record, before, spared)
-
-    clash = earliest_clash(record.roster, record.now, held, holdings) catch Unrested(_) { continue }
-    if clash is none { return spared }
+    found = clashes(record, before, spared) catch Unrested(_) { continue }
+    if found.is_empty() { return spared }
   }
 
   none
@@ -283,17 +287,35 @@ spec fn can_take_back(
   any shift, holding in holdings { holding.by == trade and not is_begun(published, now, shift) }
 }
 
-// The earliest goes first because undoing it may cure later clashes, and spare their trades.
-fn earliest_clash(published: Roster, now: Moment?, before: [Holding], after: [Holding]) -> Clash? {
-  proved require before.size == after.size and after.size == published.shifts.size
-  proved require keeps_begun(published, now, doctors(before), doctors(after))
-  claim if succeeds and result is some(clash) { can_take_back(published, now, after, clash.trade) }
-  claim if succeeds and result is none { keeps_rest(published, doctors(before), doctors(after)) }
-  claim if fails Unrested(found) { rest_rules.was_reported(found.breach.rule) }
-  claim if succeeds and result is some(clash) { rest_rules.was_reported(clash.breach.rule) }
-  claim if fails Unrested(_) or (succeeds and result is not none) {
-    was_found_unrested(published, now, doctors(after))
+// The clash of each doctor who'd lack rest if the fates changed from `was` to `fates`.
+fn clashes(record: Record, was: [Fate], fates: [Fate]) -> List<Clash> {
+  proved require was.size == record.trades.size and fates.size == was.size
+  proved require keeps_begun(
+    record.roster,
+    record.now,
+    record.staffing(was),
+    record.staffing(fates),
+  )
+  claim if succeeds and result.is_empty() {
+    keeps_rest(record.roster, record.staffing(was), record.staffing(fates))
   }
+
+  claim if fails Unrested(found) { rest_rules.was_reported(found.breach.rule) }
+  claim if succeeds {
+    every clash in result {
+      rest_rules.was_reported(clash.breach.rule)
+        and stands(fates, clash.trade)
+        and record.can_undo(record.trades[clash.trade])
+    }
+  }
+
+  claim if fails Unrested(_) or (succeeds and not result.is_empty()) {
+    was_found_unrested(record.roster, record.now, record.staffing(fates))
+  }
+
+  published = record.roster
+  (before, after) = (record.holdings(was), record.holdings(fates))
+  prove doctors(before) == record.staffing(was) and doctors(after) == record.staffing(fates)
 
   // Losing a shift never costs rest, so only the doctors who get one back are checked.
   var returned = Map<DoctorId, List<ShiftId>>()
@@ -309,19 +331,21 @@ fn earliest_clash(published: Roster, now: Moment?, before: [Holding], after: [Ho
     }
   }
 
-  var clashes = List<Clash>()
+  var found = List<Clash>()
   for doctor, shifts in returned {
     // If there's no clash yet, each doctor so far can work the shifts that they get back.
     invariant every done, theirs in returned {
-      if clashes.is_empty() and not _rest.has(done) {
+      if found.is_empty() and not _rest.has(done) {
         every shift in theirs { was_found_workable(published, doctors(after), Int(shift)) }
       }
     }
 
-    if first_clash(published, now, after, doctor, shifts) is some(clash) { clashes.push(clash) }
+    if first_clash(published, record.now, after, doctor, shifts) is some(clash) {
+      found.push(clash)
+    }
   }
 
-  clashes.min_by(clash => clash.trade)
+  found
 }
 
 // Takes a doctor's shifts in the order they got them, and finds the first that's one too many.
@@ -391,14 +415,13 @@ fn blamed_for(published: Roster, now: Moment?, holdings: [Holding], shift: Shift
 
 // Hands back the shifts that the trade relied on being rid of, one at a time, and blames the one
 // that first breaks a rule. Others may be part of the same breach and yet make no difference to it.
-fn rest_lost(record: Record, before: [Fate], after: [Fate], clash: Clash) -> Cause {
-  claim if succeeds {
-    result is :lost_rest(reliance, rule)
-      and record.is_deserved(record.trades[clash.trade], :undone(result, none), after)
+// It's none if the trade didn't rely on an undone one for this rest.
+fn rest_lost(record: Record, before: [Fate], after: [Fate], clash: Clash) -> Cause? {
+  claim if succeeds and result is some(cause) {
+    cause is :lost_rest(reliance, rule)
+      and record.is_deserved(record.trades[clash.trade], :undone(cause, none), after)
       and was_found_to_break(record.roster, reliance.freed, rule)
   }
-
-  claim if fails Unrested(found) { found.breach == clash.breach }
 
   lost = record.trades[clash.trade].for_rest.filter(reliance => {
     reliance.doctor == clash.doctor
@@ -418,5 +441,5 @@ fn rest_lost(record: Record, before: [Fate], after: [Fate], clash: Clash) -> Cau
     }
   }
 
-  fail Unrested { doctor: clash.doctor, breach: clash.breach }
+  none
 }
