@@ -951,3 +951,63 @@ test "a swap that's too much for both doctors falls if either relied on an undon
 
   expect_result(roster, asked, CommandResult { exit_code: 1, stdout: "{printed}\n" })
 }
+
+test "a cancellation isn't refused over a breach that it wouldn't bring back" with scenarios {
+  roster = """
+    doctor ann F2
+    doctor bob F2
+    doctor cat F2
+    doctor dan F2
+    shift sat9 F2 2027-01-09T08:00 2027-01-09T20:00 ann
+    shift sun10 F2 2027-01-10T08:00 2027-01-10T20:00 bob
+    shift sun17 F2 2027-01-17T08:00 2027-01-17T20:00 bob
+    shift sat23 F2 2027-01-23T08:00 2027-01-23T20:00 cat
+    shift sat30 F2 2027-01-30T08:00 2027-01-30T20:00 cat
+    shift night30 F2 2027-01-30T20:00 2027-01-31T08:00 cat
+    """
+
+  asked = """
+    swap T1 ann sat9 bob sun17
+    favor T2 cat sat23 bob
+    swap T3 cat sat30 bob sun10
+    cancel T1
+    """
+
+  printed = """
+    line 1: swap T1 ann sat9 bob sun17
+      both: accepted
+
+    line 2: favor T2 cat sat23 bob
+      both: accepted
+      relies on T1 for bob to rest during sun17
+
+    line 3: swap T3 cat sat30 bob sun10
+      both: accepted
+      relies on T1 for bob to rest during sun17
+
+    line 4: cancel T1
+      both: accepted
+      new also undoes T2, which relied on T1 for bob to rest during sun17 (at most two weekends running)
+      tell ann: T1 is off; now works sat9; no longer works sun17
+      tell bob: T1 is off; T2 is off; now works sun17; no longer works sat9; no longer works sat23; is even with cat
+      tell cat: T2 is off; now works sat23; is even with bob
+      sat23 now differs: old has bob, new has cat
+
+    The rosters end differently.
+
+    Shifts that differ:
+      sat23: old has bob, new has cat
+
+    Favors that differ:
+      old says cat owes bob 1 favor, new says bob is even with cat
+
+    Rest rules broken in the old roster:
+      bob works sun17, sat23, sat30 (at most two weekends running)
+
+    To change from the old roster to the new:
+      tell bob: no longer works sat23; is even with cat
+      tell cat: now works sat23; is even with bob
+    """
+
+  expect_result(roster, asked, CommandResult { exit_code: 1, stdout: "{printed}\n" })
+}
