@@ -316,31 +316,61 @@ fn Model.one_too_many(self, trades: [Int], doctor: Int) -> TooMuch? {
   panic("this doctor lacks rest")
 }
 
-// A cancellation should be refused, as it and its consequences would leave these breaches.
-data WouldLeave { breaches: Set<(Int, Text, Int)> }
+// Where a cancellation leads by the order that NOTES.md gives, before any trade is put back.
+data Consequences {
+  left: List<Int>,                  // The trades that stand.
+  for_rest: List<Int>,              // Those that fell for rest.
+  took_back: Bool,                  // Whether a fall was taken back on the way.
+  unrested: Set<(Int, Text, Int)>,  // The breaches of each doctor whom it leaves short.
+}
 
-// The trades that a cancellation should leave standing, by the order that NOTES.md gives, and
-// whether a fall was taken back on the way.
-fn Model.after_canceling(self, id: Int) -> (List<Int>, Bool) {
+fn Model.after_canceling(self, id: Int) -> Consequences {
   tolerated = breaches(@published, @holders())
   var for_rest = List<Int>(), took_back = false
   loop {
     left = @without(for_rest + [id])
-    found = breaches(@published, @holders_with(left), @now)
-    var too_much = List<TooMuch>()
-    for (doctor, _, _) in found.difference(tolerated) {
-      too_much.push(@one_too_many(left, doctor) else fail WouldLeave { breaches: found })
-    }
+    var unrested = breaches(@published, @holders_with(left), @now)
+    short = Set.of(unrested.difference(tolerated).map(found => found.0))
+    unrested.retain(found => short.has(found.0))
 
-    earliest = too_much.map(each => each.trade).min() else return (left, took_back)
-    if not too_much.any(each => each.trade == earliest and each.relied) {
-      expect @now is not none
-      fail WouldLeave { breaches: found }
-    }
+    too_much = short.filter_map(doctor => @one_too_many(left, doctor))
+    expect too_much.all(each => each.relied) or @now is not none
+    earliest = too_much.filter(each => each.relied).map(each => each.trade).min()
+      else return Consequences { left, for_rest, took_back, unrested }
 
     if for_rest.any(other => other > earliest) { took_back = true }
     for_rest = for_rest.filter(other => other < earliest) + [earliest]
   }
+}
+
+// Whether a trade that's not among those `left` would still have cause to fall if `trades` stood.
+// Either it relied on none that came back, or it would be part of a breach with a shift that it
+// relied on an undone one to be free of.
+fn Model.falls_anyway(self, id: Int, left: [Int], trades: [Int], with_it: [Int]) -> Bool {
+  shifts = List.filled_by(@published.shifts.size, shift => shift)
+  gains_nothing = @made[id].handovers.all(taken => shifts.all(freed => {
+    @relied_on_undone(id, left, taken.to, freed) == @relied_on_undone(id, trades, taken.to, freed)
+  }))
+
+  gains_nothing or @made[id].handovers.any(taken => {
+    if taken.is_final or @last_move(with_it, taken.shift).map(last => last.0) != id { return false }
+    broken_rules(@published, worked_by(taken.to, @holders_with(with_it))).any(broken => {
+      broken.shifts.has(taken.shift)
+        and broken.shifts.any(freed => @relied_on_undone(id, trades, taken.to, freed))
+    })
+  })
+}
+
+// Whether one of the trades that fall for rest when this one is canceled could be put back.
+fn Model.could_spare(self, id: Int, for_rest: [Int]) -> Bool {
+  left = @without(for_rest + [id])
+  for_rest.any(back => {
+    down = for_rest.filter(other => other != back)
+    trades = @without(down + [id])
+    @works(trades, @standing) and down.all(other => {
+      @falls_anyway(other, left, trades, @without(down.filter(each => each != other) + [id]))
+    })
+  })
 }
 
 pub type Step =
@@ -430,15 +460,6 @@ fn Model.with_back(self, book: Ledger, undone: [Int], first: Int) -> List<Int> {
   trades.sorted()
 }
 
-fn expect_refusal(edit book: Ledger, id: Int, would: WouldLeave) {
-  _ = book.cancel("T{id}") catch :unexplained_breach(doctor, rule) {
-    expect would.breaches.any(found => found.0 == Int(doctor) and found.1 == rule)
-    return
-  }
-
-  panic("this cancellation should have been refused")
-}
-
 fn cancel(edit book: Ledger, edit model: Model, id: Int, edit tally: Tally) {
   if model.confirmed.has(id) {
     expect book.cancel("T{id}") fails :is_confirmed(_)
@@ -450,17 +471,26 @@ fn cancel(edit book: Ledger, edit model: Model, id: Int, edit tally: Tally) {
     return
   }
 
-  (left, took_back) = model.after_canceling(id) catch would {
-    expect_refusal(edit book, id, would)
-    tally.refused += 1
-    return
-  }
+  Consequences { left, for_rest, took_back, unrested } = model.after_canceling(id)
 
   // Where a fall was taken back, the model can't tell which of these would be put back.
   at_risk = model.confirmed.filter(other => not left.has(other)).sorted().map(other => "T{other}")
-  fallen = book.cancel("T{id}") catch :undoes_confirmed(name) {
-    expect if took_back { at_risk.has(name) } else { at_risk.first() == name }
-    tally.blocked += 1
+  fallen = book.cancel("T{id}") catch Refusal(refusal) {
+    match refusal {
+      :unexplained_breach(doctor, rule) => {
+        // The doctor who's named is short in the end, and no trade could be put back to mend that.
+        expect unrested.any(found => found.0 == Int(doctor) and found.1 == rule)
+        expect not model.could_spare(id, for_rest)
+        tally.refused += 1
+      }
+      :undoes_confirmed(name) => {
+        expect unrested.is_empty() or took_back
+        expect if took_back { at_risk.has(name) } else { at_risk.first() == name }
+        tally.blocked += 1
+      }
+      else => panic("that's no reason to refuse this cancellation")
+    }
+
     return
   }
 
@@ -471,6 +501,7 @@ fn cancel(edit book: Ledger, edit model: Model, id: Int, edit tally: Tally) {
   model.standing.retain(other => not undone.has(other))
 
   // Only a fall that was taken back can have brought down a trade that may then be put back.
+  expect unrested.is_empty() or model.standing != left
   if model.standing != left {
     expect took_back and left.all(other => model.standing.has(other))
     tally.spared += 1

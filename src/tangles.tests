@@ -121,3 +121,36 @@ test "around a swap that's too much for both of its doctors" {
     begun: "sat1-night",
   })
 }
+
+test "around a fall that brings a published breach back, until it's taken back" {
+  check_around(Tangle {
+    entries: ["ann sat1-day", "bob sun1-day sun2-day", "cat sat3-day sat4-day sat4-night", "dan"],
+    deals: ["sat1-day sun2-day", "sat3-day bob", "sat4-day sun1-day"],
+  })
+}
+
+test "around a fall that brings a published breach back, until its trade is put back" {
+  check_around(Tangle {
+    entries: [
+      "ann sat1-day sat2-night",
+      "bob sun2-day sat3-day",
+      "cat sun3-day sat4-day sun5-day",
+      "dan",
+    ],
+    deals: [
+      "sat1-day sat3-day",
+      "sun3-day ann",
+      "sat4-day bob",
+      "sat2-night sun2-day",
+      "sun2-day dan",
+    ],
+  })
+}
+
+test "around such a fall once a shift has begun" {
+  check_around(Tangle {
+    entries: ["ann sat1-day", "bob sun2-day sat3-day", "cat sun4-day", "dan sat5-day sat5-night"],
+    deals: ["sat1-day sat3-day", "sun4-day sat1-day", "sun2-day sat5-day"],
+    begun: "sat1-day",
+  })
+}
