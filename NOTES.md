@@ -18,6 +18,7 @@ None.
 12. Requests with no `confirm` line get exactly the report that they got before trades could be confirmed, with the same exception.
 13. No trade or cancellation gives me a shift that lies in any 168 hours in which I'd work more than 72.
 14. Which requests go through, and which trades fall, never depends on the order of the roster's lines, or on which way round a swap is written.
+15. If my cancellation is refused because a doctor would lack rest, that doctor really would, once all of its consequences are worked out.
 
 ## Other rules
 - The rest rules are the older roster's three: 11 hours between shifts, at most 72 hours in any 168, and at most two weekends running.
@@ -33,7 +34,7 @@ None.
 - A trade that lost rest that it relied on falls, even if a begun shift would be too much for it anyway. Say Ann's Sunday comes back, and clashes both with a night that an undone trade had freed her from, and with another that she took later and has begun. The trade that gave her Sunday falls, and the reason names the freed night, though that made no difference.
 - The fewest possible trades aren't always undone. None falls for rest that could simply be put back, but no search is made for a different trade to undo in its place, so three may fall where undoing just the second would have done.
 - Favors are kept as a balance between two doctors, so one that's returned is settled. Returning a favor doesn't rely on it: if the first is canceled, the second stands and is owed the other way.
-- If a cancellation leaves a doctor short of rest, their shifts are taken in the order they got them, and the trade that first made it too much is undone. Those that they were rostered for, and those that have begun, count as theirs all along. If those are too much by themselves, or that trade didn't rely on an undone one to be free of a shift in the breach, the cancellation is refused. If several doctors are short, the earliest such trade goes first. A swap that's too much for both of its doctors falls if either of them relied on an undone trade for that rest. At the end, a trade that fell for rest is put back, with those that fell because of it, if everyone is then rested.
+- If a cancellation leaves a doctor short of rest, their shifts are taken in the order they got them, and the trade that first made it too much is undone. Those that they were rostered for, and those that have begun, count as theirs all along. If those are too much by themselves, or that trade didn't rely on an undone one to be free of a shift in the breach, nothing falls for that doctor. If several doctors are short, the earliest such trade goes first. A swap that's too much for both of its doctors falls if either of them relied on an undone trade for that rest. At the end, a trade that fell for rest is put back, with those that fell because of it, if that brings about no breach. Only then is the cancellation refused, if someone is still short.
 - A trade is shown as relying for rest on each trade that freed its doctor from a shift that could be part of a breach, even if several of those would have to fall to cause one, or those shifts could never all come back together.
 - When a trade falls for rest, the reason names one shift that has come back. If several have, they're taken one at a time, starting with those from earlier cancellations, and it's the one that first breaks a rule. The doctor may since have traded that shift away, if the trade can't stand even so.
 - Canceling a trade that was refused, or is already undone, is refused, and the replay goes on.

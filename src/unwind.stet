@@ -86,8 +86,8 @@ pub spec fn no_fall_is_needless(record: Record, before: [Fate], after: [Fate]) -
 // Returns every trade's fate once `canceled` and all that has to go with it are undone.
 //
 // A trade that relied on a fallen one for rest only falls if a rule is now really broken. Undoing
-// it gives shifts back in turn, so this goes round until nobody lacks rest. It fails with Unrested
-// if the record doesn't account for a breach, since no trade may then be undone to mend it.
+// it gives shifts back in turn, so this goes round until no more can fall. A breach that the record
+// doesn't account for may yet go away, so it only fails with Unrested if one is left at the end.
 pub fn fates_without(record: Record, fates: [Fate], canceled: TradeId) -> List<Fate> {
   proved require record.explains(fates) and stands(fates, canceled)
   proved require record.keeps_only_begun(fates) and record.can_undo(record.trades[canceled])
@@ -111,70 +111,122 @@ pub fn fates_without(record: Record, fates: [Fate], canceled: TradeId) -> List<F
   var settled = copy fates
   undo(record, fates, edit settled, canceled, :canceled)
 
-  var after = copy settled
-  proof begun_shifts_stay(record, fates, after)
-  while next_fall(record, fates, after, clashes(record, fates, after)) is some((id, cause)) {
-    invariant record.explains(after)
-      and cancels_only(fates, after, canceled)
-      and keeps_falls(settled, after)
-      and falls_suit_clock(record, fates, after)
-      and keeps_begun(record.roster, record.now, record.staffing(fates), record.staffing(after))
+  var after = Attempt.of(record, fates, settled), unexplained = List<(DoctorId, Text)>()
+  while next_fall(record, fates, after, edit unexplained) is some((id, cause)) {
+    invariant after.is_checked(record, fates) and cancels_only(fates, after.fates, canceled)
+    invariant keeps_falls(settled, after.fates)
 
-    undo(record, settled, edit after, id, cause)
-    proof begun_shifts_stay(record, fates, after)
+    var next = copy after.fates
+    undo(record, settled, edit next, id, cause)
+    after = Attempt.of(record, fates, next)
   }
 
   while with_one_spared(record, fates, after) is some(spared) {
-    // Putting trades back costs nobody their rest.
-    invariant keeps_rest(record.roster, record.staffing(fates), record.staffing(after))
+    invariant after.is_checked(record, fates) and cancels_only(fates, after.fates, canceled)
 
     after = spared
   }
 
-  after
+  if first_unrested(after.clashes, unexplained) is some(unrested) { fail unrested }
+  after.fates
 }
 
-// The earliest goes first because undoing it may cure later clashes, and spare their trades. A swap
-// may be too much for both of its doctors, and it's enough that one of them lost their rest.
-fn next_fall(record: Record, before: [Fate], after: [Fate], found: [Clash]) -> (TradeId, Cause)? {
-  earliest = try found.min_by(clash => clash.trade)
-  for clash in found {
-    if clash.trade == earliest.trade and rest_lost(record, before, after, clash) is some(cause) {
-      return (clash.trade, cause)
+// One way for a cancellation to end, and the clash of each doctor whom that leaves short of rest.
+data Attempt { fates: List<Fate>, clashes: List<Clash> }
+
+// These fates only add falls to those `before`, each for a reason that's in the record.
+spec fn is_sound(record: Record, before: [Fate], fates: [Fate]) -> Bool {
+  record.explains(fates)
+    and keeps_falls(before, fates)
+    and falls_suit_clock(record, before, fates)
+    and rules_were_broken(record.roster, before, fates)
+}
+
+spec fn Attempt.is_checked(self, record: Record, before: [Fate]) -> Bool {
+  is_sound(record, before, @fates) and are_clashes_of(record, before, @fates, @clashes)
+}
+
+fn Attempt.of(record: Record, before: [Fate], fates: [Fate]) -> Attempt {
+  proved require keeps_falls(before, fates) and falls_suit_clock(record, before, fates)
+  claim if succeeds {
+    result.fates == fates and are_clashes_of(record, before, fates, result.clashes)
+  }
+
+  proof begun_shifts_stay(record, before, fates)
+  Attempt { fates, clashes: clashes(record, before, fates) }
+}
+
+fn Attempt.breaches(self) -> List<Unrested> {
+  @clashes.flat_map(clash => clash.breaches.map(breach => Unrested {
+    doctor: clash.doctor,
+    breach,
+  }))
+}
+
+fn Attempt.breaches_added_to(self, other: Attempt) -> List<Unrested> {
+  known = Set.of(other.breaches())
+  @breaches().filter(found => not known.has(found))
+}
+
+// Finds the earliest trade that's too much for a doctor who relied on an undone one for that rest.
+// It goes first because undoing it may cure later clashes, and spare their trades. The doctor and
+// rule of each clash that's passed over are added to `unexplained`.
+fn next_fall(
+  record: Record,
+  before: [Fate],
+  after: Attempt,
+  edit unexplained: List<(DoctorId, Text)>,
+) -> (TradeId, Cause)? {
+  for clash in after.clashes.sorted_by(clash => clash.trade else -1) {
+    if clash.trade is some(id)
+        and rest_lost(record, before, after.fates, id, clash.doctor, clash.shifts) is some(cause) {
+      return (id, cause)
+    }
+
+    unexplained.push_unique((clash.doctor, clash.breach.rule))
+  }
+
+  none
+}
+
+// Of the breaches that are left, the one that was first found to be in the way.
+fn first_unrested(left: [Clash], unexplained: [(DoctorId, Text)]) -> Unrested? {
+  for (doctor, rule) in unexplained {
+    clash = left.first_where(each => each.doctor == doctor) else continue
+    for breach in [clash.breach] + clash.breaches {
+      if breach.rule == rule { return Unrested { doctor, breach } }
     }
   }
 
-  fail Unrested { doctor: earliest.doctor, breach: earliest.breach }
+  left.first().map(clash => Unrested { doctor: clash.doctor, breach: clash.breach })
 }
 
 // A trade can fall over a shift that a later trade handed back, and that one then stand after all.
 // So this puts back the earliest that has fallen for rest and now costs nobody theirs.
-fn with_one_spared(record: Record, before: [Fate], after: [Fate]) -> List<Fate>? {
-  proved require record.explains(before) and record.explains(after) and keeps_falls(before, after)
-  proved require falls_suit_clock(record, before, after)
+fn with_one_spared(record: Record, before: [Fate], after: Attempt) -> Attempt? {
+  proved require record.explains(before) and record.explains(after.fates)
+  proved require keeps_falls(before, after.fates) and falls_suit_clock(record, before, after.fates)
   claim if succeeds and result is some(spared) {
-    record.explains(spared)
-      and falls_suit_clock(record, before, spared)
-      and only_spares(before, after, spared)
-      and keeps_rest(record.roster, record.staffing(before), record.staffing(spared))
+    record.explains(spared.fates)
+      and falls_suit_clock(record, before, spared.fates)
+      and only_spares(before, after.fates, spared.fates)
+      and are_clashes_of(record, before, spared.fates, spared.clashes)
   }
 
-  claim if succeeds and result is none { no_fall_is_needless(record, before, after) }
+  claim if succeeds and result is none { no_fall_is_needless(record, before, after.fates) }
 
-  for id, fate in after {
+  for id, fate in after.fates {
     // Each fall for rest so far has been tried, and is needed.
     invariant every done in 0..id {
-      if stands(before, done) and after[done] is :undone(:lost_rest(_, _), _) {
-        had_to_fall(record, after, done)
+      if stands(before, done) and after.fates[done] is :undone(:lost_rest(_, _), _) {
+        had_to_fall(record, after.fates, done)
       }
     }
 
     if before[id] is not :standing or fate is not :undone(:lost_rest(_, _), _) { continue }
 
-    spared = put_back(record, before, after, id)
-    proof begun_shifts_stay(record, before, spared)
-    found = clashes(record, before, spared) catch Unrested(_) { continue }
-    if found.is_empty() { return spared }
+    spared = Attempt.of(record, before, put_back(record, before, after.fates, id))
+    if spared.breaches_added_to(after).is_empty() { return spared }
   }
 
   none
@@ -272,8 +324,14 @@ fn fall(record: Record, trade: Trade, take cause: Cause) -> Fate {
   :undone(cause, kept: trade.moves.first_where(move => record.has_begun(move.shift))?.shift)
 }
 
-// A doctor lacks rest with these shifts: the one that this trade gave them, and some earlier ones.
-data Clash { trade: TradeId, doctor: DoctorId, shifts: List<ShiftId>, breach: Breach }
+// A doctor lacks rest. `breaches` has each breach that includes a shift that they'd get back.
+data Clash {
+  doctor: DoctorId,
+  breaches: List<Breach>,
+  trade: TradeId?,        // The one that first made it too much, if any is to blame.
+  shifts: List<ShiftId>,  // The shift that it gave them, and some earlier ones.
+  breach: Breach,         // The first breach in those.
+}
 
 spec fn doctors(holdings: [Holding]) -> [DoctorId] { holdings.map(holding => holding.doctor) }
 
@@ -287,7 +345,24 @@ spec fn can_take_back(
   any shift, holding in holdings { holding.by == trade and not is_begun(published, now, shift) }
 }
 
-// The clash of each doctor who'd lack rest if the fates changed from `was` to `fates`.
+// If there are no clashes, the checker found that nobody would lack rest with these fates in place
+// of those `before`. Otherwise it found that each of their doctors would.
+spec fn are_clashes_of(record: Record, before: [Fate], fates: [Fate], found: [Clash]) -> Bool {
+  (not found.is_empty()
+      or keeps_rest(record.roster, record.staffing(before), record.staffing(fates)))
+    and every clash in found {
+      was_found_unrested(record.roster, record.now, record.staffing(fates))
+        and clash.was_reported()
+        and (clash.trade is not some(id)
+          or (stands(fates, id) and record.can_undo(record.trades[id])))
+    }
+}
+
+spec fn Clash.was_reported(self) -> Bool {
+  rest_rules.was_reported(@breach.rule)
+    and every breach in @breaches { rest_rules.was_reported(breach.rule) }
+}
+
 fn clashes(record: Record, was: [Fate], fates: [Fate]) -> List<Clash> {
   proved require was.size == record.trades.size and fates.size == was.size
   proved require keeps_begun(
@@ -296,22 +371,7 @@ fn clashes(record: Record, was: [Fate], fates: [Fate]) -> List<Clash> {
     record.staffing(was),
     record.staffing(fates),
   )
-  claim if succeeds and result.is_empty() {
-    keeps_rest(record.roster, record.staffing(was), record.staffing(fates))
-  }
-
-  claim if fails Unrested(found) { rest_rules.was_reported(found.breach.rule) }
-  claim if succeeds {
-    every clash in result {
-      rest_rules.was_reported(clash.breach.rule)
-        and stands(fates, clash.trade)
-        and record.can_undo(record.trades[clash.trade])
-    }
-  }
-
-  claim if fails Unrested(_) or (succeeds and not result.is_empty()) {
-    was_found_unrested(record.roster, record.now, record.staffing(fates))
-  }
+  claim if succeeds { are_clashes_of(record, was, fates, result) }
 
   published = record.roster
   (before, after) = (record.holdings(was), record.holdings(fates))
@@ -364,19 +424,14 @@ fn first_clash(
   }
 
   claim if succeeds and result is some(clash) {
-    can_take_back(published, now, holdings, clash.trade)
+    was_found_unrested(published, now, doctors(holdings))
+      and clash.was_reported()
+      and (clash.trade is not some(id) or can_take_back(published, now, holdings, id))
   }
 
   claim if succeeds and result is none {
     every shift in returned { was_found_workable(published, doctors(holdings), Int(shift)) }
   }
-
-  claim if fails Unrested(_) or (succeeds and result is not none) {
-    was_found_unrested(published, now, doctors(holdings))
-  }
-
-  claim if fails Unrested(found) { rest_rules.was_reported(found.breach.rule) }
-  claim if succeeds and result is some(clash) { rest_rules.was_reported(clash.breach.rule) }
 
   shifts = roster.shifts_of(doctor, record.holders(holdings))
 
@@ -391,7 +446,7 @@ fn first_clash(
   // If those that they've had all along are too much, no trade is to blame.
   all_along = involved.filter(shift => blamed_for(published, now, holdings, shift) is none)
   if rest_rules.mendable(published, now, all_along).first() is some(breach) {
-    fail Unrested { doctor, breach }
+    return Clash { doctor, breaches, trade: none, shifts: all_along, breach }
   }
 
   for trade in involved.filter_map(shift => blamed_for(published, now, holdings, shift)).sorted() {
@@ -400,11 +455,11 @@ fn first_clash(
     })
 
     if rest_rules.mendable(published, now, held_by_then).first() is some(breach) {
-      return Clash { trade, doctor, shifts: held_by_then, breach }
+      return Clash { doctor, breaches, trade, shifts: held_by_then, breach }
     }
   }
 
-  fail Unrested { doctor, breach: breaches[0] }
+  Clash { doctor, breaches, trade: none, shifts: involved, breach: breaches[0] }
 }
 
 // The trade whose fall would take a shift from its doctor. There's none if they were rostered for
@@ -416,20 +471,27 @@ fn blamed_for(published: Roster, now: Moment?, holdings: [Holding], shift: Shift
 // Hands back the shifts that the trade relied on being rid of, one at a time, and blames the one
 // that first breaks a rule. Others may be part of the same breach and yet make no difference to it.
 // It's none if the trade didn't rely on an undone one for this rest.
-fn rest_lost(record: Record, before: [Fate], after: [Fate], clash: Clash) -> Cause? {
+fn rest_lost(
+  record: Record,
+  before: [Fate],
+  after: [Fate],
+  id: TradeId,
+  doctor: DoctorId,
+  held: [ShiftId],
+) -> Cause? {
   claim if succeeds and result is some(cause) {
     cause is :lost_rest(reliance, rule)
-      and record.is_deserved(record.trades[clash.trade], :undone(cause, none), after)
+      and record.is_deserved(record.trades[id], :undone(cause, none), after)
       and was_found_to_break(record.roster, reliance.freed, rule)
   }
 
-  lost = record.trades[clash.trade].for_rest.filter(reliance => {
-    reliance.doctor == clash.doctor
+  lost = record.trades[id].for_rest.filter(reliance => {
+    reliance.doctor == doctor
       and not after[reliance.on].upholds(reliance.freed)
-      and clash.shifts.has(reliance.freed)
+      and held.has(reliance.freed)
   })
 
-  var shifts = clash.shifts.filter(shift => not lost.any(reliance => reliance.freed == shift))
+  var shifts = held.filter(shift => not lost.any(reliance => reliance.freed == shift))
 
   // Those that fell in an earlier cancellation came back first.
   for reliance in lost.sorted_by(each => before[each.on] is :standing) {
