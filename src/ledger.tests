@@ -590,3 +590,18 @@ test "no other trade falls for rest in a confirmed one's place" {
   expect ledger.cancel("T1") fails :undoes_confirmed("T3")
   expect ledger.unwound("T2") == ["T2"] and ledger.unwound("T1") == ["T1"]
 }
+
+test "no search is made for a different trade to undo, though just T3 would do" {
+  var ledger = traded(
+    ["ann sun1-day sat2-night", "bob", "cat sat2-day", "dan sat3-day"],
+    [
+      "favor T1 ann sat2-night bob",
+      "swap T2 cat sat2-day ann sun1-day",
+      "favor T3 cat sun1-day ann",
+      "swap T4 ann sat2-day dan sat3-day",
+    ],
+  )
+
+  expect ledger.unwound("T1")
+    == ["T1", "T2 on T1 for rest", "T3 on T2 for sun1-day", "T4 on T2 for sat2-day"]
+}

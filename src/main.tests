@@ -1011,3 +1011,58 @@ test "a cancellation isn't refused over a breach that it wouldn't bring back" wi
 
   expect_result(roster, asked, CommandResult { exit_code: 1, stdout: "{printed}\n" })
 }
+
+test "two trades don't fall only because of each other" with scenarios {
+  roster = """
+    doctor ann F2
+    doctor bob F2
+    doctor cat F2
+    doctor dan F2
+    shift sat9 F2 2027-01-09T08:00 2027-01-09T20:00 ann
+    shift night16 F2 2027-01-16T20:00 2027-01-17T08:00 ann
+    shift sun17 F2 2027-01-17T08:00 2027-01-17T20:00 bob
+    shift sat23 F2 2027-01-23T08:00 2027-01-23T20:00 bob
+    shift sun24 F2 2027-01-24T08:00 2027-01-24T20:00 cat
+    shift sat30 F2 2027-01-30T08:00 2027-01-30T20:00 cat
+    shift feb6 F2 2027-02-06T08:00 2027-02-06T20:00 ann
+    shift june F2 2027-06-05T08:00 2027-06-05T20:00 cat
+    shift july F2 2027-07-03T08:00 2027-07-03T20:00 cat
+    """
+
+  summer = each("cat july bob june", "bob june cat july")
+  confirmation = each("", "confirm T2")
+  asked = """
+    favor J1 cat june bob
+    swap T1 ann sat9 bob sat23
+    swap T2 cat sun24 ann feb6
+    favor T3 cat sat30 bob
+    swap T4 ann night16 bob sun17
+    swap J2 {summer}
+    favor T5 ann sun17 cat
+    {confirmation}
+    cancel T1
+    """
+
+  printed = """
+    The rosters end differently.
+
+    Shifts that differ:
+      sat30: old has bob, new has cat
+
+    Favors that differ:
+      old says cat owes bob 2 favors, new says cat owes bob 1 favor
+
+    Rest rules broken in the old roster:
+      bob works night16, sat23, sat30 (at most two weekends running)
+
+    To change from the old roster to the new:
+      tell bob: no longer works sat30; is owed 1 favor by cat
+      tell cat: now works sat30; owes bob 1 favor
+    """
+
+  files = [("roster", roster.bytes), ("requests", asked.bytes)]
+  scenarios.run(main, autostart: false, files: files, () => {
+    expect run_command("--summary roster requests")
+      == CommandResult { exit_code: 1, stdout: "{printed}\n" }
+  })
+}
