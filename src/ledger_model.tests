@@ -361,11 +361,13 @@ fn Model.falls_anyway(self, id: Int, left: [Int], trades: [Int], with_it: [Int])
   })
 }
 
-// Whether one of the trades that fall for rest when this one is canceled could be put back.
+// Whether any group of the trades that fall for rest when this one is canceled could be put back.
 fn Model.could_spare(self, id: Int, for_rest: [Int]) -> Bool {
   left = @without(for_rest + [id])
-  for_rest.any(back => {
-    down = for_rest.filter(other => other != back)
+  var groups: List<List<Int>> = [[]]
+  for other in for_rest { groups += groups.map(group => group + [other]) }
+  groups[1..].any(back => {
+    down = for_rest.filter(other => not back.has(other))
     trades = @without(down + [id])
     @works(trades, @standing) and down.all(other => {
       @falls_anyway(other, left, trades, @without(down.filter(each => each != other) + [id]))
@@ -497,6 +499,8 @@ fn cancel(edit book: Ledger, edit model: Model, id: Int, edit tally: Tally) {
   undone = fallen.map(other => Int(other))
   expect undone.has(id) and model.standing.has(id)
   expect undone.all(other => model.standing.has(other))
+  lost_rest = undone.filter(other => book.fates[other] is :undone(:lost_rest(_, _), _))
+  expect not model.could_spare(id, lost_rest)
   lately = copy model.standing
   model.standing.retain(other => not undone.has(other))
 

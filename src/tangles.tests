@@ -154,3 +154,47 @@ test "around such a fall once a shift has begun" {
     begun: "sat1-day",
   })
 }
+
+test "around two trades that each need the other" {
+  check_around(Tangle {
+    entries: [
+      "ann sat1-day sat2-night sat5-day",
+      "bob sun2-day sat3-day",
+      "cat sun3-day sat4-day",
+      "dan",
+    ],
+    deals: [
+      "sat1-day sat3-day",
+      "sun3-day sat5-day",
+      "sat4-day bob",
+      "sat2-night sun2-day",
+      "sun2-day cat",
+    ],
+  })
+}
+
+test "around two that need each other, though neither relied on the other" {
+  check_around(Tangle {
+    entries: [
+      "ann sun1-day sun5-day",
+      "bob sun2-day sat3-day",
+      "cat sun3-day sat4-day",
+      "dan sat1-day sat2-night",
+    ],
+    deals: [
+      "sat1-day sat3-day",
+      "sun1-day bob",
+      "sat4-day bob",
+      "sun5-day cat",
+      "sun5-day sun1-day",
+      "sat2-night sun2-day",
+    ],
+  })
+}
+
+test "around a trade that would fall anyway, whichever trade its reason names" {
+  check_around(Tangle {
+    entries: ["ann sat1-day sun3-day sun5-day", "bob", "cat sun2-day", "dan sat4-day"],
+    deals: ["sun3-day bob", "sat4-day sat1-day", "sun2-day ann", "sat4-day sat1-day"],
+  })
+}
