@@ -1,7 +1,7 @@
 # Notes
 
 ## Open questions about the spec
-None.
+- **Does a trade count as brought down "only" by another's fall, if it passed on that one's shift but is too much for its own doctor anyway?** Here it doesn't, so the earlier trade is put back without it. Say T2 fell for rest, and T3 and T4 went with it for their shifts. If T4 had also lost the rest that it relied on, and T2 and T3 can stand, then just T4 falls. The alternative is to leave all three undone.
 
 ## Rules that must always hold
 1. Every shift has exactly one doctor, of the grade that it requires.
@@ -34,7 +34,9 @@ None.
 - A trade that lost rest that it relied on falls, even if a begun shift would be too much for it anyway. Say Ann's Sunday comes back, and clashes both with a night that an undone trade had freed her from, and with another that she took later and has begun. The trade that gave her Sunday falls, and the reason names the freed night, though that made no difference.
 - The fewest possible trades aren't always undone. None falls for rest that could simply be put back, but no search is made for a different trade to undo in its place, so three may fall where undoing just the second would have done.
 - Favors are kept as a balance between two doctors, so one that's returned is settled. Returning a favor doesn't rely on it: if the first is canceled, the second stands and is owed the other way.
-- If a cancellation leaves a doctor short of rest, their shifts are taken in the order they got them, and the trade that first made it too much is undone. Those that they were rostered for, and those that have begun, count as theirs all along. If those are too much by themselves, or that trade didn't rely on an undone one to be free of a shift in the breach, nothing falls for that doctor. If several doctors are short, the earliest such trade goes first. A swap that's too much for both of its doctors falls if either of them relied on an undone trade for that rest. At the end, a trade that fell for rest is put back, with those that fell because of it, if that brings about no breach. Only then is the cancellation refused, if someone is still short.
+- If a cancellation leaves a doctor short of rest, their shifts are taken in the order they got them, and the trade that first made it too much is undone. Those that they were rostered for, and those that have begun, count as theirs all along. If those are too much by themselves, or that trade didn't rely on an undone one to be free of a shift in the breach, nothing falls for that doctor. If several doctors are short, the earliest such trade goes first. A swap that's too much for both of its doctors falls if either of them relied on an undone trade for that rest.
+- At the end, a trade that fell for rest is put back, with each that only its fall brought down, if that brings about no breach. Trades that each need the other are put back together. One that would fall anyway stays undone, and its reason then names another trade.
+- Only after that is a cancellation refused for rest. If several doctors are still short, it names the one who was first found to be, which can depend on the order of the roster's lines. So can the wording of a fall's reason.
 - A trade is shown as relying for rest on each trade that freed its doctor from a shift that could be part of a breach, even if several of those would have to fall to cause one, or those shifts could never all come back together.
 - When a trade falls for rest, the reason names one shift that has come back. If several have, they're taken one at a time, starting with those from earlier cancellations, and it's the one that first breaks a rule. The doctor may since have traded that shift away, if the trade can't stand even so.
 - Canceling a trade that was refused, or is already undone, is refused, and the replay goes on.

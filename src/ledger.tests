@@ -605,3 +605,82 @@ test "no search is made for a different trade to undo, though just T3 would do" 
   expect ledger.unwound("T1")
     == ["T1", "T2 on T1 for rest", "T3 on T2 for sun1-day", "T4 on T2 for sat2-day"]
 }
+
+test "a trade is put back without one that passed its shift on, if that would fall anyway" {
+  var ledger = traded(
+    [
+      "ann sat1-day sat2-night sat5-day",
+      "bob sun2-day sat3-day",
+      "cat",
+      "dan sun3-day",
+      "eve sat4-day",
+    ],
+    [
+      "swap T1 ann sat1-day bob sat3-day",
+      "swap T2 dan sun3-day ann sat5-day",
+      "swap T3 dan sat5-day eve sat4-day",
+      "favor T4 dan sat4-day bob",
+      "swap T5 ann sat2-night bob sun2-day",
+      "favor T6 ann sun2-day cat",
+    ],
+  )
+
+  expect ledger.unwound("T1") == ["T1", "T4 on T1 for rest"]
+}
+
+// T4 relied on both T2 and T3, and T5 is too much for Bob.
+test "a trade is put back though it wouldn't save all that fell with another" {
+  var ledger = traded(
+    [
+      "ann sat1-day sat2-night sat5-day",
+      "bob sun2-day sat3-day sun5-day",
+      "cat sun3-day sat4-day sun4-day",
+      "dan sat2-day",
+      "eve",
+    ],
+    [
+      "swap T1 ann sat1-day bob sat3-day",
+      "swap T2 cat sun3-day ann sat5-day",
+      "swap T3 bob sat1-day cat sun4-day",
+      "swap T4 dan sat2-day cat sat4-day",
+      "swap T5 bob sun5-day dan sat4-day",
+      "swap T6 ann sat2-night bob sun2-day",
+      "favor T7 ann sun2-day eve",
+    ],
+  )
+
+  expect ledger.unwound("T1") == ["T1", "T3 on T1 for sat1-day", "T5 on T1 for rest"]
+}
+
+// Undoing T2 would bring Cat's breach back, and undoing T3 would bring Eve's.
+test "a cancellation goes through if it takes two trades to be put back for everyone to be rested" {
+  var ledger = traded(
+    [
+      "ann sat1-day sat2-night",
+      "bob sun2-day sat3-day",
+      "cat sun3-day sat4-day sun5-day",
+      "dan",
+      "eve sat3-day-a sat3-day-b",
+    ],
+    [
+      "swap T1 ann sat1-day bob sat3-day",
+      "favor T2 cat sun3-day ann",
+      "favor onward ann sat3-day dan",
+      "favor T3 eve sat3-day-a ann",
+      "favor T4 cat sat4-day bob",
+      "swap T5 ann sat2-night bob sun2-day",
+      "favor T6 ann sun2-day dan",
+    ],
+  )
+
+  expect ledger.unwound("T1") == ["T1", "onward on T1 for sat3-day", "T4 on T1 for rest"]
+}
+
+test "a refusal names the doctor who was first found to be short, if they still are" {
+  var ledger = traded(
+    ["cat sun1-day-a sun1-day-b", "ann sat1-night", "bob sat5-day sat5-night"],
+    ["swap T1 ann sat1-night bob sat5-day", "favor T2 cat sun1-day-a ann"],
+  )
+
+  expect ledger.cancel("T1") fails :unexplained_breach(doctor, _) and doctor == DoctorId(2)
+}

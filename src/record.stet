@@ -34,16 +34,6 @@ pub fn Fate.upholds(self, shift: ShiftId) -> Bool {
   }
 }
 
-// The trade whose fall brought this one down.
-pub fn Fate.fell_with(self) -> TradeId? {
-  :undone(cause, _) = self else return none
-  match cause {
-    :canceled => none
-    :lost_shift(on, _) => on
-    :lost_rest(reliance, _) => reliance.on
-  }
-}
-
 pub type Record {
   pub readonly roster: Roster,
   pub readonly trades: List<Trade>,
@@ -305,6 +295,13 @@ pub fn Trade.favor(self, fate: Fate) -> Move? {
     :standing => if @moves is [move] { move } else { none }
     :undone(_, kept) => @moves.first_where(move => move.shift == kept)
   }
+}
+
+// Whether it relied, for a shift or for rest, on a move that's undone in `was` and not in `fates`.
+pub fn Trade.regains(self, was: [Fate], fates: [Fate]) -> Bool {
+  @moves.any(move => {
+    move.from.by is some(on) and not was[on].upholds(move.shift) and fates[on] is :standing
+  }) or @for_rest.any(each => not was[each.on].upholds(each.freed) and fates[each.on] is :standing)
 }
 
 pub fn Trade.involves(self, doctor: DoctorId) -> Bool {

@@ -54,23 +54,38 @@ pub spec fn rules_were_broken(published: Roster, before: [Fate], after: [Fate]) 
   }
 }
 
-// `spared` is `fates` with one trade put back, and each that fell because of it. Those stand again,
-// unless they've also lost a shift to another fall.
-pub spec fn is_put_back(record: Record, fates: [Fate], first: Int, spared: [Fate]) -> Bool {
-  spared.size == fates.size and fates.size == record.trades.size and every id, fate in spared {
-    if id == first or (fates[id].fell_with() is some(cause) and stands(spared, cause)) {
+// It has fallen with the trade that's being canceled.
+pub fn fell_too(before: [Fate], after: [Fate], id: Int) -> Bool {
+  before.get(id) is some(:standing)
+    and after.get(id) is some(:undone(:lost_shift(_, _) | :lost_rest(_, _), _))
+}
+
+// `spared` is `after` with one trade put back, and each that fell too and relied on one that's put
+// back. Those stand again, unless they've also lost a shift to another fall.
+pub spec fn is_put_back(
+  record: Record,
+  before: [Fate],
+  after: [Fate],
+  first: Int,
+  spared: [Fate],
+) -> Bool {
+  spared.size == after.size and after.size == record.trades.size and every id, fate in spared {
+    if id == first
+        or (id > first
+          and fell_too(before, after, id)
+          and record.trades[id].regains(after, spared)) {
       fate is :standing | :undone(:lost_shift(_, _), _)
         and record.is_deserved(record.trades[id], fate, spared)
     } else {
-      fate == fates[id]
+      fate == after[id]
     }
   }
 }
 
 // The roster was worked out with this trade put back, and the checker found someone short of rest.
-pub spec fn had_to_fall(record: Record, fates: [Fate], id: Int) -> Bool {
+pub spec fn had_to_fall(record: Record, before: [Fate], after: [Fate], id: Int) -> Bool {
   any Record.holdings(_, spared) returned _ {
-    is_put_back(record, fates, id, spared)
+    is_put_back(record, before, after, id, spared)
       and was_found_unrested(record.roster, record.now, record.staffing(spared))
   }
 }
@@ -78,7 +93,7 @@ pub spec fn had_to_fall(record: Record, fates: [Fate], id: Int) -> Bool {
 pub spec fn no_fall_is_needless(record: Record, before: [Fate], after: [Fate]) -> Bool {
   every id, fate in after {
     if stands(before, id) and fate is :undone(:lost_rest(_, _), _) {
-      had_to_fall(record, after, id)
+      had_to_fall(record, before, after, id)
     }
   }
 }
@@ -156,16 +171,16 @@ fn Attempt.of(record: Record, before: [Fate], fates: [Fate]) -> Attempt {
   Attempt { fates, clashes: clashes(record, before, fates) }
 }
 
-fn Attempt.breaches(self) -> List<Unrested> {
-  @clashes.flat_map(clash => clash.breaches.map(breach => Unrested {
-    doctor: clash.doctor,
-    breach,
-  }))
-}
+// The doctor and the shifts of each breach that's left.
+fn Attempt.breaches(self, published: Roster) -> Set<(DoctorId, List<ShiftId>)> {
+  var found = Set<(DoctorId, List<ShiftId>)>()
+  for clash in @clashes {
+    for breach in clash.breaches {
+      found.add((clash.doctor, shifts_in(published, [breach], clash.involved)))
+    }
+  }
 
-fn Attempt.breaches_added_to(self, other: Attempt) -> List<Unrested> {
-  known = Set.of(other.breaches())
-  @breaches().filter(found => not known.has(found))
+  found
 }
 
 // Finds the earliest trade that's too much for a doctor who relied on an undone one for that rest.
@@ -219,14 +234,120 @@ fn with_one_spared(record: Record, before: [Fate], after: Attempt) -> Attempt? {
     // Each fall for rest so far has been tried, and is needed.
     invariant every done in 0..id {
       if stands(before, done) and after.fates[done] is :undone(:lost_rest(_, _), _) {
-        had_to_fall(record, after.fates, done)
+        had_to_fall(record, before, after.fates, done)
       }
     }
 
     if before[id] is not :standing or fate is not :undone(:lost_rest(_, _), _) { continue }
 
     spared = Attempt.of(record, before, put_back(record, before, after.fates, id))
-    if spared.breaches_added_to(after).is_empty() { return spared }
+    later = later_falls(record, before, after.fates, id)
+    if mended(record, before, after, spared, later) is some(found) { return found }
+  }
+
+  none
+}
+
+// A fall is separate if it was for rest, or for a shift that came by another separate one.
+data LaterFall { trade: TradeId, is_separate: Bool }
+
+// The trades after `first` that fell too, in the order in which they're reconsidered. Those that
+// fell for rest come first, and as usual, later trades give way to earlier ones.
+fn later_falls(record: Record, before: [Fate], after: [Fate], first: TradeId) -> List<LaterFall> {
+  claim every later in result { fell_too(before, after, later.trade) }
+
+  var falls = List<LaterFall>(), separate = Set<TradeId>()
+  for id in first + 1..after.size {
+    if not fell_too(before, after, id) { continue }
+
+    is_separate = after[id] is :undone(:lost_rest(_, _), _)
+      or record.trades[id].moves.any(move => move.from.by is some(on) and separate.has(on))
+    if is_separate { separate.add(id) }
+    falls.push(LaterFall { trade: id, is_separate })
+  }
+
+  falls.sorted_by(later => (after[later.trade] is :undone(:lost_shift(_, _), _), -later.trade))
+}
+
+// An attempt's fates once this trade has been left out or put back, and who then has each shift.
+data Change { trade: TradeId, fates: List<Fate>, holdings: List<Holding> }
+
+// `spared` has put back some of the trades that fell in `after`. If that brings about a breach, one
+// of them may have to fall anyway, or they may need another that fell. So this looks among the
+// trades that are `open` for changes that leave no such breach. None falls that stood in `after`.
+fn mended(
+  record: Record,
+  before: [Fate],
+  after: Attempt,
+  spared: Attempt,
+  open: [LaterFall],
+) -> Attempt? {
+  added = spared.breaches(record.roster).difference(after.breaches(record.roster))
+  if added.is_empty() { return spared }
+
+  holdings = record.holdings(spared.fates)
+  var changes = List<Change>()
+  for later in open {
+    fates = reconsidered(record, before, after.fates, spared, holdings, later) else continue
+    changes.push(Change { trade: later.trade, fates, holdings: record.holdings(fates) })
+  }
+
+  // Every breach has to go, so it's enough to follow the one with the fewest ways out. Nearly
+  // always there's one with none.
+  ways_out = added.map(((doctor, shifts)) => {
+    changes.filter_map(change => {
+      is_eased = shifts.any(shift => change.holdings[Int(shift)].doctor != doctor)
+      if is_eased { some(change.trade) } else { none }
+    })
+  })
+
+  fewest = try ways_out.min_by(ids => (ids.size, ids[..]))
+  var untried = copy open
+  for change in changes {
+    if not fewest.has(change.trade) { continue }
+
+    untried.retain(later => later.trade != change.trade)
+    changed = Attempt.of(record, before, change.fates)
+    if mended(record, before, after, changed, untried) is some(found) { return found }
+  }
+
+  none
+}
+
+// Puts back a trade that's still undone for rest, or undoes one that was put back and would fall
+// anyway. It's none if neither applies.
+fn reconsidered(
+  record: Record,
+  before: [Fate],
+  after: [Fate],
+  spared: Attempt,
+  holdings: [Holding],
+  later: LaterFall,
+) -> List<Fate>? {
+  id = later.trade
+  if spared.fates[id] is :undone(:lost_rest(_, _), _) {
+    return put_back(record, before, spared.fates, id)
+  }
+
+  for move in record.trades[id].moves {
+    if blamed_for(record.roster, record.now, holdings, move.shift) != id { continue }
+    clash = spared.clashes.first_where(each => each.doctor == move.to) else continue
+
+    // It's enough to be part of a breach, unless it only went with the trade that's being put back,
+    // and would now be undone in the place of another that fell.
+    held = if clash.trade == id {
+      clash.shifts
+    } else if later.is_separate or (clash.trade is some(other) and after[other] is :standing) {
+      around = clash.breaches.filter(breach => breach.involves(record.roster.shifts[move.shift]))
+      shifts_in(record.roster, around, clash.involved)
+    } else {
+      continue
+    }
+
+    cause = rest_lost(record, before, spared.fates, id, move.to, held) else continue
+    var fates = copy spared.fates
+    undo(record, spared.fates, edit fates, id, cause)
+    return fates
   }
 
   none
@@ -235,27 +356,25 @@ fn with_one_spared(record: Record, before: [Fate], after: Attempt) -> Attempt? {
 // Each fate that differs is that of a trade that had fallen with the canceled one.
 spec fn only_spares(before: [Fate], after: [Fate], spared: [Fate]) -> Bool {
   spared.size == after.size and every id, fate in spared {
-    fate == after[id]
-      or (stands(before, id)
-        and after[id] is not :undone(:canceled, _)
-        and fate is :standing | :undone(:lost_shift(_, _), _))
+    fate == after[id] or (fell_too(before, after, id) and fate is not :undone(:canceled, _))
   }
 }
 
-// Puts back one trade, and each that fell because of it, unless that also lost a shift to another.
+// Puts back one trade, and each that may have fallen because of it, unless that also lost a shift
+// to another.
 fn put_back(record: Record, before: [Fate], after: [Fate], first: TradeId) -> List<Fate> {
   proved require record.explains(before) and record.explains(after) and keeps_falls(before, after)
   proved require stands(before, first) and after[first] is :undone(:lost_rest(_, _), _)
   proved require falls_suit_clock(record, before, after)
-  claim is_put_back(record, after, first, result) and falls_suit_clock(record, before, result)
+  claim is_put_back(record, before, after, first, result)
+  claim falls_suit_clock(record, before, result)
   claim record.explains(result) and only_spares(before, after, result)
 
   var fates = copy after
   for id in first..fates.size {
-    // A trade that fell in an earlier cancellation stays undone, since its cause does.
     invariant only_spares(before, after, fates)
 
-    if id == first or (after[id].fell_with() is some(cause) and fates[cause] is :standing) {
+    if id == first or (fell_too(before, after, id) and record.trades[id].regains(after, fates)) {
       fates[id] = fate_by_shifts(record, record.trades[id], fates)
     }
   }
@@ -324,13 +443,14 @@ fn fall(record: Record, trade: Trade, take cause: Cause) -> Fate {
   :undone(cause, kept: trade.moves.first_where(move => record.has_begun(move.shift))?.shift)
 }
 
-// A doctor lacks rest. `breaches` has each breach that includes a shift that they'd get back.
+// A doctor lacks rest.
 data Clash {
   doctor: DoctorId,
-  breaches: List<Breach>,
-  trade: TradeId?,        // The one that first made it too much, if any is to blame.
-  shifts: List<ShiftId>,  // The shift that it gave them, and some earlier ones.
-  breach: Breach,         // The first breach in those.
+  breaches: List<Breach>,   // Each that includes a shift that they'd get back.
+  involved: List<ShiftId>,  // The shifts in those.
+  trade: TradeId?,          // The trade that first made it too much, if any is to blame.
+  shifts: List<ShiftId>,    // The shift that it gave them, and some earlier ones.
+  breach: Breach,           // The first breach in those.
 }
 
 spec fn doctors(holdings: [Holding]) -> [DoctorId] { holdings.map(holding => holding.doctor) }
@@ -433,20 +553,21 @@ fn first_clash(
     every shift in returned { was_found_workable(published, doctors(holdings), Int(shift)) }
   }
 
+  // How the checker groups shifts that start together depends on their order.
   shifts = roster.shifts_of(doctor, record.holders(holdings))
+    .sorted_by(shift => published.shifts[shift].name[..])
 
   // Any other breach was in the published roster, and isn't this cancellation's doing.
   breaches = rest_rules.check(published, shifts)
     .filter(breach => returned.any(shift => breach.involves(published.shifts[shift])))
   if breaches.is_empty() { return none }
 
-  involved =
-    shifts.filter(shift => breaches.any(breach => breach.involves(published.shifts[shift])))
+  involved = shifts_in(published, breaches, shifts)
 
   // If those that they've had all along are too much, no trade is to blame.
   all_along = involved.filter(shift => blamed_for(published, now, holdings, shift) is none)
   if rest_rules.mendable(published, now, all_along).first() is some(breach) {
-    return Clash { doctor, breaches, trade: none, shifts: all_along, breach }
+    return Clash { doctor, breaches, involved, trade: none, shifts: all_along, breach }
   }
 
   for trade in involved.filter_map(shift => blamed_for(published, now, holdings, shift)).sorted() {
@@ -455,11 +576,15 @@ fn first_clash(
     })
 
     if rest_rules.mendable(published, now, held_by_then).first() is some(breach) {
-      return Clash { doctor, breaches, trade, shifts: held_by_then, breach }
+      return Clash { doctor, breaches, involved, trade, shifts: held_by_then, breach }
     }
   }
 
-  Clash { doctor, breaches, trade: none, shifts: involved, breach: breaches[0] }
+  Clash { doctor, breaches, involved, trade: none, shifts: involved, breach: breaches[0] }
+}
+
+fn shifts_in(published: Roster, breaches: [Breach], among: [ShiftId]) -> List<ShiftId> {
+  among.filter(shift => breaches.any(breach => breach.involves(published.shifts[shift])))
 }
 
 // The trade whose fall would take a shift from its doctor. There's none if they were rostered for
