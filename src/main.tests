@@ -1066,3 +1066,66 @@ test "two trades don't fall only because of each other" with scenarios {
       == CommandResult { exit_code: 1, stdout: "{printed}\n" }
   })
 }
+
+test "a go-between relies on having passed on the shifts of nearby weekends" with scenarios {
+  roster = """
+    doctor ann F2
+    doctor bob F2
+    doctor cat F2
+    doctor dan F2
+    doctor desk F2
+    shift sat9 F2 2027-01-09T08:00 2027-01-09T20:00 ann
+    shift sat16 F2 2027-01-16T08:00 2027-01-16T20:00 bob
+    shift sun24 F2 2027-01-24T08:00 2027-01-24T20:00 ann
+    shift sun31 F2 2027-01-31T08:00 2027-01-31T20:00 bob
+    """
+
+  asked = """
+    favor A1 ann sat9 desk
+    favor B1 desk sat9 cat
+    favor A2 bob sat16 desk
+    favor B2 desk sat16 dan
+    favor A3 ann sun24 desk
+    favor B3 desk sun24 cat
+    favor A4 bob sun31 desk
+    favor B4 desk sun31 dan
+    """
+
+  printed = """
+    line 1: favor A1 ann sat9 desk
+      both: accepted
+
+    line 2: favor B1 desk sat9 cat
+      both: accepted
+      relies on A1 for sat9
+
+    line 3: favor A2 bob sat16 desk
+      both: accepted
+
+    line 4: favor B2 desk sat16 dan
+      both: accepted
+      relies on A2 for sat16
+
+    line 5: favor A3 ann sun24 desk
+      both: accepted
+      relies on B1 for desk to rest during sat9
+      relies on B2 for desk to rest during sat16
+
+    line 6: favor B3 desk sun24 cat
+      both: accepted
+      relies on A3 for sun24
+
+    line 7: favor A4 bob sun31 desk
+      both: accepted
+      relies on B2 for desk to rest during sat16
+      relies on B3 for desk to rest during sun24
+
+    line 8: favor B4 desk sun31 dan
+      both: accepted
+      relies on A4 for sun31
+
+    The rosters end alike.
+    """
+
+  expect_result(roster, asked, CommandResult { stdout: "{printed}\n" })
+}
