@@ -1,6 +1,6 @@
 // Checks the ledger against the spec's own words, on generated histories in small, crowded wards.
-// The model has its own rest rules, and never looks at the ledger's record of reliance. It only
-// reads the reason that's given for each fall, to judge it.
+// The model has its own rest rules, and never goes by the ledger's record of reliance. It only
+// reads that, and the reason that's given for each fall, to judge them.
 import random
 import ./helpers { ward }
 import ./ledger { Ledger, Refusal }
@@ -221,20 +221,33 @@ fn Model.freed_by(self, id: Int, doctor: Int, shift: Int) -> Int? {
   if away.from == doctor and not away.is_final { source } else { none }
 }
 
-// When the trade was made, it relied on one that isn't among these to keep the doctor free of this
-// shift. That is, it clashed with what they took, supposing that all came back that still could.
-fn Model.relied_on_undone(self, id: Int, trades: [Int], doctor: Int, freed: Int) -> Bool {
+// The shifts that clashed with what the doctor took in this trade, supposing that all came back to
+// them that still could.
+fn Model.in_the_way(self, id: Int, doctor: Int) -> Set<Int> {
   made = @made[id]
   given = made.stood
     .flat_map(other => @made[other].handovers)
     .filter(moved => moved.from == doctor and not has_started(@published, made.now, moved.shift))
     .filter(moved => made.handovers.all(own => own.shift != moved.shift))
   shifts = Set.of(worked_by(doctor, made.holders) + given.map(moved => moved.shift)).keys()
-  taken = made.handovers.first_where(handover => handover.to == doctor) else return false
+  taken = made.handovers.first_where(handover => handover.to == doctor) else return Set()
+  clashes = broken_rules(@published, shifts).filter(broken => broken.shifts.has(taken.shift))
+  Set.of(clashes.flat_map(broken => broken.shifts).filter(shift => shift != taken.shift))
+}
+
+// When the trade was made, it relied on one that isn't among these to keep the doctor free of this
+// shift.
+fn Model.relied_on_undone(self, id: Int, trades: [Int], doctor: Int, freed: Int) -> Bool {
   @freed_by(id, doctor, freed) is some(source)
     and not trades.has(source)
-    and broken_rules(@published, shifts)
-      .any(broken => broken.shifts.has(freed) and broken.shifts.has(taken.shift))
+    and @in_the_way(id, doctor).has(freed)
+}
+
+// Each trade that a new one relies on for rest, with the doctor and the shift that it freed.
+fn Model.reliances(self, id: Int) -> List<(Int, Int, Int)> {
+  @made[id].handovers.flat_map(taken => @in_the_way(id, taken.to).filter_map(freed => {
+    @freed_by(id, taken.to, freed).map(on => (on, taken.to, freed))
+  }))
 }
 
 // The trade gave the doctor a shift while the one that's named kept them free of another, and
@@ -426,7 +439,15 @@ fn try_trade(edit book: Ledger, edit model: Model, shift: Int, taker: Int, in_re
     in_return: in_return.map(other => ShiftId(other)),
   }
 
-  if is_good { expect book.trade(deal) == id } else { expect book.trade(deal) fails Refusal(_) }
+  if not is_good {
+    expect book.trade(deal) fails Refusal(_)
+    return
+  }
+
+  expect book.trade(deal) == id
+  recorded = book.record.trades[id].for_rest
+  expect recorded.map(each => (Int(each.on), Int(each.doctor), Int(each.freed))).sorted()
+    == model.reliances(id).sorted()
 }
 
 fn confirm(edit book: Ledger, edit model: Model, id: Int) {

@@ -3,6 +3,7 @@
 go-between who passes it on at once. It checks the whole report, and that it doesn't take minutes.
 """
 import os
+import random
 import subprocess
 from datetime import datetime, timedelta
 
@@ -58,6 +59,11 @@ def check(starts, order):
 def main():
     shifts = range(WEEKS * PER_WEEKEND)
     check([n // PER_WEEKEND * 168 + n % 2 * 24 for n in shifts], shifts)
+
+    # The same goes if hardly any two shifts are alike, and they're handed over in any order.
+    rng = random.Random(1)
+    starts = [n // PER_WEEKEND * 168 + rng.randrange(36 * 4) / 4 for n in shifts]
+    check(starts, rng.sample(shifts, len(shifts)))
 
 
 main()
