@@ -191,12 +191,11 @@ fn Ledger.rest_reliances(self, move: Move, shifts: [ShiftId]) -> List<RestRelian
   published = @record.roster
   given_up = @record.given_up(@fates, move.to)
   away = given_up.keys().filter(shift => shift != move.shift and not @record.has_begun(shift))
-  breaches = rest_rules.check(published, shifts + away)
-    .filter(breach => breach.involves(published.shifts[move.shift]))
+  clashing = rest_rules.clashing(published, move.shift, shifts + away)
 
   var reliances = List<RestReliance>()
   for freed, on in given_up {
-    if away.has(freed) and breaches.any(breach => breach.involves(published.shifts[freed])) {
+    if clashing.has(published.shifts[freed].name) and away.has(freed) {
       reliances.push(RestReliance { on, doctor: move.to, freed })
     }
   }

@@ -188,3 +188,18 @@ test "losing a shift never puts another in breach" {
     }
   }
 }
+
+test "the shifts that clash with one are those that share a breach with it" {
+  var rng = random.new(4)
+  for _ in 0..2000 {
+    published = one_doctor(edit rng)
+    shifts = all_shifts(published)
+    for own in shifts {
+      around = broken_rules(published, shifts).filter(broken => broken.shifts.has(own))
+      found = rest_rules.clashing(published, ShiftId(own), shifts.map(shift => ShiftId(shift)))
+      for other in shifts.filter(shift => shift != own) {
+        expect found.has("{other}") == around.any(broken => broken.shifts.has(other))
+      }
+    }
+  }
+}

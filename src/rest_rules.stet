@@ -12,6 +12,9 @@ pub data Breach { rule: Text, shifts: List<Text> }
 
 pub port RestRules {
   breaches(duties: [Duty]) readonly -> List<Breach> fails glue.LibraryError
+
+  // The names of the others that `breaches` would put in a breach with this duty.
+  clashes(duty: Duty, others: [Duty]) readonly -> List<Text> fails glue.LibraryError
 }
 
 pub fn Duty.of(shift: Shift) -> Duty {
@@ -107,6 +110,44 @@ fn names_not_begun(published: Roster, now: Moment?, shifts: [ShiftId]) -> Set<Te
   names
 }
 
+// No rule links shifts that are this far apart. Three weekends span 16 days, or 18 across time
+// zones.
+const longest_reach = 24h * 21
+
+// The names of the shifts that would be in a breach with this one, if one doctor worked them all.
+// Unlike `check`, it doesn't list those breaches, of which there may be many thousands.
+pub fn clashing(published: Roster, shift: ShiftId, others: [ShiftId]) -> Set<Text> {
+  // Each was named by Python, or shares a long week with it.
+  claim if succeeds {
+    every name in result {
+      was_named = any RestRules.clashes(duty, _) returned found {
+        duty == Duty.of(published.shifts[shift]) and found.has(name)
+      }
+
+      was_named or any long_weeks returned weeks {
+        any week in weeks {
+          week.involves(published.shifts[shift]) and week.shifts.has(name)
+        }
+      }
+    }
+  }
+
+  own = published.shifts[shift]
+  near = others.filter(other => {
+    other != shift
+      and published.shifts[other].starts.moment - own.ends.moment < longest_reach
+      and own.starts.moment - published.shifts[other].ends.moment < longest_reach
+  })
+
+  duties = near.map(other => Duty.of(published.shifts[other]))
+  var names = Set.of(RestRules.clashes(Duty.of(own), duties))
+  for week in long_weeks(published, near + [shift]) {
+    if week.involves(own) { names.extend(week.shifts) }
+  }
+
+  names
+}
+
 // The breach includes one of these shifts that hasn't begun.
 pub spec fn can_mend(published: Roster, now: Moment?, shifts: [ShiftId], breach: Breach) -> Bool {
   any shift in shifts {
@@ -154,12 +195,13 @@ pub spec fn keeps_rest(published: Roster, before: [DoctorId], after: [DoctorId])
   }
 }
 
-// The checker reported a breach that includes both of these shifts.
+// The checker found that the one shift would be in a breach with the other.
 pub spec fn were_found_to_clash(published: Roster, one: ShiftId, other: ShiftId) -> Bool {
-  any check(asked_of, _) returned breaches {
-    identical(asked_of, published) and any breach in breaches {
-      includes(published, breach, Int(one)) and includes(published, breach, Int(other))
-    }
+  any clashing(asked_of, shift, _) returned names {
+    identical(asked_of, published)
+      and shift == other
+      and published.shifts.get(Int(one)) is some(found)
+      and names.has(found.name)
   }
 }
 
