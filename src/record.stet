@@ -297,8 +297,19 @@ pub fn Trade.favor(self, fate: Fate) -> Move? {
   }
 }
 
-// Whether it relied, for a shift or for rest, on a move that's undone in `was` and not in `fates`.
+// It relied, for a shift or for rest, on a move that's undone in `was` and not in `fates`.
+pub spec fn relied_on_restored(trade: Trade, was: [Fate], fates: [Fate]) -> Bool {
+  any move in trade.moves {
+    move.from.by is some(on) and not stands_for(was, on, Int(move.shift)) and stands(fates, on)
+  }
+    or any reliance in trade.for_rest {
+      not stands_for(was, reliance.on, Int(reliance.freed)) and stands(fates, reliance.on)
+    }
+}
+
 pub fn Trade.regains(self, was: [Fate], fates: [Fate]) -> Bool {
+  claim result == relied_on_restored(self, was, fates)
+
   @moves.any(move => {
     move.from.by is some(on) and not was[on].upholds(move.shift) and fates[on] is :standing
   }) or @for_rest.any(each => not was[each.on].upholds(each.freed) and fates[each.on] is :standing)

@@ -170,13 +170,22 @@ pub spec fn was_found_rested(
   }
 }
 
-// The same was asked for some doctor, and there was such a breach.
-pub spec fn was_found_unrested(published: Roster, now: Moment?, holders: [DoctorId]) -> Bool {
+// The same was asked, and there was such a breach.
+pub spec fn was_found_short(
+  published: Roster,
+  now: Moment?,
+  holders: [DoctorId],
+  doctor: DoctorId,
+) -> Bool {
   any check(asked_of, shifts) returned breaches {
     identical(asked_of, published)
+      and roster.are_shifts_of(doctor, holders, shifts)
       and any breach in breaches { can_mend(published, now, shifts, breach) }
-      and any doctor: DoctorId { roster.are_shifts_of(doctor, holders, shifts) }
   }
+}
+
+pub spec fn was_found_unrested(published: Roster, now: Moment?, holders: [DoctorId]) -> Bool {
+  any doctor: DoctorId { was_found_short(published, now, holders, doctor) }
 }
 
 // The same was asked for this shift's doctor, and no breach that was found includes this shift.

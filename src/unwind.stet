@@ -1,7 +1,8 @@
 // Works out which trades fall when one is canceled.
-import ./record { Cause, Fate, Holding, Record, Trade, TradeId, stands }
+import ./record { Cause, Fate, Holding, Record, Trade, TradeId, relied_on_restored, stands }
 import ./rest_rules {
-  Breach, Unrested, keeps_rest, was_found_to_break, was_found_unrested, was_found_workable,
+  Breach, Unrested, keeps_rest, was_found_short, was_found_to_break, was_found_unrested,
+  was_found_workable,
 }
 import ./roster { DoctorId, Roster, ShiftId, is_begun, keeps_begun }
 
@@ -55,9 +56,8 @@ pub spec fn rules_were_broken(published: Roster, before: [Fate], after: [Fate]) 
 }
 
 // It has fallen with the trade that's being canceled.
-pub fn fell_too(before: [Fate], after: [Fate], id: Int) -> Bool {
-  before.get(id) is some(:standing)
-    and after.get(id) is some(:undone(:lost_shift(_, _) | :lost_rest(_, _), _))
+pub spec fn fell_too(before: [Fate], after: [Fate], id: Int) -> Bool {
+  stands(before, id) and after.get(id) is some(:undone(:lost_shift(_, _) | :lost_rest(_, _), _))
 }
 
 // `spared` is `after` with one trade put back, and each that fell too and relied on one that's put
@@ -73,7 +73,7 @@ pub spec fn is_put_back(
     if id == first
         or (id > first
           and fell_too(before, after, id)
-          and record.trades[id].regains(after, spared)) {
+          and relied_on_restored(record.trades[id], after, spared)) {
       fate is :standing | :undone(:lost_shift(_, _), _)
         and record.is_deserved(record.trades[id], fate, spared)
     } else {
@@ -84,7 +84,7 @@ pub spec fn is_put_back(
 
 // The roster was worked out with this trade put back, and the checker found someone short of rest.
 pub spec fn had_to_fall(record: Record, before: [Fate], after: [Fate], id: Int) -> Bool {
-  any Record.holdings(_, spared) returned _ {
+  any put_back returned spared {
     is_put_back(record, before, after, id, spared)
       and was_found_unrested(record.roster, record.now, record.staffing(spared))
   }
@@ -151,18 +151,22 @@ data Attempt { fates: List<Fate>, clashes: List<Clash> }
 
 // These fates only add falls to those `before`, each for a reason that's in the record.
 spec fn is_sound(record: Record, before: [Fate], fates: [Fate]) -> Bool {
-  record.explains(fates)
+  opaque
+  record.explains(before)
+    and record.keeps_only_begun(before)
+    and record.explains(fates)
     and keeps_falls(before, fates)
     and falls_suit_clock(record, before, fates)
-    and rules_were_broken(record.roster, before, fates)
 }
 
 spec fn Attempt.is_checked(self, record: Record, before: [Fate]) -> Bool {
-  is_sound(record, before, @fates) and are_clashes_of(record, before, @fates, @clashes)
+  is_sound(record, before, @fates)
+    and rules_were_broken(record.roster, before, @fates)
+    and are_clashes_of(record, before, @fates, @clashes)
 }
 
 fn Attempt.of(record: Record, before: [Fate], fates: [Fate]) -> Attempt {
-  proved require keeps_falls(before, fates) and falls_suit_clock(record, before, fates)
+  proved require is_sound(record, before, fates)
   claim if succeeds {
     result.fates == fates and are_clashes_of(record, before, fates, result.clashes)
   }
@@ -192,6 +196,14 @@ fn next_fall(
   after: Attempt,
   edit unexplained: List<(DoctorId, Text)>,
 ) -> (TradeId, Cause)? {
+  proved require every clash in after.clashes {
+    if clash.trade is some(id) { can_fall(record, after.fates, id) }
+  }
+
+  claim if succeeds and result is some((id, cause)) {
+    can_fall(record, after.fates, id) and is_rest_lost(record, after.fates, id, cause)
+  }
+
   for clash in after.clashes.sorted_by(clash => clash.trade else -1) {
     if clash.trade is some(id)
         and rest_lost(record, before, after.fates, id, clash.doctor, clash.shifts) is some(cause) {
@@ -206,6 +218,14 @@ fn next_fall(
 
 // Of the breaches that are left, the one that was first found to be in the way.
 fn first_unrested(left: [Clash], unexplained: [(DoctorId, Text)]) -> Unrested? {
+  claim (result is none) == left.is_empty()
+  claim if result is some(found) {
+    any clash in left {
+      clash.doctor == found.doctor
+        and (found.breach == clash.breach or clash.breaches.has(found.breach))
+    }
+  }
+
   for (doctor, rule) in unexplained {
     clash = left.first_where(each => each.doctor == doctor) else continue
     for breach in [clash.breach] + clash.breaches {
@@ -219,12 +239,11 @@ fn first_unrested(left: [Clash], unexplained: [(DoctorId, Text)]) -> Unrested? {
 // A trade can fall over a shift that a later trade handed back, and that one then stand after all.
 // So this puts back the earliest that has fallen for rest and now costs nobody theirs.
 fn with_one_spared(record: Record, before: [Fate], after: Attempt) -> Attempt? {
-  proved require record.explains(before) and record.explains(after.fates)
-  proved require keeps_falls(before, after.fates) and falls_suit_clock(record, before, after.fates)
+  proved require is_sound(record, before, after.fates)
   claim if succeeds and result is some(spared) {
-    record.explains(spared.fates)
-      and falls_suit_clock(record, before, spared.fates)
+    is_sound(record, before, spared.fates)
       and only_spares(before, after.fates, spared.fates)
+      and new_reasons_were_found(record.roster, after.fates, spared.fates)
       and are_clashes_of(record, before, spared.fates, spared.clashes)
   }
 
@@ -240,12 +259,16 @@ fn with_one_spared(record: Record, before: [Fate], after: Attempt) -> Attempt? {
 
     if before[id] is not :standing or fate is not :undone(:lost_rest(_, _), _) { continue }
 
-    spared = Attempt.of(record, before, put_back(record, before, after.fates, id))
+    spared = put_back(record, before, after.fates, id)
     later = later_falls(record, before, after.fates, id)
     if mended(record, before, after, spared, later) is some(found) { return found }
   }
 
   none
+}
+
+fn is_consequence(was: Fate, fate: Fate) -> Bool {
+  was is :standing and fate is not :standing | :undone(:canceled, _)
 }
 
 // A fall is separate if it was for rest, or for a shift that came by another separate one.
@@ -258,7 +281,7 @@ fn later_falls(record: Record, before: [Fate], after: [Fate], first: TradeId) ->
 
   var falls = List<LaterFall>(), separate = Set<TradeId>()
   for id in first + 1..after.size {
-    if not fell_too(before, after, id) { continue }
+    if not is_consequence(before[id], after[id]) { continue }
 
     is_separate = after[id] is :undone(:lost_rest(_, _), _)
       or record.trades[id].moves.any(move => move.from.by is some(on) and separate.has(on))
@@ -272,46 +295,85 @@ fn later_falls(record: Record, before: [Fate], after: [Fate], first: TradeId) ->
 // An attempt's fates once this trade has been left out or put back, and who then has each shift.
 data Change { trade: TradeId, fates: List<Fate>, holdings: List<Holding> }
 
-// `spared` has put back some of the trades that fell in `after`. If that brings about a breach, one
+// `fates` has put back some of the trades that fell in `after`. If that brings about a breach, one
 // of them may have to fall anyway, or they may need another that fell. So this looks among the
 // trades that are `open` for changes that leave no such breach. None falls that stood in `after`.
 fn mended(
   record: Record,
   before: [Fate],
   after: Attempt,
-  spared: Attempt,
+  fates: [Fate],
   open: [LaterFall],
 ) -> Attempt? {
+  proved require record.explains(after.fates) and is_sound(record, before, fates)
+  proved require only_spares(before, after.fates, fates)
+  proved require every later in open { fell_too(before, after.fates, later.trade) }
+  claim if succeeds and result is some(found) {
+    is_sound(record, before, found.fates)
+      and only_spares(before, after.fates, found.fates)
+      and new_reasons_were_found(record.roster, fates, found.fates)
+      and are_clashes_of(record, before, found.fates, found.clashes)
+  }
+
+  claim if succeeds and result is none {
+    was_found_unrested(record.roster, record.now, record.staffing(fates))
+  }
+
+  spared = Attempt.of(record, before, fates)
   added = spared.breaches(record.roster).difference(after.breaches(record.roster))
   if added.is_empty() { return spared }
 
-  holdings = record.holdings(spared.fates)
-  var changes = List<Change>()
-  for later in open {
-    fates = reconsidered(record, before, after.fates, spared, holdings, later) else continue
-    changes.push(Change { trade: later.trade, fates, holdings: record.holdings(fates) })
-  }
-
   // Every breach has to go, so it's enough to follow the one with the fewest ways out. Nearly
   // always there's one with none.
-  ways_out = added.map(((doctor, shifts)) => {
-    changes.filter_map(change => {
-      is_eased = shifts.any(shift => change.holdings[Int(shift)].doctor != doctor)
-      if is_eased { some(change.trade) } else { none }
-    })
-  })
-
+  changes = possible_changes(record, before, after.fates, spared, open)
+  ways_out = added.map(((doctor, shifts)) => easing(changes, doctor, shifts))
   fewest = try ways_out.min_by(ids => (ids.size, ids[..]))
+
   var untried = copy open
   for change in changes {
     if not fewest.has(change.trade) { continue }
 
     untried.retain(later => later.trade != change.trade)
-    changed = Attempt.of(record, before, change.fates)
-    if mended(record, before, after, changed, untried) is some(found) { return found }
+    if mended(record, before, after, change.fates, untried) is some(found) { return found }
   }
 
   none
+}
+
+// The trades whose change would take one of these shifts from the doctor.
+fn easing(changes: [Change], doctor: DoctorId, shifts: [ShiftId]) -> List<TradeId> {
+  changes.filter_map(change => {
+    is_eased = shifts.any(shift => change.holdings[Int(shift)].doctor != doctor)
+    if is_eased { some(change.trade) } else { none }
+  })
+}
+
+fn possible_changes(
+  record: Record,
+  before: [Fate],
+  after: [Fate],
+  spared: Attempt,
+  open: [LaterFall],
+) -> List<Change> {
+  proved require record.explains(after) and is_sound(record, before, spared.fates)
+  proved require only_spares(before, after, spared.fates)
+  proved require every later in open { fell_too(before, after, later.trade) }
+  claim if succeeds {
+    every change in result {
+      is_sound(record, before, change.fates)
+        and only_spares(before, after, change.fates)
+        and new_reasons_were_found(record.roster, spared.fates, change.fates)
+    }
+  }
+
+  holdings = record.holdings(spared.fates)
+  var changes = List<Change>()
+  for later in open {
+    fates = reconsidered(record, before, after, spared, holdings, later) else continue
+    changes.push(Change { trade: later.trade, fates, holdings: record.holdings(fates) })
+  }
+
+  changes
 }
 
 // Puts back a trade that's still undone for rest, or undoes one that was put back and would fall
@@ -324,10 +386,20 @@ fn reconsidered(
   holdings: [Holding],
   later: LaterFall,
 ) -> List<Fate>? {
+  proved require record.explains(after) and is_sound(record, before, spared.fates)
+  proved require only_spares(before, after, spared.fates) and fell_too(before, after, later.trade)
+  claim if succeeds and result is some(changed) {
+    is_sound(record, before, changed)
+      and only_spares(before, after, changed)
+      and new_reasons_were_found(record.roster, spared.fates, changed)
+  }
+
   id = later.trade
   if spared.fates[id] is :undone(:lost_rest(_, _), _) {
     return put_back(record, before, spared.fates, id)
   }
+
+  if spared.fates[id] is not :standing { return none }
 
   for move in record.trades[id].moves {
     if blamed_for(record.roster, record.now, holdings, move.shift) != id { continue }
@@ -347,16 +419,50 @@ fn reconsidered(
     cause = rest_lost(record, before, spared.fates, id, move.to, held) else continue
     var fates = copy spared.fates
     undo(record, spared.fates, edit fates, id, cause)
+    prove every other in 0..fates.size {
+      if stands(after, other) { stands(fates, other) }
+    } by {
+      still_stands(record, after, fates, other)
+    }
+
     return fates
   }
 
   none
 }
 
+// If trades that had fallen in `after` fall again, none that stood there loses a shift by it.
+proof fn still_stands(record: Record, after: [Fate], fates: [Fate], id: Int) {
+  require record.explains(after) and fates.size == after.size
+  require every other, fate in fates {
+    if stands(after, other) {
+      fate is :standing | :undone(:lost_shift(_, _), _)
+        and record.is_deserved(record.trades[other], fate, fates)
+        and suits_clock(record, record.trades[other], fate)
+    }
+  }
+
+  claim if stands(after, id) { stands(fates, id) }
+  decreases id
+
+  if stands(after, id) and fates[id] is :undone(:lost_shift(on, _), _) {
+    still_stands(record, after, fates, on)
+  }
+}
+
 // Each fate that differs is that of a trade that had fallen with the canceled one.
 spec fn only_spares(before: [Fate], after: [Fate], spared: [Fate]) -> Bool {
   spared.size == after.size and every id, fate in spared {
     fate == after[id] or (fell_too(before, after, id) and fate is not :undone(:canceled, _))
+  }
+}
+
+// Each fall for rest is as it was, or the checker has found its shift to break its rule.
+spec fn new_reasons_were_found(published: Roster, was: [Fate], fates: [Fate]) -> Bool {
+  was.size == fates.size and every id, fate in fates {
+    if fate != was[id] and fate is :undone(:lost_rest(reliance, rule), _) {
+      was_found_to_break(published, reliance.freed, rule)
+    }
   }
 }
 
@@ -374,7 +480,8 @@ fn put_back(record: Record, before: [Fate], after: [Fate], first: TradeId) -> Li
   for id in first..fates.size {
     invariant only_spares(before, after, fates)
 
-    if id == first or (fell_too(before, after, id) and record.trades[id].regains(after, fates)) {
+    if not is_consequence(before[id], after[id]) { continue }
+    if id == first or record.trades[id].regains(after, fates) {
       fates[id] = fate_by_shifts(record, record.trades[id], fates)
     }
   }
@@ -471,11 +578,14 @@ spec fn are_clashes_of(record: Record, before: [Fate], fates: [Fate], found: [Cl
   (not found.is_empty()
       or keeps_rest(record.roster, record.staffing(before), record.staffing(fates)))
     and every clash in found {
-      was_found_unrested(record.roster, record.now, record.staffing(fates))
+      was_found_short(record.roster, record.now, record.staffing(fates), clash.doctor)
         and clash.was_reported()
-        and (clash.trade is not some(id)
-          or (stands(fates, id) and record.can_undo(record.trades[id])))
+        and (clash.trade is not some(id) or can_fall(record, fates, id))
     }
+}
+
+spec fn can_fall(record: Record, fates: [Fate], id: TradeId) -> Bool {
+  stands(fates, id) and id < record.trades.size and record.can_undo(record.trades[id])
 }
 
 spec fn Clash.was_reported(self) -> Bool {
@@ -485,6 +595,7 @@ spec fn Clash.was_reported(self) -> Bool {
 
 fn clashes(record: Record, was: [Fate], fates: [Fate]) -> List<Clash> {
   proved require was.size == record.trades.size and fates.size == was.size
+  proved require record.keeps_only_begun(fates)
   proved require keeps_begun(
     record.roster,
     record.now,
@@ -520,7 +631,18 @@ fn clashes(record: Record, was: [Fate], fates: [Fate]) -> List<Clash> {
       }
     }
 
+    invariant every clash in found {
+      was_found_short(published, record.now, doctors(after), clash.doctor)
+    }
+
+    invariant every clash in found { clash.was_reported() }
+    invariant every clash in found {
+      if clash.trade is some(id) { can_fall(record, fates, id) }
+    }
+
     if first_clash(published, record.now, after, doctor, shifts) is some(clash) {
+      // The trade is blamed for a shift that hasn't begun, so it stands, and can still be undone.
+      prove if clash.trade is some(id) { can_fall(record, fates, id) }
       found.push(clash)
     }
   }
@@ -544,7 +666,7 @@ fn first_clash(
   }
 
   claim if succeeds and result is some(clash) {
-    was_found_unrested(published, now, doctors(holdings))
+    was_found_short(published, now, doctors(holdings), clash.doctor)
       and clash.was_reported()
       and (clash.trade is not some(id) or can_take_back(published, now, holdings, id))
   }
@@ -562,6 +684,10 @@ fn first_clash(
     .filter(breach => returned.any(shift => breach.involves(published.shifts[shift])))
   if breaches.is_empty() { return none }
 
+  prove roster.are_shifts_of(doctor, doctors(holdings), shifts)
+  prove every shift in returned { shifts.has(shift) }
+  prove rest_rules.can_mend(published, now, shifts, breaches[0])
+  prove was_found_short(published, now, doctors(holdings), doctor)
   involved = shifts_in(published, breaches, shifts)
 
   // If those that they've had all along are too much, no trade is to blame.
@@ -593,6 +719,14 @@ fn blamed_for(published: Roster, now: Moment?, holdings: [Holding], shift: Shift
   if published.shifts[shift].has_begun(now) { none } else { holdings[Int(shift)].by }
 }
 
+// The trade relied on an undone one to be free of a shift, which the checker found to break a rule.
+spec fn is_rest_lost(record: Record, fates: [Fate], id: TradeId, cause: Cause) -> Bool {
+  cause is :lost_rest(reliance, rule)
+    and id < record.trades.size
+    and record.is_deserved(record.trades[id], :undone(cause, none), fates)
+    and was_found_to_break(record.roster, reliance.freed, rule)
+}
+
 // Hands back the shifts that the trade relied on being rid of, one at a time, and blames the one
 // that first breaks a rule. Others may be part of the same breach and yet make no difference to it.
 // It's none if the trade didn't rely on an undone one for this rest.
@@ -604,11 +738,7 @@ fn rest_lost(
   doctor: DoctorId,
   held: [ShiftId],
 ) -> Cause? {
-  claim if succeeds and result is some(cause) {
-    cause is :lost_rest(reliance, rule)
-      and record.is_deserved(record.trades[id], :undone(cause, none), after)
-      and was_found_to_break(record.roster, reliance.freed, rule)
-  }
+  claim if succeeds and result is some(cause) { is_rest_lost(record, after, id, cause) }
 
   lost = record.trades[id].for_rest.filter(reliance => {
     reliance.doctor == doctor
