@@ -260,10 +260,12 @@ pub fn Ledger.cancel(edit self, name: Str) -> List<TradeId> {
   }
 
   // It's only refused if its trade doesn't stand, is confirmed or has wholly begun, if it would
-  // undo a confirmed one, or over a breach that the checker reported.
+  // undo a confirmed one, or if the doctor who's named would be left short of rest.
   claim if fails Refusal(refusal) {
-    if refusal is :unexplained_breach(_, rule) {
+    if refusal is :unexplained_breach(doctor, rule) {
       rest_rules.was_reported(rule)
+        and @named(name) is some(named)
+        and unwind.was_left_short(@record, @fates, named, doctor)
     } else if refusal is :is_confirmed(_) {
       @named(name) is some(named) and @confirmed.has(named)
     } else if refusal is :undoes_confirmed(other) {

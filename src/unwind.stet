@@ -98,6 +98,22 @@ pub spec fn no_fall_is_needless(record: Record, before: [Fate], after: [Fate]) -
   }
 }
 
+// The cancellation was worked out, with no fall for rest that could simply be put back, and the
+// checker found this doctor short in all that they'd then work.
+pub spec fn was_left_short(
+  record: Record,
+  before: [Fate],
+  canceled: Int,
+  doctor: DoctorId,
+) -> Bool {
+  any with_one_spared(_, _, after) returned _ {
+    record.explains(after.fates)
+      and cancels_only(before, after.fates, canceled)
+      and no_fall_is_needless(record, before, after.fates)
+      and was_found_short(record.roster, record.now, record.staffing(after.fates), doctor)
+  }
+}
+
 // Returns every trade's fate once `canceled` and all that has to go with it are undone.
 //
 // A trade that relied on a fallen one for rest only falls if a rule is now really broken. Undoing
@@ -122,6 +138,7 @@ pub fn fates_without(record: Record, fates: [Fate], canceled: TradeId) -> List<F
   claim if succeeds { rules_were_broken(record.roster, fates, result) }
   claim if succeeds { no_fall_is_needless(record, fates, result) }
   claim if fails Unrested(found) { rest_rules.was_reported(found.breach.rule) }
+  claim if fails Unrested(found) { was_left_short(record, fates, canceled, found.doctor) }
 
   var settled = copy fates
   undo(record, fates, edit settled, canceled, :canceled)
