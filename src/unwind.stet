@@ -340,6 +340,10 @@ fn mended(
   added = spared.breaches(record.roster).difference(after.breaches(record.roster))
   if added.is_empty() { return spared }
 
+  // Each breach is part of a clash, whose doctor was found short.
+  prove not spared.clashes.is_empty()
+  prove was_found_short(record.roster, record.now, record.staffing(fates), spared.clashes[0].doctor)
+
   // Every breach has to go, so it's enough to follow the one with the fewest ways out. Nearly
   // always there's one with none.
   changes = possible_changes(record, before, after.fates, spared, open)
