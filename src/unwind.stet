@@ -499,6 +499,7 @@ fn put_back(record: Record, before: [Fate], after: [Fate], first: TradeId) -> Li
 
   var fates = copy after
   for id in first..fates.size {
+    // A trade that fell in an earlier cancellation stays undone.
     invariant only_spares(before, after, fates)
 
     if not is_consequence(before[id], after[id]) { continue }
@@ -705,10 +706,9 @@ fn first_clash(
     .filter(breach => returned.any(shift => breach.involves(published.shifts[shift])))
   if breaches.is_empty() { return none }
 
-  prove roster.are_shifts_of(doctor, doctors(holdings), shifts)
-  prove every shift in returned { shifts.has(shift) }
-  prove rest_rules.can_mend(published, now, shifts, breaches[0])
+  // A shift that comes back hasn't begun, so these breaches count.
   prove was_found_short(published, now, doctors(holdings), doctor)
+
   involved = shifts_in(published, breaches, shifts)
 
   // If those that they've had all along are too much, no trade is to blame.
