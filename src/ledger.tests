@@ -684,3 +684,22 @@ test "a refusal names the doctor who was first found to be short, if they still 
 
   expect ledger.cancel("T1") fails :unexplained_breach(doctor, _) and doctor == DoctorId(2)
 }
+
+// T5 relied on T2 and T3. T7 then hands Cat the weekend that T3 had freed.
+test "a trade stays undone if a shift that its doctor took later would make it too much" {
+  var ledger = traded(
+    ["ann sat1-day sat2-night sat5-day", "bob sun2-day sat3-day", "cat sun3-day sat4-day", "dan"],
+    [
+      "swap T1 ann sat1-day bob sat3-day",
+      "swap T2 cat sun3-day ann sat5-day",
+      "favor T3 cat sat4-day bob",
+      "swap T4 ann sat2-night bob sun2-day",
+      "favor T5 ann sun2-day cat",
+      "favor T6 cat sat5-day dan",
+      "favor T7 bob sat4-day cat",
+    ],
+  )
+
+  expect ledger.unwound("T1") == ["T1"]
+  expect ledger.unwound("T2") == ["T2", "T5 on T2 for rest", "T6 on T2 for sat5-day"]
+}

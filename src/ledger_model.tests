@@ -285,6 +285,18 @@ fn Model.got_rest_by(self, id: Int, named: RestReliance, rule: Str, lately: [Int
     .any(broken => broken.rule == rule and broken.shifts.has(taken.shift))
 }
 
+// If these trades stood, the shift that this one gave the doctor would break the rule, along with
+// the one that it relied on being free of. Unlike `got_rest_by`, this counts what they took later.
+fn Model.would_break(self, id: Int, trades: [Int], named: RestReliance, rule: Str) -> Bool {
+  (doctor, freed) = (Int(named.doctor), Int(named.freed))
+  taken = @made[id].handovers.first_where(handover => handover.to == doctor) else return false
+  @reliances(id).has((Int(named.on), doctor, freed))
+    and not taken.is_final
+    and broken_rules(@published, worked_by(doctor, @holders_with(trades))).any(broken => {
+      broken.rule == rule and broken.shifts.has(taken.shift) and broken.shifts.has(freed)
+    })
+}
+
 // Each shift that the trade gave away has begun, was rostered to its giver, or came by one of these
 // trades.
 fn Model.has_shifts(self, id: Int, trades: [Int]) -> Bool {
@@ -538,11 +550,17 @@ fn cancel(edit book: Ledger, edit model: Model, id: Int, edit tally: Tally) {
     if model.made[other].handovers.any(handover => handover.is_final) { tally.halved += 1 }
 
     :undone(cause, _) = book.fates[other] else panic("this trade should have been undone")
+
+    // Once others have been put back, it's the roster as it ends that can keep a trade undone.
+    ways_back = [model.standing + [other], model.with_back(book, undone, other)]
+    is_left_out = model.standing != left
+      and cause is :lost_rest(lost, broken)
+      and ways_back.any(trades => model.would_break(other, trades, lost, broken))
     expect match cause {
       :lost_shift(on, shift) =>
         not model.standing.has(on) and model.got_shift_by(other, on, Int(shift))
-      :lost_rest(named, rule) =>
-        not model.standing.has(named.on) and model.got_rest_by(other, named, rule, lately)
+      :lost_rest(named, rule) => not model.standing.has(named.on)
+        and (is_left_out or model.got_rest_by(other, named, rule, lately))
       :canceled => false
     }
 
@@ -552,7 +570,7 @@ fn cancel(edit book: Ledger, edit model: Model, id: Int, edit tally: Tally) {
     }
 
     if model.relied_for_shift(other) { continue }
-    expect model.relied_for_rest(other)
+    expect is_left_out or model.relied_for_rest(other)
     if model.works((model.standing + [other]).sorted(), lately) { tally.needless += 1 }
   }
 }

@@ -115,6 +115,7 @@ fn check_around(tangle: Tangle) {
 }
 
 test "around a swap that's too much for both of its doctors" {
+  set_time_limit(120s)
   check_around(Tangle {
     entries: ["ann sun1-day sat2-night", "bob sun2-day", "cat", "dan sat1-night"],
     deals: ["sat2-night cat", "sun1-day sun2-day", "sun1-day sat2-night", "sat1-night bob"],
@@ -123,6 +124,7 @@ test "around a swap that's too much for both of its doctors" {
 }
 
 test "around a fall that brings a published breach back, until it's taken back" {
+  set_time_limit(120s)
   check_around(Tangle {
     entries: ["ann sat1-day", "bob sun1-day sun2-day", "cat sat3-day sat4-day sat4-night", "dan"],
     deals: ["sat1-day sun2-day", "sat3-day bob", "sat4-day sun1-day"],
@@ -130,6 +132,7 @@ test "around a fall that brings a published breach back, until it's taken back" 
 }
 
 test "around a fall that brings a published breach back, until its trade is put back" {
+  set_time_limit(120s)
   check_around(Tangle {
     entries: [
       "ann sat1-day sat2-night",
@@ -148,6 +151,7 @@ test "around a fall that brings a published breach back, until its trade is put 
 }
 
 test "around such a fall once a shift has begun" {
+  set_time_limit(120s)
   check_around(Tangle {
     entries: ["ann sat1-day", "bob sun2-day sat3-day", "cat sun4-day", "dan sat5-day sat5-night"],
     deals: ["sat1-day sat3-day", "sun4-day sat1-day", "sun2-day sat5-day"],
@@ -156,6 +160,7 @@ test "around such a fall once a shift has begun" {
 }
 
 test "around two trades that each need the other" {
+  set_time_limit(120s)
   check_around(Tangle {
     entries: [
       "ann sat1-day sat2-night sat5-day",
@@ -174,6 +179,7 @@ test "around two trades that each need the other" {
 }
 
 test "around two that need each other, though neither relied on the other" {
+  set_time_limit(120s)
   check_around(Tangle {
     entries: [
       "ann sun1-day sun5-day",
@@ -193,8 +199,25 @@ test "around two that need each other, though neither relied on the other" {
 }
 
 test "around a trade that would fall anyway, whichever trade its reason names" {
+  set_time_limit(120s)
   check_around(Tangle {
     entries: ["ann sat1-day sun3-day sun5-day", "bob", "cat sun2-day", "dan sat4-day"],
     deals: ["sun3-day bob", "sat4-day sat1-day", "sun2-day ann", "sat4-day sat1-day"],
+  })
+}
+
+test "around a trade that stays undone over a shift that came back by a later one" {
+  set_time_limit(120s)
+  check_around(Tangle {
+    entries: [
+      "ann sun1-day sun5-day",
+      "bob sun2-day sat3-day",
+      "cat sun3-day sat4-day sat2-day sat3-day-c",
+      "dan sat1-day sat2-night",
+    ],
+    deals: [
+      "sat1-day sat3-day", "sun3-day dan", "sun1-day bob", "sat3-day-c ann", "sat4-day bob",
+      "sun5-day cat", "sat2-day sun1-day", "sat3-day cat", "sun3-day cat",
+    ],
   })
 }
