@@ -35,7 +35,7 @@
 - The fewest possible trades aren't always undone. None falls for rest that could simply be put back, but no search is made for a different trade to undo in its place, so three may fall where undoing just the second would have done.
 - Favors are kept as a balance between two doctors, so one that's returned is settled. Returning a favor doesn't rely on it: if the first is canceled, the second stands and is owed the other way.
 - If a cancellation leaves a doctor short of rest, their shifts are taken in the order they got them, and the trade that first made it too much is undone. Those that they were rostered for, and those that have begun, count as theirs all along. If those are too much by themselves, or that trade didn't rely on an undone one to be free of a shift in the breach, nothing falls for that doctor. If several doctors are short, the earliest such trade goes first. A swap that's too much for both of its doctors falls if either of them relied on an undone trade for that rest.
-- At the end, a trade that fell for rest is put back, with each that only its fall brought down, if that brings about no breach. Trades that each need the other are put back together. One that would fall anyway stays undone, and its reason then names another trade.
+- At the end, a trade that fell for rest is put back, with each that only its fall brought down, if that brings about no breach. Trades that each need the other are put back together, though a rare larger tangle can be missed. One that would fall anyway stays undone, even if that's over a shift that its doctor took later, and its reason then names a trade that's still undone.
 - Only after that is a cancellation refused for rest. If several doctors are still short, it names the one who was first found to be, which can depend on the order of the roster's lines. So can the wording of a fall's reason.
 - A trade is shown as relying for rest on each trade that freed its doctor from a shift that could be part of a breach, even if several of those would have to fall to cause one, or those shifts could never all come back together.
 - When a trade falls for rest, the reason names one shift that has come back. If several have, they're taken one at a time, starting with those from earlier cancellations, and it's the one that first breaks a rule. The doctor may since have traded that shift away, if the trade can't stand even so.

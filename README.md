@@ -19,7 +19,7 @@ That prints [example/report.txt](example/report.txt), in which one cancellation 
       sun10-day now differs: old has ann, new has cat
       sat23-day now differs: old has bob, new has dan
 
-`--summary` shows only how the rosters end. The exit code is 0 if they end with the same shifts and favors, 1 if they don't, 2 for a mistake in the input or a missing main.foreign, and 3 if Python fails or the report can't be written. No file is changed.
+`--summary` shows only how the rosters end. The exit code is 0 if they end with the same shifts and favors, 1 if they don't, 2 for a mistake in the input or a missing main.foreign, and 3 if Python fails or the report can't be written. If a Python process is killed, it's 101 ([REVIEWS.md](REVIEWS.md), bug 6). No file is changed.
 
 ## The two files
 Each has one entry on a line, and lines end with LF or CR LF. Names are single words, and `#` begins a comment.
@@ -61,7 +61,7 @@ These hold for what the new roster decides. Reading the requests and putting its
 - An accepted trade is recorded as the deal that was asked for. It moves its own shifts and no others, and leaves the earlier trades as they were.
 - The shifts that each doctor works, and the favors that they owe, are what the standing trades add up to, along with the shifts that are kept from undone swaps.
 - A trade is only refused for a reason that's true.
-- A cancellation is only refused if its trade isn't in force, is confirmed or has wholly begun, if it would undo a confirmed trade, or if the checker has reported a breach. That the breach is a good reason to refuse it is only tested.
+- A cancellation is only refused if its trade isn't in force, is confirmed or has wholly begun, if it would undo a confirmed trade, or for rest. Then the checker has found the doctor who's named to be short, in a roster without that trade and those that fell with it. That nothing more was due to fall or be put back, and that the rule that's named is one that they'd break, are only tested.
 - A trade or a cancellation that's refused, or during which the checker fails, changes nothing.
 
 **Begun shifts**
@@ -86,7 +86,7 @@ That nobody is then given a shift in *any* 168 hours in which they'd work more t
 - One that goes through undoes its trade, and every trade that relied on an undone one for a shift that hasn't begun. No undone trade ever stands again.
 - No other trade is undone, unless it relied for rest on one that's undone, now or earlier. To rely for rest means that the earlier trade had freed you from a shift, which the checker found in a breach with the one that you took.
 - When a trade falls for rest, the reason names such a shift, and a rule that the checker found it to break. That this shift made the difference (unless a begun shift was too much anyway) is only tested.
-- A trade only falls for rest if keeping it, and those that fell because of it, would leave some doctor with a breach that hasn't wholly begun. That the breach has to do with this cancellation, and that the right trade falls, are only tested. More trades may fall than need to.
+- A trade only falls for rest if keeping it, and all the fallen trades that relied on it, would leave some doctor with a breach that hasn't wholly begun. That the breach has to do with this cancellation, that no other group of trades could be put back, and that the right trade falls, are only tested. More trades may fall than need to.
 
 **Who's told, and what differs**
 - Each doctor whose trade is undone, or whose shifts or favors a cancellation changes, gets one notice that says so. It says nothing false, and nobody else gets one.
@@ -95,8 +95,9 @@ That nobody is then given a shift in *any* 168 hours in which they'd work more t
 - If the rosters end with the same shifts and favors, the summary begins "The rosters end alike" and the exit code is 0. If they don't, it says so and the code is 1. An error gives 2 or 3 instead. Fetching the old roster from Python is only tested.
 
 ## What's only tested or checked
-- The Python checker, and passing times to it, are tested against a separate model of the rest rules, on shifts of 1 to 72 hours in several time zones.
-- The new roster is tested against a separate model on generated histories, some with shifts of mixed lengths, some with a clock, some with confirmations, and some from a published roster that already breaks a rest rule. The model says which requests go through, which trades fall, and who works and owes what, and it judges the reason that's given for each fall and each refused cancellation. Where trades are put back, it only checks that the result keeps the rules. Nothing proves that a request always finishes, or never panics.
+- The checker, passing times to it, and its quicker way of finding the shifts that clash with a new one, are tested against a separate model of the rest rules, on shifts of 1 to 72 hours in several time zones.
+- The new roster is tested against a separate model on generated histories, some with shifts of mixed lengths, some with a clock, some with confirmations, and some from a published roster that already breaks a rest rule. The model says which requests go through, what each trade relies on for rest, which trades fall, and who works and owes what, and it judges the reason that's given for each fall and each refused cancellation. Where trades are put back, it only checks that the result keeps the rules, and that no more could be. Nothing proves that a request always finishes, or never panics.
+- It's tested on tangled histories that the order of the roster's lines, and the way round that a swap is written, don't change which requests go through or which trades fall.
 - The proofs end before the notices, lists and reasons for refusal reach the report. That's tested by following the printed report of generated histories as the doctors would, which also tests the old roster.
 - It's tested that confirmations change no other answer in the report until one stops a cancellation, and that the oldest confirmed trade in its way is named.
 - Reading the files is tested. So are making each request once and in order, the differences that are shown after each request, and the list of breaches at the end.
@@ -104,10 +105,12 @@ That nobody is then given a shift in *any* 168 hours in which they'd work more t
 
 A year for 400 doctors, with 5,200 shifts and 5,000 requests, takes 4 to 8 seconds (test/hospital.py), with or without confirmations, or a `now` line before each request. The rosters are compared after every trade and cancellation, so four times the shifts and three times the requests take ten times as long.
 
+A year in which 20 shifts each weekend pass through one go-between takes about 2 seconds (test/go_between.py). With 40 it takes 6, and with 100 it takes 40.
+
 **A stand-in doctor with many shifts makes the rest-rule checker slow.** It reports three weekends running once for every choice of one shift from each. So a stand-in for unfilled shifts, with 20 of them each weekend for a year, gets 800,000 lines of breaches. That, or a shift that's mistyped to end in 9999, can slow a hospital's year from seconds to over a minute.
 
 ## Where things are
-- legacy/duty_roster/ is the older roster and its checker. src/old_roster and src/rest_rules call it, in a sandbox.
+- legacy/duty_roster/ is the older roster and its checker. src/old_roster and src/rest_rules call it, in a sandbox. `clashes` in src/rest_rules.py names each of the checker's rules, so a new rule has to be added there too.
 - src/record.stet is the record of what relied on what, src/ledger.stet accepts or refuses requests, and src/unwind.stet works out what falls.
 - src/replay.stet runs both rosters, src/notices.stet finds who to tell, and src/report.stet words it.
-- The models are src/rest_model.tests, src/ledger_model.tests and src/report_model.tests.
+- The models are src/rest_model.tests, src/ledger_model.tests and src/report_model.tests. src/tangles.tests draws the histories in which falls depend on each other.

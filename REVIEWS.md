@@ -1,5 +1,7 @@
 # Reviews
 
+Bugs 1 to 5 have been fixed. Bug 6 is still open.
+
 ## 2027-01-08, of commit 2712514
 Two bugs, both on unusual rosters. Nothing was found wrong with confirming, favors or who's told.
 
