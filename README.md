@@ -43,11 +43,11 @@ Both rosters refuse a trade unless the giver has the shift, and the taker has it
 The old roster has no clock. In the new one, a begun shift stays with its doctor, and still counts toward their rest.
 - It can't be traded, and a trade whose shifts have all begun can't be canceled and never falls.
 - If a swap is undone after one shift has begun, only the other goes back. Both doctors are told `T1 is off except for sat`, and the one who gave that shift owes a favor for it. No other trade falls over that shift.
-- A breach made up wholly of begun shifts stops nothing, though it's listed at the end.
+- A breach made up wholly of begun shifts stops nothing and brings no trade down, though it's listed at the end.
 - When a cancellation leaves someone short of rest, their begun shifts count as theirs all along. So a different trade may fall, or the cancellation may be refused.
 
 ## Confirmed trades
-In the new roster, a trade that's in force can be confirmed, whether or not its shifts have begun. It then stays in force for good. Nobody is told, and no shift or favor changes. The old roster skips the line, and cancels as before.
+In the new roster, a trade that's in force can be confirmed, whether or not its shifts have begun. A swap that's off except for a begun shift isn't in force. A confirmed trade stays in force for good. Nobody is told, and no shift or favor changes. The old roster skips the line, and cancels as before.
 - Canceling it is `refused, as T1 is confirmed`.
 - **It also holds up any cancellation that would bring it down,** for a shift or for rest. That's `refused, as T1 is confirmed, and would be undone too`, even though the trade that was to be canceled isn't confirmed.
 - Its shifts can still be traded onward, and those trades aren't confirmed by that.
