@@ -19,7 +19,7 @@ That prints [example/report.txt](example/report.txt), in which one cancellation 
       sun10-day now differs: old has ann, new has cat
       sat23-day now differs: old has bob, new has dan
 
-`--summary` shows only how the rosters end. The exit code is 0 if they end with the same shifts and favors, 1 if they don't, 2 for a mistake in the input or a missing main.foreign, and 3 if Python fails or the report can't be written. If a Python process is killed, it's 101 ([REVIEWS.md](REVIEWS.md), bug 6). No file is changed.
+`--summary` shows only how the rosters end. The exit code is 0 if they end with the same shifts and favors, 1 if they don't, 2 for a mistake in the input or a missing main.foreign, and 3 if Python fails or the report can't be written. If a Python process is killed, it can be 101. No file is changed.
 
 ## The two files
 Each has one entry on a line, and lines end with LF or CR LF. Names are single words, and `#` begins a comment.
