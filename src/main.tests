@@ -6,9 +6,20 @@ const roster_text: Str = embed "../example/roster.txt"
 const requests_text: Str = embed "../example/requests.txt"
 const report_text: Str = embed "../example/report.txt"
 
-fn with_example(scene: fn()) {
-  files = [("roster", roster_text.bytes), ("requests", requests_text.bytes)]
+// Runs the scene on a machine that has the files `roster` and `requests`.
+fn with_files(roster: Str, asked: Str, scene: fn()) {
+  files = [("roster", roster.bytes), ("requests", asked.bytes)]
   scenarios.run(main, autostart: false, files: files, scene)
+}
+
+fn expect_result(roster: Str, asked: Str, expected: CommandResult, options: Str = "") {
+  with_files(roster, asked, () => { expect run_command("{options} roster requests") == expected })
+}
+
+fn alike(printed: Str) -> CommandResult { CommandResult { exit_code: 0, stdout: "{printed}\n" } }
+
+fn different(printed: Str) -> CommandResult {
+  CommandResult { exit_code: 1, stdout: "{printed}\n" }
 }
 
 fn rejected(message: Str) -> CommandResult {
@@ -16,7 +27,7 @@ fn rejected(message: Str) -> CommandResult {
 }
 
 test "the example's rosters end differently" with scenarios {
-  with_example(() => {
+  with_files(roster_text, requests_text, () => {
     expect run_command("roster requests") == CommandResult { exit_code: 1, stdout: report_text }
 
     start = report_text.find_bytes("The rosters end") else panic("a report has a summary")
@@ -26,14 +37,12 @@ test "the example's rosters end differently" with scenarios {
 }
 
 test "swapping back is right when nothing relied on the trade" with scenarios {
-  with_example(() => {
-    write_file("simple", "swap T1 ann sat9-night dan sat23-day\ncancel T1\n")
-    expect run_command("-s roster simple") == CommandResult { stdout: "The rosters end alike.\n" }
-  })
+  asked = "swap T1 ann sat9-night dan sat23-day\ncancel T1\n"
+  expect_result(roster_text, asked, alike("The rosters end alike."), options: "-s")
 }
 
 test "a mistake in either file is pointed out, and nothing is replayed" with scenarios {
-  with_example(() => {
+  with_files(roster_text, requests_text, () => {
     write_file("typo", "favor T1 ann sat9-night bob\nfavor T2 bob sat9-night zed\n")
     expect run_command("roster typo") == rejected("typo:2: there's no doctor named zed")
     write_file("twice", "doctor ann F2\n\ndoctor ann F1\n")
@@ -43,7 +52,7 @@ test "a mistake in either file is pointed out, and nothing is replayed" with sce
 }
 
 test "a comment doesn't hide the rest of a file whose lines end with CR" with scenarios {
-  with_example(() => {
+  with_files(roster_text, requests_text, () => {
     write_file("mac", requests_text.replace("\n", "\r"))
     expect run_command("roster mac") == rejected("mac:1: each line must end with LF or CR LF")
   })
@@ -51,14 +60,14 @@ test "a comment doesn't hide the rest of a file whose lines end with CR" with sc
 
 test "if Python fails, there's no report" with scenarios {
   RestRules.breaches.answer_next(glue.LibraryError { message: "broken" })
-  with_example(() => {
+  with_files(roster_text, requests_text, () => {
     expect run_command("roster requests")
       == CommandResult { exit_code: 3, stderr: "unwind: the Python roster failed: broken\n" }
   })
 }
 
 test "a reader that goes away ends the tool with 141" with scenarios {
-  with_example(() => {
+  with_files(roster_text, requests_text, () => {
     process = start_command("roster requests")
     process.close_output()
     expect process.wait_for_exit(1m) == 141
@@ -82,13 +91,6 @@ fn replay_or_reject(roster: Str, asked: Str) {
 test "a damaged file is either replayed or rejected by its line" (position: u16, new_byte: u8?) {
   replay_or_reject(damaged(roster_text, position, new_byte), requests_text)
   replay_or_reject(roster_text, damaged(requests_text, position, new_byte))
-}
-
-fn expect_result(roster: Str, asked: Str, expected: CommandResult) {
-  files = [("roster", roster.bytes), ("requests", asked.bytes)]
-  scenarios.run(main, autostart: false, files: files, () => {
-    expect run_command("roster requests") == expected
-  })
 }
 
 test "a swap that falls through halfway leaves a favor owed" with scenarios {
@@ -134,7 +136,7 @@ test "a swap that falls through halfway leaves a favor owed" with scenarios {
       tell bob: now works sat9; is owed 1 favor by ann
     """
 
-  expect_result(roster, asked, CommandResult { exit_code: 1, stdout: "{printed}\n" })
+  expect_result(roster, asked, different(printed))
 }
 
 test "a shift begins at the moment that it starts, in any time zone" with scenarios {
@@ -196,7 +198,7 @@ test "a shift begins at the moment that it starts, in any time zone" with scenar
       tell bob: now works sat9; is owed 1 favor by ann
     """
 
-  expect_result(roster, asked, CommandResult { exit_code: 1, stdout: "{printed}\n" })
+  expect_result(roster, asked, different(printed))
 }
 
 test "a begun shift stays at the end of its chain, while the other goes back" with scenarios {
@@ -256,7 +258,7 @@ test "a begun shift stays at the end of its chain, while the other goes back" wi
       tell dan: owes ann 1 favor
     """
 
-  expect_result(roster, asked, CommandResult { exit_code: 1, stdout: "{printed}\n" })
+  expect_result(roster, asked, different(printed))
 }
 
 test "a cancellation is refused if only a begun shift's trade relied on it" with scenarios {
@@ -313,7 +315,7 @@ test "a cancellation is refused if only a begun shift's trade relied on it" with
     The rosters end alike.
     """
 
-  expect_result(roster, asked, CommandResult { exit_code: 0, stdout: "{printed}\n" })
+  expect_result(roster, asked, alike(printed))
 }
 
 test "a wholly begun swap stands, and an earlier trade falls for rest" with scenarios {
@@ -379,7 +381,7 @@ test "a wholly begun swap stands, and an earlier trade falls for rest" with scen
       tell cat: now works sat16; is even with ann
     """
 
-  expect_result(roster, asked, CommandResult { exit_code: 1, stdout: "{printed}\n" })
+  expect_result(roster, asked, different(printed))
 }
 
 test "a breach of begun shifts stops no trade, but is listed at the end" with scenarios {
@@ -436,7 +438,7 @@ test "a breach of begun shifts stops no trade, but is listed at the end" with sc
       tell bob: no longer works sat16; owes ann 1 favor
     """
 
-  expect_result(roster, asked, CommandResult { exit_code: 1, stdout: "{printed}\n" })
+  expect_result(roster, asked, different(printed))
 }
 
 test "no trade falls over resting during a shift that's kept" with scenarios {
@@ -490,7 +492,7 @@ test "no trade falls over resting during a shift that's kept" with scenarios {
       tell bob: now works sat9-night; is owed 1 favor by ann
     """
 
-  expect_result(roster, asked, CommandResult { exit_code: 1, stdout: "{printed}\n" })
+  expect_result(roster, asked, different(printed))
 }
 
 test "a clock that goes back is a mistake in the file" with scenarios {
@@ -551,7 +553,7 @@ test "a confirmed trade is only canceled in the old roster" with scenarios {
       tell bob: now works sat9; no longer works sat23
     """
 
-  expect_result(three_saturdays, asked, CommandResult { exit_code: 1, stdout: "{printed}\n" })
+  expect_result(three_saturdays, asked, different(printed))
 }
 
 test "a trade can be confirmed twice" with scenarios {
@@ -574,7 +576,7 @@ test "a trade can be confirmed twice" with scenarios {
     The rosters end alike.
     """
 
-  expect_result(three_saturdays, asked, CommandResult { stdout: "{printed}\n" })
+  expect_result(three_saturdays, asked, alike(printed))
 }
 
 test "a trade that was refused or canceled can't be confirmed" with scenarios {
@@ -611,7 +613,7 @@ test "a trade that was refused or canceled can't be confirmed" with scenarios {
     The rosters end alike.
     """
 
-  expect_result(three_saturdays, asked, CommandResult { stdout: "{printed}\n" })
+  expect_result(three_saturdays, asked, alike(printed))
 }
 
 test "a trade isn't confirmed by taking a confirmed one's shift" with scenarios {
@@ -655,7 +657,7 @@ test "a trade isn't confirmed by taking a confirmed one's shift" with scenarios 
       tell dan: is even with cat
     """
 
-  expect_result(three_saturdays, asked, CommandResult { exit_code: 1, stdout: "{printed}\n" })
+  expect_result(three_saturdays, asked, different(printed))
 }
 
 test "being confirmed comes before having begun, as a reason to refuse" with scenarios {
@@ -698,7 +700,7 @@ test "being confirmed comes before having begun, as a reason to refuse" with sce
       tell bob: now works sat9; is owed 1 favor by ann
     """
 
-  expect_result(three_saturdays, asked, CommandResult { exit_code: 1, stdout: "{printed}\n" })
+  expect_result(three_saturdays, asked, different(printed))
 }
 
 test "a swap that's off except for one shift can't be confirmed" with scenarios {
@@ -737,7 +739,7 @@ test "a swap that's off except for one shift can't be confirmed" with scenarios 
       tell bob: now works sat9; is owed 1 favor by ann
     """
 
-  expect_result(three_saturdays, asked, CommandResult { exit_code: 1, stdout: "{printed}\n" })
+  expect_result(three_saturdays, asked, different(printed))
 }
 
 test "a confirmation doesn't hold up an unrelated cancellation" with scenarios {
@@ -748,11 +750,7 @@ test "a confirmation doesn't hold up an unrelated cancellation" with scenarios {
     cancel T1
     """
 
-  files = [("roster", three_saturdays.bytes), ("requests", asked.bytes)]
-  scenarios.run(main, autostart: false, files: files, () => {
-    expect run_command("--summary roster requests")
-      == CommandResult { stdout: "The rosters end alike.\n" }
-  })
+  expect_result(three_saturdays, asked, alike("The rosters end alike."), options: "--summary")
 }
 
 test "confirming a trade before it's made is a mistake in the file" with scenarios {
@@ -804,7 +802,7 @@ test "a trade can't put an overworked doctor over 72 hours again" with scenarios
       ann works d09, d10, d11, d12, d13, d14 (at most 72 hours in 168)
     """
 
-  expect_result(roster, asked, CommandResult { stdout: "{printed}\n" })
+  expect_result(roster, asked, alike(printed))
 }
 
 test "nor can a cancellation" with scenarios {
@@ -842,7 +840,7 @@ test "nor can a cancellation" with scenarios {
       tell bob: now works sat16; is owed 1 favor by ann
     """
 
-  expect_result(roster, asked, CommandResult { exit_code: 1, stdout: "{printed}\n" })
+  expect_result(roster, asked, different(printed))
 }
 
 test "an overworked doctor can take a shift that makes just 72 hours" with scenarios {
@@ -879,7 +877,7 @@ test "an overworked doctor can take a shift that makes just 72 hours" with scena
       tell bob: no longer works sat16; owes ann 1 favor
     """
 
-  expect_result(roster, asked, CommandResult { exit_code: 1, stdout: "{printed}\n" })
+  expect_result(roster, asked, different(printed))
 }
 
 test "a swap that's too much for both doctors falls if either relied on an undone trade"
@@ -949,7 +947,7 @@ test "a swap that's too much for both doctors falls if either relied on an undon
       tell cat: no longer works sun10
     """
 
-  expect_result(roster, asked, CommandResult { exit_code: 1, stdout: "{printed}\n" })
+  expect_result(roster, asked, different(printed))
 }
 
 test "a cancellation isn't refused over a breach that it wouldn't bring back" with scenarios {
@@ -1009,7 +1007,7 @@ test "a cancellation isn't refused over a breach that it wouldn't bring back" wi
       tell cat: now works sat23; is even with bob
     """
 
-  expect_result(roster, asked, CommandResult { exit_code: 1, stdout: "{printed}\n" })
+  expect_result(roster, asked, different(printed))
 }
 
 test "two trades don't fall only because of each other" with scenarios {
@@ -1060,11 +1058,7 @@ test "two trades don't fall only because of each other" with scenarios {
       tell cat: now works sat30; owes bob 1 favor
     """
 
-  files = [("roster", roster.bytes), ("requests", asked.bytes)]
-  scenarios.run(main, autostart: false, files: files, () => {
-    expect run_command("--summary roster requests")
-      == CommandResult { exit_code: 1, stdout: "{printed}\n" }
-  })
+  expect_result(roster, asked, different(printed), options: "--summary")
 }
 
 test "a go-between relies on having passed on the shifts of nearby weekends" with scenarios {
@@ -1127,5 +1121,5 @@ test "a go-between relies on having passed on the shifts of nearby weekends" wit
     The rosters end alike.
     """
 
-  expect_result(roster, asked, CommandResult { stdout: "{printed}\n" })
+  expect_result(roster, asked, alike(printed))
 }
