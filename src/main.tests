@@ -1,5 +1,6 @@
 // These tests run the real main, with the real Python, on a simulated machine.
 import server/scenarios { CommandResult, run_command, start_command, write_file }
+import ./case_rosters { long_week_and, roster_of }
 import ./rest_rules { RestRules }
 
 const roster_text: Str = embed "../example/roster.txt"
@@ -94,13 +95,7 @@ test "a damaged file is either replayed or rejected by its line" (position: u16,
 }
 
 test "a swap that falls through halfway leaves a favor owed" with scenarios {
-  roster = """
-    doctor ann F2
-    doctor bob F2
-    shift sat9 F2 2027-01-09T08:00 2027-01-09T20:00 ann
-    shift sat23 F2 2027-01-23T08:00 2027-01-23T20:00 bob
-    """
-
+  roster = roster_of("sat9 ann, sat23 bob")
   asked = """
     swap T1 ann sat9 bob sat23
     now 2027-01-15T09:00
@@ -140,13 +135,7 @@ test "a swap that falls through halfway leaves a favor owed" with scenarios {
 }
 
 test "a shift begins at the moment that it starts, in any time zone" with scenarios {
-  roster = """
-    doctor ann F2
-    doctor bob F2
-    shift sat9 F2 2027-01-09T08:00 2027-01-09T20:00 ann
-    shift sat23 F2 2027-01-23T08:00 2027-01-23T20:00 bob
-    """
-
+  roster = roster_of("sat9 ann, sat23 bob")
   asked = """
     swap T1 ann sat9 bob sat23
     now 2027-01-09T08:59+01:00
@@ -202,16 +191,7 @@ test "a shift begins at the moment that it starts, in any time zone" with scenar
 }
 
 test "a begun shift stays at the end of its chain, while the other goes back" with scenarios {
-  roster = """
-    doctor ann F2
-    doctor bob F2
-    doctor cat F2
-    doctor dan F2
-    shift sat9 F2 2027-01-09T08:00 2027-01-09T20:00 ann
-    shift sun10 F2 2027-01-10T08:00 2027-01-10T20:00 dan
-    shift sat23 F2 2027-01-23T08:00 2027-01-23T20:00 bob
-    """
-
+  roster = roster_of("sat9 ann, sun10 dan, sat23 bob")
   asked = """
     swap T1 ann sat9 bob sat23
     favor T2 bob sat9 cat
@@ -262,16 +242,7 @@ test "a begun shift stays at the end of its chain, while the other goes back" wi
 }
 
 test "a cancellation is refused if only a begun shift's trade relied on it" with scenarios {
-  roster = """
-    doctor ann F2
-    doctor bob F2
-    doctor cat F2
-    doctor dan F2
-    shift sat9 F2 2027-01-09T08:00 2027-01-09T20:00 dan
-    shift sat16 F2 2027-01-16T08:00 2027-01-16T20:00 cat
-    shift sat23 F2 2027-01-23T08:00 2027-01-23T20:00 ann
-    """
-
+  roster = roster_of("sat9 dan, sat16 cat, sat23 ann")
   asked = """
     favor T1 ann sat23 bob
     favor T2 cat sat16 ann
@@ -319,17 +290,7 @@ test "a cancellation is refused if only a begun shift's trade relied on it" with
 }
 
 test "a wholly begun swap stands, and an earlier trade falls for rest" with scenarios {
-  roster = """
-    doctor ann F2
-    doctor bob F2
-    doctor cat F2
-    doctor dan F2
-    shift sat9 F2 2027-01-09T08:00 2027-01-09T20:00 dan
-    shift sun10 F2 2027-01-10T08:00 2027-01-10T20:00 bob
-    shift sat16 F2 2027-01-16T08:00 2027-01-16T20:00 cat
-    shift sat23 F2 2027-01-23T08:00 2027-01-23T20:00 ann
-    """
-
+  roster = roster_of("sat9 dan, sun10 bob, sat16 cat, sat23 ann")
   asked = """
     favor T1 ann sat23 bob
     favor T2 dan sat9 ann
@@ -385,15 +346,7 @@ test "a wholly begun swap stands, and an earlier trade falls for rest" with scen
 }
 
 test "a breach of begun shifts stops no trade, but is listed at the end" with scenarios {
-  roster = """
-    doctor ann F2
-    doctor bob F2
-    shift sat9-night F2 2027-01-09T20:00 2027-01-10T08:00 ann
-    shift sun10 F2 2027-01-10T08:00 2027-01-10T20:00 ann
-    shift sat16 F2 2027-01-16T08:00 2027-01-16T20:00 bob
-    shift sat23 F2 2027-01-23T08:00 2027-01-23T20:00 bob
-    """
-
+  roster = roster_of("sat9-night ann, sun10 ann, sat16 bob, sat23 bob")
   asked = """
     now 2027-01-09T21:00
     favor T1 bob sat16 ann
@@ -442,16 +395,7 @@ test "a breach of begun shifts stops no trade, but is listed at the end" with sc
 }
 
 test "no trade falls over resting during a shift that's kept" with scenarios {
-  roster = """
-    doctor ann F2
-    doctor bob F2
-    doctor cat F2
-    shift sat9-night F2 2027-01-09T20:00 2027-01-10T08:00 ann
-    shift sat16 F2 2027-01-16T08:00 2027-01-16T20:00 cat
-    shift sun17 F2 2027-01-17T08:00 2027-01-17T20:00 cat
-    shift sat23 F2 2027-01-23T08:00 2027-01-23T20:00 bob
-    """
-
+  roster = roster_of("sat9-night ann, sat16 cat, sun17 cat, sat23 bob")
   asked = """
     swap T1 ann sat9-night bob sat23
     favor T2 cat sat16 ann
@@ -496,12 +440,7 @@ test "no trade falls over resting during a shift that's kept" with scenarios {
 }
 
 test "a clock that goes back is a mistake in the file" with scenarios {
-  roster = """
-    doctor ann F2
-    doctor bob F2
-    shift sat9 F2 2027-01-09T08:00 2027-01-09T20:00 ann
-    """
-
+  roster = roster_of("sat9 ann")
   asked = """
     now 2027-01-08T09:00
     favor T1 ann sat9 bob
@@ -512,15 +451,7 @@ test "a clock that goes back is a mistake in the file" with scenarios {
   expect_result(roster, asked, rejected(message))
 }
 
-const three_saturdays: Str = """
-  doctor ann F2
-  doctor bob F2
-  doctor cat F2
-  doctor dan F2
-  shift sat9 F2 2027-01-09T08:00 2027-01-09T20:00 ann
-  shift sat23 F2 2027-01-23T08:00 2027-01-23T20:00 bob
-  shift sat30 F2 2027-01-30T08:00 2027-01-30T20:00 cat
-  """
+const three_saturdays = roster_of("sat9 ann, sat23 bob, sat30 cat")
 
 test "a confirmed trade is only canceled in the old roster" with scenarios {
   asked = """
@@ -766,22 +697,8 @@ test "confirming a trade before it's made is a mistake in the file" with scenari
   )
 }
 
-// Ann was published with 75 hours in six days.
-const long_week = """
-  doctor ann F2
-  doctor bob F2
-  doctor cat F2
-  doctor dan F2
-  shift d09 F2 2027-01-09T08:00 2027-01-09T20:30 ann
-  shift d10 F2 2027-01-10T08:00 2027-01-10T20:30 ann
-  shift d11 F2 2027-01-11T08:00 2027-01-11T20:30 ann
-  shift d12 F2 2027-01-12T08:00 2027-01-12T20:30 ann
-  shift d13 F2 2027-01-13T08:00 2027-01-13T20:30 ann
-  shift d14 F2 2027-01-14T08:00 2027-01-14T20:30 ann
-  """
-
 test "a trade can't put an overworked doctor over 72 hours again" with scenarios {
-  roster = "{long_week}\nshift sat16 F2 2027-01-16T08:00 2027-01-16T16:00 bob"
+  roster = long_week_and("shift sat16 F2 2027-01-16T08:00 2027-01-16T16:00 bob")
   asked = """
     now 2027-01-15T09:00
     favor T1 bob sat16 ann
@@ -806,7 +723,7 @@ test "a trade can't put an overworked doctor over 72 hours again" with scenarios
 }
 
 test "nor can a cancellation" with scenarios {
-  roster = "{long_week}\nshift sat16 F2 2027-01-16T08:00 2027-01-16T16:00 ann"
+  roster = long_week_and("shift sat16 F2 2027-01-16T08:00 2027-01-16T16:00 ann")
   asked = """
     favor T1 ann sat16 bob
     cancel T1
@@ -844,7 +761,7 @@ test "nor can a cancellation" with scenarios {
 }
 
 test "an overworked doctor can take a shift that makes just 72 hours" with scenarios {
-  roster = "{long_week}\nshift sat16 F2 2027-01-16T11:00 2027-01-16T19:00 bob"
+  roster = long_week_and("shift sat16 F2 2027-01-16T11:00 2027-01-16T19:00 bob")
   asked = """
     now 2027-01-15T09:00
     favor T1 bob sat16 ann
@@ -882,17 +799,7 @@ test "an overworked doctor can take a shift that makes just 72 hours" with scena
 
 test "a swap that's too much for both doctors falls if either relied on an undone trade"
     with scenarios {
-  roster = """
-    doctor ann F2
-    doctor bob F2
-    doctor cat F2
-    doctor dan F2
-    shift night9 F2 2027-01-09T20:00 2027-01-10T08:00 dan
-    shift sun10 F2 2027-01-10T08:00 2027-01-10T20:00 ann
-    shift night16 F2 2027-01-16T20:00 2027-01-17T08:00 ann
-    shift sun17 F2 2027-01-17T08:00 2027-01-17T20:00 bob
-    """
-
+  roster = roster_of("night9 dan, sun10 ann, night16 ann, sun17 bob")
   asked = """
     favor T1 ann night16 cat
     swap T2 ann sun10 bob sun17
@@ -951,19 +858,7 @@ test "a swap that's too much for both doctors falls if either relied on an undon
 }
 
 test "a cancellation isn't refused over a breach that it wouldn't bring back" with scenarios {
-  roster = """
-    doctor ann F2
-    doctor bob F2
-    doctor cat F2
-    doctor dan F2
-    shift sat9 F2 2027-01-09T08:00 2027-01-09T20:00 ann
-    shift sun10 F2 2027-01-10T08:00 2027-01-10T20:00 bob
-    shift sun17 F2 2027-01-17T08:00 2027-01-17T20:00 bob
-    shift sat23 F2 2027-01-23T08:00 2027-01-23T20:00 cat
-    shift sat30 F2 2027-01-30T08:00 2027-01-30T20:00 cat
-    shift night30 F2 2027-01-30T20:00 2027-01-31T08:00 cat
-    """
-
+  roster = roster_of("sat9 ann, sun10 bob, sun17 bob, sat23 cat, sat30 cat, night30 cat")
   asked = """
     swap T1 ann sat9 bob sun17
     favor T2 cat sat23 bob
@@ -1011,22 +906,9 @@ test "a cancellation isn't refused over a breach that it wouldn't bring back" wi
 }
 
 test "two trades don't fall only because of each other" with scenarios {
-  roster = """
-    doctor ann F2
-    doctor bob F2
-    doctor cat F2
-    doctor dan F2
-    shift sat9 F2 2027-01-09T08:00 2027-01-09T20:00 ann
-    shift night16 F2 2027-01-16T20:00 2027-01-17T08:00 ann
-    shift sun17 F2 2027-01-17T08:00 2027-01-17T20:00 bob
-    shift sat23 F2 2027-01-23T08:00 2027-01-23T20:00 bob
-    shift sun24 F2 2027-01-24T08:00 2027-01-24T20:00 cat
-    shift sat30 F2 2027-01-30T08:00 2027-01-30T20:00 cat
-    shift feb6 F2 2027-02-06T08:00 2027-02-06T20:00 ann
-    shift june F2 2027-06-05T08:00 2027-06-05T20:00 cat
-    shift july F2 2027-07-03T08:00 2027-07-03T20:00 cat
-    """
-
+  roster = roster_of(
+    "sat9 ann, night16 ann, sun17 bob, sat23 bob, sun24 cat, sat30 cat, feb6 ann, june cat, july cat"
+  )
   summer = each("cat july bob june", "bob june cat july")
   confirmation = each("", "confirm T2")
   asked = """
@@ -1062,18 +944,7 @@ test "two trades don't fall only because of each other" with scenarios {
 }
 
 test "a go-between relies on having passed on the shifts of nearby weekends" with scenarios {
-  roster = """
-    doctor ann F2
-    doctor bob F2
-    doctor cat F2
-    doctor dan F2
-    doctor desk F2
-    shift sat9 F2 2027-01-09T08:00 2027-01-09T20:00 ann
-    shift sat16 F2 2027-01-16T08:00 2027-01-16T20:00 bob
-    shift sun24 F2 2027-01-24T08:00 2027-01-24T20:00 ann
-    shift sun31 F2 2027-01-31T08:00 2027-01-31T20:00 bob
-    """
-
+  roster = roster_of("sat9 ann, sat16 bob, sun24 ann, sun31 bob")
   asked = """
     favor A1 ann sat9 desk
     favor B1 desk sat9 cat
