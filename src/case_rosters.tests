@@ -41,7 +41,8 @@ pub fn roster_of(rostered: Str, more_lines: [Str] = []) -> Text {
 
 // Ann is rostered for 75 hours in six days, and there's one more shift.
 pub fn long_week_and(line: Str) -> Text {
-  days = ["09", "10", "11", "12", "13", "14"]
-    .map(day => "shift d{day} F2 2027-01-{day}T08:00 2027-01-{day}T20:30 ann\n")
+  days = ["09", "10", "11", "12", "13", "14"].map(
+    day => "shift d{day} F2 2027-01-{day}T08:00 2027-01-{day}T20:30 ann\n"
+  )
   "{doctors}\n{days.join("")}{line}"
 }
