@@ -6,9 +6,16 @@ const doctors = """
   doctor cat F2
   doctor dan F2
   doctor desk F2
+  doctor eve F2
+  doctor fay F1
   """
 
 table times_of(shift: Str) -> Str {
+  "mon4"       => "2027-01-04T08:00 2027-01-04T20:00"
+  "tue5"       => "2027-01-05T08:00 2027-01-05T20:00"
+  "wed6"       => "2027-01-06T08:00 2027-01-06T20:00"
+  "thu7"       => "2027-01-07T08:00 2027-01-07T20:00"
+  "fri8"       => "2027-01-08T08:00 2027-01-08T20:00"
   "sat9"       => "2027-01-09T08:00 2027-01-09T20:00"
   "night9"     => "2027-01-09T20:00 2027-01-10T08:00"
   "sat9-night" => "2027-01-09T20:00 2027-01-10T08:00"
@@ -16,6 +23,8 @@ table times_of(shift: Str) -> Str {
   "sat16"      => "2027-01-16T08:00 2027-01-16T20:00"
   "night16"    => "2027-01-16T20:00 2027-01-17T08:00"
   "sun17"      => "2027-01-17T08:00 2027-01-17T20:00"
+  "late22"     => "2027-01-22T16:00 2027-01-23T00:00"
+  "night22"    => "2027-01-22T20:00 2027-01-23T08:00"
   "sat23"      => "2027-01-23T08:00 2027-01-23T20:00"
   "sun24"      => "2027-01-24T08:00 2027-01-24T20:00"
   "sat30"      => "2027-01-30T08:00 2027-01-30T20:00"

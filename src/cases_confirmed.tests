@@ -225,6 +225,57 @@ test "a swap that's off except for one shift can't be confirmed" with scenarios 
   expect_result(three_saturdays, asked, different(printed))
 }
 
+test "a refusal names the oldest confirmed trade that would be undone" with scenarios {
+  roster = roster_of("sat9 ann")
+  asked = """
+    favor T1 ann sat9 bob
+    favor T2 bob sat9 cat
+    favor T3 cat sat9 dan
+    confirm T3
+    confirm T2
+    cancel T1
+    """
+
+  printed = """
+    line 1: favor T1 ann sat9 bob
+      both: accepted
+
+    line 2: favor T2 bob sat9 cat
+      both: accepted
+      relies on T1 for sat9
+
+    line 3: favor T3 cat sat9 dan
+      both: accepted
+      relies on T2 for sat9
+
+    line 4: confirm T3
+      new: accepted
+
+    line 5: confirm T2
+      new: accepted
+
+    line 6: cancel T1
+      old: accepted
+      new: refused, as T2 is confirmed, and would be undone too
+      sat9 now differs: old has ann, new has dan
+
+    The rosters end differently.
+
+    Shifts that differ:
+      sat9: old has ann, new has dan
+
+    Favors that differ:
+      old says ann is even with bob, new says ann owes bob 1 favor
+
+    To change from the old roster to the new:
+      tell ann: no longer works sat9; owes bob 1 favor
+      tell bob: is owed 1 favor by ann
+      tell dan: now works sat9
+    """
+
+  expect_result(roster, asked, different(printed))
+}
+
 test "a confirmation doesn't hold up an unrelated cancellation" with scenarios {
   asked = """
     swap T1 ann sat9 bob sat23

@@ -3,6 +3,26 @@ import server/scenarios
 import ./case_rosters { long_week_and, roster_of }
 import ./main { alike, different, expect_result }
 
+test "Friday night is part of a weekend, unless it ends at midnight" with scenarios {
+  roster = roster_of("sat9 ann, sat16 ann, late22 bob, night22 cat")
+  asked = """
+    favor T1 cat night22 ann
+    favor T2 bob late22 ann
+    """
+
+  printed = """
+    line 1: favor T1 cat night22 ann
+      both: refused, as ann would lack rest (at most two weekends running)
+
+    line 2: favor T2 bob late22 ann
+      both: accepted
+
+    The rosters end alike.
+    """
+
+  expect_result(roster, asked, alike(printed))
+}
+
 test "a trade can't put an overworked doctor over 72 hours again" with scenarios {
   roster = long_week_and("shift sat16 F2 2027-01-16T08:00 2027-01-16T16:00 bob")
   asked = """

@@ -54,6 +54,18 @@ test "a mistake in either file is pointed out, and nothing is replayed" with sce
   })
 }
 
+test "a shift that's rostered to a doctor of another grade is a mistake in the file"
+    with scenarios {
+  roster = """
+    doctor ann F2
+    doctor fay F1
+    shift sat9 F2 2027-01-09T08:00 2027-01-09T20:00 fay
+    """
+
+  message = "roster:3: sat9 needs grade F2, which fay isn't"
+  expect_result(roster, "favor T1 fay sat9 ann", rejected(message))
+}
+
 test "a comment doesn't hide the rest of a file whose lines end with CR" with scenarios {
   with_files(roster_text, requests_text, () => {
     write_file("mac", requests_text.replace("\n", "\r"))
