@@ -1,4 +1,6 @@
 import time
+import ./replay { Replay }
+import ./requests
 import ./roster { DoctorId, Roster }
 import ./roster_file
 
@@ -21,6 +23,11 @@ pub fn ward_text(entries: [Str]) -> Text {
 }
 
 pub fn ward(entries: [Str]) -> Roster { roster_file.parse(ward_text(entries)) }
+
+// Puts these lines of requests to both rosters.
+pub fn replayed(published: Roster, script: [Str]) -> Replay {
+  replay.run(published, requests.parse(published, script.join("\n")))
+}
 
 fn times_of(name: Str) -> Text {
   day = days.find(name[..3]) else panic("a shift's name begins with its day")

@@ -1,27 +1,30 @@
-import ./helpers { ward }
+import ./helpers { replayed, ward }
 import ./roster { DoctorId }
 
-fn replayed(script: [Str]) -> Replay {
-  published = ward(["ann sat1-night", "bob", "cat sun1-day", "dan sat2-day", "eve sat3-day", "fay"])
-  run(published, requests.parse(published, script.join("\n")))
+fn small_ward() -> Roster {
+  ward(["ann sat1-night", "bob", "cat sun1-day", "dan sat2-day", "eve sat3-day", "fay"])
 }
 
 test "the rosters part when a cancellation has consequences, and can meet again" {
   script = ["favor T1 ann sat1-night bob", "favor T2 cat sun1-day ann", "cancel T1"]
-  parted = replayed(script)
+  parted = replayed(small_ward(), script)
   sunday = Difference { shift: ShiftId(1), first: DoctorId(0), second: DoctorId(2) }
   expect parted.steps.map(step => step.new_differences) == [[], [], [sunday]]
   expect parted.differences == [sunday] and not parted.ends_alike()
   expect parted.older.breaches.map(found => found.doctor) == [DoctorId(0)]
 
-  met = replayed(script + ["cancel T2"])
+  met = replayed(small_ward(), script + ["cancel T2"])
   last = met.steps[3]
   expect last.old_refusal is none and last.outcome is :refused(:not_in_force(_))
   expect last.agreed_again == [ShiftId(1)] and met.ends_alike() and met.older.breaches.is_empty()
 }
 
 test "rosters with the same shifts still differ if their favors do" {
-  ended = replayed(["favor T1 ann sat1-night bob", "favor T2 bob sat1-night dan", "cancel T1"])
+  ended = replayed(small_ward(), [
+    "favor T1 ann sat1-night bob",
+    "favor T2 bob sat1-night dan",
+    "cancel T1",
+  ])
   expect ended.differences.is_empty() and not ended.ends_alike()
   expect ended.tell.map(notice => notice.doctor) == [DoctorId(1), DoctorId(3)]
 }
@@ -46,7 +49,7 @@ test "until something is canceled, both rosters give the same answers for the sa
     )
   }
 
-  ended = replayed(script.map(line => line[..]))
+  ended = replayed(small_ward(), script.map(line => line[..]))
   expect ended.ends_alike()
   for step in ended.steps {
     reason = if step.outcome is :refused(why) {

@@ -1,14 +1,12 @@
-import ./helpers { ward }
-import ./requests
+import ./helpers { replayed, ward }
 import ./roster_file
 
-fn replayed(script: [Str]) -> replay.Replay {
-  published = ward(["ann sat1-night", "bob", "cat sun1-day", "dan sat3-day"])
-  replay.run(published, requests.parse(published, script.join("\n")))
+fn small_ward() -> Roster {
+  ward(["ann sat1-night", "bob", "cat sun1-day", "dan sat3-day"])
 }
 
 fn last_step(script: [Str]) -> Text {
-  ended = replayed(script)
+  ended = replayed(small_ward(), script)
   step_text(ended.book, ended.steps[script.size - 1]).trim_end()
 }
 
@@ -60,8 +58,8 @@ test "each roster's answer is shown when they disagree" {
 }
 
 test "rosters that end alike take one line to sum up" {
-  expect full(replayed([])) == "The rosters end alike.\n"
-  expect full(replayed(["favor T1 ann sun1-day bob"])).trim_end() == """
+  expect full(replayed(small_ward(), [])) == "The rosters end alike.\n"
+  expect full(replayed(small_ward(), ["favor T1 ann sun1-day bob"])).trim_end() == """
     line 1: favor T1 ann sun1-day bob
       both: refused, as ann doesn't have sun1-day
 
@@ -70,7 +68,11 @@ test "rosters that end alike take one line to sum up" {
 }
 
 test "the summary has the shifts and favors that differ, who lacks rest, and whom to tell" {
-  ended = replayed(["favor T1 ann sat1-night bob", "favor T2 cat sun1-day ann", "cancel T1"])
+  ended = replayed(small_ward(), [
+    "favor T1 ann sat1-night bob",
+    "favor T2 cat sun1-day ann",
+    "cancel T1",
+  ])
   expect summary(ended).trim_end() == """
     The rosters end differently.
 
@@ -109,7 +111,7 @@ test "a shift that ends in the wrong year is reported once for each rule" {
 
 test "a cancellation that would bring back a published breach is shown as refused" {
   published = ward(["ann sat1-night sun1-day", "bob"])
-  ended = replay.run(published, requests.parse(published, "favor T1 ann sun1-day bob\ncancel T1"))
+  ended = replayed(published, ["favor T1 ann sun1-day bob", "cancel T1"])
   expect step_text(ended.book, ended.steps[1]).trim_end() == """
     line 2: cancel T1
       old: accepted
@@ -126,16 +128,16 @@ test "a refusal doesn't deny that other trades are the cause, when they are" {
     "cat sun1-night",
   ])
 
-  script = """
-    favor T1 ann sat1-night bob
-    favor T2 bob fri1-day ann
-    swap T3 ann sun1-day cat sun1-night
-    cancel T1
-    cancel T2
-    cancel T1
-    """
+  script = [
+    "favor T1 ann sat1-night bob",
+    "favor T2 bob fri1-day ann",
+    "swap T3 ann sun1-day cat sun1-night",
+    "cancel T1",
+    "cancel T2",
+    "cancel T1",
+  ]
 
-  steps = replay.run(published, requests.parse(published, script)).steps
+  steps = replayed(published, script).steps
   expect steps[5].outcome is :unwound(_, _)
   expect verdicts(published, steps[3]).last()
     == "new: refused, as ann would lack rest (11 hours between shifts)"
