@@ -32,6 +32,54 @@ fn traded(entries: [Str], script: [Str]) -> Ledger {
 
 fn Ledger.who_works(self) -> Text { names_of(@record.roster, @position().holders) }
 
+// Cancels a trade, and describes each that fell.
+fn Ledger.unwound(edit self, name: Str) -> List<Text> {
+  trades = copy @record.trades
+  undone = @cancel(name)
+  undone.map(id => match @fates[id] {
+    :standing => panic("it was undone")
+    :undone(:canceled, _) => "{trades[id].name}"
+    :undone(:lost_shift(on, shift), _) =>
+      "{trades[id].name} on {trades[on].name} for {@record.roster.shifts[shift].name}"
+    :undone(:lost_rest(reliance, _), _) =>
+      "{trades[id].name} on {trades[reliance.on].name} for rest"
+  })
+}
+
+fn chain() -> Ledger {
+  traded(
+    ["ann sat1-day", "bob sat3-day", "cat sat5-day", "dan sat7-day", "eve sat9-day"],
+    [
+      "swap T1 ann sat1-day bob sat3-day",
+      "swap T2 cat sat5-day bob sat1-day",
+      "swap T3 dan sat7-day eve sat9-day",
+      "favor T4 bob sat5-day eve",
+    ],
+  )
+}
+
+// Ann can only take Sunday because Bob has taken her Saturday night.
+fn rested_for_sunday() -> Ledger {
+  traded(
+    ["ann sat1-night", "bob", "cat sun1-day", "dan"],
+    ["favor T1 ann sat1-night bob", "favor T2 cat sun1-day ann"],
+  )
+}
+
+// Ann could only take Sunday because she'd swapped Saturday night away, and has passed Sunday on.
+fn sunday_passed_on() -> Ledger {
+  traded(
+    ["ann sat1-night", "bob sat5-day", "cat sun1-day", "dan"],
+    [
+      "swap T1 ann sat1-night bob sat5-day",
+      "favor T2 cat sun1-day ann",
+      "favor T3 ann sun1-day dan",
+    ],
+  )
+}
+
+// ---- Making trades
+
 test "a shift that's traded onward records the trade that it came by" {
   ledger = traded(
     ["ann sat1-day", "bob sat2-day", "cat"],
@@ -73,31 +121,7 @@ test "a trade that's refused changes nothing" {
   expect ledger.who_works() == "ann bob bob cat" and ledger.record.trades.is_empty()
 }
 
-// Cancels a trade, and describes each that fell.
-fn Ledger.unwound(edit self, name: Str) -> List<Text> {
-  trades = copy @record.trades
-  undone = @cancel(name)
-  undone.map(id => match @fates[id] {
-    :standing => panic("it was undone")
-    :undone(:canceled, _) => "{trades[id].name}"
-    :undone(:lost_shift(on, shift), _) =>
-      "{trades[id].name} on {trades[on].name} for {@record.roster.shifts[shift].name}"
-    :undone(:lost_rest(reliance, _), _) =>
-      "{trades[id].name} on {trades[reliance.on].name} for rest"
-  })
-}
-
-fn chain() -> Ledger {
-  traded(
-    ["ann sat1-day", "bob sat3-day", "cat sat5-day", "dan sat7-day", "eve sat9-day"],
-    [
-      "swap T1 ann sat1-day bob sat3-day",
-      "swap T2 cat sat5-day bob sat1-day",
-      "swap T3 dan sat7-day eve sat9-day",
-      "favor T4 bob sat5-day eve",
-    ],
-  )
-}
+// ---- Trades that fall for a shift
 
 test "a cancellation follows a shift onward, and then the shift that it was swapped for" {
   var ledger = chain()
@@ -129,13 +153,7 @@ test "a favor that was returned with another shift stands, and is then owed the 
   expect ledger.position().favors.owed(bob, ann) == 1
 }
 
-// Ann can only take Sunday because Bob has taken her Saturday night.
-fn rested_for_sunday() -> Ledger {
-  traded(
-    ["ann sat1-night", "bob", "cat sun1-day", "dan"],
-    ["favor T1 ann sat1-night bob", "favor T2 cat sun1-day ann"],
-  )
-}
+// ---- Trades that fall for rest
 
 test "a trade that relied on the canceled one for rest is undone" {
   var ledger = rested_for_sunday()
@@ -216,6 +234,50 @@ test "a trade stands if undoing it wouldn't mend the breach" {
   expect ledger.unwound("T1") == ["T1", "T2 on T1 for rest"]
 }
 
+test "a trade that relied on the canceled one to stay within 72 hours is undone" {
+  var ledger = traded(
+    ["ann mon1-day tue1-day wed1-day thu1-day fri1-day sat1-day", "bob", "cat sun1-day"],
+    ["favor T1 ann mon1-day bob", "favor T2 cat sun1-day ann"],
+  )
+
+  expect ledger.unwound("T1") == ["T1", "T2 on T1 for rest"]
+}
+
+// Ann gets two shifts back, but works the first weekend whether or not she has its Saturday.
+test "a shift that makes no difference isn't named as the reason" {
+  var ledger = traded(
+    ["ann sat1-day sun1-day sat2-day", "bob sat7-day", "cat sat3-day", "dan sat9-day"],
+    [
+      "swap T1 ann sat1-day bob sat7-day",
+      "swap T2 bob sat1-day dan sat9-day",
+      "swap T3 ann sat2-day bob sat9-day",
+      "favor T4 cat sat3-day ann",
+    ],
+  )
+
+  expect ledger.unwound("T1").last() == "T4 on T3 for rest"
+  reliance = RestReliance { on: 2, doctor: ann, freed: ShiftId(2) }
+  expect ledger.fates[3]
+    == :undone(:lost_rest(reliance, rule: "at most two weekends running"), none)
+}
+
+test "no search is made for a different trade to undo, though just T3 would do" {
+  var ledger = traded(
+    ["ann sun1-day sat2-night", "bob", "cat sat2-day", "dan sat3-day"],
+    [
+      "favor T1 ann sat2-night bob",
+      "swap T2 cat sat2-day ann sun1-day",
+      "favor T3 cat sun1-day ann",
+      "swap T4 ann sat2-day dan sat3-day",
+    ],
+  )
+
+  expect ledger.unwound("T1")
+    == ["T1", "T2 on T1 for rest", "T3 on T2 for sun1-day", "T4 on T2 for sat2-day"]
+}
+
+// ---- Trades that stand after all, or are put back
+
 // Bob gets a third weekend running, which T5 was the last to add to. Undoing that would hand Ann
 // back the night that she can no longer work, but it's T4 that has to go, and that's enough.
 test "trades stand if the fall that threatened them turns out not to be needed" {
@@ -235,24 +297,96 @@ test "trades stand if the fall that threatened them turns out not to be needed" 
   expect ledger.who_works() == "ann bob ann bob dan"
 }
 
-test "a trade that relied on the canceled one to stay within 72 hours is undone" {
+test "a trade is put back without one that passed its shift on, if that would fall anyway" {
   var ledger = traded(
-    ["ann mon1-day tue1-day wed1-day thu1-day fri1-day sat1-day", "bob", "cat sun1-day"],
-    ["favor T1 ann mon1-day bob", "favor T2 cat sun1-day ann"],
+    [
+      "ann sat1-day sat2-night sat5-day",
+      "bob sun2-day sat3-day",
+      "cat",
+      "dan sun3-day",
+      "eve sat4-day",
+    ],
+    [
+      "swap T1 ann sat1-day bob sat3-day",
+      "swap T2 dan sun3-day ann sat5-day",
+      "swap T3 dan sat5-day eve sat4-day",
+      "favor T4 dan sat4-day bob",
+      "swap T5 ann sat2-night bob sun2-day",
+      "favor T6 ann sun2-day cat",
+    ],
   )
 
-  expect ledger.unwound("T1") == ["T1", "T2 on T1 for rest"]
+  expect ledger.unwound("T1") == ["T1", "T4 on T1 for rest"]
 }
 
-test "if the checker fails partway through a cancellation, nothing changes" {
-  var ledger = rested_for_sunday()
-  clash = Breach { rule: "too close", shifts: ["sat1-night", "sun1-day"] }
-  answers: List<List<Breach>> = [[clash], [], [clash], [clash], []]
-  for answer in answers[..each(0..=answers.size)] { RestRules.breaches.answer_next(answer) }
-  RestRules.breaches.answer_next(glue.LibraryError { message: "broken" })
-  expect ledger.cancel("T1") fails glue.LibraryError { .. }
-  expect ledger.fates == [:standing, :standing] and ledger.who_works() == "bob ann"
+// T4 relied on both T2 and T3, and T5 is too much for Bob.
+test "a trade is put back though it wouldn't save all that fell with another" {
+  var ledger = traded(
+    [
+      "ann sat1-day sat2-night sat5-day",
+      "bob sun2-day sat3-day sun5-day",
+      "cat sun3-day sat4-day sun4-day",
+      "dan sat2-day",
+      "eve",
+    ],
+    [
+      "swap T1 ann sat1-day bob sat3-day",
+      "swap T2 cat sun3-day ann sat5-day",
+      "swap T3 bob sat1-day cat sun4-day",
+      "swap T4 dan sat2-day cat sat4-day",
+      "swap T5 bob sun5-day dan sat4-day",
+      "swap T6 ann sat2-night bob sun2-day",
+      "favor T7 ann sun2-day eve",
+    ],
+  )
+
+  expect ledger.unwound("T1") == ["T1", "T3 on T1 for sat1-day", "T5 on T1 for rest"]
 }
+
+// Undoing T2 would bring Cat's breach back, and undoing T3 would bring Eve's.
+test "a cancellation goes through if it takes two trades to be put back for everyone to be rested" {
+  var ledger = traded(
+    [
+      "ann sat1-day sat2-night",
+      "bob sun2-day sat3-day",
+      "cat sun3-day sat4-day sun5-day",
+      "dan",
+      "eve sat3-day-a sat3-day-b",
+    ],
+    [
+      "swap T1 ann sat1-day bob sat3-day",
+      "favor T2 cat sun3-day ann",
+      "favor onward ann sat3-day dan",
+      "favor T3 eve sat3-day-a ann",
+      "favor T4 cat sat4-day bob",
+      "swap T5 ann sat2-night bob sun2-day",
+      "favor T6 ann sun2-day dan",
+    ],
+  )
+
+  expect ledger.unwound("T1") == ["T1", "onward on T1 for sat3-day", "T4 on T1 for rest"]
+}
+
+// T5 relied on T2 and T3. T7 then hands Cat the weekend that T3 had freed.
+test "a trade stays undone if a shift that its doctor took later would make it too much" {
+  var ledger = traded(
+    ["ann sat1-day sat2-night sat5-day", "bob sun2-day sat3-day", "cat sun3-day sat4-day", "dan"],
+    [
+      "swap T1 ann sat1-day bob sat3-day",
+      "swap T2 cat sun3-day ann sat5-day",
+      "favor T3 cat sat4-day bob",
+      "swap T4 ann sat2-night bob sun2-day",
+      "favor T5 ann sun2-day cat",
+      "favor T6 cat sat5-day dan",
+      "favor T7 bob sat4-day cat",
+    ],
+  )
+
+  expect ledger.unwound("T1") == ["T1"]
+  expect ledger.unwound("T2") == ["T2", "T5 on T2 for rest", "T6 on T2 for sat5-day"]
+}
+
+// ---- Cancellations that are refused for rest, or that fail
 
 test "a breach that the record doesn't account for refuses the cancellation" {
   var ledger = traded(
@@ -278,24 +412,6 @@ test "a breach in the published roster only blocks a cancellation that would bri
   expect ledger.who_works() == "ann bob ann"
 }
 
-// Ann gets two shifts back, but works the first weekend whether or not she has its Saturday.
-test "a shift that makes no difference isn't named as the reason" {
-  var ledger = traded(
-    ["ann sat1-day sun1-day sat2-day", "bob sat7-day", "cat sat3-day", "dan sat9-day"],
-    [
-      "swap T1 ann sat1-day bob sat7-day",
-      "swap T2 bob sat1-day dan sat9-day",
-      "swap T3 ann sat2-day bob sat9-day",
-      "favor T4 cat sat3-day ann",
-    ],
-  )
-
-  expect ledger.unwound("T1").last() == "T4 on T3 for rest"
-  reliance = RestReliance { on: 2, doctor: ann, freed: ShiftId(2) }
-  expect ledger.fates[3]
-    == :undone(:lost_rest(reliance, rule: "at most two weekends running"), none)
-}
-
 // T3 is what takes Ann past 72 hours, and undoing it would put her Sunday back after Saturday
 // night. That clash is none of T2's doing.
 test "a published breach that would come back isn't blamed on an earlier trade" {
@@ -314,6 +430,27 @@ test "a published breach that would come back isn't blamed on an earlier trade" 
 
   expect ledger.cancel("T1") fails :unexplained_breach(_, "11 hours between shifts")
 }
+
+test "a refusal names the doctor who was first found to be short, if they still are" {
+  var ledger = traded(
+    ["cat sun1-day-a sun1-day-b", "ann sat1-night", "bob sat5-day sat5-night"],
+    ["swap T1 ann sat1-night bob sat5-day", "favor T2 cat sun1-day-a ann"],
+  )
+
+  expect ledger.cancel("T1") fails :unexplained_breach(doctor, _) and doctor == DoctorId(2)
+}
+
+test "if the checker fails partway through a cancellation, nothing changes" {
+  var ledger = rested_for_sunday()
+  clash = Breach { rule: "too close", shifts: ["sat1-night", "sun1-day"] }
+  answers: List<List<Breach>> = [[clash], [], [clash], [clash], []]
+  for answer in answers[..each(0..=answers.size)] { RestRules.breaches.answer_next(answer) }
+  RestRules.breaches.answer_next(glue.LibraryError { message: "broken" })
+  expect ledger.cancel("T1") fails glue.LibraryError { .. }
+  expect ledger.fates == [:standing, :standing] and ledger.who_works() == "bob ann"
+}
+
+// ---- Making trades once shifts have begun
 
 test "a shift can be traded until the moment that it starts" {
   var ledger = traded(["ann sat1-day", "bob"], [])
@@ -361,18 +498,7 @@ test "a breach stops a trade until all of its shifts have begun, and those still
     == "ann would lack rest (at most two weekends running)"
 }
 
-// Both of Ann's first shifts are also part of the three weekends that she'd now work.
-test "a breach of begun shifts doesn't stop a cancellation" {
-  var ledger = traded(
-    ["ann sat1-night sun1-day sat3-day", "bob", "cat sat2-day"],
-    ["favor T1 ann sat3-day bob"],
-  )
-
-  ledger.begin("sun1-day")
-  ledger.deal("favor T2 cat sat2-day ann")
-  expect ledger.unwound("T1") == ["T1", "T2 on T1 for rest"]
-  expect ledger.who_works() == "ann ann ann cat"
-}
+// ---- Canceling trades whose shifts have begun
 
 test "a trade can't be canceled once all of its shifts have begun" {
   var ledger = traded(
@@ -389,36 +515,6 @@ test "a trade can't be canceled once all of its shifts have begun" {
   expect ledger.cancel(each("T1", "T2")) fails :all_begun(_)
   expect ledger.cancel("T3") fails :not_in_force(_)
   expect ledger.who_works() == "bob ann dan"
-}
-
-// Ann gives up the third weekend, and then takes the other two in the order that's given.
-fn first_two_weekends(script: [Str]) -> Ledger {
-  entries = ["ann sat3-day", "bob sun1-day", "cat sat2-day", "dan sat1-day"]
-  traded(entries, ["favor T1 ann sat3-day bob"] + script)
-}
-
-test "a begun shift counts as its doctor's all along, so an earlier trade falls in its place" {
-  var ledger = first_two_weekends([
-    "favor T2 dan sat1-day ann",
-    "favor T3 cat sat2-day ann",
-    "swap T4 ann sat1-day bob sun1-day",
-  ])
-
-  ledger.begin("sun1-day")
-  expect ledger.unwound("T1") == ["T1", "T3 on T1 for rest"]
-}
-
-test "a cancellation is refused if that earlier trade didn't rely on it" {
-  var ledger = first_two_weekends(["favor T2 cat sat2-day ann", "favor T3 dan sat1-day ann"])
-  ledger.begin("sat1-day")
-  expect ledger.cancel("T1") fails :unexplained_breach(_, "at most two weekends running")
-  expect ledger.unwound("T2") == ["T2"] and ledger.unwound("T1") == ["T1"]
-}
-
-test "a cancellation is refused if the begun shifts and the rostered ones are too much" {
-  var ledger = first_two_weekends(["favor T2 dan sat1-day ann", "favor T3 cat sat2-day ann"])
-  ledger.begin("sat2-day")
-  expect ledger.cancel("T1") fails :unexplained_breach(_, "at most two weekends running")
 }
 
 test "when a swap is canceled halfway, its begun shift stays, and is owed as a favor" {
@@ -466,16 +562,49 @@ test "a swap that falls for rest keeps its begun shift too" {
   expect ledger.who_works() == "bob ann bob" and ledger.position().favors.owed(ann, bob) == 1
 }
 
-// Ann could only take Sunday because she'd swapped Saturday night away, and has passed Sunday on.
-fn sunday_passed_on() -> Ledger {
-  traded(
-    ["ann sat1-night", "bob sat5-day", "cat sun1-day", "dan"],
-    [
-      "swap T1 ann sat1-night bob sat5-day",
-      "favor T2 cat sun1-day ann",
-      "favor T3 ann sun1-day dan",
-    ],
+// ---- Begun shifts, and trades that fall for rest
+
+// Both of Ann's first shifts are also part of the three weekends that she'd now work.
+test "a breach of begun shifts doesn't stop a cancellation" {
+  var ledger = traded(
+    ["ann sat1-night sun1-day sat3-day", "bob", "cat sat2-day"],
+    ["favor T1 ann sat3-day bob"],
   )
+
+  ledger.begin("sun1-day")
+  ledger.deal("favor T2 cat sat2-day ann")
+  expect ledger.unwound("T1") == ["T1", "T2 on T1 for rest"]
+  expect ledger.who_works() == "ann ann ann cat"
+}
+
+// Ann gives up the third weekend, and then takes the other two in the order that's given.
+fn first_two_weekends(script: [Str]) -> Ledger {
+  entries = ["ann sat3-day", "bob sun1-day", "cat sat2-day", "dan sat1-day"]
+  traded(entries, ["favor T1 ann sat3-day bob"] + script)
+}
+
+test "a begun shift counts as its doctor's all along, so an earlier trade falls in its place" {
+  var ledger = first_two_weekends([
+    "favor T2 dan sat1-day ann",
+    "favor T3 cat sat2-day ann",
+    "swap T4 ann sat1-day bob sun1-day",
+  ])
+
+  ledger.begin("sun1-day")
+  expect ledger.unwound("T1") == ["T1", "T3 on T1 for rest"]
+}
+
+test "a cancellation is refused if that earlier trade didn't rely on it" {
+  var ledger = first_two_weekends(["favor T2 cat sat2-day ann", "favor T3 dan sat1-day ann"])
+  ledger.begin("sat1-day")
+  expect ledger.cancel("T1") fails :unexplained_breach(_, "at most two weekends running")
+  expect ledger.unwound("T2") == ["T2"] and ledger.unwound("T1") == ["T1"]
+}
+
+test "a cancellation is refused if the begun shifts and the rostered ones are too much" {
+  var ledger = first_two_weekends(["favor T2 dan sat1-day ann", "favor T3 cat sat2-day ann"])
+  ledger.begin("sat2-day")
+  expect ledger.cancel("T1") fails :unexplained_breach(_, "at most two weekends running")
 }
 
 test "a trade that relied on resting during a begun shift stands" {
@@ -516,6 +645,8 @@ test "a trade that lost the rest it relied on falls, even if a begun shift is in
   expect ledger.cancel("T3") fails :unexplained_breach(_, "11 hours between shifts")
   expect ledger.unwound("T1") == ["T1"] and ledger.unwound("T3") == ["T2 on T1 for rest", "T3"]
 }
+
+// ---- Confirmed trades
 
 test "a confirmed trade can't be canceled, whether or not its shifts have begun" {
   var ledger = traded(["ann sat1-day", "bob sat3-day"], ["swap T1 ann sat1-day bob sat3-day"])
@@ -589,117 +720,4 @@ test "no other trade falls for rest in a confirmed one's place" {
   ledger.confirm("T3")
   expect ledger.cancel("T1") fails :undoes_confirmed("T3")
   expect ledger.unwound("T2") == ["T2"] and ledger.unwound("T1") == ["T1"]
-}
-
-test "no search is made for a different trade to undo, though just T3 would do" {
-  var ledger = traded(
-    ["ann sun1-day sat2-night", "bob", "cat sat2-day", "dan sat3-day"],
-    [
-      "favor T1 ann sat2-night bob",
-      "swap T2 cat sat2-day ann sun1-day",
-      "favor T3 cat sun1-day ann",
-      "swap T4 ann sat2-day dan sat3-day",
-    ],
-  )
-
-  expect ledger.unwound("T1")
-    == ["T1", "T2 on T1 for rest", "T3 on T2 for sun1-day", "T4 on T2 for sat2-day"]
-}
-
-test "a trade is put back without one that passed its shift on, if that would fall anyway" {
-  var ledger = traded(
-    [
-      "ann sat1-day sat2-night sat5-day",
-      "bob sun2-day sat3-day",
-      "cat",
-      "dan sun3-day",
-      "eve sat4-day",
-    ],
-    [
-      "swap T1 ann sat1-day bob sat3-day",
-      "swap T2 dan sun3-day ann sat5-day",
-      "swap T3 dan sat5-day eve sat4-day",
-      "favor T4 dan sat4-day bob",
-      "swap T5 ann sat2-night bob sun2-day",
-      "favor T6 ann sun2-day cat",
-    ],
-  )
-
-  expect ledger.unwound("T1") == ["T1", "T4 on T1 for rest"]
-}
-
-// T4 relied on both T2 and T3, and T5 is too much for Bob.
-test "a trade is put back though it wouldn't save all that fell with another" {
-  var ledger = traded(
-    [
-      "ann sat1-day sat2-night sat5-day",
-      "bob sun2-day sat3-day sun5-day",
-      "cat sun3-day sat4-day sun4-day",
-      "dan sat2-day",
-      "eve",
-    ],
-    [
-      "swap T1 ann sat1-day bob sat3-day",
-      "swap T2 cat sun3-day ann sat5-day",
-      "swap T3 bob sat1-day cat sun4-day",
-      "swap T4 dan sat2-day cat sat4-day",
-      "swap T5 bob sun5-day dan sat4-day",
-      "swap T6 ann sat2-night bob sun2-day",
-      "favor T7 ann sun2-day eve",
-    ],
-  )
-
-  expect ledger.unwound("T1") == ["T1", "T3 on T1 for sat1-day", "T5 on T1 for rest"]
-}
-
-// Undoing T2 would bring Cat's breach back, and undoing T3 would bring Eve's.
-test "a cancellation goes through if it takes two trades to be put back for everyone to be rested" {
-  var ledger = traded(
-    [
-      "ann sat1-day sat2-night",
-      "bob sun2-day sat3-day",
-      "cat sun3-day sat4-day sun5-day",
-      "dan",
-      "eve sat3-day-a sat3-day-b",
-    ],
-    [
-      "swap T1 ann sat1-day bob sat3-day",
-      "favor T2 cat sun3-day ann",
-      "favor onward ann sat3-day dan",
-      "favor T3 eve sat3-day-a ann",
-      "favor T4 cat sat4-day bob",
-      "swap T5 ann sat2-night bob sun2-day",
-      "favor T6 ann sun2-day dan",
-    ],
-  )
-
-  expect ledger.unwound("T1") == ["T1", "onward on T1 for sat3-day", "T4 on T1 for rest"]
-}
-
-test "a refusal names the doctor who was first found to be short, if they still are" {
-  var ledger = traded(
-    ["cat sun1-day-a sun1-day-b", "ann sat1-night", "bob sat5-day sat5-night"],
-    ["swap T1 ann sat1-night bob sat5-day", "favor T2 cat sun1-day-a ann"],
-  )
-
-  expect ledger.cancel("T1") fails :unexplained_breach(doctor, _) and doctor == DoctorId(2)
-}
-
-// T5 relied on T2 and T3. T7 then hands Cat the weekend that T3 had freed.
-test "a trade stays undone if a shift that its doctor took later would make it too much" {
-  var ledger = traded(
-    ["ann sat1-day sat2-night sat5-day", "bob sun2-day sat3-day", "cat sun3-day sat4-day", "dan"],
-    [
-      "swap T1 ann sat1-day bob sat3-day",
-      "swap T2 cat sun3-day ann sat5-day",
-      "favor T3 cat sat4-day bob",
-      "swap T4 ann sat2-night bob sun2-day",
-      "favor T5 ann sun2-day cat",
-      "favor T6 cat sat5-day dan",
-      "favor T7 bob sat4-day cat",
-    ],
-  )
-
-  expect ledger.unwound("T1") == ["T1"]
-  expect ledger.unwound("T2") == ["T2", "T5 on T2 for rest", "T6 on T2 for sat5-day"]
 }
