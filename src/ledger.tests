@@ -1,4 +1,4 @@
-// These tests use the real rest-rule checker.
+// These tests use the real checker, in Python.
 import glue
 import ./helpers { names_of, ward }
 import ./requests
@@ -163,14 +163,14 @@ test "a trade that relied on the canceled one for rest is undone" {
   expect ledger.who_works() == "ann cat"
 }
 
-test "it stands while its shift is with someone else, and falls if that comes back" {
+test "a trade that relied for rest stands while its shift is passed on, and falls if it comes back" {
   var ledger = rested_for_sunday()
   ledger.deal("favor T3 ann sun1-day dan")
   expect ledger.unwound("T1") == ["T1"] and ledger.who_works() == "ann dan"
   expect ledger.unwound("T3") == ["T2 on T1 for rest", "T3"] and ledger.who_works() == "ann cat"
 }
 
-test "it stands if the freed shift goes back past its doctor" {
+test "a trade that relied for rest stands if the freed shift goes back past its doctor" {
   var ledger = traded(
     ["ann", "bob", "cat sun1-day", "dan sat1-night"],
     ["favor T1 dan sat1-night ann", "favor T2 ann sat1-night bob", "favor T3 cat sun1-day ann"],
@@ -594,7 +594,7 @@ test "a begun shift counts as its doctor's all along, so an earlier trade falls 
   expect ledger.unwound("T1") == ["T1", "T3 on T1 for rest"]
 }
 
-test "a cancellation is refused if that earlier trade didn't rely on it" {
+test "a cancellation is refused if the trade to blame in a begun one's place didn't rely on it" {
   var ledger = first_two_weekends(["favor T2 cat sat2-day ann", "favor T3 dan sat1-day ann"])
   ledger.begin("sat1-day")
   expect ledger.cancel("T1") fails :unexplained_breach(_, "at most two weekends running")
@@ -614,7 +614,7 @@ test "a trade that relied on resting during a begun shift stands" {
   expect ledger.who_works() == "bob bob ann"
 }
 
-test "it stands even if another trade had handed that shift back" {
+test "no trade falls for resting during a kept shift, even if another trade had handed that back" {
   var ledger = sunday_passed_on()
   ledger.deal("favor T4 bob sat1-night ann")
   ledger.begin("sat1-night")
@@ -622,7 +622,7 @@ test "it stands even if another trade had handed that shift back" {
   expect ledger.cancel("T3") fails :unexplained_breach(_, "11 hours between shifts")
 }
 
-test "it can still fall over a shift that a cancellation handed back before it began" {
+test "a trade can fall over a begun shift that a cancellation handed back before it began" {
   var ledger = sunday_passed_on()
   _ = ledger.cancel("T1")
   ledger.begin("sat1-night")
@@ -704,7 +704,7 @@ test "a cancellation is refused if a confirmed trade would fall for rest" {
   expect ledger.who_works() == "bob ann"
 }
 
-test "that goes for canceling a later trade too" {
+test "a cancellation is refused if an older confirmed trade would fall for rest" {
   var ledger = sunday_passed_on()
   ledger.confirm("T2")
   expect ledger.unwound("T1") == ["T1"]

@@ -660,14 +660,14 @@ test "long histories keep the spec's rules" {
   expect fallen > 2000
 }
 
-test "long histories keep them when doctors are close to 72 hours" {
+test "long histories keep the spec's rules when doctors are close to 72 hours" {
   set_time_limit(120s)
   var rng = random.new(2), fallen = 0
   for _ in 0..300 { fallen += play(busy_week(), long_history(edit rng)).fallen }
   expect fallen > 300
 }
 
-test "long histories keep them with shifts of any length" {
+test "long histories keep the spec's rules with shifts of any length" {
   set_time_limit(120s)
   var rng = random.new(3), fallen = 0
   for _ in 0..500 {
@@ -678,7 +678,7 @@ test "long histories keep them with shifts of any length" {
   expect fallen > 500
 }
 
-test "long histories keep them when the published roster already breaks a rest rule" {
+test "long histories keep the spec's rules when the published roster already breaks a rest rule" {
   set_time_limit(120s)
   var rng = random.new(4), fallen = 0, refused = 0
   for round in 0..900 {
@@ -705,7 +705,7 @@ fn timed_history(edit rng: random.Rng) -> List<Step> {
   long_history(edit rng) + later
 }
 
-test "long histories keep them as the shifts begin" {
+test "long histories keep the spec's rules as the shifts begin" {
   set_time_limit(120s)
   var rng = random.new(6), halved = 0, refused = 0
   for round in 0..900 {
@@ -743,7 +743,7 @@ fn hard_weeks(edit rng: random.Rng) -> Roster {
   published
 }
 
-test "long histories keep them when doctors were published with over 72 hours" {
+test "long histories keep the spec's rules when doctors were published with over 72 hours" {
   set_time_limit(120s)
   var rng = random.new(8), refused = 0
   for _ in 0..300 {
@@ -762,7 +762,7 @@ fn with_confirmations(edit rng: random.Rng, take steps: List<Step>) -> List<Step
   steps
 }
 
-test "long histories keep them as trades are confirmed" {
+test "long histories keep the spec's rules as trades are confirmed" {
   set_time_limit(120s)
   var rng = random.new(7), blocked = 0, fallen = 0
   for round in 0..600 {
@@ -819,7 +819,7 @@ test "tangled histories keep the spec's rules" {
 }
 
 // Unlike those above, this tries new wards and histories under `stet test --for`.
-test "a long history keeps them in any ward" (seed: u64) {
+test "a long history keeps the spec's rules in any ward" (seed: u64) {
   var rng = random.new(seed)
   published = mixed_ward(edit rng, Int(seed % 4))
   _ = play(published, long_history(edit rng))

@@ -168,7 +168,7 @@ test "doctors who do as the report says end up on the new roster, from the start
   expect 100 < alike < 300
 }
 
-test "they still do as the shifts begin" {
+test "doctors who do as the report says end up on the new roster as the shifts begin" {
   set_time_limit(120s)
   published = ward(["ann sat1-night sat2-day", "bob sun1-day", "cat sat3-day sun2-day", "dan"])
   var rng = random.new(2), halved = 0

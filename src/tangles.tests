@@ -114,7 +114,7 @@ fn check_around(tangle: Tangle) {
   expect fallen > 100
 }
 
-test "around a swap that's too much for both of its doctors" {
+test "histories around a swap that's too much for both of its doctors" {
   set_time_limit(120s)
   check_around(Tangle {
     entries: ["ann sun1-day sat2-night", "bob sun2-day", "cat", "dan sat1-night"],
@@ -123,7 +123,7 @@ test "around a swap that's too much for both of its doctors" {
   })
 }
 
-test "around a fall that brings a published breach back, until it's taken back" {
+test "histories around a fall that brings a published breach back, until it's taken back" {
   set_time_limit(120s)
   check_around(Tangle {
     entries: ["ann sat1-day", "bob sun1-day sun2-day", "cat sat3-day sat4-day sat4-night", "dan"],
@@ -131,7 +131,7 @@ test "around a fall that brings a published breach back, until it's taken back" 
   })
 }
 
-test "around a fall that brings a published breach back, until its trade is put back" {
+test "histories around a fall that brings a published breach back, until its trade is put back" {
   set_time_limit(120s)
   check_around(Tangle {
     entries: [
@@ -150,7 +150,7 @@ test "around a fall that brings a published breach back, until its trade is put 
   })
 }
 
-test "around such a fall once a shift has begun" {
+test "histories around a fall that brings a published breach back, once a shift has begun" {
   set_time_limit(120s)
   check_around(Tangle {
     entries: ["ann sat1-day", "bob sun2-day sat3-day", "cat sun4-day", "dan sat5-day sat5-night"],
@@ -159,7 +159,7 @@ test "around such a fall once a shift has begun" {
   })
 }
 
-test "around two trades that each need the other" {
+test "histories around two trades that each need the other" {
   set_time_limit(120s)
   check_around(Tangle {
     entries: [
@@ -178,7 +178,7 @@ test "around two trades that each need the other" {
   })
 }
 
-test "around two that need each other, though neither relied on the other" {
+test "histories around two trades that need each other, though neither relied on the other" {
   set_time_limit(120s)
   check_around(Tangle {
     entries: [
@@ -198,7 +198,7 @@ test "around two that need each other, though neither relied on the other" {
   })
 }
 
-test "around a trade that would fall anyway, whichever trade its reason names" {
+test "histories around a trade that would fall anyway, whichever trade its reason names" {
   set_time_limit(120s)
   check_around(Tangle {
     entries: ["ann sat1-day sun3-day sun5-day", "bob", "cat sun2-day", "dan sat4-day"],
@@ -206,7 +206,7 @@ test "around a trade that would fall anyway, whichever trade its reason names" {
   })
 }
 
-test "around a trade that stays undone over a shift that came back by a later one" {
+test "histories around a trade that stays undone over a shift that came back by a later one" {
   set_time_limit(120s)
   check_around(Tangle {
     entries: [
