@@ -105,7 +105,7 @@ pub fn Ledger.trade(edit self, deal: Deal) -> TradeId {
     was_found_rested(@record.roster, @record.now, @staffing(), deal.giver)
   }
 
-  // It only relies for rest on trades that stand, for shifts that clash with the one that's taken.
+  // It only relies for rest on trades that stand, for shifts in a breach with one that's taken.
   claim if succeeds {
     every reliance in @record.trades[result].for_rest {
       any move in @record.trades[result].moves {
@@ -144,7 +144,7 @@ pub fn Ledger.trade(edit self, deal: Deal) -> TradeId {
     }
 
     shifts = roster.shifts_of(move.to, holders)
-    if rest_rules.mendable(published, @record.now, shifts).first() is some(breach) {
+    if rest_rules.mendable_breaches(published, @record.now, shifts).first() is some(breach) {
       fail Refusal.lacks_rest(move.to, breach.rule)
     }
 
@@ -154,7 +154,7 @@ pub fn Ledger.trade(edit self, deal: Deal) -> TradeId {
   @record.add(Trade { name: deal.name, moves, for_rest })
   @fates.push(:standing)
 
-  // So the roster that the checker was asked about is the one that now stands.
+  // So the roster in which they were found rested is the one that now stands.
   prove carries_out(deal, (old self).staffing(), @staffing())
   prove holders == @staffing()
   @fates.size - 1
@@ -176,9 +176,10 @@ fn checked_move(
   Move { shift, from, to: taker }
 }
 
-// Finds the earlier trades that made room for a move, after which its taker works `shifts`. The
-// checker is asked about all that they've given up at once, because a rule such as a limit on hours
-// may only break when several shifts come back. One that has begun can't.
+// Finds the earlier trades that made room for a move, after which its taker works `shifts`. Each
+// freed them from a shift that would share a breach with the new one, if all that they've given up
+// came back. That's supposed because a limit on hours may only break when several do. A shift that
+// has begun can't come back.
 fn Ledger.rest_reliances(self, move: Move, shifts: [ShiftId]) -> List<RestReliance> {
   claim if succeeds {
     every reliance in result {
@@ -191,11 +192,11 @@ fn Ledger.rest_reliances(self, move: Move, shifts: [ShiftId]) -> List<RestRelian
   published = @record.roster
   given_up = @record.given_up(@fates, move.to)
   away = given_up.keys().filter(shift => shift != move.shift and not @record.has_begun(shift))
-  clashing = rest_rules.clashing(published, move.shift, shifts + away)
+  in_the_way = rest_rules.all_in_breach_with(published, move.shift, shifts + away)
 
   var reliances = List<RestReliance>()
   for freed, on in given_up {
-    if clashing.has(published.shifts[freed].name) and away.has(freed) {
+    if in_the_way.has(published.shifts[freed].name) and away.has(freed) {
       reliances.push(RestReliance { on, doctor: move.to, freed })
     }
   }

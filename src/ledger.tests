@@ -2,7 +2,7 @@
 import glue
 import ./helpers { names_of, ward }
 import ./requests
-import ./rest_rules { Breach, RestRules }
+import ./rest_rules { Breach, Checker }
 import ./roster_file { read_shift }
 
 const ann = DoctorId(0)
@@ -116,7 +116,7 @@ test "a trade that's refused changes nothing" {
   expect ledger.refusal("favor T ann sat1-night bob") == too_close
   expect ledger.refusal("swap T bob sat2-day ann sat1-night") == too_close
 
-  RestRules.breaches.answer_next(glue.LibraryError { message: "broken" })
+  Checker.breaches.answer_next(glue.LibraryError { message: "broken" })
   expect ledger.deal("favor T ann sat1-night cat") fails glue.LibraryError { .. }
   expect ledger.who_works() == "ann bob bob cat" and ledger.record.trades.is_empty()
 }
@@ -397,7 +397,7 @@ test "a breach that the record doesn't account for refuses the cancellation" {
   shifts: List<Text> = each(["sat1-day"], ["sat1-day", "sat5-day"])
   breach = Breach { rule: "new", shifts }
   answers: List<List<Breach>> = [[breach], [], [breach]]
-  for answer in answers[..shifts.size + 1] { RestRules.breaches.answer_next(answer) }
+  for answer in answers[..shifts.size + 1] { Checker.breaches.answer_next(answer) }
 
   expect ledger.cancel("T1") fails :unexplained_breach(_, _)
   expect ledger.fates == [:standing, :standing]
@@ -444,8 +444,8 @@ test "if the checker fails partway through a cancellation, nothing changes" {
   var ledger = rested_for_sunday()
   clash = Breach { rule: "too close", shifts: ["sat1-night", "sun1-day"] }
   answers: List<List<Breach>> = [[clash], [], [clash], [clash], []]
-  for answer in answers[..each(0..=answers.size)] { RestRules.breaches.answer_next(answer) }
-  RestRules.breaches.answer_next(glue.LibraryError { message: "broken" })
+  for answer in answers[..each(0..=answers.size)] { Checker.breaches.answer_next(answer) }
+  Checker.breaches.answer_next(glue.LibraryError { message: "broken" })
   expect ledger.cancel("T1") fails glue.LibraryError { .. }
   expect ledger.fates == [:standing, :standing] and ledger.who_works() == "bob ann"
 }

@@ -47,8 +47,8 @@ pub spec fn carries_out(deal: Deal, before: [DoctorId], after: [DoctorId]) -> Bo
   }
 }
 
-// The trade that's relied on stands, and keeps the taker free of a shift that clashes with this
-// one and hasn't begun.
+// The trade that's relied on stands, and keeps the taker free of a shift that would share a
+// breach with this one, and hasn't begun.
 pub spec fn made_room(
   reliance: RestReliance,
   move: Move,
@@ -60,7 +60,7 @@ pub spec fn made_room(
     and reliance.freed != move.shift
     and not roster.is_begun(published, now, Int(reliance.freed))
     and record.stands(fates, reliance.on)
-    and rest_rules.were_found_to_clash(published, reliance.freed, move.shift)
+    and rest_rules.were_found_to_share_breach(published, reliance.freed, move.shift)
 }
 
 // The deal asks this doctor to give up this shift.
@@ -94,7 +94,7 @@ pub spec fn Refusal.is_true_of(
     :wrong_grade(doctor, shift) => takes(deal, doctor, shift)
       and published.shifts.get(Int(shift)) is some(taken)
       and not roster.is_qualified(published.doctors, doctor, taken)
-    :lacks_rest(doctor, rule) => any rest_rules.check(asked_of, shifts) returned breaches {
+    :lacks_rest(doctor, rule) => any rest_rules.all_breaches(asked_of, shifts) returned breaches {
       identical(asked_of, published)
         and any breach in breaches {
           breach.rule == rule and rest_rules.can_mend(published, now, shifts, breach)

@@ -1,7 +1,7 @@
 // These tests run the real main, with the real Python, on a simulated machine. They cover its
 // files, options and failures. The reports on each subject are in src/cases_*.tests.
 import server/scenarios { CommandResult, run_command, start_command, write_file }
-import ./rest_rules { RestRules }
+import ./rest_rules { Checker }
 
 const roster_text: Str = embed "../example/roster.txt"
 const requests_text: Str = embed "../example/requests.txt"
@@ -74,7 +74,7 @@ test "a comment doesn't hide the rest of a file whose lines end with CR" with sc
 }
 
 test "if Python fails, there's no report" with scenarios {
-  RestRules.breaches.answer_next(glue.LibraryError { message: "broken" })
+  Checker.breaches.answer_next(glue.LibraryError { message: "broken" })
   with_files(roster_text, requests_text, () => {
     expect run_command("roster requests")
       == CommandResult { exit_code: 3, stderr: "unwind: the Python roster failed: broken\n" }

@@ -1,5 +1,5 @@
 // The rest rules as README.md and NOTES.md give them, for shifts of any length. This shares no code
-// with the Python checker, which is compared with it here.
+// with the checker or with rest_rules.stet, which are compared with it here.
 import random
 import time
 import ./rest_rules
@@ -140,13 +140,13 @@ fn one_doctor(edit rng: random.Rng) -> Roster {
 
 fn all_shifts(published: Roster) -> List<Int> { List.filled_by(published.shifts.size, at => at) }
 
-// Each rule that the checker finds broken, with each shift that has a part in that.
-fn blamed_by_checker(published: Roster, shifts: [Int]) -> Set<(Text, Text)> {
-  breaches = rest_rules.check(published, shifts.map(shift => ShiftId(shift)))
+// Each rule that the new roster finds broken, with each shift that has a part in that.
+fn blamed_by_rules(published: Roster, shifts: [Int]) -> Set<(Text, Text)> {
+  breaches = rest_rules.all_breaches(published, shifts.map(shift => ShiftId(shift)))
   Set.of(breaches.flat_map(breach => breach.shifts.map(name => (copy breach.rule, copy name))))
 }
 
-test "the checker blames the same shifts as the model, whatever order they come in" {
+test "the new roster blames the same shifts as the model, whatever order they come in" {
   var rng = random.new(1), seen = Map<Text, Int>()
   for _ in 0..4000 {
     published = one_doctor(edit rng)
@@ -155,19 +155,19 @@ test "the checker blames the same shifts as the model, whatever order they come 
 
     broken = broken_rules(published, shifts)
     blamed = broken.flat_map(found => found.shifts.map(shift => (copy found.rule, "{shift}")))
-    expect blamed_by_checker(published, shifts) == Set.of(blamed)
+    expect blamed_by_rules(published, shifts) == Set.of(blamed)
     seen.increment(broken.last()?.rule else "rested")
   }
 
   expect seen.size == 4 and seen.all((_, count) => count > 200)
 }
 
-test "no week has over 72 hours unless the checker objects, on whichever hour it begins" {
+test "no week has over 72 hours unless the new roster objects, on whichever hour it begins" {
   var rng = random.new(2)
   for _ in 0..1000 {
     published = one_doctor(edit rng)
     shifts = all_shifts(published)
-    if not blamed_by_checker(published, shifts).is_empty() { continue }
+    if not blamed_by_rules(published, shifts).is_empty() { continue }
 
     spans = shifts.map(shift => Span.of(published, shift))
     for begins in -week..(spans.last()?.to else 0) by hour {
@@ -182,21 +182,22 @@ test "losing a shift never puts another in breach" {
   for _ in 0..1000 {
     published = one_doctor(edit rng)
     shifts = all_shifts(published)
-    blamed = blamed_by_checker(published, shifts)
+    blamed = blamed_by_rules(published, shifts)
     for lost in shifts {
-      expect blamed.has_all(blamed_by_checker(published, shifts.filter(shift => shift != lost)))
+      expect blamed.has_all(blamed_by_rules(published, shifts.filter(shift => shift != lost)))
     }
   }
 }
 
-test "the shifts that clash with one are those that share a breach with it" {
+test "the shifts that are found in breach with one are those that share a breach in the model" {
   var rng = random.new(4)
   for _ in 0..2000 {
     published = one_doctor(edit rng)
     shifts = all_shifts(published)
     for own in shifts {
       around = broken_rules(published, shifts).filter(broken => broken.shifts.has(own))
-      found = rest_rules.clashing(published, ShiftId(own), shifts.map(shift => ShiftId(shift)))
+      found =
+        rest_rules.all_in_breach_with(published, ShiftId(own), shifts.map(shift => ShiftId(shift)))
       for other in shifts.filter(shift => shift != own) {
         expect found.has("{other}") == around.any(broken => broken.shifts.has(other))
       }

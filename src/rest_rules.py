@@ -1,4 +1,4 @@
-"""The Python side of rest_rules.stet."""
+"""Answers the port Checker in rest_rules.stet."""
 from datetime import datetime
 
 from duty_roster import rest
@@ -18,7 +18,7 @@ def breaches(duties):
     return [Breach(breach.rule, [shift.name for shift in breach.shifts]) for breach in found]
 
 
-def clashes(duty, others):
+def in_breach_with(duty, others):
     """Asks each of the checker's rules in turn, about no more shifts than it needs."""
     own, others = shift_of(duty), [shift_of(other) for other in others]
     names = {other.name for other in others if any(rest._short_rests(in_order(own, other)))}

@@ -1,5 +1,6 @@
-// The older roster's rest-rule checker, which is kept as it is, and the weeks that the new roster
-// counts as well. rest_rules.py answers the port.
+// Finds breaches of the rest rules. "The checker" always means the older roster's, in Python. The
+// new roster goes by `all_breaches` and `all_in_breach_with`, which add `long_weeks` to its
+// answers.
 import glue
 import time
 import ./roster { DoctorId, Roster, Shift, ShiftId, Time }
@@ -10,11 +11,12 @@ pub data Duty { name: Text, starts: Text, ends: Text }
 // A rule that's broken, and the names of the shifts that break it together.
 pub data Breach { rule: Text, shifts: List<Text> }
 
-pub port RestRules {
+// rest_rules.py answers this.
+pub port Checker {
   breaches(duties: [Duty]) readonly -> List<Breach> fails glue.LibraryError
 
   // The names of the others that `breaches` would put in a breach with this duty.
-  clashes(duty: Duty, others: [Duty]) readonly -> List<Text> fails glue.LibraryError
+  in_breach_with(duty: Duty, others: [Duty]) readonly -> List<Text> fails glue.LibraryError
 }
 
 pub fn Duty.of(shift: Shift) -> Duty {
@@ -24,14 +26,14 @@ pub fn Duty.of(shift: Shift) -> Duty {
 fn timestamp(at: Time) -> Text { time.Timestamp.of(at.moment).format_with_offset(at.offset) }
 
 fn ask_checker(published: Roster, shifts: [ShiftId]) -> List<Breach> {
-  // The answer is Python's own, about just these shifts.
+  // The answer is the checker's own, about just these shifts.
   claim if succeeds {
-    any RestRules.breaches(duties) returned found {
+    any Checker.breaches(duties) returned found {
       found == result and duties == shifts.map(shift => Duty.of(published.shifts[shift]))
     }
   }
 
-  RestRules.breaches(shifts.map(shift => Duty.of(published.shifts[shift])))
+  Checker.breaches(shifts.map(shift => Duty.of(published.shifts[shift])))
 }
 
 // The time that a shift has in the 168 hours up to `end`.
@@ -55,7 +57,7 @@ fn long_weeks(published: Roster, shifts: [ShiftId]) -> List<Breach> {
 }
 
 // The rules that would be broken if one doctor worked all of these shifts.
-pub fn check(published: Roster, shifts: [ShiftId]) -> List<Breach> {
+pub fn all_breaches(published: Roster, shifts: [ShiftId]) -> List<Breach> {
   // The checker's own answer is kept whole, and comes first.
   claim if succeeds {
     any ask_checker(asked_of, asked) returned found {
@@ -69,9 +71,9 @@ pub fn check(published: Roster, shifts: [ShiftId]) -> List<Breach> {
 }
 
 // The same, without the breaches that are wholly of begun shifts, since nothing can mend those.
-pub fn mendable(published: Roster, now: Moment?, shifts: [ShiftId]) -> List<Breach> {
+pub fn mendable_breaches(published: Roster, now: Moment?, shifts: [ShiftId]) -> List<Breach> {
   claim if succeeds {
-    any check(asked_of, asked) returned found {
+    any all_breaches(asked_of, asked) returned found {
       identical(asked_of, published)
         and asked == shifts
         and every breach in result {
@@ -84,7 +86,7 @@ pub fn mendable(published: Roster, now: Moment?, shifts: [ShiftId]) -> List<Brea
   }
 
   ahead = names_not_begun(published, now, shifts)
-  var breaches = check(published, shifts)
+  var breaches = all_breaches(published, shifts)
   prove every breach in breaches {
     breach.shifts.any(name => ahead.has(name)) == can_mend(published, now, shifts, breach)
   }
@@ -115,12 +117,12 @@ fn names_not_begun(published: Roster, now: Moment?, shifts: [ShiftId]) -> Set<Te
 const longest_reach = 24h * 21
 
 // The names of the shifts that would be in a breach with this one, if one doctor worked them all.
-// Unlike `check`, it doesn't list those breaches, of which there may be many thousands.
-pub fn clashing(published: Roster, shift: ShiftId, others: [ShiftId]) -> Set<Text> {
-  // Each was named by Python, or shares a long week with it.
+// Unlike `all_breaches`, it doesn't list those breaches, of which there may be many thousands.
+pub fn all_in_breach_with(published: Roster, shift: ShiftId, others: [ShiftId]) -> Set<Text> {
+  // Each was named by the checker, or shares a long week with it.
   claim if succeeds {
     every name in result {
-      was_named = any RestRules.clashes(duty, _) returned found {
+      was_named = any Checker.in_breach_with(duty, _) returned found {
         duty == Duty.of(published.shifts[shift]) and found.has(name)
       }
 
@@ -140,7 +142,7 @@ pub fn clashing(published: Roster, shift: ShiftId, others: [ShiftId]) -> Set<Tex
   })
 
   duties = near.map(other => Duty.of(published.shifts[other]))
-  var names = Set.of(RestRules.clashes(Duty.of(own), duties))
+  var names = Set.of(Checker.in_breach_with(Duty.of(own), duties))
   for week in long_weeks(published, near + [shift]) {
     if week.involves(own) { names.extend(week.shifts) }
   }
@@ -155,7 +157,7 @@ pub spec fn can_mend(published: Roster, now: Moment?, shifts: [ShiftId], breach:
   }
 }
 
-// The checker was asked about exactly the shifts that this doctor holds, and found no breach that
+// `all_breaches` was asked about exactly the shifts that this doctor holds, and found none that
 // can still be mended.
 pub spec fn was_found_rested(
   published: Roster,
@@ -163,7 +165,7 @@ pub spec fn was_found_rested(
   holders: [DoctorId],
   doctor: DoctorId,
 ) -> Bool {
-  any check(asked_of, shifts) returned breaches {
+  any all_breaches(asked_of, shifts) returned breaches {
     identical(asked_of, published)
       and roster.are_shifts_of(doctor, holders, shifts)
       and every breach in breaches { not can_mend(published, now, shifts, breach) }
@@ -177,7 +179,7 @@ pub spec fn was_found_short(
   holders: [DoctorId],
   doctor: DoctorId,
 ) -> Bool {
-  any check(asked_of, shifts) returned breaches {
+  any all_breaches(asked_of, shifts) returned breaches {
     identical(asked_of, published)
       and roster.are_shifts_of(doctor, holders, shifts)
       and any breach in breaches { can_mend(published, now, shifts, breach) }
@@ -190,7 +192,7 @@ pub spec fn was_found_unrested(published: Roster, now: Moment?, holders: [Doctor
 
 // The same was asked for this shift's doctor, and no breach that was found includes this shift.
 pub spec fn was_found_workable(published: Roster, holders: [DoctorId], shift: Int) -> Bool {
-  0 <= shift < holders.size and any check(asked_of, shifts) returned breaches {
+  0 <= shift < holders.size and any all_breaches(asked_of, shifts) returned breaches {
     identical(asked_of, published)
       and roster.are_shifts_of(holders[shift], holders, shifts)
       and every breach in breaches { not includes(published, breach, shift) }
@@ -204,9 +206,9 @@ pub spec fn keeps_rest(published: Roster, before: [DoctorId], after: [DoctorId])
   }
 }
 
-// The checker found that the one shift would be in a breach with the other.
-pub spec fn were_found_to_clash(published: Roster, one: ShiftId, other: ShiftId) -> Bool {
-  any clashing(asked_of, shift, _) returned names {
+// It was found that the one shift would be in a breach with the other.
+pub spec fn were_found_to_share_breach(published: Roster, one: ShiftId, other: ShiftId) -> Bool {
+  any all_in_breach_with(asked_of, shift, _) returned names {
     identical(asked_of, published)
       and shift == other
       and published.shifts.get(Int(one)) is some(found)
@@ -214,9 +216,9 @@ pub spec fn were_found_to_clash(published: Roster, one: ShiftId, other: ShiftId)
   }
 }
 
-// The checker reported a breach of this rule that includes this shift.
+// A breach of this rule was found that includes this shift.
 pub spec fn was_found_to_break(published: Roster, shift: ShiftId, rule: Str) -> Bool {
-  any check(asked_of, _) returned breaches {
+  any all_breaches(asked_of, _) returned breaches {
     identical(asked_of, published) and any breach in breaches {
       breach.rule == rule and includes(published, breach, Int(shift))
     }
@@ -224,7 +226,7 @@ pub spec fn was_found_to_break(published: Roster, shift: ShiftId, rule: Str) -> 
 }
 
 pub spec fn was_reported(rule: Str) -> Bool {
-  any check returned breaches {
+  any all_breaches returned breaches {
     any breach in breaches { breach.rule == rule }
   }
 }

@@ -45,8 +45,8 @@ proof fn begun_shifts_stay(record: Record, before: [Fate], after: [Fate]) {
   claim keeps_begun(record.roster, record.now, record.staffing(before), record.staffing(after))
 }
 
-// For each trade that has now fallen for rest, the checker found that the shift that's given as the
-// reason breaks the rule that's given.
+// For each trade that has now fallen for rest, the shift that's given as the reason was found to
+// break the rule that's given.
 pub spec fn rules_were_broken(published: Roster, before: [Fate], after: [Fate]) -> Bool {
   every id, fate in after {
     if stands(before, id) and fate is :undone(:lost_rest(reliance, rule), _) {
@@ -82,7 +82,7 @@ pub spec fn is_put_back(
   }
 }
 
-// The roster was worked out with this trade put back, and the checker found someone short of rest.
+// The roster was worked out with this trade put back, and someone was found short of rest.
 pub spec fn had_to_fall(record: Record, before: [Fate], after: [Fate], id: Int) -> Bool {
   any put_back returned spared {
     is_put_back(record, before, after, id, spared)
@@ -98,8 +98,8 @@ pub spec fn no_fall_is_needless(record: Record, before: [Fate], after: [Fate]) -
   }
 }
 
-// The cancellation was worked out, with no fall for rest that could simply be put back, and the
-// checker found this doctor short in all that they'd then work.
+// The cancellation was worked out, with no fall for rest that could simply be put back, and this
+// doctor was found short in all that they'd then work.
 pub spec fn was_left_short(
   record: Record,
   before: [Fate],
@@ -478,7 +478,7 @@ spec fn only_spares(before: [Fate], after: [Fate], spared: [Fate]) -> Bool {
   }
 }
 
-// Each fall for rest is as it was, or the checker has found its shift to break its rule.
+// Each fall for rest is as it was, or its shift has been found to break its rule.
 spec fn new_reasons_were_found(published: Roster, was: [Fate], fates: [Fate]) -> Bool {
   was.size == fates.size and every id, fate in fates {
     if fate != was[id] and fate is :undone(:lost_rest(reliance, rule), _) {
@@ -594,8 +594,8 @@ spec fn can_take_back(
   any shift, holding in holdings { holding.by == trade and not is_begun(published, now, shift) }
 }
 
-// If there are no clashes, the checker found that nobody would lack rest with these fates in place
-// of those `before`. Otherwise it found that each of their doctors would.
+// If there are no clashes, nobody was found to lack rest with these fates in place of those
+// `before`. Otherwise each of their doctors was.
 spec fn are_clashes_of(record: Record, before: [Fate], fates: [Fate], found: [Clash]) -> Bool {
   (not found.is_empty()
       or keeps_rest(record.roster, record.staffing(before), record.staffing(fates)))
@@ -702,7 +702,7 @@ fn first_clash(
     .sorted_by(shift => published.shifts[shift].name[..])
 
   // Any other breach was in the published roster, and isn't this cancellation's doing.
-  breaches = rest_rules.check(published, shifts)
+  breaches = rest_rules.all_breaches(published, shifts)
     .filter(breach => returned.any(shift => breach.involves(published.shifts[shift])))
   if breaches.is_empty() { return none }
 
@@ -713,7 +713,7 @@ fn first_clash(
 
   // If those that they've had all along are too much, no trade is to blame.
   all_along = involved.filter(shift => blamed_for(published, now, holdings, shift) is none)
-  if rest_rules.mendable(published, now, all_along).first() is some(breach) {
+  if rest_rules.mendable_breaches(published, now, all_along).first() is some(breach) {
     return Clash { doctor, breaches, involved, trade: none, shifts: all_along, breach }
   }
 
@@ -722,7 +722,7 @@ fn first_clash(
       blamed_for(published, now, holdings, shift) is not some(by) or by <= trade
     })
 
-    if rest_rules.mendable(published, now, held_by_then).first() is some(breach) {
+    if rest_rules.mendable_breaches(published, now, held_by_then).first() is some(breach) {
       return Clash { doctor, breaches, involved, trade, shifts: held_by_then, breach }
     }
   }
@@ -740,7 +740,7 @@ fn blamed_for(published: Roster, now: Moment?, holdings: [Holding], shift: Shift
   if published.shifts[shift].has_begun(now) { none } else { holdings[Int(shift)].by }
 }
 
-// The trade relied on an undone one to be free of a shift, which the checker found to break a rule.
+// The trade relied on an undone one to be free of a shift, which was found to break a rule.
 spec fn is_rest_lost(record: Record, fates: [Fate], id: TradeId, cause: Cause) -> Bool {
   cause is :lost_rest(reliance, rule)
     and id < record.trades.size
@@ -772,7 +772,7 @@ fn rest_lost(
   // Those that fell in an earlier cancellation came back first.
   for reliance in lost.sorted_by(each => before[each.on] is :standing) {
     shifts.push(reliance.freed)
-    for breach in rest_rules.mendable(record.roster, record.now, shifts) {
+    for breach in rest_rules.mendable_breaches(record.roster, record.now, shifts) {
       if breach.involves(record.roster.shifts[reliance.freed]) {
         return :lost_rest(reliance, rule: breach.rule)
       }
