@@ -110,7 +110,14 @@ A year in which 20 shifts each weekend pass through one go-between takes about 2
 **A stand-in doctor with many shifts makes the rest-rule checker slow.** It reports three weekends running once for every choice of one shift from each. So a stand-in for unfilled shifts, with 20 of them each weekend for a year, gets 800,000 lines of breaches. That, or a shift that's mistyped to end in 9999, can slow a hospital's year from seconds to over a minute.
 
 ## Where things are
-- legacy/duty_roster/ is the older roster and its checker. src/old_roster and src/rest_rules call it, in a sandbox. `clashes` in src/rest_rules.py names each of the checker's rules, so a new rule has to be added there too.
+- legacy/duty_roster/ is the older roster and its checker. src/old_roster and src/rest_rules call it, in a sandbox.
 - src/record.stet is the record of what relied on what, src/ledger.stet accepts or refuses requests, and src/unwind.stet works out what falls.
 - src/replay.stet runs both rosters, src/notices.stet finds who to tell, and src/report.stet words it.
 - The models are src/rest_model.tests, src/ledger_model.tests and src/report_model.tests. src/tangles.tests draws the histories in which falls depend on each other.
+
+### Changing a rest rule
+The rules are in legacy/duty_roster/rest.py, and these have to be kept in step with it:
+- `in_breach_with` in src/rest_rules.py calls each of the checker's rules by name.
+- `week_length`, `max_time_in_week` and `long_week_rule` in src/rest_rules.stet repeat the rule on hours.
+- `longest_reach`, in the same file, has to be longer than the gap between any two shifts that a rule links.
+- The tests have their own copies of the rules, in src/rest_model.tests and test/go_between.py.

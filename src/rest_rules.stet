@@ -5,6 +5,15 @@ import glue
 import time
 import ./roster { DoctorId, Roster, Shift, ShiftId, Time }
 
+// These must match WEEK, MAX_HOURS and the rule's words in legacy/duty_roster/rest.py.
+const week_length = 168h
+const max_time_in_week = 72h
+const long_week_rule = "at most 72 hours in 168"
+
+// No rule of the checker's may link shifts that are this far apart. Three weekends span 16 days, or
+// 18 across time zones.
+const longest_reach = 24h * 21
+
 // A shift as Python takes it, with its times in RFC 3339.
 pub data Duty { name: Text, starts: Text, ends: Text }
 
@@ -38,7 +47,7 @@ fn ask_checker(published: Roster, shifts: [ShiftId]) -> List<Breach> {
 
 // The time that a shift has in the 168 hours up to `end`.
 fn time_in_week(shift: Shift, end: Moment) -> Duration {
-  max(min(shift.ends.moment, end) - max(shift.starts.moment, end - 168h), 0s)
+  max(min(shift.ends.moment, end) - max(shift.starts.moment, end - week_length), 0s)
 }
 
 // The checker counts the weeks that begin as a shift does. That shows whether a doctor works too
@@ -47,9 +56,9 @@ fn long_weeks(published: Roster, shifts: [ShiftId]) -> List<Breach> {
   var breaches = List<Breach>()
   for end in Set.of(shifts.map(shift => published.shifts[shift].ends.moment)) {
     week = shifts.filter(shift => time_in_week(published.shifts[shift], end) > 0s)
-    if week.sum(shift => time_in_week(published.shifts[shift], end)) > 72h {
+    if week.sum(shift => time_in_week(published.shifts[shift], end)) > max_time_in_week {
       names = week.map(shift => published.shifts[shift].name)
-      breaches.push(Breach { rule: "at most 72 hours in 168", shifts: names })
+      breaches.push(Breach { rule: long_week_rule, shifts: names })
     }
   }
 
@@ -111,10 +120,6 @@ fn names_not_begun(published: Roster, now: Moment?, shifts: [ShiftId]) -> Set<Te
 
   names
 }
-
-// No rule links shifts that are this far apart. Three weekends span 16 days, or 18 across time
-// zones.
-const longest_reach = 24h * 21
 
 // The names of the shifts that would be in a breach with this one, if one doctor worked them all.
 // Unlike `all_breaches`, it doesn't list those breaches, of which there may be many thousands.

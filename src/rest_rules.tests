@@ -42,6 +42,22 @@ test "72 hours in a week is allowed, and more isn't" {
   expect breaches_in(ward(["ann {six} mon2-day"])) == ["at most 72 hours in 168: {six} mon2-day"]
 }
 
+// The shifts span a week, or a minute more. Counted from either end, it has 72 hours of work, or a
+// minute more.
+test "the new roster's long weeks have the checker's length, limit and words" {
+  (middle_ends, count) = each(("00:00", 0), ("00:01", 1))
+  published = roster_file.parse("""
+    doctor ann F2
+    shift first F2 2027-01-04T00:00 2027-01-05T00:00 ann
+    shift middle F2 2027-01-07T00:00 2027-01-08T{middle_ends} ann
+    shift last F2 2027-01-10T00:00 2027-01-11T{each("00:00", "00:01")} ann
+    """)
+
+  shifts = roster.shifts_of(DoctorId(0), published.holders())
+  found = ask_checker(published, shifts)
+  expect found.size == count and long_weeks(published, shifts) == found
+}
+
 test "a third weekend running is a breach, and Friday night is part of a weekend" {
   expect breaches_in(ward(["ann sat1-day sun2-day fri3-day sat4-day"])).is_empty()
   expect breaches_in(ward(["ann sat1-day sun2-day fri3-night"]))
