@@ -387,7 +387,7 @@ fn Model.falls_anyway(self, id: Int, left: [Int], trades: [Int], with_it: [Int])
 }
 
 // Whether any group of the trades that fall for rest when this one is canceled could be put back.
-fn Model.could_spare(self, id: Int, for_rest: [Int]) -> Bool {
+fn Model.could_put_back(self, id: Int, for_rest: [Int]) -> Bool {
   left = @without(for_rest + [id])
   var groups: List<List<Int>> = [[]]
   for other in for_rest { groups += groups.map(group => group + [other]) }
@@ -474,7 +474,7 @@ fn confirm(edit book: Ledger, edit model: Model, id: Int) {
 pub data Tally {
   fallen: Int = 0,    // Trades that fell with another.
   needless: Int = 0,  // Those that fell for rest, and could be put back by themselves.
-  spared: Int = 0,    // Cancellations that put a trade back.
+  put_back: Int = 0,  // Cancellations that put a trade back.
   refused: Int = 0,   // Cancellations that didn't go through for rest.
   halved: Int = 0,    // Swaps that fell with another trade after one of their shifts had begun.
   blocked: Int = 0,   // Cancellations that would have brought a confirmed trade down.
@@ -515,7 +515,7 @@ fn cancel(edit book: Ledger, edit model: Model, id: Int, edit tally: Tally) {
       :unexplained_breach(doctor, rule) => {
         // The doctor who's named is short in the end, and no trade could be put back to mend that.
         expect unrested.any(found => found.0 == Int(doctor) and found.1 == rule)
-        expect not model.could_spare(id, for_rest)
+        expect not model.could_put_back(id, for_rest)
         tally.refused += 1
       }
       :undoes_confirmed(name) => {
@@ -533,7 +533,7 @@ fn cancel(edit book: Ledger, edit model: Model, id: Int, edit tally: Tally) {
   expect undone.has(id) and model.standing.has(id)
   expect undone.all(other => model.standing.has(other))
   lost_rest = undone.filter(other => book.fates[other] is :undone(:lost_rest(_, _), _))
-  expect not model.could_spare(id, lost_rest)
+  expect not model.could_put_back(id, lost_rest)
   lately = copy model.standing
   model.standing.retain(other => not undone.has(other))
 
@@ -541,7 +541,7 @@ fn cancel(edit book: Ledger, edit model: Model, id: Int, edit tally: Tally) {
   expect unrested.is_empty() or model.standing != left
   if model.standing != left {
     expect took_back and left.all(other => model.standing.has(other))
-    tally.spared += 1
+    tally.put_back += 1
   }
 
   for other in undone.filter(other => other != id) {
@@ -793,7 +793,7 @@ test "tangled histories keep the spec's rules" {
     "eve",
   ])
 
-  var rng = random.new(5), spared = 0
+  var rng = random.new(5), put_back = 0
   for round in 0..1000 {
     var steps: List<Step> = [
       :swap(0, 2),
@@ -807,7 +807,7 @@ test "tangled histories keep the spec's rules" {
       steps.insert(1 + rng.below(steps.size), step)
     }
 
-    spared += play(published, steps).spared
+    put_back += play(published, steps).put_back
 
     // Just before the last cancellation, each of the first few trades is confirmed in its turn.
     last = steps.find_last_where(step => step is :cancel(_)) else panic("there's a cancellation")
@@ -815,7 +815,7 @@ test "tangled histories keep the spec's rules" {
     _ = play(published, steps)
   }
 
-  expect spared > 50
+  expect put_back > 50
 }
 
 // Unlike those above, this tries new wards and histories under `stet test --for`.

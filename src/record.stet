@@ -297,22 +297,23 @@ pub fn Trade.favor(self, fate: Fate) -> Move? {
   }
 }
 
-// It relied, for a shift or for rest, on a move that's undone in `was` and not in `fates`.
-pub spec fn relied_on_restored(trade: Trade, was: [Fate], fates: [Fate]) -> Bool {
+// It relied, for a shift or for rest, on a move that's undone in `after` and put back in `trial`.
+pub spec fn relies_on_put_back(trade: Trade, after: [Fate], trial: [Fate]) -> Bool {
   any move in trade.moves {
-    move.from.by is some(on) and not stands_for(was, on, Int(move.shift)) and stands(fates, on)
+    move.from.by is some(on) and not stands_for(after, on, Int(move.shift)) and stands(trial, on)
   }
     or any reliance in trade.for_rest {
-      not stands_for(was, reliance.on, Int(reliance.freed)) and stands(fates, reliance.on)
+      not stands_for(after, reliance.on, Int(reliance.freed)) and stands(trial, reliance.on)
     }
 }
 
-pub fn Trade.regains(self, was: [Fate], fates: [Fate]) -> Bool {
-  claim result == relied_on_restored(self, was, fates)
+pub fn Trade.relies_on_any_put_back(self, after: [Fate], trial: [Fate]) -> Bool {
+  claim result == relies_on_put_back(self, after, trial)
 
   @moves.any(move => {
-    move.from.by is some(on) and not was[on].upholds(move.shift) and fates[on] is :standing
-  }) or @for_rest.any(each => not was[each.on].upholds(each.freed) and fates[each.on] is :standing)
+    move.from.by is some(on) and not after[on].upholds(move.shift) and trial[on] is :standing
+  })
+    or @for_rest.any(each => not after[each.on].upholds(each.freed) and trial[each.on] is :standing)
 }
 
 pub fn Trade.involves(self, doctor: DoctorId) -> Bool {

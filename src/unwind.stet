@@ -1,5 +1,5 @@
 // Works out which trades fall when one is canceled.
-import ./record { Cause, Fate, Holding, Record, Trade, TradeId, relied_on_restored, stands }
+import ./record { Cause, Fate, Holding, Record, Trade, TradeId, relies_on_put_back, stands }
 import ./rest_rules {
   Breach, Unrested, keeps_rest, was_found_short, was_found_to_break, was_found_unrested,
   was_found_workable,
@@ -60,22 +60,22 @@ pub spec fn fell_too(before: [Fate], after: [Fate], id: Int) -> Bool {
   stands(before, id) and after.get(id) is some(:undone(:lost_shift(_, _) | :lost_rest(_, _), _))
 }
 
-// `spared` is `after` with one trade put back, and each that fell too and relied on one that's put
+// `trial` is `after` with one trade put back, and each that fell too and relied on one that's put
 // back. Those stand again, unless they've also lost a shift to another fall.
 pub spec fn is_put_back(
   record: Record,
   before: [Fate],
   after: [Fate],
   first: Int,
-  spared: [Fate],
+  trial: [Fate],
 ) -> Bool {
-  spared.size == after.size and after.size == record.trades.size and every id, fate in spared {
+  trial.size == after.size and after.size == record.trades.size and every id, fate in trial {
     if id == first
         or (id > first
           and fell_too(before, after, id)
-          and relied_on_restored(record.trades[id], after, spared)) {
+          and relies_on_put_back(record.trades[id], after, trial)) {
       fate is :standing | :undone(:lost_shift(_, _), _)
-        and record.is_deserved(record.trades[id], fate, spared)
+        and record.is_deserved(record.trades[id], fate, trial)
     } else {
       fate == after[id]
     }
@@ -84,9 +84,9 @@ pub spec fn is_put_back(
 
 // The roster was worked out with this trade put back, and someone was found short of rest.
 pub spec fn had_to_fall(record: Record, before: [Fate], after: [Fate], id: Int) -> Bool {
-  any put_back returned spared {
-    is_put_back(record, before, after, id, spared)
-      and was_found_unrested(record.roster, record.now, record.staffing(spared))
+  any put_back returned trial {
+    is_put_back(record, before, after, id, trial)
+      and was_found_unrested(record.roster, record.now, record.staffing(trial))
   }
 }
 
@@ -106,7 +106,7 @@ pub spec fn was_left_short(
   canceled: Int,
   doctor: DoctorId,
 ) -> Bool {
-  any with_one_spared(_, _, after) returned _ {
+  any put_back_next_group(_, _, after) returned _ {
     record.explains(after.fates)
       and cancels_only(before, after.fates, canceled)
       and no_fall_is_needless(record, before, after.fates)
@@ -153,10 +153,10 @@ pub fn fates_without(record: Record, fates: [Fate], canceled: TradeId) -> List<F
     after = Attempt.of(record, fates, next)
   }
 
-  while with_one_spared(record, fates, after) is some(spared) {
+  while put_back_next_group(record, fates, after) is some(trial) {
     invariant after.is_checked(record, fates) and cancels_only(fates, after.fates, canceled)
 
-    after = spared
+    after = trial
   }
 
   if first_unrested(after.clashes, unexplained) is some(unrested) { fail unrested }
@@ -254,14 +254,15 @@ fn first_unrested(left: [Clash], unexplained: [(DoctorId, Text)]) -> Unrested? {
 }
 
 // A trade can fall over a shift that a later trade handed back, and that one then stand after all.
-// So this puts back the earliest that has fallen for rest and now costs nobody theirs.
-fn with_one_spared(record: Record, before: [Fate], after: Attempt) -> Attempt? {
+// So this tries putting back each that fell for rest, earliest first, and from there searches the
+// later falls for a group that can stand with it. It puts back the first group that it finds.
+fn put_back_next_group(record: Record, before: [Fate], after: Attempt) -> Attempt? {
   proved require is_sound(record, before, after.fates)
-  claim if succeeds and result is some(spared) {
-    is_sound(record, before, spared.fates)
-      and only_spares(before, after.fates, spared.fates)
-      and new_reasons_were_found(record.roster, after.fates, spared.fates)
-      and are_clashes_of(record, before, spared.fates, spared.clashes)
+  claim if succeeds and result is some(trial) {
+    is_sound(record, before, trial.fates)
+      and only_puts_back(before, after.fates, trial.fates)
+      and new_reasons_were_found(record.roster, after.fates, trial.fates)
+      and are_clashes_of(record, before, trial.fates, trial.clashes)
   }
 
   claim if succeeds and result is none { no_fall_is_needless(record, before, after.fates) }
@@ -276,9 +277,9 @@ fn with_one_spared(record: Record, before: [Fate], after: Attempt) -> Attempt? {
 
     if before[id] is not :standing or fate is not :undone(:lost_rest(_, _), _) { continue }
 
-    spared = put_back(record, before, after.fates, id)
+    trial = put_back(record, before, after.fates, id)
     later = later_falls(record, before, after.fates, id)
-    if mended(record, before, after, spared, later) is some(found) { return found }
+    if search_for_group(record, before, after, trial, later) is some(found) { return found }
   }
 
   none
@@ -315,7 +316,7 @@ data Change { trade: TradeId, fates: List<Fate>, holdings: List<Holding> }
 // `fates` has put back some of the trades that fell in `after`. If that brings about a breach, one
 // of them may have to fall anyway, or they may need another that fell. So this looks among the
 // trades that are `open` for changes that leave no such breach. None falls that stood in `after`.
-fn mended(
+fn search_for_group(
   record: Record,
   before: [Fate],
   after: Attempt,
@@ -323,11 +324,11 @@ fn mended(
   open: [LaterFall],
 ) -> Attempt? {
   proved require record.explains(after.fates) and is_sound(record, before, fates)
-  proved require only_spares(before, after.fates, fates)
+  proved require only_puts_back(before, after.fates, fates)
   proved require every later in open { fell_too(before, after.fates, later.trade) }
   claim if succeeds and result is some(found) {
     is_sound(record, before, found.fates)
-      and only_spares(before, after.fates, found.fates)
+      and only_puts_back(before, after.fates, found.fates)
       and new_reasons_were_found(record.roster, fates, found.fates)
       and are_clashes_of(record, before, found.fates, found.clashes)
   }
@@ -336,17 +337,17 @@ fn mended(
     was_found_unrested(record.roster, record.now, record.staffing(fates))
   }
 
-  spared = Attempt.of(record, before, fates)
-  added = spared.breaches(record.roster).difference(after.breaches(record.roster))
-  if added.is_empty() { return spared }
+  trial = Attempt.of(record, before, fates)
+  added = trial.breaches(record.roster).difference(after.breaches(record.roster))
+  if added.is_empty() { return trial }
 
   // Each breach is part of a clash, whose doctor was found short.
-  prove not spared.clashes.is_empty()
-  prove was_found_short(record.roster, record.now, record.staffing(fates), spared.clashes[0].doctor)
+  prove not trial.clashes.is_empty()
+  prove was_found_short(record.roster, record.now, record.staffing(fates), trial.clashes[0].doctor)
 
   // Every breach has to go, so it's enough to follow the one with the fewest ways out. Nearly
   // always there's one with none.
-  changes = possible_changes(record, before, after.fates, spared, open)
+  changes = possible_changes(record, before, after.fates, trial, open)
   ways_out = added.map(((doctor, shifts)) => easing(changes, doctor, shifts))
   fewest = try ways_out.min_by(ids => (ids.size, ids[..]))
 
@@ -355,7 +356,9 @@ fn mended(
     if not fewest.has(change.trade) { continue }
 
     untried.retain(later => later.trade != change.trade)
-    if mended(record, before, after, change.fates, untried) is some(found) { return found }
+    if search_for_group(record, before, after, change.fates, untried) is some(found) {
+      return found
+    }
   }
 
   none
@@ -373,24 +376,24 @@ fn possible_changes(
   record: Record,
   before: [Fate],
   after: [Fate],
-  spared: Attempt,
+  trial: Attempt,
   open: [LaterFall],
 ) -> List<Change> {
-  proved require record.explains(after) and is_sound(record, before, spared.fates)
-  proved require only_spares(before, after, spared.fates)
+  proved require record.explains(after) and is_sound(record, before, trial.fates)
+  proved require only_puts_back(before, after, trial.fates)
   proved require every later in open { fell_too(before, after, later.trade) }
   claim if succeeds {
     every change in result {
       is_sound(record, before, change.fates)
-        and only_spares(before, after, change.fates)
-        and new_reasons_were_found(record.roster, spared.fates, change.fates)
+        and only_puts_back(before, after, change.fates)
+        and new_reasons_were_found(record.roster, trial.fates, change.fates)
     }
   }
 
-  holdings = record.holdings(spared.fates)
+  holdings = record.holdings(trial.fates)
   var changes = List<Change>()
   for later in open {
-    fates = reconsidered(record, before, after, spared, holdings, later) else continue
+    fates = reconsidered(record, before, after, trial, holdings, later) else continue
     changes.push(Change { trade: later.trade, fates, holdings: record.holdings(fates) })
   }
 
@@ -403,28 +406,28 @@ fn reconsidered(
   record: Record,
   before: [Fate],
   after: [Fate],
-  spared: Attempt,
+  trial: Attempt,
   holdings: [Holding],
   later: LaterFall,
 ) -> List<Fate>? {
-  proved require record.explains(after) and is_sound(record, before, spared.fates)
-  proved require only_spares(before, after, spared.fates) and fell_too(before, after, later.trade)
+  proved require record.explains(after) and is_sound(record, before, trial.fates)
+  proved require only_puts_back(before, after, trial.fates) and fell_too(before, after, later.trade)
   claim if succeeds and result is some(changed) {
     is_sound(record, before, changed)
-      and only_spares(before, after, changed)
-      and new_reasons_were_found(record.roster, spared.fates, changed)
+      and only_puts_back(before, after, changed)
+      and new_reasons_were_found(record.roster, trial.fates, changed)
   }
 
   id = later.trade
-  if spared.fates[id] is :undone(:lost_rest(_, _), _) {
-    return put_back(record, before, spared.fates, id)
+  if trial.fates[id] is :undone(:lost_rest(_, _), _) {
+    return put_back(record, before, trial.fates, id)
   }
 
-  if spared.fates[id] is not :standing { return none }
+  if trial.fates[id] is not :standing { return none }
 
   for move in record.trades[id].moves {
     if blamed_for(record.roster, record.now, holdings, move.shift) != id { continue }
-    clash = spared.clashes.first_where(each => each.doctor == move.to) else continue
+    clash = trial.clashes.first_where(each => each.doctor == move.to) else continue
 
     // It's enough to be part of a breach, unless it only went with the trade that's being put back,
     // and would now be undone in the place of another that fell.
@@ -437,9 +440,9 @@ fn reconsidered(
       continue
     }
 
-    cause = rest_lost(record, before, spared.fates, id, move.to, held) else continue
-    var fates = copy spared.fates
-    undo(record, spared.fates, edit fates, id, cause)
+    cause = rest_lost(record, before, trial.fates, id, move.to, held) else continue
+    var fates = copy trial.fates
+    undo(record, trial.fates, edit fates, id, cause)
     prove every other in 0..fates.size {
       if stands(after, other) { stands(fates, other) }
     } by {
@@ -472,8 +475,8 @@ proof fn still_stands(record: Record, after: [Fate], fates: [Fate], id: Int) {
 }
 
 // Each fate that differs is that of a trade that had fallen with the canceled one.
-spec fn only_spares(before: [Fate], after: [Fate], spared: [Fate]) -> Bool {
-  spared.size == after.size and every id, fate in spared {
+spec fn only_puts_back(before: [Fate], after: [Fate], trial: [Fate]) -> Bool {
+  trial.size == after.size and every id, fate in trial {
     fate == after[id] or (fell_too(before, after, id) and fate is not :undone(:canceled, _))
   }
 }
@@ -495,15 +498,15 @@ fn put_back(record: Record, before: [Fate], after: [Fate], first: TradeId) -> Li
   proved require falls_suit_clock(record, before, after)
   claim is_put_back(record, before, after, first, result)
   claim falls_suit_clock(record, before, result)
-  claim record.explains(result) and only_spares(before, after, result)
+  claim record.explains(result) and only_puts_back(before, after, result)
 
   var fates = copy after
   for id in first..fates.size {
     // A trade that fell in an earlier cancellation stays undone.
-    invariant only_spares(before, after, fates)
+    invariant only_puts_back(before, after, fates)
 
     if not is_consequence(before[id], after[id]) { continue }
-    if id == first or record.trades[id].regains(after, fates) {
+    if id == first or record.trades[id].relies_on_any_put_back(after, fates) {
       fates[id] = fate_by_shifts(record, record.trades[id], fates)
     }
   }
