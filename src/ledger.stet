@@ -286,8 +286,8 @@ pub fn Ledger.cancel(edit self, name: Str) -> List<TradeId> {
     fail Refusal.all_begun(name)
   }
 
-  after = unwind.fates_without(@record, @fates, id) catch rest_rules.Unrested(found) {
-    fail Refusal.unexplained_breach(found.doctor, found.breach.rule)
+  after = unwind.fates_without(@record, @fates, id) catch unwind.LeftShort(found) {
+    fail Refusal.unexplained_breach(found.doctor, found.rule)
   }
 
   var undone = List<TradeId>()

@@ -1,8 +1,7 @@
 // Works out which trades fall when one is canceled.
 import ./record { Cause, Fate, Holding, Record, Trade, TradeId, relies_on_put_back, stands }
 import ./rest_rules {
-  Breach, Unrested, keeps_rest, was_found_short, was_found_to_break, was_found_unrested,
-  was_found_workable,
+  Breach, keeps_rest, was_found_short, was_found_to_break, was_found_unrested, was_found_workable,
 }
 import ./roster { DoctorId, Roster, ShiftId, is_begun, keeps_begun }
 
@@ -114,11 +113,14 @@ pub spec fn was_left_short(
   }
 }
 
+// A cancellation would leave this doctor in breach of this rule.
+pub data LeftShort { doctor: DoctorId, rule: Text }
+
 // Returns every trade's fate once `canceled` and all that has to go with it are undone.
 //
 // A trade that relied on a fallen one for rest only falls if a rule is now really broken. Undoing
 // it gives shifts back in turn, so this goes round until no more can fall. A breach that the record
-// doesn't account for may yet go away, so it only fails with Unrested if one is left at the end.
+// doesn't account for may yet go away, so it only fails with LeftShort if one is left at the end.
 pub fn fates_without(record: Record, fates: [Fate], canceled: TradeId) -> List<Fate> {
   proved require record.explains(fates) and stands(fates, canceled)
   proved require record.keeps_only_begun(fates) and record.can_undo(record.trades[canceled])
@@ -137,8 +139,8 @@ pub fn fates_without(record: Record, fates: [Fate], canceled: TradeId) -> List<F
   claim if succeeds { falls_suit_clock(record, fates, result) }
   claim if succeeds { rules_were_broken(record.roster, fates, result) }
   claim if succeeds { no_fall_is_needless(record, fates, result) }
-  claim if fails Unrested(found) { rest_rules.was_reported(found.breach.rule) }
-  claim if fails Unrested(found) { was_left_short(record, fates, canceled, found.doctor) }
+  claim if fails LeftShort(found) { rest_rules.was_reported(found.rule) }
+  claim if fails LeftShort(found) { was_left_short(record, fates, canceled, found.doctor) }
 
   var settled = copy fates
   undo(record, fates, edit settled, canceled, :canceled)
@@ -159,12 +161,13 @@ pub fn fates_without(record: Record, fates: [Fate], canceled: TradeId) -> List<F
     after = trial
   }
 
-  if first_unrested(after.clashes, unexplained) is some(unrested) { fail unrested }
+  if first_unrested(after.shortages, unexplained) is some(unrested) { fail unrested }
   after.fates
 }
 
-// One way for a cancellation to end, and the clash of each doctor whom that leaves short of rest.
-data Attempt { fates: List<Fate>, clashes: List<Clash> }
+// One way for a cancellation to end, and the shortage of each doctor whom that leaves short of
+// rest.
+data Attempt { fates: List<Fate>, shortages: List<Shortage> }
 
 // These fates only add falls to those `before`, each for a reason that's in the record.
 spec fn is_sound(record: Record, before: [Fate], fates: [Fate]) -> Bool {
@@ -179,25 +182,25 @@ spec fn is_sound(record: Record, before: [Fate], fates: [Fate]) -> Bool {
 spec fn Attempt.is_checked(self, record: Record, before: [Fate]) -> Bool {
   is_sound(record, before, @fates)
     and rules_were_broken(record.roster, before, @fates)
-    and are_clashes_of(record, before, @fates, @clashes)
+    and are_shortages_of(record, before, @fates, @shortages)
 }
 
 fn Attempt.of(record: Record, before: [Fate], fates: [Fate]) -> Attempt {
   proved require is_sound(record, before, fates)
   claim if succeeds {
-    result.fates == fates and are_clashes_of(record, before, fates, result.clashes)
+    result.fates == fates and are_shortages_of(record, before, fates, result.shortages)
   }
 
   proof begun_shifts_stay(record, before, fates)
-  Attempt { fates, clashes: clashes(record, before, fates) }
+  Attempt { fates, shortages: find_shortages(record, before, fates) }
 }
 
 // The doctor and the shifts of each breach that's left.
 fn Attempt.breaches(self, published: Roster) -> Set<(DoctorId, List<ShiftId>)> {
   var found = Set<(DoctorId, List<ShiftId>)>()
-  for clash in @clashes {
-    for breach in clash.breaches {
-      found.add((clash.doctor, shifts_in(published, [breach], clash.involved)))
+  for shortage in @shortages {
+    for breach in shortage.breaches {
+      found.add((shortage.doctor, shifts_in(published, [breach], shortage.shifts)))
     }
   }
 
@@ -205,52 +208,50 @@ fn Attempt.breaches(self, published: Roster) -> Set<(DoctorId, List<ShiftId>)> {
 }
 
 // Finds the earliest trade that's too much for a doctor who relied on an undone one for that rest.
-// It goes first because undoing it may cure later clashes, and spare their trades. The doctor and
-// rule of each clash that's passed over are added to `unexplained`.
+// It goes first because undoing it may cure later shortages, and save their trades. The doctor and
+// rule of each shortage that's passed over are added to `unexplained`.
 fn next_fall(
   record: Record,
   before: [Fate],
   after: Attempt,
   edit unexplained: List<(DoctorId, Text)>,
 ) -> (TradeId, Cause)? {
-  proved require every clash in after.clashes {
-    if clash.trade is some(id) { can_fall(record, after.fates, id) }
+  proved require every shortage in after.shortages {
+    if shortage.onset.trade is some(id) { can_fall(record, after.fates, id) }
   }
 
   claim if succeeds and result is some((id, cause)) {
     can_fall(record, after.fates, id) and is_rest_lost(record, after.fates, id, cause)
   }
 
-  for clash in after.clashes.sorted_by(clash => clash.trade else -1) {
-    if clash.trade is some(id)
-        and rest_lost(record, before, after.fates, id, clash.doctor, clash.shifts) is some(cause) {
+  for shortage in after.shortages.sorted_by(shortage => shortage.onset.trade else -1) {
+    if shortage.onset.trade is some(id)
+        and rest_lost(record, before, after.fates, id, shortage.doctor, shortage.onset.held)
+          is some(cause) {
       return (id, cause)
     }
 
-    unexplained.push_unique((clash.doctor, clash.breach.rule))
+    unexplained.push_unique((shortage.doctor, shortage.onset.rule))
   }
 
   none
 }
 
 // Of the breaches that are left, the one that was first found to be in the way.
-fn first_unrested(left: [Clash], unexplained: [(DoctorId, Text)]) -> Unrested? {
+fn first_unrested(left: [Shortage], unexplained: [(DoctorId, Text)]) -> LeftShort? {
   claim (result is none) == left.is_empty()
   claim if result is some(found) {
-    any clash in left {
-      clash.doctor == found.doctor
-        and (found.breach == clash.breach or clash.breaches.has(found.breach))
+    any shortage in left {
+      shortage.doctor == found.doctor and shortage.breaks(found.rule)
     }
   }
 
   for (doctor, rule) in unexplained {
-    clash = left.first_where(each => each.doctor == doctor) else continue
-    for breach in [clash.breach] + clash.breaches {
-      if breach.rule == rule { return Unrested { doctor, breach } }
-    }
+    shortage = left.first_where(each => each.doctor == doctor) else continue
+    if shortage.breaks(rule) { return LeftShort { doctor, rule } }
   }
 
-  left.first().map(clash => Unrested { doctor: clash.doctor, breach: clash.breach })
+  left.first().map(shortage => LeftShort { doctor: shortage.doctor, rule: shortage.onset.rule })
 }
 
 // A trade can fall over a shift that a later trade handed back, and that one then stand after all.
@@ -262,7 +263,7 @@ fn put_back_next_group(record: Record, before: [Fate], after: Attempt) -> Attemp
     is_sound(record, before, trial.fates)
       and only_puts_back(before, after.fates, trial.fates)
       and new_reasons_were_found(record.roster, after.fates, trial.fates)
-      and are_clashes_of(record, before, trial.fates, trial.clashes)
+      and are_shortages_of(record, before, trial.fates, trial.shortages)
   }
 
   claim if succeeds and result is none { no_fall_is_needless(record, before, after.fates) }
@@ -330,7 +331,7 @@ fn search_for_group(
     is_sound(record, before, found.fates)
       and only_puts_back(before, after.fates, found.fates)
       and new_reasons_were_found(record.roster, fates, found.fates)
-      and are_clashes_of(record, before, found.fates, found.clashes)
+      and are_shortages_of(record, before, found.fates, found.shortages)
   }
 
   claim if succeeds and result is none {
@@ -341,9 +342,14 @@ fn search_for_group(
   added = trial.breaches(record.roster).difference(after.breaches(record.roster))
   if added.is_empty() { return trial }
 
-  // Each breach is part of a clash, whose doctor was found short.
-  prove not trial.clashes.is_empty()
-  prove was_found_short(record.roster, record.now, record.staffing(fates), trial.clashes[0].doctor)
+  // Each breach is part of a shortage, whose doctor was found short.
+  prove not trial.shortages.is_empty()
+  prove was_found_short(
+    record.roster,
+    record.now,
+    record.staffing(fates),
+    trial.shortages[0].doctor,
+  )
 
   // Every breach has to go, so it's enough to follow the one with the fewest ways out. Nearly
   // always there's one with none.
@@ -427,15 +433,16 @@ fn reconsidered(
 
   for move in record.trades[id].moves {
     if blamed_for(record.roster, record.now, holdings, move.shift) != id { continue }
-    clash = trial.clashes.first_where(each => each.doctor == move.to) else continue
+    shortage = trial.shortages.first_where(each => each.doctor == move.to) else continue
 
     // It's enough to be part of a breach, unless it only went with the trade that's being put back,
     // and would now be undone in the place of another that fell.
-    held = if clash.trade == id {
-      clash.shifts
-    } else if later.is_separate or (clash.trade is some(other) and after[other] is :standing) {
-      around = clash.breaches.filter(breach => breach.involves(record.roster.shifts[move.shift]))
-      shifts_in(record.roster, around, clash.involved)
+    held = if shortage.onset.trade == id {
+      shortage.onset.held
+    } else if later.is_separate
+        or (shortage.onset.trade is some(other) and after[other] is :standing) {
+      around = shortage.breaches.filter(breach => breach.involves(record.roster.shifts[move.shift]))
+      shifts_in(record.roster, around, shortage.shifts)
     } else {
       continue
     }
@@ -518,7 +525,7 @@ fn put_back(record: Record, before: [Fate], after: [Fate], first: TradeId) -> Li
 // ones, so one pass follows a chain to its end.
 //
 // Later trades start again from their `settled` fates. One that was undone to mend a breach may be
-// harmless now that an earlier one has fallen, and if it isn't, it will clash again.
+// harmless now that an earlier one has fallen, and if it isn't, it will fall again.
 fn undo(
   record: Record,
   settled: [Fate],
@@ -575,14 +582,23 @@ fn fall(record: Record, trade: Trade, take cause: Cause) -> Fate {
   :undone(cause, kept: trade.moves.first_where(move => record.has_begun(move.shift))?.shift)
 }
 
-// A doctor lacks rest.
-data Clash {
+// A doctor would be short of rest.
+data Shortage {
   doctor: DoctorId,
-  breaches: List<Breach>,   // Each that includes a shift that they'd get back.
-  involved: List<ShiftId>,  // The shifts in those.
-  trade: TradeId?,          // The trade that first made it too much, if any is to blame.
-  shifts: List<ShiftId>,    // The shift that it gave them, and some earlier ones.
-  breach: Breach,           // The first breach in those.
+  breaches: List<Breach>,  // Each that includes a shift that they'd get back.
+  shifts: List<ShiftId>,   // The shifts in those.
+  onset: Onset,
+}
+
+// Where a doctor's shifts first became too much, taken in the order that they got them.
+data Onset {
+  trade: TradeId?,      // The trade that did it, if any is to blame.
+  held: List<ShiftId>,  // Those of the shortage's shifts that they had by then.
+  rule: Text,           // The first rule that those break.
+}
+
+fn Shortage.breaks(self, rule: Str) -> Bool {
+  @onset.rule == rule or @breaches.any(breach => breach.rule == rule)
 }
 
 spec fn doctors(holdings: [Holding]) -> [DoctorId] { holdings.map(holding => holding.doctor) }
@@ -597,15 +613,15 @@ spec fn can_take_back(
   any shift, holding in holdings { holding.by == trade and not is_begun(published, now, shift) }
 }
 
-// If there are no clashes, nobody was found to lack rest with these fates in place of those
+// If there are no shortages, nobody was found to lack rest with these fates in place of those
 // `before`. Otherwise each of their doctors was.
-spec fn are_clashes_of(record: Record, before: [Fate], fates: [Fate], found: [Clash]) -> Bool {
+spec fn are_shortages_of(record: Record, before: [Fate], fates: [Fate], found: [Shortage]) -> Bool {
   (not found.is_empty()
       or keeps_rest(record.roster, record.staffing(before), record.staffing(fates)))
-    and every clash in found {
-      was_found_short(record.roster, record.now, record.staffing(fates), clash.doctor)
-        and clash.was_reported()
-        and (clash.trade is not some(id) or can_fall(record, fates, id))
+    and every shortage in found {
+      was_found_short(record.roster, record.now, record.staffing(fates), shortage.doctor)
+        and shortage.was_reported()
+        and (shortage.onset.trade is not some(id) or can_fall(record, fates, id))
     }
 }
 
@@ -613,76 +629,79 @@ spec fn can_fall(record: Record, fates: [Fate], id: TradeId) -> Bool {
   stands(fates, id) and id < record.trades.size and record.can_undo(record.trades[id])
 }
 
-spec fn Clash.was_reported(self) -> Bool {
-  rest_rules.was_reported(@breach.rule)
+spec fn Shortage.was_reported(self) -> Bool {
+  rest_rules.was_reported(@onset.rule)
     and every breach in @breaches { rest_rules.was_reported(breach.rule) }
 }
 
-fn clashes(record: Record, was: [Fate], fates: [Fate]) -> List<Clash> {
-  proved require was.size == record.trades.size and fates.size == was.size
-  proved require record.keeps_only_begun(fates)
+fn find_shortages(record: Record, before: [Fate], after: [Fate]) -> List<Shortage> {
+  proved require before.size == record.trades.size and after.size == before.size
+  proved require record.keeps_only_begun(after)
   proved require keeps_begun(
     record.roster,
     record.now,
-    record.staffing(was),
-    record.staffing(fates),
+    record.staffing(before),
+    record.staffing(after),
   )
-  claim if succeeds { are_clashes_of(record, was, fates, result) }
+  claim if succeeds { are_shortages_of(record, before, after, result) }
 
   published = record.roster
-  (before, after) = (record.holdings(was), record.holdings(fates))
-  prove doctors(before) == record.staffing(was) and doctors(after) == record.staffing(fates)
+  (held_before, held_after) = (record.holdings(before), record.holdings(after))
+  prove doctors(held_before) == record.staffing(before)
+    and doctors(held_after) == record.staffing(after)
 
   // Losing a shift never costs rest, so only the doctors who get one back are checked.
   var returned = Map<DoctorId, List<ShiftId>>()
-  for shift, holding in after {
+  for shift, holding in held_after {
     // Each shift so far that has changed hands is listed under its doctor.
     invariant every done in 0..shift {
-      after[done].doctor == before[done].doctor
-        or returned.get(after[done].doctor) is some(shifts) and shifts.has(ShiftId(done))
+      held_after[done].doctor == held_before[done].doctor
+        or returned.get(held_after[done].doctor) is some(shifts) and shifts.has(ShiftId(done))
     }
 
-    if holding.doctor != before[shift].doctor {
+    if holding.doctor != held_before[shift].doctor {
       returned.get_or_insert(holding.doctor, []).push(ShiftId(shift))
     }
   }
 
-  var found = List<Clash>()
+  var found = List<Shortage>()
   for doctor, shifts in returned {
-    // If there's no clash yet, each doctor so far can work the shifts that they get back.
+    // If there's no shortage yet, each doctor so far can work the shifts that they get back.
     invariant every done, theirs in returned {
       if found.is_empty() and not _rest.has(done) {
-        every shift in theirs { was_found_workable(published, doctors(after), Int(shift)) }
+        every shift in theirs {
+          was_found_workable(published, doctors(held_after), Int(shift))
+        }
       }
     }
 
-    invariant every clash in found {
-      was_found_short(published, record.now, doctors(after), clash.doctor)
+    invariant every shortage in found {
+      was_found_short(published, record.now, doctors(held_after), shortage.doctor)
     }
 
-    invariant every clash in found { clash.was_reported() }
-    invariant every clash in found {
-      if clash.trade is some(id) { can_fall(record, fates, id) }
+    invariant every shortage in found { shortage.was_reported() }
+    invariant every shortage in found {
+      if shortage.onset.trade is some(id) { can_fall(record, after, id) }
     }
 
-    if first_clash(published, record.now, after, doctor, shifts) is some(clash) {
+    if find_shortage(published, record.now, held_after, doctor, shifts) is some(shortage) {
       // The trade is blamed for a shift that hasn't begun, so it stands, and can still be undone.
-      prove if clash.trade is some(id) { can_fall(record, fates, id) }
-      found.push(clash)
+      prove if shortage.onset.trade is some(id) { can_fall(record, after, id) }
+      found.push(shortage)
     }
   }
 
   found
 }
 
-// Takes a doctor's shifts in the order they got them, and finds the first that's one too many.
-fn first_clash(
+// It's none if the doctor can work all of the shifts that are returned to them.
+fn find_shortage(
   published: Roster,
   now: Moment?,
   holdings: [Holding],
   doctor: DoctorId,
   returned: [ShiftId],
-) -> Clash? {
+) -> Shortage? {
   proved require holdings.size == published.shifts.size
   proved require every shift in returned {
     Int(shift) < holdings.size
@@ -690,10 +709,10 @@ fn first_clash(
       and not is_begun(published, now, Int(shift))
   }
 
-  claim if succeeds and result is some(clash) {
-    was_found_short(published, now, doctors(holdings), clash.doctor)
-      and clash.was_reported()
-      and (clash.trade is not some(id) or can_take_back(published, now, holdings, id))
+  claim if succeeds and result is some(shortage) {
+    was_found_short(published, now, doctors(holdings), shortage.doctor)
+      and shortage.was_reported()
+      and (shortage.onset.trade is not some(id) or can_take_back(published, now, holdings, id))
   }
 
   claim if succeeds and result is none {
@@ -713,24 +732,34 @@ fn first_clash(
   prove was_found_short(published, now, doctors(holdings), doctor)
 
   involved = shifts_in(published, breaches, shifts)
+  onset = find_onset(published, now, holdings, involved)
+    else Onset { trade: none, held: involved, rule: breaches[0].rule }
+  Shortage { doctor, breaches, shifts: involved, onset }
+}
 
-  // If those that they've had all along are too much, no trade is to blame.
-  all_along = involved.filter(shift => blamed_for(published, now, holdings, shift) is none)
-  if rest_rules.mendable_breaches(published, now, all_along).first() is some(breach) {
-    return Clash { doctor, breaches, involved, trade: none, shifts: all_along, breach }
+fn find_onset(published: Roster, now: Moment?, holdings: [Holding], shifts: [ShiftId]) -> Onset? {
+  claim if succeeds and result is some(onset) {
+    rest_rules.was_reported(onset.rule)
+      and (onset.trade is not some(id) or can_take_back(published, now, holdings, id))
   }
 
-  for trade in involved.filter_map(shift => blamed_for(published, now, holdings, shift)).sorted() {
-    held_by_then = involved.filter(shift => {
+  // If those that they've had all along are too much, no trade is to blame.
+  all_along = shifts.filter(shift => blamed_for(published, now, holdings, shift) is none)
+  if rest_rules.mendable_breaches(published, now, all_along).first() is some(breach) {
+    return Onset { trade: none, held: all_along, rule: breach.rule }
+  }
+
+  for trade in shifts.filter_map(shift => blamed_for(published, now, holdings, shift)).sorted() {
+    held = shifts.filter(shift => {
       blamed_for(published, now, holdings, shift) is not some(by) or by <= trade
     })
 
-    if rest_rules.mendable_breaches(published, now, held_by_then).first() is some(breach) {
-      return Clash { doctor, breaches, involved, trade, shifts: held_by_then, breach }
+    if rest_rules.mendable_breaches(published, now, held).first() is some(breach) {
+      return Onset { trade, held, rule: breach.rule }
     }
   }
 
-  Clash { doctor, breaches, involved, trade: none, shifts: involved, breach: breaches[0] }
+  none
 }
 
 fn shifts_in(published: Roster, breaches: [Breach], among: [ShiftId]) -> List<ShiftId> {
