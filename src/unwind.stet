@@ -378,6 +378,8 @@ fn easing(changes: [Change], doctor: DoctorId, shifts: [ShiftId]) -> List<TradeI
   })
 }
 
+// Each of the `open` trades may be put back if it's still undone for rest, or undone again if it
+// was put back and would fall anyway.
 fn possible_changes(
   record: Record,
   before: [Fate],
@@ -399,16 +401,20 @@ fn possible_changes(
   holdings = record.holdings(trial.fates)
   var changes = List<Change>()
   for later in open {
-    fates = reconsidered(record, before, after, trial, holdings, later) else continue
+    fates = match trial.fates[later.trade] {
+      :undone(:lost_rest(_, _), _) => put_back(record, before, trial.fates, later.trade)
+      :standing => undo_again(record, before, after, trial, holdings, later) else continue
+      :undone(_, _) => continue
+    }
+
     changes.push(Change { trade: later.trade, fates, holdings: record.holdings(fates) })
   }
 
   changes
 }
 
-// Puts back a trade that's still undone for rest, or undoes one that was put back and would fall
-// anyway. It's none if neither applies.
-fn reconsidered(
+// Undoes a trade that was put back in `trial`, if it would fall anyway.
+fn undo_again(
   record: Record,
   before: [Fate],
   after: [Fate],
@@ -418,6 +424,7 @@ fn reconsidered(
 ) -> List<Fate>? {
   proved require record.explains(after) and is_sound(record, before, trial.fates)
   proved require only_puts_back(before, after, trial.fates) and fell_too(before, after, later.trade)
+  proved require stands(trial.fates, later.trade)
   claim if succeeds and result is some(changed) {
     is_sound(record, before, changed)
       and only_puts_back(before, after, changed)
@@ -425,28 +432,10 @@ fn reconsidered(
   }
 
   id = later.trade
-  if trial.fates[id] is :undone(:lost_rest(_, _), _) {
-    return put_back(record, before, trial.fates, id)
-  }
-
-  if trial.fates[id] is not :standing { return none }
-
   for move in record.trades[id].moves {
     if blamed_for(record.roster, record.now, holdings, move.shift) != id { continue }
     shortage = trial.shortages.first_where(each => each.doctor == move.to) else continue
-
-    // It's enough to be part of a breach, unless it only went with the trade that's being put back,
-    // and would now be undone in the place of another that fell.
-    held = if shortage.onset.trade == id {
-      shortage.onset.held
-    } else if later.is_separate
-        or (shortage.onset.trade is some(other) and after[other] is :standing) {
-      around = shortage.breaches.filter(breach => breach.involves(record.roster.shifts[move.shift]))
-      shifts_in(record.roster, around, shortage.shifts)
-    } else {
-      continue
-    }
-
+    held = shifts_against(record.roster, after, later, move.shift, shortage) else continue
     cause = rest_lost(record, before, trial.fates, id, move.to, held) else continue
     var fates = copy trial.fates
     undo(record, trial.fates, edit fates, id, cause)
@@ -460,6 +449,29 @@ fn reconsidered(
   }
 
   none
+}
+
+// The shifts by which to judge whether a trade falls anyway, now that the doctor who got `taken` by
+// it is short of rest. It's none if that can't be put down to this trade.
+fn shifts_against(
+  published: Roster,
+  after: [Fate],
+  later: LaterFall,
+  taken: ShiftId,
+  shortage: Shortage,
+) -> List<ShiftId>? {
+  // If it first made their shifts too much, it's judged as any fall is.
+  blamed = shortage.onset.trade
+  if blamed == later.trade { return shortage.onset.held }
+
+  // Otherwise it would give way for another. One that only fell with the trade that's being put
+  // back does so just for a trade that never fell.
+  may_give_way = later.is_separate or (blamed is some(other) and after[other] is :standing)
+  if not may_give_way { return none }
+
+  // Then it's enough to be part of any breach.
+  breaches = shortage.breaches.filter(breach => breach.involves(published.shifts[taken]))
+  shifts_in(published, breaches, shortage.shifts)
 }
 
 // If trades that had fallen in `after` fall again, none that stood there loses a shift by it.
