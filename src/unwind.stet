@@ -121,47 +121,52 @@ pub data LeftShort { doctor: DoctorId, rule: Text }
 // A trade that relied on a fallen one for rest only falls if a rule is now really broken. Undoing
 // it gives shifts back in turn, so this goes round until no more can fall. A breach that the record
 // doesn't account for may yet go away, so it only fails with LeftShort if one is left at the end.
-pub fn fates_without(record: Record, fates: [Fate], canceled: TradeId) -> List<Fate> {
-  proved require record.explains(fates) and stands(fates, canceled)
-  proved require record.keeps_only_begun(fates) and record.can_undo(record.trades[canceled])
+pub fn fates_without(record: Record, before: [Fate], canceled: TradeId) -> List<Fate> {
+  proved require record.explains(before) and stands(before, canceled)
+  proved require record.keeps_only_begun(before) and record.can_undo(record.trades[canceled])
   claim if succeeds {
-    record.explains(result) and cancels_only(fates, result, canceled)
+    record.explains(result) and cancels_only(before, result, canceled)
   }
 
   claim if succeeds {
-    keeps_rest(record.roster, record.staffing(fates), record.staffing(result))
+    keeps_rest(record.roster, record.staffing(before), record.staffing(result))
   }
 
   claim if succeeds {
-    keeps_begun(record.roster, record.now, record.staffing(fates), record.staffing(result))
+    keeps_begun(record.roster, record.now, record.staffing(before), record.staffing(result))
   }
 
-  claim if succeeds { falls_suit_clock(record, fates, result) }
-  claim if succeeds { rules_were_broken(record.roster, fates, result) }
-  claim if succeeds { no_fall_is_needless(record, fates, result) }
+  claim if succeeds { falls_suit_clock(record, before, result) }
+  claim if succeeds { rules_were_broken(record.roster, before, result) }
+  claim if succeeds { no_fall_is_needless(record, before, result) }
   claim if fails LeftShort(found) { rest_rules.was_reported(found.rule) }
-  claim if fails LeftShort(found) { was_left_short(record, fates, canceled, found.doctor) }
+  claim if fails LeftShort(found) { was_left_short(record, before, canceled, found.doctor) }
 
-  var settled = copy fates
-  undo(record, fates, edit settled, canceled, :canceled)
+  var settled = copy before
+  undo(record, before, edit settled, canceled, :canceled)
 
-  var after = Attempt.of(record, fates, settled), unexplained = List<(DoctorId, Text)>()
-  while next_fall(record, fates, after, edit unexplained) is some((id, cause)) {
-    invariant after.is_checked(record, fates) and cancels_only(fates, after.fates, canceled)
+  var after = Attempt.of(record, before, settled), passed_over = Set<(DoctorId, Text)>()
+  loop {
+    invariant after.is_checked(record, before) and cancels_only(before, after.fates, canceled)
     invariant keeps_falls(settled, after.fates)
 
+    in_turn = earliest_first(after.shortages)
+    due = next_fall(record, before, after.fates, in_turn)
+    passed_over.extend(ahead_of(due, in_turn))
+    Fall { trade, cause, .. } = due else break
+
     var next = copy after.fates
-    undo(record, settled, edit next, id, cause)
-    after = Attempt.of(record, fates, next)
+    undo(record, settled, edit next, trade, cause)
+    after = Attempt.of(record, before, next)
   }
 
-  while put_back_next_group(record, fates, after) is some(trial) {
-    invariant after.is_checked(record, fates) and cancels_only(fates, after.fates, canceled)
+  while put_back_next_group(record, before, after) is some(trial) {
+    invariant after.is_checked(record, before) and cancels_only(before, after.fates, canceled)
 
     after = trial
   }
 
-  if first_unrested(after.shortages, unexplained) is some(unrested) { fail unrested }
+  if who_to_name(after.shortages, passed_over) is some(named) { fail named }
   after.fates
 }
 
@@ -207,38 +212,45 @@ fn Attempt.breaches(self, published: Roster) -> Set<(DoctorId, List<ShiftId>)> {
   found
 }
 
-// Finds the earliest trade that's too much for a doctor who relied on an undone one for that rest.
-// It goes first because undoing it may cure later shortages, and save their trades. The doctor and
-// rule of each shortage that's passed over are added to `unexplained`.
-fn next_fall(
-  record: Record,
-  before: [Fate],
-  after: Attempt,
-  edit unexplained: List<(DoctorId, Text)>,
-) -> (TradeId, Cause)? {
-  proved require every shortage in after.shortages {
-    if shortage.onset.trade is some(id) { can_fall(record, after.fates, id) }
+// A trade that has to be undone for this doctor's rest.
+data Fall { trade: TradeId, doctor: DoctorId, cause: Cause }
+
+// The earliest trade goes first, because undoing it may cure later shortages, and save their
+// trades.
+fn earliest_first(shortages: [Shortage]) -> List<Shortage> {
+  shortages.sorted_by(shortage => shortage.onset.trade else -1)
+}
+
+// Finds the first of these shortages whose trade relied on an undone one for that rest.
+fn next_fall(record: Record, before: [Fate], after: [Fate], shortages: [Shortage]) -> Fall? {
+  proved require every shortage in shortages {
+    if shortage.onset.trade is some(id) { can_fall(record, after, id) }
   }
 
-  claim if succeeds and result is some((id, cause)) {
-    can_fall(record, after.fates, id) and is_rest_lost(record, after.fates, id, cause)
+  claim if succeeds and result is some(due) {
+    can_fall(record, after, due.trade) and is_rest_lost(record, after, due.trade, due.cause)
   }
 
-  for shortage in after.shortages.sorted_by(shortage => shortage.onset.trade else -1) {
-    if shortage.onset.trade is some(id)
-        and rest_lost(record, before, after.fates, id, shortage.doctor, shortage.onset.held)
-          is some(cause) {
-      return (id, cause)
-    }
-
-    unexplained.push_unique((shortage.doctor, shortage.onset.rule))
+  for shortage in shortages {
+    trade = shortage.onset.trade else continue
+    doctor = shortage.doctor
+    cause = rest_lost(record, before, after, trade, doctor, shortage.onset.held) else continue
+    return Fall { trade, doctor, cause }
   }
 
   none
 }
 
-// Of the breaches that are left, the one that was first found to be in the way.
-fn first_unrested(left: [Shortage], unexplained: [(DoctorId, Text)]) -> LeftShort? {
+// The doctor and rule of each shortage whose turn came before this fall's, or of all if none is
+// due.
+fn ahead_of(due: Fall?, in_turn: [Shortage]) -> List<(DoctorId, Text)> {
+  count = in_turn.find_where(shortage => due?.doctor == shortage.doctor) else in_turn.size
+  in_turn[..count].map(shortage => (shortage.doctor, copy shortage.onset.rule))
+}
+
+// Chooses a refusal's words. Of the shortages that are left, it names the one that was first passed
+// over for want of a trade to undo.
+fn who_to_name(left: [Shortage], passed_over: Set<(DoctorId, Text)>) -> LeftShort? {
   claim (result is none) == left.is_empty()
   claim if result is some(found) {
     any shortage in left {
@@ -246,7 +258,7 @@ fn first_unrested(left: [Shortage], unexplained: [(DoctorId, Text)]) -> LeftShor
     }
   }
 
-  for (doctor, rule) in unexplained {
+  for (doctor, rule) in passed_over {
     shortage = left.first_where(each => each.doctor == doctor) else continue
     if shortage.breaks(rule) { return LeftShort { doctor, rule } }
   }
@@ -563,7 +575,7 @@ fn undo(
     }
   }
 
-  fates[first] = fall(record, record.trades[first], cause)
+  fates[first] = undone_now(record, record.trades[first], cause)
   for later in first + 1..fates.size {
     fates[later] = if settled[later] is :standing {
       fate_by_shifts(record, record.trades[later], fates)
@@ -582,7 +594,7 @@ fn fate_by_shifts(record: Record, trade: Trade, fates: [Fate]) -> Fate {
   for move in trade.moves {
     if record.has_begun(move.shift) { continue }
     if move.from.by is some(source) and fates[source] is not :standing {
-      return fall(record, trade, :lost_shift(on: source, shift: move.shift))
+      return undone_now(record, trade, :lost_shift(on: source, shift: move.shift))
     }
   }
 
@@ -590,7 +602,7 @@ fn fate_by_shifts(record: Record, trade: Trade, fates: [Fate]) -> Fate {
 }
 
 // The fate of a trade that's undone now.
-fn fall(record: Record, trade: Trade, take cause: Cause) -> Fate {
+fn undone_now(record: Record, trade: Trade, take cause: Cause) -> Fate {
   :undone(cause, kept: trade.moves.first_where(move => record.has_begun(move.shift))?.shift)
 }
 
