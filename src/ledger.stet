@@ -1,6 +1,7 @@
 // The new roster. It accepts or refuses each request, and keeps the record of what relied on what.
 part ledger_terms
 
+import ./falls
 import ./position { Favors, Position }
 import ./record { Fate, Holding, Move, Record, RestReliance, Trade, TradeId }
 import ./requests { Deal }
@@ -245,10 +246,10 @@ pub fn Ledger.cancel(edit self, name: Str) -> List<TradeId> {
     rest_rules.keeps_rest(@record.roster, (old self).staffing(), @staffing())
   }
 
-  claim if succeeds { unwind.rules_were_broken(@record.roster, old @fates, @fates) }
+  claim if succeeds { falls.rules_were_broken(@record.roster, old @fates, @fates) }
 
   // Begun shifts stay where they are, and whoever took one in an undone swap is owed for it.
-  claim if succeeds { unwind.falls_suit_clock(@record, old @fates, @fates) }
+  claim if succeeds { falls.falls_suit_clock(@record, old @fates, @fates) }
   claim roster.keeps_begun(@record.roster, @record.now, (old self).staffing(), @staffing())
   claim credits_begun_shifts(@record, old @fates, @fates)
 
