@@ -3,6 +3,7 @@ part ledger_terms
 
 import ./falls
 import ./position { Favors, Position }
+import ./putting_back
 import ./record { Fate, Holding, Move, Record, RestReliance, Trade, TradeId }
 import ./requests { Deal }
 import ./rest_rules { was_found_rested }
@@ -254,7 +255,9 @@ pub fn Ledger.cancel(edit self, name: Str) -> List<TradeId> {
   claim credits_begun_shifts(@record, old @fates, @fates)
 
   // Nobody loses a trade for rest if everyone would be rested with it.
-  claim if succeeds { unwind.no_fall_is_needless(@record, old @fates, @fates) }
+  claim if succeeds {
+    putting_back.no_fall_is_needless(@record, old @fates, @fates)
+  }
 
   // A confirmed trade is never canceled, and that reason comes before any other.
   claim if @named(name) is some(named) and @confirmed.has(named) {

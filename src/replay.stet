@@ -3,6 +3,7 @@ import ./ledger { Ledger, Refusal }
 import ./notices { Notice, Undone }
 import ./old_roster
 import ./position { Difference, Position }
+import ./putting_back
 import ./record { TradeId }
 import ./requests { Action, Request }
 import ./rest_rules { Unrested }
@@ -186,7 +187,7 @@ fn apply(edit book: Ledger, action: Action) -> Outcome {
 
   // It's the trade that the request names that's canceled, and none falls for rest needlessly.
   claim if succeeds and action is :cancel(name) {
-    unwind.no_fall_is_needless(book.record, (old book).fates, book.fates)
+    putting_back.no_fall_is_needless(book.record, (old book).fates, book.fates)
       and any id, trade in book.record.trades {
         trade.name == name and unwind.cancels_only((old book).fates, book.fates, id)
       }
