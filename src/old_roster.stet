@@ -42,9 +42,11 @@ pub fn start(published: Roster) -> OldRoster {
   OldRoster.open(published.doctors, posts)
 }
 
-// Returns the reason if the request is refused.
-pub fn OldRoster.apply(edit self, published: Roster, action: Action) -> Text? {
-  match action {
+// The old roster isn't asked about confirmations or the time, since it knows nothing of them.
+pub type OldAnswer = accepted | refused(reason: Text) | not_asked
+
+pub fn OldRoster.apply(edit self, published: Roster, action: Action) -> OldAnswer {
+  refusal = match action {
     :trade(deal) => @trade(
       deal.name,
       published.doctors[deal.giver].name,
@@ -53,8 +55,10 @@ pub fn OldRoster.apply(edit self, published: Roster, action: Action) -> Text? {
       deal.in_return.map(shift => published.shifts[shift].name),
     )
     :cancel(name) => @cancel(name)
-    :confirm(_) | :set_clock(_) => none  // The old roster knows nothing of these.
+    :confirm(_) | :set_clock(_) => return :not_asked
   }
+
+  if refusal is some(reason) { :refused(reason) } else { :accepted }
 }
 
 // Python's answer doesn't fit the roster that it was given.

@@ -12,7 +12,7 @@ fn replay(script: [Str]) -> Ending {
   published = small_ward()
   var older = start(published), refusals = List<Text>()
   for request in requests.parse(published, script.join("\n")) {
-    if older.apply(published, request.action) is some(reason) { refusals.push(reason) }
+    if older.apply(published, request.action) is :refused(reason) { refusals.push(reason) }
   }
 
   last = older.position(published)

@@ -1,7 +1,7 @@
 // Puts each request to the old roster and to the new, and keeps what came of it.
 import ./ledger { Ledger, Refusal }
 import ./notices { Notice, Undone }
-import ./old_roster
+import ./old_roster { OldAnswer }
 import ./position { Difference, Position }
 import ./putting_back
 import ./record { TradeId }
@@ -18,14 +18,11 @@ pub type Outcome =
   | refused(Refusal)
   | clock_set
 
-// In each Difference here, `first` is the old roster's doctor and `second` is the new one's.
-pub data Step {
-  request: Request,
-  old_refusal: Text?,
-  outcome: Outcome,
-  new_differences: List<Difference> = [],
-  agreed_again: List<ShiftId> = [],
-}
+// How a request moved the two rosters apart or together. In each Difference here, `first` is the
+// old roster's doctor and `second` is the new one's.
+pub data Drift { new_differences: List<Difference> = [], agreed_again: List<ShiftId> = [] }
+
+pub data Step { request: Request, old_answer: OldAnswer, outcome: Outcome, drift: Drift }
 
 // How one roster stands after the last request.
 pub data Ending { position: Position, breaches: List<Unrested> }
@@ -94,29 +91,18 @@ pub fn run(published: Roster, requests: [Request]) -> Replay {
     // Each step so far has its request's own outcome.
     invariant has_outcomes(steps)
 
-    old_refusal = older.apply(published, request.action)
+    old_answer = older.apply(published, request.action)
     outcome = apply(edit book, request.action) catch Refusal(refusal) { Outcome.refused(refusal) }
 
-    // Comparing the rosters takes most of a replay's time, and these requests move no shift.
-    if request.action is :confirm(_) | :set_clock(_) {
-      steps.push(Step { request, old_refusal, outcome })
-      continue
+    // Comparing the rosters takes most of a replay's time, so it's only done when it can matter.
+    var drift = Drift {}
+    if request.action.can_move_shifts() {
+      after = position.differences(older.position(published), book.position())
+      drift = Drift.between(before, after)
+      before = after
     }
 
-    after = position.differences(older.position(published), book.position())
-    known = Set.of(before)
-    differing = Set.of(after.map(difference => difference.shift))
-    steps.push(Step {
-      request,
-      old_refusal,
-      outcome,
-      new_differences: after.filter(difference => not known.has(difference)),
-      agreed_again: before
-        .map(difference => difference.shift)
-        .filter(shift => not differing.has(shift)),
-    })
-
-    before = after
+    steps.push(Step { request, old_answer, outcome, drift })
   }
 
   (old_position, new_position) = (older.position(published), book.position())
@@ -129,6 +115,17 @@ pub fn run(published: Roster, requests: [Request]) -> Replay {
     newer: ending(published, new_position),
     differences: position.differences(old_position, new_position),
     tell,
+  }
+}
+
+fn Drift.between(before: [Difference], after: [Difference]) -> Drift {
+  known = Set.of(before)
+  differing = Set.of(after.map(difference => difference.shift))
+  Drift {
+    new_differences: after.filter(difference => not known.has(difference)),
+    agreed_again: before
+      .map(difference => difference.shift)
+      .filter(shift => not differing.has(shift)),
   }
 }
 

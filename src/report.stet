@@ -1,6 +1,7 @@
 // Words a replay for the person who keeps the roster.
 import ./ledger { Ledger }
 import ./notices { Notice }
+import ./old_roster { OldAnswer }
 import ./position { Difference, Favors }
 import ./record { Record, RestReliance, TradeId }
 import ./replay { Ending, Outcome, Replay, Step }
@@ -74,29 +75,45 @@ fn breaches(published: Roster, ending: Ending) -> List<Text> {
 fn step_text(book: Ledger, step: Step) -> Text {
   published = book.record.roster
   var details = verdicts(published, step) + consequences(book, step.outcome)
-  for difference in step.new_differences {
+  for difference in step.drift.new_differences {
     details.push(
       "{published.shifts[difference.shift].name} now differs: {both_holders(published, difference)}"
     )
   }
 
-  for shift in step.agreed_again {
+  for shift in step.drift.agreed_again {
     details.push("{published.shifts[shift].name} no longer differs")
   }
 
   section("line {step.request.line_number}: {step.request.text}", details)
 }
 
+// A line for each roster that has a verdict, or one for both if they agree.
 fn verdicts(published: Roster, step: Step) -> List<Text> {
-  older: Text = if step.old_refusal is some(reason) { "refused, as {reason}" } else { "accepted" }
-  newer: Text = match step.outcome {
-    :traded(_) | :confirmed | :unwound(_, _) => "accepted"
-    :refused(refusal) => "refused, as {refusal.reason(published)}"
-    :clock_set => return []
+  (older, newer) = (old_verdict(step.old_answer), new_verdict(published, step.outcome))
+  labeled: List<(Str, Text?)> = if older == newer {
+    [("both", older)]
+  } else {
+    [("old", older), ("new", newer)]
   }
 
-  if step.request.action is :confirm(_) { return ["new: {newer}"] }
-  if older == newer { ["both: {older}"] } else { ["old: {older}", "new: {newer}"] }
+  labeled.filter_map(((label, verdict)) => "{label}: {try verdict}")
+}
+
+fn old_verdict(answer: OldAnswer) -> Text? {
+  match answer {
+    :accepted => "accepted"
+    :refused(reason) => "refused, as {reason}"
+    :not_asked => none
+  }
+}
+
+fn new_verdict(published: Roster, outcome: Outcome) -> Text? {
+  match outcome {
+    :traded(_) | :confirmed | :unwound(_, _) => "accepted"
+    :refused(refusal) => "refused, as {refusal.reason(published)}"
+    :clock_set => none
+  }
 }
 
 fn consequences(book: Ledger, outcome: Outcome) -> List<Text> {

@@ -57,7 +57,7 @@ fn make(edit now: Position, deal: Deal) {
 fn swapped_back(published: Roster, ended: Replay) -> Position {
   var now = Position { holders: published.holders(), favors: Favors.new() }
   var deals = Map<Text, Deal>()
-  for step in ended.steps.filter(step => step.old_refusal is none) {
+  for step in ended.steps.filter(step => step.old_answer is :accepted) {
     match step.request.action {
       :trade(deal) => {
         deals[deal.name] = deal

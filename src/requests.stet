@@ -20,6 +20,13 @@ pub fn Deal.shifts(self) -> List<ShiftId> {
 pub type Action = trade(Deal) | confirm(name: Text) | cancel(name: Text) | set_clock(Moment)
 pub data Request { line_number: Int, text: Text, action: Action }
 
+pub fn Action.can_move_shifts(self) -> Bool {
+  match self {
+    :trade(_) | :cancel(_) => true
+    :confirm(_) | :set_clock(_) => false
+  }
+}
+
 pub fn parse(published: Roster, text: Str) -> List<Request> {
   var requests = List<Request>(), names = Set<Text>()
   var now: Moment? = none
