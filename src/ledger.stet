@@ -39,16 +39,18 @@ pub type Ledger {
   }
 
 pub type Refusal =
+  // These refuse a trade.
   | has_begun(ShiftId)
   | on_both_sides(DoctorId)
   | not_holder(DoctorId, ShiftId)
   | wrong_grade(DoctorId, ShiftId)
   | lacks_rest(DoctorId, rule: Text)
+  // These refuse a cancellation. The first also refuses a confirmation.
   | not_in_force(name: Text)
   | is_confirmed(name: Text)
   | undoes_confirmed(name: Text)
   | all_begun(name: Text)
-  | unexplained_breach(DoctorId, rule: Text)
+  | leaves_short(DoctorId, rule: Text)
 
 pub fn Refusal.reason(self, published: Roster) -> Text {
   match self {
@@ -62,7 +64,7 @@ pub fn Refusal.reason(self, published: Roster) -> Text {
     :is_confirmed(name) => "{name} is confirmed"
     :undoes_confirmed(name) => "{name} is confirmed, and would be undone too"
     :all_begun(name) => "every shift in {name} has begun"
-    :unexplained_breach(doctor, rule) => "{doctor.name} would lack rest ({rule})"
+    :leaves_short(doctor, rule) => "{doctor.name} would lack rest ({rule})"
       + " once this trade and any that fall with it were undone"
   }
 }
@@ -80,7 +82,7 @@ pub fn Ledger.trade(edit self, deal: Deal) -> TradeId {
 
   // It's only refused for a reason that's true.
   claim if fails Refusal(refusal) {
-    refusal.is_true_of(deal, @record.roster, @record.now, @staffing())
+    refusal.is_true_of_trade(deal, @record.roster, @record.now, @staffing())
   }
 
   // A begun shift is never traded, and that reason comes before any other.
@@ -266,23 +268,7 @@ pub fn Ledger.cancel(edit self, name: Str) -> List<TradeId> {
 
   // It's only refused if its trade doesn't stand, is confirmed or has wholly begun, if it would
   // undo a confirmed one, or if the doctor who's named would be left short of rest.
-  claim if fails Refusal(refusal) {
-    if refusal is :unexplained_breach(doctor, rule) {
-      rest_rules.was_reported(rule)
-        and @named(name) is some(named)
-        and unwind.was_left_short(@record, @fates, named, doctor)
-    } else if refusal is :is_confirmed(_) {
-      @named(name) is some(named) and @confirmed.has(named)
-    } else if refusal is :undoes_confirmed(other) {
-      @named(name) is some(named) and @would_undo_confirmed(named, other)
-    } else if refusal is :all_begun(_) {
-      @named(name) is some(named)
-        and record.stands(@fates, named)
-        and not @record.can_undo(@record.trades[named])
-    } else {
-      @named(name) is not some(named) or not record.stands(@fates, named)
-    }
-  }
+  claim if fails Refusal(refusal) { refusal.is_true_of_cancellation(name, self) }
 
   id = @in_force(name)
   if @confirmed.has(id) { fail Refusal.is_confirmed(name) }
@@ -291,7 +277,7 @@ pub fn Ledger.cancel(edit self, name: Str) -> List<TradeId> {
   }
 
   after = unwind.fates_without(@record, @fates, id) catch unwind.LeftShort(found) {
-    fail Refusal.unexplained_breach(found.doctor, found.rule)
+    fail Refusal.leaves_short(found.doctor, found.rule)
   }
 
   var undone = List<TradeId>()

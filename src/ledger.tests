@@ -399,7 +399,7 @@ test "a breach that the record doesn't account for refuses the cancellation" {
   answers: List<List<Breach>> = [[breach], [], [breach]]
   for answer in answers[..shifts.size + 1] { Checker.breaches.answer_next(answer) }
 
-  expect ledger.cancel("T1") fails :unexplained_breach(_, _)
+  expect ledger.cancel("T1") fails :leaves_short(_, _)
   expect ledger.fates == [:standing, :standing]
 }
 
@@ -408,7 +408,7 @@ test "a breach in the published roster only blocks a cancellation that would bri
   expect ledger.unwound("T1") == ["T1"]
 
   ledger.deal("favor T2 ann sun1-day bob")
-  expect ledger.cancel("T2") fails :unexplained_breach(_, _)
+  expect ledger.cancel("T2") fails :leaves_short(_, _)
   expect ledger.who_works() == "ann bob ann"
 }
 
@@ -428,7 +428,7 @@ test "a published breach that would come back isn't blamed on an earlier trade" 
     ],
   )
 
-  expect ledger.cancel("T1") fails :unexplained_breach(_, "11 hours between shifts")
+  expect ledger.cancel("T1") fails :leaves_short(_, "11 hours between shifts")
 }
 
 test "a refusal names the doctor who was first found to be short, if they still are" {
@@ -437,7 +437,7 @@ test "a refusal names the doctor who was first found to be short, if they still 
     ["swap T1 ann sat1-night bob sat5-day", "favor T2 cat sun1-day-a ann"],
   )
 
-  expect ledger.cancel("T1") fails :unexplained_breach(doctor, _) and doctor == DoctorId(2)
+  expect ledger.cancel("T1") fails :leaves_short(doctor, _) and doctor == DoctorId(2)
 }
 
 test "if the checker fails partway through a cancellation, nothing changes" {
@@ -597,14 +597,14 @@ test "a begun shift counts as its doctor's all along, so an earlier trade falls 
 test "a cancellation is refused if the trade to blame in a begun one's place didn't rely on it" {
   var ledger = first_two_weekends(["favor T2 cat sat2-day ann", "favor T3 dan sat1-day ann"])
   ledger.begin("sat1-day")
-  expect ledger.cancel("T1") fails :unexplained_breach(_, "at most two weekends running")
+  expect ledger.cancel("T1") fails :leaves_short(_, "at most two weekends running")
   expect ledger.unwound("T2") == ["T2"] and ledger.unwound("T1") == ["T1"]
 }
 
 test "a cancellation is refused if the begun shifts and the rostered ones are too much" {
   var ledger = first_two_weekends(["favor T2 dan sat1-day ann", "favor T3 cat sat2-day ann"])
   ledger.begin("sat2-day")
-  expect ledger.cancel("T1") fails :unexplained_breach(_, "at most two weekends running")
+  expect ledger.cancel("T1") fails :leaves_short(_, "at most two weekends running")
 }
 
 test "a trade that relied on resting during a begun shift stands" {
@@ -619,7 +619,7 @@ test "no trade falls for resting during a kept shift, even if another trade had 
   ledger.deal("favor T4 bob sat1-night ann")
   ledger.begin("sat1-night")
   expect ledger.unwound("T1") == ["T1"]
-  expect ledger.cancel("T3") fails :unexplained_breach(_, "11 hours between shifts")
+  expect ledger.cancel("T3") fails :leaves_short(_, "11 hours between shifts")
 }
 
 test "a trade can fall over a begun shift that a cancellation handed back before it began" {
@@ -642,7 +642,7 @@ test "a trade that lost the rest it relied on falls, even if a begun shift is in
   )
 
   ledger.begin("sat1-night")
-  expect ledger.cancel("T3") fails :unexplained_breach(_, "11 hours between shifts")
+  expect ledger.cancel("T3") fails :leaves_short(_, "11 hours between shifts")
   expect ledger.unwound("T1") == ["T1"] and ledger.unwound("T3") == ["T2 on T1 for rest", "T3"]
 }
 

@@ -512,7 +512,7 @@ fn cancel(edit book: Ledger, edit model: Model, id: Int, edit tally: Tally) {
   at_risk = model.confirmed.filter(other => not left.has(other)).sorted().map(other => "T{other}")
   fallen = book.cancel("T{id}") catch Refusal(refusal) {
     match refusal {
-      :unexplained_breach(doctor, rule) => {
+      :leaves_short(doctor, rule) => {
         // The doctor who's named is short in the end, and no trade could be put back to mend that.
         expect unrested.any(found => found.0 == Int(doctor) and found.1 == rule)
         expect not model.could_put_back(id, for_rest)

@@ -80,7 +80,8 @@ pub spec fn first_begun(deal: Deal, published: Roster, now: Moment?) -> ShiftId?
   if roster.is_begun(published, now, Int(other)) { other } else { none }
 }
 
-pub spec fn Refusal.is_true_of(
+// It's a reason to refuse a trade, and it holds for this deal.
+pub spec fn Refusal.is_true_of_trade(
   self,
   deal: Deal,
   published: Roster,
@@ -105,8 +106,25 @@ pub spec fn Refusal.is_true_of(
             or (holders.get(Int(shift)) == doctor and not gives(deal, doctor, shift))
         }
     }
-    :not_in_force(_) | :all_begun(_) | :unexplained_breach(_, _) => false
-    :is_confirmed(_) | :undoes_confirmed(_) => false
+    else => false
+  }
+}
+
+// It's a reason to refuse a cancellation, and it holds for the trade with this name.
+pub spec fn Refusal.is_true_of_cancellation(self, name: Str, book: Ledger) -> Bool {
+  if book.named(name) is some(id) {
+    match self {
+      :not_in_force(_) => not record.stands(book.fates, id)
+      :is_confirmed(_) => book.confirmed.has(id)
+      :undoes_confirmed(other) => book.would_undo_confirmed(id, other)
+      :all_begun(_) =>
+        record.stands(book.fates, id) and not book.record.can_undo(book.record.trades[id])
+      :leaves_short(doctor, rule) =>
+        rest_rules.was_reported(rule) and unwind.was_left_short(book.record, book.fates, id, doctor)
+      else => false
+    }
+  } else {
+    self is :not_in_force(_)
   }
 }
 
