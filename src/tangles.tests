@@ -4,7 +4,7 @@
 import random
 import ./helpers { ward }
 import ./ledger { Ledger, Refusal }
-import ./ledger_model { Step, play }
+import ./ledger_driver { Step, play }
 import ./requests { Deal }
 import ./roster { DoctorId, Roster, Shift }
 import ./roster_file { read_doctor, read_shift }
