@@ -142,7 +142,8 @@ fn Model.in_the_way(self, id: Int, doctor: Int) -> Set<Int> {
 }
 
 // When the trade was made, it relied on one that isn't among these to keep the doctor free of this
-// shift.
+// shift. The model predicts falls by this. Those that the ledger makes are judged in
+// cancel_checks.tests.
 fn Model.relied_on_undone(self, id: Int, trades: [Int], doctor: Int, freed: Int) -> Bool {
   @freed_by(id, doctor, freed) is some(source)
     and not trades.has(source)
