@@ -21,6 +21,11 @@ data Fall { trade: Int, cause: Cause }
 data Unwound { stood: List<Int>, falls: List<Fall>, put_any_back: Bool }
 
 pub fn check_cancellation(edit book: Ledger, edit model: Model, id: Int, edit tally: Tally) {
+  if not model.standing.has(id) {
+    expect book.cancel("T{id}") fails :not_in_force(_)
+    return
+  }
+
   if model.confirmed.has(id) {
     expect book.cancel("T{id}") fails :is_confirmed(_)
     return

@@ -16,7 +16,7 @@ test "long histories keep the spec's rules" {
   set_time_limit(120s)
   var rng = random.new(1), fallen = 0
   for _ in 0..1000 {
-    tally = play(crowded_ward(), long_history(edit rng))
+    tally = play(crowded_ward(), long_history(edit rng)).tally
     fallen += tally.fallen
 
     // The spec doesn't ask for this, and a rare tangle breaks it (see NOTES.md), but none of these.
@@ -29,7 +29,10 @@ test "long histories keep the spec's rules" {
 test "long histories keep the spec's rules when doctors are close to 72 hours" {
   set_time_limit(120s)
   var rng = random.new(2), fallen = 0
-  for _ in 0..300 { fallen += play(busy_week(), long_history(edit rng)).fallen }
+  for _ in 0..300 {
+    fallen += play(busy_week(), long_history(edit rng)).tally.fallen
+  }
+
   expect fallen > 300
 }
 
@@ -38,7 +41,7 @@ test "long histories keep the spec's rules with shifts of any length" {
   var rng = random.new(3), fallen = 0
   for _ in 0..500 {
     published = mixed_ward(edit rng, 0)
-    fallen += play(published, long_history(edit rng)).fallen
+    fallen += play(published, long_history(edit rng)).tally.fallen
   }
 
   expect fallen > 500
@@ -49,7 +52,7 @@ test "long histories keep the spec's rules when the published roster already bre
   var rng = random.new(4), fallen = 0, refused = 0
   for round in 0..900 {
     published = mixed_ward(edit rng, 1 + round % 3)
-    tally = play(published, long_history(edit rng))
+    tally = play(published, long_history(edit rng)).tally
     fallen += tally.fallen
     refused += tally.refused
   }
@@ -62,7 +65,7 @@ test "long histories keep the spec's rules as the shifts begin" {
   var rng = random.new(6), halved = 0, refused = 0
   for round in 0..900 {
     published = ward_for_round(edit rng, round)
-    tally = play(published, timed_history(edit rng))
+    tally = play(published, timed_history(edit rng)).tally
     halved += tally.halved
     refused += tally.refused
   }
@@ -75,7 +78,7 @@ test "long histories keep the spec's rules when doctors were published with over
   var rng = random.new(8), refused = 0
   for _ in 0..300 {
     published = hard_weeks(edit rng)
-    refused += play(published, timed_history(edit rng)).refused
+    refused += play(published, timed_history(edit rng)).tally.refused
   }
 
   expect refused > 300
@@ -87,7 +90,7 @@ test "long histories keep the spec's rules as trades are confirmed" {
   for round in 0..600 {
     published = ward_for_round(edit rng, round)
     steps = if rng.chance(0.5) { timed_history(edit rng) } else { long_history(edit rng) }
-    tally = play(published, with_confirmations(edit rng, steps))
+    tally = play(published, with_confirmations(edit rng, steps)).tally
     blocked += tally.blocked
     fallen += tally.fallen
   }
@@ -121,7 +124,7 @@ test "tangled histories keep the spec's rules" {
       steps.insert(1 + rng.below(steps.size), step)
     }
 
-    put_back += play(published, steps).put_back
+    put_back += play(published, steps).tally.put_back
 
     // Just before the last cancellation, each of the first few trades is confirmed in its turn.
     last = steps.find_last_where(step => step is :cancel(_)) else panic("there's a cancellation")

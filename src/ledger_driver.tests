@@ -2,43 +2,73 @@
 import ./cancel_checks { Tally, check_cancellation }
 import ./ledger { Ledger, Refusal }
 import ./ledger_model { Handover, Made, Model, breaches, first_holders, worked_by }
-import ./requests { Deal }
+import ./requests { Action, Deal }
 import ./rest_model { busiest_week, hour }
 import ./roster { DoctorId, Roster, ShiftId }
 
+// A request in a form that can be drawn at random. Each number wraps round among what it picks
+// from.
 pub type Step =
   | swap(u8, u8)
   | favor(shift: u8, taker: u8)
-  | confirm(u8)
-  | cancel(u8)
-  | wait(is_early: Bool)
+  | confirm(u8)           // Any trade so far, or one that hasn't been made.
+  | cancel_any(u8)        // The same.
+  | cancel(u8)            // One of the trades that stand.
+  | wait(is_early: Bool)  // Until the next shift starts, or a minute before.
 
-pub fn play(published: Roster, steps: [Step]) -> Tally {
-  var book = Ledger.new(published), model = Model { published }, tally = Tally {}
-  count = published.shifts.size
+// The one place that says what a step means. It's none if there's nothing to cancel or wait for.
+fn Step.action(self, model: Model) -> Action? {
+  (shifts, doctors) = (model.published.shifts.size, model.published.doctors.size)
+  match self {
+    :swap(first, second) => {
+      other = Int(second) % shifts
+      :trade(next_deal(model, Int(first) % shifts, model.holders()[other], other))
+    }
+    :favor(shift, taker) =>
+      :trade(next_deal(model, Int(shift) % shifts, Int(taker) % doctors, none))
+    :confirm(which) => :confirm("T{Int(which) % (model.made.size + 1)}")
+    :cancel_any(which) => :cancel("T{Int(which) % (model.made.size + 1)}")
+    :cancel(_) if model.standing.is_empty() => none
+    :cancel(which) => :cancel("T{model.standing[Int(which) % model.standing.size]}")
+    :wait(is_early) => {
+      starts = model.published.shifts.map(shift => shift.starts.moment)
+      next = try starts.filter(start => model.now is not some(now) or now < start).min()
+      :set_clock(if is_early { next - 1m } else { next })
+    }
+  }
+}
+
+fn next_deal(model: Model, shift: Int, taker: Int, in_return: Int?) -> Deal {
+  Deal {
+    name: "T{model.made.size}",
+    giver: DoctorId(model.holders()[shift]),
+    shift: ShiftId(shift),
+    taker: DoctorId(taker),
+    in_return: in_return.map(other => ShiftId(other)),
+  }
+}
+
+fn id_of(name: Str) -> Int { name[1..].to_int() else panic("a trade is named for its id") }
+
+// `asked` is what the steps turned out to mean.
+pub data Played { asked: List<Action>, tally: Tally }
+
+pub fn play(published: Roster, steps: [Step]) -> Played {
+  var book = Ledger.new(published), model = Model { published }
+  var asked = List<Action>(), tally = Tally {}
   has_breach = not breaches(published, first_holders(published)).is_empty()
   for step in steps {
+    action = step.action(model) else continue
     before = copy model.standing
     held = book.position().holders
-    match step {
-      :swap(first, second) => {
-        other = Int(second) % count
-        try_trade(edit book, edit model, Int(first) % count, model.holders()[other], other)
-      }
-      :favor(shift, taker) => try_trade(
-        edit book,
-        edit model,
-        Int(shift) % count,
-        Int(taker) % published.doctors.size,
-        none,
-      )
-      :confirm(which) => confirm(edit book, edit model, Int(which) % (model.made.size + 1))
-      :cancel(which) => if not model.standing.is_empty() {
-        id = model.standing[Int(which) % model.standing.size]
-        check_cancellation(edit book, edit model, id, edit tally)
-      }
-      :wait(is_early) => wait(edit book, edit model, is_early)
+    match action {
+      :trade(deal) => check_trade(edit book, edit model, deal)
+      :confirm(name) => check_confirmation(edit book, edit model, id_of(name))
+      :cancel(name) => check_cancellation(edit book, edit model, id_of(name), edit tally)
+      :set_clock(moment) => set_clock(edit book, edit model, moment)
     }
+
+    asked.push(action)
 
     // With no clock, only a breach in the published roster is a reason to refuse a cancellation.
     expect tally.refused == 0 or has_breach or model.now is not none
@@ -52,7 +82,7 @@ pub fn play(published: Roster, steps: [Step]) -> Tally {
     }
   }
 
-  tally
+  Played { asked, tally }
 }
 
 fn expect_same_position(book: Ledger, model: Model) {
@@ -67,25 +97,21 @@ fn expect_same_position(book: Ledger, model: Model) {
   }
 }
 
-// Moves the clock on to when the next shift starts, or to a minute before.
-fn wait(edit book: Ledger, edit model: Model, is_early: Bool) {
-  starts = model.published.shifts.map(shift => shift.starts.moment)
-  next = starts.filter(start => model.now is not some(now) or now < start).min() else return
-  moment = if is_early { next - 1m } else { next }
+fn set_clock(edit book: Ledger, edit model: Model, moment: Moment) {
   book.set_clock(moment)
   model.now = moment
   for id in model.standing {
     for edit handover in model.made[id].handovers {
-      if starts[handover.shift] <= moment { handover.is_final = true }
+      if model.published.shifts[handover.shift].starts.moment <= moment { handover.is_final = true }
     }
   }
 }
 
-fn try_trade(edit book: Ledger, edit model: Model, shift: Int, taker: Int, in_return: Int?) {
-  giver = model.holders()[shift]
-  var handovers: List<Handover> = [Handover { shift, from: giver, to: taker }]
-  if in_return is some(other) {
-    handovers.push(Handover { shift: other, from: taker, to: giver })
+fn check_trade(edit book: Ledger, edit model: Model, deal: Deal) {
+  (giver, taker) = (Int(deal.giver), Int(deal.taker))
+  var handovers: List<Handover> = [Handover { shift: Int(deal.shift), from: giver, to: taker }]
+  if deal.in_return is some(other) {
+    handovers.push(Handover { shift: Int(other), from: taker, to: giver })
   }
 
   id = model.made.size
@@ -103,14 +129,6 @@ fn try_trade(edit book: Ledger, edit model: Model, shift: Int, taker: Int, in_re
     _ = model.made.pop()
   }
 
-  deal = Deal {
-    name: "T{id}",
-    giver: DoctorId(giver),
-    shift: ShiftId(shift),
-    taker: DoctorId(taker),
-    in_return: in_return.map(other => ShiftId(other)),
-  }
-
   if not is_good {
     expect book.trade(deal) fails Refusal(_)
     return
@@ -122,7 +140,7 @@ fn try_trade(edit book: Ledger, edit model: Model, shift: Int, taker: Int, in_re
     == model.reliances(id).sorted()
 }
 
-fn confirm(edit book: Ledger, edit model: Model, id: Int) {
+fn check_confirmation(edit book: Ledger, edit model: Model, id: Int) {
   if model.standing.has(id) {
     book.confirm("T{id}")
     model.confirmed.push_unique(id)

@@ -5,8 +5,8 @@ import random
 import ./helpers { ward }
 import ./ledger { Ledger, Refusal }
 import ./ledger_driver { Step, play }
-import ./requests { Deal }
-import ./roster { DoctorId, Roster, Shift }
+import ./requests { Action, Deal }
+import ./roster { Roster, Shift }
 import ./roster_file { read_doctor, read_shift }
 
 // A deal is a shift, and either the one that it's swapped for or the doctor who takes it. After the
@@ -49,7 +49,8 @@ fn with_more_deals(edit rng: random.Rng, published: Roster, tangle: Tangle) -> L
     }
   }
 
-  steps + [Step.cancel(0), Step.cancel(u8(rng.below(256)))]
+  which = u8(rng.below(256))
+  steps + [Step.cancel(0), Step.cancel(which), Step.cancel_any(which)]
 }
 
 fn shuffled(edit rng: random.Rng, published: Roster) -> Roster {
@@ -63,38 +64,33 @@ fn shuffled(edit rng: random.Rng, published: Roster) -> Roster {
   written
 }
 
-fn ask(edit rng: random.Rng, edit book: Ledger, published: Roster, step: Step) {
-  written = copy book.record.roster
-  shifts = published.shifts.map(shift => read_shift(written, shift.name))
-  holders = book.position().holders
-  name: Text = "T{book.fates.size}"
-  match step {
-    :swap(a, b) => {
-      (first, second) = if rng.chance(0.5) { (a, b) } else { (b, a) }
-      (shift, other) = (shifts[Int(first) % shifts.size], shifts[Int(second) % shifts.size])
-      (giver, taker) = (holders[Int(shift)], holders[Int(other)])
-      _ = book.trade(Deal { name, giver, shift, taker, in_return: other })
-    }
-    :favor(a, b) => {
-      shift = shifts[Int(a) % shifts.size]
-      taker = read_doctor(written, published.doctors[Int(b) % published.doctors.size].name)
-      _ = book.trade(Deal { name, giver: holders[Int(shift)], shift, taker, in_return: none })
-    }
-    :confirm(which) => book.confirm("T{Int(which) % (book.fates.size + 1)}")
-    :cancel(which) => _ = book.cancel("T{Int(which) % (book.fates.size + 1)}")
-    :wait(_) => {
-      ahead = written.shifts.filter(shift => not shift.has_begun(book.record.now))
-      if ahead.map(shift => shift.starts.moment).min() is some(next) { book.set_clock(next) }
-    }
+// The same deal in a shuffled roster, and if it's a swap, written one way round or the other.
+fn rewritten(edit rng: random.Rng, deal: Deal, published: Roster, written: Roster) -> Deal {
+  giver = read_doctor(written, published.doctors[deal.giver].name)
+  taker = read_doctor(written, published.doctors[deal.taker].name)
+  shift = read_shift(written, published.shifts[deal.shift].name)
+  in_return = deal.in_return.map(other => read_shift(written, published.shifts[other].name))
+  if in_return is some(other) and rng.chance(0.5) {
+    return Deal { name: deal.name, giver: taker, shift: other, taker: giver, in_return: shift }
   }
+
+  Deal { name: deal.name, giver, shift, taker, in_return }
 }
 
-// Which trades stand after each step, with the roster's lines in some order, and each swap written
-// one way round or the other.
-fn outcomes(edit rng: random.Rng, published: Roster, steps: [Step]) -> List<List<Bool>> {
-  var book = Ledger.new(shuffled(edit rng, published)), standing = List<List<Bool>>()
-  for step in steps {
-    ask(edit rng, edit book, published, step) catch Refusal(_) {}
+// Which trades stand after each request, once the roster and the deals have been rewritten.
+fn outcomes(edit rng: random.Rng, published: Roster, asked: [Action]) -> List<List<Bool>> {
+  written = shuffled(edit rng, published)
+  var book = Ledger.new(written), standing = List<List<Bool>>()
+  for action in asked {
+    match action {
+      :trade(deal) => _ = book.trade(
+        rewritten(edit rng, deal, published, written)
+      ) catch Refusal(_) {}
+      :confirm(name) => book.confirm(name) catch Refusal(_) {}
+      :cancel(name) => _ = book.cancel(name) catch Refusal(_) {}
+      :set_clock(moment) => book.set_clock(moment)
+    }
+
     standing.push(book.fates.map(fate => fate is :standing))
   }
 
@@ -106,9 +102,13 @@ fn check_around(tangle: Tangle) {
   for _ in 0..400 {
     published = with_more_shifts(edit rng, tangle.entries)
     steps = with_more_deals(edit rng, published, tangle)
-    expected = outcomes(edit rng, published, steps)
-    for _ in 0..2 { expect outcomes(edit rng, published, steps) == expected }
-    fallen += play(published, steps).fallen
+    played = play(published, steps)
+    expected = outcomes(edit rng, published, played.asked)
+    for _ in 0..2 {
+      expect outcomes(edit rng, published, played.asked) == expected
+    }
+
+    fallen += played.tally.fallen
   }
 
   expect fallen > 100
