@@ -28,7 +28,7 @@
 ### What falls
 - A trade that relied on a fallen one for a shift that hasn't begun always falls, even if its giver happens to get that shift back anyway.
 - A trade is shown as relying for rest on each trade that freed its doctor from a shift that could be part of a breach, even if several of those would have to fall to cause one, or those shifts could never all come back together.
-- A trade that once relied on the canceled one for rest, but no longer needs it, stands. Say Ann gave up Saturday night, took Sunday, and has since passed Sunday on. Canceling the first deal upsets nobody else. If Sunday later comes back to her, even during Saturday night, the trade that gave it to her falls then, although it's older than the one being canceled.
+- A trade that once relied on the canceled one for rest, but no longer needs it, stands. Say Ann gave up Saturday night, took Sunday, and has since passed Sunday on. Canceling the first deal before Saturday night upsets nobody else. If Sunday later comes back to her, even during Saturday night, the trade that gave it to her falls then, although it's older than the one being canceled.
 - If a cancellation leaves a doctor short of rest, their shifts are taken in the order they got them, and the trade that first made it too much falls. Those that they were rostered for, and those that have begun, count as theirs all along. If those are too much by themselves, or that trade didn't rely on an undone one to be free of a shift in the breach, nothing falls for that doctor. If several doctors are short, the earliest such trade goes first. A swap that's too much for both of its doctors falls if either of them relied on an undone trade for that rest.
 - No search is made for a different trade to undo in the place of that one, so three may fall where undoing just the second would have done.
 
@@ -41,6 +41,6 @@
 - If a cancellation is refused with several doctors still short of rest, it names the one who was first found to be, which can depend on the order of the roster's lines. So can the wording of a fall's reason.
 
 ### Begun shifts and confirmed trades
-- Nothing relies on a begun shift being away. It's left out of what its giver's new trades rely on for rest, and no trade falls for passing on the kept shift of an undone swap or for resting during it, even if other trades had taken that shift back to its giver.
+- A begun shift that a doctor gave away is left out of what their new trades rely on for rest. No trade falls for passing on the begun shift of a swap that's otherwise off, or for resting during it, even if other trades had taken that shift back to its giver.
 - A trade that lost rest that it relied on falls, even if a begun shift would be too much for it anyway. The reason names the shift that came back, though that made no difference.
 - A cancellation's consequences are worked out as if nothing were confirmed, so no other trade falls in a confirmed one's place. It's refused if they'd undo any part of a confirmed trade, even one that's older than the canceled one. The refusal names the oldest such trade, unless the cancellation would be refused for rest anyway, and then that's the reason that's given.
