@@ -30,6 +30,7 @@ pub fn Attempt.of(record: Record, before: [Fate], fates: [Fate]) -> Attempt {
     result.fates == fates and are_shortages_of(record, before, fates, result.shortages)
   }
 
+  // No begun shift changes hands, so each that comes back is one that hasn't begun.
   proof begun_shifts_stay(record, before, fates)
   Attempt { fates, shortages: find_shortages(record, before, fates) }
 }

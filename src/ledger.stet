@@ -158,8 +158,10 @@ pub fn Ledger.trade(edit self, deal: Deal) -> TradeId {
   @record.add(Trade { name: deal.name, moves, for_rest })
   @fates.push(:standing)
 
-  // So the roster in which they were found rested is the one that now stands.
+  // The record now has the deal's shifts changing hands, and no others.
   prove carries_out(deal, (old self).staffing(), @staffing())
+
+  // So the roster in which they were found rested is the one that now stands.
   prove holders == @staffing()
   @fates.size - 1
 }
