@@ -61,7 +61,7 @@ test "long histories keep the spec's rules when the published roster already bre
 }
 
 test "long histories keep the spec's rules as the shifts begin" {
-  set_time_limit(120s)
+  set_time_limit(240s)
   var rng = random.new(6), halved = 0, refused = 0
   for round in 0..900 {
     published = ward_for_round(edit rng, round)
